@@ -1,0 +1,35 @@
+// Dates as people type them, and as an agreement writes them.
+import time { Date }
+
+const months: [Str; 12] = [
+  "January", "February", "March", "April", "May", "June", "July", "August", "September", "October",
+  "November", "December",
+]
+
+// Reads "2027-03-01", "March 1, 2027" or "1 Mar 2027". It refuses "3/1/27", which people read in
+// different ways.
+pub fn read(typed: Str) -> Date? {
+  spaced = typed.replace(",", " ")
+  match spaced.words().list() {
+    [iso] => Date.parse(iso)
+    [first, second, year] => of_words(year, first, second) else of_words(year, second, first)
+    else => none
+  }
+}
+
+fn of_words(year: Str, month: Str, day: Str) -> Date? {
+  if year.size != 4 or month.size < 3 { return none }
+  index = try months.find_where(name => name.lower_ascii().starts_with(month.lower_ascii()))
+  Date.of(try year.parse_digits(10), index + 1, try day.parse_digits(10))
+}
+
+pub fn write(date: Date) -> Text { "{months[date.month - 1]} {date.day}, {date.year}" }
+
+test "each way of typing a date gives the same one" {
+  typed = each("2027-03-01", "March 1, 2027", "1 mar 2027", "MAR 01 2027")
+  expect read(typed).map(date => write(date)) == "March 1, 2027"
+}
+
+test "a date that's unclear or impossible is refused" {
+  expect read(each("", "3/1/27", "1 3 2027", "1 Ma 2027", "1 March 27", "2027-02-29")) is none
+}
