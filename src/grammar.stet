@@ -1,0 +1,56 @@
+// The words that depend on who the parties are.
+
+pub table Pronoun | object: Str | possessive: Str | independent: Str | reflexive: Str {
+  he              | "him"       | "his"           | "his"            | "himself"
+  she             | "her"       | "her"           | "hers"           | "herself"
+  they            | "them"      | "their"         | "theirs"         | "themselves"
+  it              | "it"        | "its"           | "its"            | "itself"
+}
+
+// A template asks for a pronoun by writing the plural one that would fit there.
+pub type Case = they | them | their | theirs | themselves
+
+// A person or a company. The pronoun is only asked for if the agreement uses it.
+pub data Party { name: Text, pronoun: Pronoun? = none }
+
+pub fn Pronoun.in_case(self, case: Case) -> Text {
+  match case {
+    :they => @name
+    :them => @object
+    :their => @possessive
+    :theirs => @independent
+    :themselves => @reflexive
+  }
+}
+
+// Returns the pronoun for these parties together, or none if it isn't known yet.
+pub fn pronoun_for(parties: [Party]) -> Pronoun? {
+  match parties {
+    [] => none
+    [party] => party.pronoun
+    else => :they
+  }
+}
+
+// Returns "A", "A and B" or "A, B, and C". Semicolons separate names that have commas of their own.
+pub fn list_names(parties: [Party]) -> Text {
+  names = parties.map(party => party.name)
+  if names.size <= 2 { return names.join(" and ") }
+  separator = if names.any(name => name.has(',')) { "; " } else { ", " }
+  "{names[..names.size - 1].join(separator)}{separator}and {names[names.size - 1]}"
+}
+
+fn listed(names: [Str]) -> Text { list_names(names.map(name => Party { name })) }
+
+expect listed(["Ann"]) == "Ann"
+expect listed(["Ann", "Bo"]) == "Ann and Bo"
+expect listed(["Ann", "Bo", "Cy"]) == "Ann, Bo, and Cy"
+expect listed(["Ann", "Acme, Inc.", "Cy"]) == "Ann; Acme, Inc.; and Cy"
+
+test "two parties are they, whatever each of them is" (first: Party, second: Party) {
+  expect pronoun_for([first, second]) == :they
+  expect pronoun_for([first]) == first.pronoun
+}
+
+expect Case.all.map(case => Pronoun.she.in_case(case)) == ["she", "her", "her", "hers", "herself"]
+expect Case.all.all(case => Pronoun.they.in_case(case) == case.name)
