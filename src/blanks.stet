@@ -1,0 +1,78 @@
+// The places in a template whose wording comes from an answer.
+import ./amounts { Currency }
+import ./answers { Answers }
+import ./dates
+import ./grammar { Case, Party }
+
+pub data Blank { question: Text, form: Form }
+
+// The singular and plural of a word or an ending, as in "is" and "are".
+pub data Inflection { singular: Text, plural: Text }
+
+// How the answer is read, and what's written for it.
+pub type Form =
+  | text
+  | date
+  | choice(options: List<Text>)
+  | number(is_in_words: Bool)
+  | money(Currency, is_in_words: Bool)
+  | agrees_with_number(Inflection)
+  | names
+  | signatures
+  | pronoun(Case, is_capital: Bool)
+  | agrees_with_names(Inflection)
+  // This differs for one person who goes by "they": Sam agrees, but they agree.
+  | agrees_with_pronoun(Inflection)
+
+const signature_line = "______________________________"
+
+// Returns the wording, or none if the answer is missing or doesn't suit the question.
+pub fn Blank.fill(self, answers: Answers) -> Text? {
+  // No blank is ever filled in with a guess or a default.
+  claim if result is not none {
+    answers.text_for(@question) is not none or answers.parties_for(@question) is not none
+  }
+
+  match @form {
+    :text => answers.text_for(@question)
+    :date => dates.write(try dates.read(try answers.text_for(@question)))
+    :choice(options) => {
+      chosen = try answers.text_for(@question)
+      if options.has(chosen) { chosen } else { none }
+    }
+    :number(is_in_words) => {
+      number = try amounts.read_number(try answers.text_for(@question))
+      if is_in_words { amounts.number_in_words(number) } else { number.with_commas() }
+    }
+    :money(currency, is_in_words) => {
+      money = try amounts.read_money(try answers.text_for(@question), currency)
+      if is_in_words { money.in_words() } else { money.in_figures() }
+    }
+    :agrees_with_number(words) => {
+      words.choose(try amounts.read_number(try answers.text_for(@question)) == 1)
+    }
+    :names => grammar.list_names(try answers.parties_for(@question))
+    :signatures => signature_lines(try answers.parties_for(@question))
+    :pronoun(case, is_capital) => {
+      word = (try grammar.pronoun_for(try answers.parties_for(@question))).in_case(case)
+      if is_capital { word[..1].upper_ascii() + word[1..] } else { word }
+    }
+    :agrees_with_names(words) => words.choose((try answers.parties_for(@question)).size == 1)
+    :agrees_with_pronoun(words) => {
+      words.choose((try grammar.pronoun_for(try answers.parties_for(@question))) != :they)
+    }
+  }
+}
+
+// Whether the wording depends on one party's own pronoun. Several parties are always "they".
+pub fn Blank.needs_pronoun(self, answers: Answers) -> Bool {
+  @form is :pronoun(_, _) | :agrees_with_pronoun(_) and answers.parties_for(@question) is some([_])
+}
+
+fn Inflection.choose(self, is_singular: Bool) -> Text {
+  if is_singular { @singular } else { @plural }
+}
+
+fn signature_lines(parties: [Party]) -> Text {
+  parties.map(party => "{signature_line}\n{party.name}").join("\n\n")
+}
