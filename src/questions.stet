@@ -1,0 +1,139 @@
+// A template's questions, and the blanks and conditions that each kind of question allows.
+import ./amounts { Currency }
+import ./answers { Answers }
+import ./blanks { Blank, Form, Inflection }
+import ./grammar { Case }
+
+pub type Kind = text | number | date | money(Currency) | choice(options: List<Text>) | parties
+pub data Question { name: Text, kind: Kind, prompt: Text }
+
+// Holds if the subject's wording is `option`, or if it's anything else when negated.
+pub data Condition { subject: Blank, option: Text, is_negated: Bool }
+
+// Something wrong in a template, in words for its author.
+pub data Mistake { message: Text }
+
+const name_chars = ascii_set_where(c => c is 'a'..='z' | 'A'..='Z' | '0'..='9' | '_' | '-')
+
+pub fn is_name(text: Str) -> Bool {
+  not text.is_empty() and text.skip(0, name_chars) == text.size
+}
+
+// Reads a declaration such as "fee dollars What is the fee?".
+pub fn parse(declaration: Str) -> Question {
+  words = declaration.words().list()
+  [name, kind, _, ..] = words
+    else fail Mistake { message: "write a question as: ? name kind Prompt" }
+  if not is_name(name) {
+    fail Mistake { message: "a name has only letters, digits, - and _" }
+  }
+
+  Question { name, kind: parse_kind(kind), prompt: words[2..].join(" ") }
+}
+
+fn parse_kind(word: Str) -> Kind {
+  if Currency.from_name(word) is some(currency) { return :money(currency) }
+  match word {
+    "text" => :text
+    "number" => :number
+    "date" => :date
+    "parties" => :parties
+    _ if word.has('/') => {
+      options: List<Text> = word.split('/').map(option => Text(option))
+      if not options.all(option => is_option(option)) or Set.of(options).size < options.size {
+        fail Mistake { message: "a choice needs different words, as in fixed/hourly" }
+      }
+
+      :choice(options)
+    }
+    else => fail Mistake {
+      message: "'{word}' isn't a kind: use text, number, date, dollars, euros, pounds, parties or a choice such as yes/no",
+    }
+  }
+}
+
+fn is_option(word: Str) -> Bool { is_name(word) and answers.is_wording(word) }
+
+fn find(questions: Map<Text, Question>, name: Str) -> Question {
+  questions.get(name) else fail Mistake { message: "no question is named '{name}'" }
+}
+
+// Reads what's between a blank's braces, such as "fee in words" or "client: is|are".
+pub fn parse_blank(tag: Str, questions: Map<Text, Question>) -> Blank {
+  (head, tail) = tag.cut(':')
+  words = head.words().list()
+  question = find(questions, words.first() else "")
+  modifier = words[1..].join(" ")
+  form = if tail is some(forms) {
+    inflected_form(question.kind, modifier, parse_inflection(forms))
+  } else {
+    plain_form(question.kind, modifier)
+  }
+
+  Blank {
+    question: question.name,
+    form: form else fail Mistake { message: "\{{tag}} doesn't suit that kind of question" },
+  }
+}
+
+fn parse_inflection(forms: Str) -> Inflection {
+  [singular, plural] = forms.split('|').list()
+    else fail Mistake { message: "give a singular and a plural, as in is|are" }
+
+  Inflection {
+    singular: singular.words().list().join(" "),
+    plural: plural.words().list().join(" "),
+  }
+}
+
+fn plain_form(kind: Kind, modifier: Str) -> Form? {
+  match (kind, modifier) {
+    (:text, "") => :text
+    (:date, "") => :date
+    (:choice(options), "") => :choice(options)
+    (:number, "" | "in words") => :number(modifier == "in words")
+    (:money(currency), "" | "in words") => :money(currency, modifier == "in words")
+    (:parties, "") => :names
+    (:parties, "signatures") => :signatures
+    (:parties, _) => :pronoun(try Case.from_name(modifier.lower_ascii()), modifier.starts_with("T"))
+    else => none
+  }
+}
+
+fn inflected_form(kind: Kind, modifier: Str, words: Inflection) -> Form? {
+  match (kind, modifier) {
+    (:number, "") => :agrees_with_number(words)
+    (:parties, "") => :agrees_with_names(words)
+    (:parties, "after they") => :agrees_with_pronoun(words)
+    else => none
+  }
+}
+
+// Reads what follows "if", such as "deposit", "not deposit" or "billing is not hourly".
+pub fn parse_condition(text: Str, questions: Map<Text, Question>) -> Condition {
+  parts: (Str, Str, Bool) = match text.words().list() {
+    [name] => (name, "yes", false)
+    ["not", name] => (name, "yes", true)
+    [name, "is", option] => (name, option, false)
+    [name, "is", "not", option] => (name, option, true)
+    else => fail Mistake {
+      message: "write a condition as: if name, if not name or if name is option",
+    }
+  }
+
+  (name, option, is_negated) = parts
+  form: Form = match find(questions, name).kind {
+    :choice(options) if options.has(option) => :choice(options)
+    :parties if option is "one" | "several" => {
+      :agrees_with_names(Inflection { singular: "one", plural: "several" })
+    }
+    else => fail Mistake { message: "'{name}' can never be '{option}'" }
+  }
+
+  Condition { subject: Blank { question: name, form }, option, is_negated }
+}
+
+// Returns none until the question has been answered.
+pub fn Condition.holds(self, given: Answers) -> Bool? {
+  ((try @subject.fill(given)) == @option) != @is_negated
+}
