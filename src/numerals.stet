@@ -188,3 +188,5 @@ pub fn spell(number: Whole) -> Text {
 
   text
 }
+
+pub fn is_word(text: Str) -> Bool { Word.from_name(text) is not none }

@@ -1,0 +1,154 @@
+// Reads the text of one paragraph or heading into pieces.
+import scan { Scanner }
+import ./amounts { Currency }
+import ./blanks { Blank }
+import ./numerals
+import ./questions { Condition, Mistake, Question }
+
+pub type Content =
+  | words(Text)
+  // A space or a period beside a mark. It's left out if the finished sentence has no use for it.
+  | space
+  | period
+  | blank(Blank)
+  | reference(target: Size)
+
+// `conditions` are those of the optional phrases around the piece, the outermost first.
+pub data Piece { content: Content, conditions: List<Condition> = [] }
+
+// What a paragraph can name. `clauses` gives the position of each labeled clause's heading.
+pub data Names { questions: Map<Text, Question>, clauses: Map<Text, Size> }
+
+const marks = ascii_set(`{}[]\`)
+const spaces = ascii_set(" \t\n")
+const openers = ascii_set(`("'`)
+
+pub fn parse(text: Str, names: Names) -> List<Piece> {
+  var input = scan.new(text), pieces = List<Piece>(), open = List<Condition>()
+  while not input.is_at_end() {
+    start = input.offset()
+    contents = read_next(edit input, edit open, names) catch mistake {
+      fail input.error_at(start, mistake.message)
+    }
+
+    for content in contents { pieces.push(Piece { content, conditions: open }) }
+  }
+
+  if not open.is_empty() { fail input.error("an optional phrase has no closing ]") }
+  pieces
+}
+
+fn read_next(edit input: Scanner, edit open: List<Condition>, names: Names) -> List<Content> {
+  if input.eat(`{`) {
+    return [parse_tag(read_until(edit input, '}').trim(), names)]
+  }
+
+  if input.eat(`}`) {
+    fail Mistake { message: `this } closes nothing (for the sign, write \})` }
+  }
+
+  if input.eat(`\`) { return [:words(read_escaped(edit input))] }
+  if input.eat("[") {
+    if input.eat_until_one_of(spaces) != "if" {
+      fail Mistake { message: `write an optional phrase as [if name: words], or \[ for the sign` }
+    }
+
+    open.push(questions.parse_condition(read_until(edit input, ':'), names.questions))
+    input.skip_while(spaces)
+    return []
+  }
+
+  if input.eat("]") {
+    _ = open.pop() else fail Mistake { message: `this ] closes nothing (for the sign, write \])` }
+    return []
+  }
+
+  parse_prose(input.eat_until_one_of(marks))
+}
+
+fn read_until(edit input: Scanner, end: Ascii) -> Text {
+  inside: Text = input.eat_until(end)
+  if input.next() is none { fail Mistake { message: "a {Char(end)} is missing" } }
+  inside
+}
+
+// One backslash covers a whole line of underscores.
+fn read_escaped(edit input: Scanner) -> Text {
+  if input.peek() == '_' { return input.eat_while("_") }
+  match input.next() {
+    some(char) if not char.is_space() => "{char}"
+    else => fail Mistake { message: `nothing follows this \ (for the sign, write \\)` }
+  }
+}
+
+fn parse_tag(tag: Str, names: Names) -> Content {
+  if tag.strip_prefix("#") is some(label) {
+    target = names.clauses.get(label)
+      else fail Mistake { message: "no clause is labeled '{label}'" }
+    return :reference(target)
+  }
+
+  if tag.strip_suffix(" in words") is some(figures) and fixed_amount(figures) is some(words) {
+    return :words(words)
+  }
+
+  :blank(questions.parse_blank(tag, names.questions))
+}
+
+// Writes out an amount that the template itself gives, such as "30" or "$50".
+fn fixed_amount(figures: Str) -> Text? {
+  if Currency.all.first_where(currency => figures.starts_with(currency.symbol)) is some(currency) {
+    return (try amounts.read_money(figures, currency)).in_words()
+  }
+
+  amounts.number_in_words(try amounts.read_number(figures))
+}
+
+fn parse_prose(prose: Str) -> List<Content> {
+  check_prose(prose)
+  var contents = List<Content>()
+  if prose.starts_with(".") { contents.push(:period) }
+  rest = prose.trim_prefix(".")
+  if rest.trim_start().size < rest.size { contents.push(:space) }
+  if rest.is_blank() { return contents }
+
+  contents.push(:words(rest.words().list().join(" ")))
+  if rest.trim_end().size < rest.size { contents.push(:space) }
+  contents
+}
+
+// A blank, a reference or an amount that's typed by hand would get past every other check.
+fn check_prose(prose: Str) {
+  if prose.contains("___") {
+    fail Mistake { message: `write a blank as {name}, or \___ for a line to fill in by pen` }
+  }
+
+  words = prose.lower_ascii().words().map(word => Text(word))
+  for at in 1..words.size {
+    (before, word) = (words[at - 1].trim_chars(openers), words[at])
+    if before is "clause" | "clauses" | "section" | "sections" and word[0].is_digit() {
+      fail Mistake {
+        message: "write '{before} {word}' with a \{#label}, or put \\ before a number in another document",
+      }
+    }
+
+    if ends_an_amount(before) and opens_figures(word) {
+      fail Mistake {
+        message: "write '{before} {word}' as \{30 in words} or \{name in words}, or put \\ before the (",
+      }
+    }
+  }
+}
+
+fn ends_an_amount(word: Str) -> Bool {
+  numerals.is_word(word.cut_last('-').1 else word)
+    or Currency.all.any(currency => currency.is_noun(word))
+}
+
+// A bracket by itself is followed by a mark, such as a blank.
+fn opens_figures(word: Str) -> Bool {
+  inside = word.strip_prefix("(") else return false
+  inside.is_empty()
+    or inside[0].is_digit()
+    or Currency.all.any(currency => inside.starts_with(currency.symbol))
+}

@@ -1,0 +1,54 @@
+fn known() -> Names {
+  lines = ["fee dollars Fee?", "rush yes/no Rush?", "pay fixed/hourly How?"]
+  Names {
+    questions: Map.of(
+      lines.map(line => questions.parse(line)),
+      question => (question.name, question),
+    ),
+    clauses: Map.of_pairs([("fees", 3)]),
+  }
+}
+
+fn contents(text: Str) -> List<Content> { parse(text, known()).map(piece => piece.content) }
+
+expect contents("Pay  the\nfee of \{fee}. See \{#fees}") == [
+  :words("Pay the fee of"),
+  :space,
+  :blank(Blank { question: "fee", form: :money(:dollars, false) }),
+  :period,
+  :space,
+  :words("See"),
+  :space,
+  :reference(3),
+]
+
+expect contents(`{30 in words}`) == [:words("thirty (30)")]
+expect contents(`{$50 in words}`) == [:words("fifty dollars ($50.00)")]
+expect contents(`\[\____`) == [:words("["), :words("____")]
+expect contents(`Section \15`) == [:words("Section"), :space, :words("1"), :words("5")]
+
+test "a piece has the conditions of every phrase around it" {
+  pieces = parse("a[if rush: b[if pay is fixed: c]d]e", known())
+  expect pieces.map(
+    piece => piece.conditions.map(condition => condition.subject.question).join(" ")
+  ) == ["", "rush", "rush pay", "rush", ""]
+}
+
+test "a mark that's left open, stray or unknown is refused" {
+  text = each(`{fee`, `fee}`, `{}`, `{#gone}`, "[if rush: a", "a]", "[Name]", "[if rush] a", `a\`)
+  expect parse(text, known()) fails scan.ParseError { .. }
+}
+
+test "a blank, a reference or an amount that's typed by hand is refused" {
+  text = each(
+    "Name: ____",
+    "under Clause 4.1",
+    "(sections\n2 and 3)",
+    "forty-five (54) days",
+    "ten dollars ($12)",
+    `ten dollars ({fee})`,
+  )
+  expect parse(text, known()) fails scan.ParseError { .. }
+}
+
+expect parse("one\ntwo \{tip}", known()) fails scan.ParseError { line: 2, .. }
