@@ -1,0 +1,136 @@
+// Reads a whole template. README.md describes the format.
+import ./markup { Names, Piece }
+import ./questions { Condition, Mistake, Question }
+
+pub data Template { questions: Map<Text, Question>, blocks: List<Block> }
+
+// A heading or a paragraph. `conditions` are those of every heading that it's under, the outermost
+// first, and then its own. So dropping a clause drops all that's inside it.
+pub data Block { role: Role, conditions: List<Condition>, pieces: List<Piece> }
+
+pub type Role = title | clause(depth: Depth) | paragraph
+pub type Depth = Size where it >= 1
+
+pub data Error { line: Int, message: Text }
+
+// A block whose marks haven't been read yet, since they may name what's declared further down.
+data Source { line: Int, role: Role, text: Text, label: Text? = none, condition: Text? = none }
+
+pub fn parse(text: Str) -> Template {
+  (sources, declared) = split(text)
+  if sources.is_empty() { fail Error { line: 1, message: "the template has no text" } }
+  names = Names { questions: declared, clauses: labels(sources) }
+
+  // `enclosing` has the conditions of each heading that's open, and `depth` counts the clauses.
+  var blocks = List<Block>(), enclosing = List<Condition?>(), depth: Size = 0
+  for source in sources {
+    if source.role is :clause(inner) and inner > depth + 1 {
+      fail Error { line: source.line, message: "this subclause has no clause just above its level" }
+    }
+
+    if source.role is not :paragraph {
+      depth = if source.role is :clause(inner) { inner } else { 0 }
+      enclosing.truncate(if depth == 0 { 0 } else { depth - 1 })
+      enclosing.push(condition_of(source, declared))
+    }
+
+    pieces = markup.parse(source.text, names) catch e {
+      fail Error { line: source.line + e.line - 1, message: e.message }
+    }
+
+    blocks.push(Block { role: source.role, conditions: enclosing.filter_map(each => each), pieces })
+  }
+
+  Template { questions: declared, blocks }
+}
+
+fn split(text: Str) -> (List<Source>, Map<Text, Question>) {
+  var sources = List<Source>(), declared = Map<Text, Question>(), is_in_paragraph = false
+  for index, untrimmed in text.lines() {
+    (line, content) = (index + 1, untrimmed.trim())
+    is_comment = content.starts_with("//")
+    is_prose = not is_comment and content.get(0) is some(first) and first is not '?' | '#' | '='
+    if is_in_paragraph and (is_prose or is_comment) {
+      // A comment leaves its line break, so that a mistake after it gets the right line number.
+      sources[sources.size - 1].text.add(if is_comment { "\n" } else { "\n{content}" })
+      continue
+    }
+
+    is_in_paragraph = is_prose
+    if is_prose {
+      sources.push(Source { line, role: :paragraph, text: content })
+    } else if content.strip_prefix("?") is some(declaration) {
+      declare(edit declared, declaration) catch e { fail Error { line, message: e.message } }
+    } else if not content.is_empty() and not is_comment {
+      sources.push(parse_heading(line, content))
+    }
+  }
+
+  (sources, declared)
+}
+
+fn declare(edit declared: Map<Text, Question>, declaration: Str) {
+  question = questions.parse(declaration)
+  if declared.has(question.name) { fail Mistake { message: "'{question.name}' is asked twice" } }
+  declared[question.name] = question
+}
+
+// Reads a line such as "## Deposit {#deposit} [if deposit]".
+fn parse_heading(line: Int, content: Str) -> Source {
+  depth = content.skip(0, "#")
+  role: Role = if depth == 0 { :title } else { :clause(depth) }
+  (marker, rest) = (content[..max(depth, 1)], content[max(depth, 1)..])
+  if rest.get(0) is some(next) and not next.is_space() {
+    fail Error {
+      line,
+      message: "put a space after {marker}, or \\ before it if this isn't a heading",
+    }
+  }
+
+  (labeled, condition) = cut_ending(rest, "[if ", "]")
+  (text, label) = cut_ending(labeled, `{#`, `}`)
+  Source { line, role, text, label, condition }
+}
+
+// Splits off a mark at the end of a heading. One with a colon is an optional phrase, and stays.
+fn cut_ending(heading: Str, open: Str, close: Str) -> (Text, Text?) {
+  whole = heading.trim()
+  if whole.strip_suffix(close) is some(unclosed)
+      and unclosed.find_last(open[0]) is some(at)
+      and unclosed[at..].strip_prefix(open) is some(inside)
+      and not inside.has(':')
+      and not inside.contains(close) {
+    return (unclosed[..at].trim(), inside)
+  }
+
+  (whole, none)
+}
+
+fn labels(sources: [Source]) -> Map<Text, Size> {
+  var positions = Map<Text, Size>()
+  for position, source in sources {
+    label = source.label else continue
+    line = source.line
+    if source.role is :title {
+      fail Error { line, message: "a title has no number to refer to" }
+    }
+
+    if not questions.is_name(label) {
+      fail Error { line, message: "a label has only letters, digits, - and _" }
+    }
+
+    if positions.has(label) {
+      fail Error { line, message: "two clauses are labeled '{label}'" }
+    }
+
+    positions[label] = position
+  }
+
+  positions
+}
+
+fn condition_of(source: Source, declared: Map<Text, Question>) -> Condition? {
+  questions.parse_condition(try source.condition, declared) catch e {
+    fail Error { line: source.line, message: e.message }
+  }
+}
