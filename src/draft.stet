@@ -1,0 +1,150 @@
+// A template with the answers so far applied to it, for both the screen and the agreement.
+import ./answers { Answers }
+import ./markup { Piece }
+import ./numbering { Number, follows, latest }
+import ./questions { Condition }
+import ./template { Block, Template }
+
+// `question` is the outermost one that keeps the text out.
+pub type Presence = kept | dropped(question: Text) | undecided(question: Text)
+
+// `text` is none for a blank with no answer, or a reference to a clause that isn't kept. A span's
+// presence is within its paragraph, which may itself be dropped.
+pub data Span { piece: Piece, presence: Presence, text: Text? }
+
+// `label` is the clause number as it's printed, or empty.
+pub data Paragraph { presence: Presence, label: Text, spans: List<Span> }
+
+// There's a paragraph for each of the template's blocks, even those that are dropped.
+pub data Draft { paragraphs: List<Paragraph> }
+
+pub spec fn is_chosen(conditions: [Condition], given: Answers) -> Bool {
+  every condition in conditions { condition.holds(given) == true }
+}
+
+// Whether the answers settle if the text is in or out. A condition inside one that fails is moot.
+pub spec fn is_decided(conditions: [Condition], given: Answers) -> Bool {
+  every at, condition in conditions {
+    if is_chosen(conditions[..at], given) { condition.holds(given) is not none }
+  }
+}
+
+fn presence_of(conditions: [Condition], given: Answers) -> Presence {
+  claim (result is :kept) == is_chosen(conditions, given)
+  claim (result is not :undecided(_)) == is_decided(conditions, given)
+
+  for at, condition in conditions {
+    invariant is_chosen(conditions[..at], given)
+
+    holds = condition.holds(given) else return :undecided(condition.subject.question)
+    if not holds { return :dropped(condition.subject.question) }
+  }
+
+  :kept
+}
+
+pub spec fn chosen_depth(block: Block, given: Answers) -> Int {
+  if block.role is :clause(depth) and is_chosen(block.conditions, given) { depth } else { 0 }
+}
+
+// Returns a number for each block, which is empty unless it's the heading of a chosen clause.
+pub fn clause_numbers(blocks: [Block], given: Answers) -> List<Number> {
+  claim result.size == blocks.size
+  claim every at, block in blocks { result[at].size == chosen_depth(block, given) }
+  claim every at, number in result { number.is_empty() or follows(latest(result[..at]), number) }
+
+  var depths = List<Size>()
+  for done, block in blocks {
+    invariant depths.size == done
+    invariant every at, depth in depths { depth == chosen_depth(blocks[at], given) }
+
+    is_kept = presence_of(block.conditions, given) is :kept
+    depths.push(if block.role is :clause(depth) and is_kept { depth } else { 0 })
+  }
+
+  numbering.assign(depths)
+}
+
+fn text_of(piece: Piece, numbers: [Number], given: Answers) -> Text? {
+  match piece.content {
+    :words(words) => words
+    :space => " "
+    :period => "."
+    :blank(blank) => blank.fill(given)
+    :reference(target) => if numbers[target].is_empty() {
+      none
+    } else {
+      numbering.label(numbers[target])
+    }
+  }
+}
+
+spec fn is_span_for(span: Span, piece: Piece, numbers: [Number], given: Answers) -> Bool {
+  span.piece == piece
+    and (span.presence is :kept) == is_chosen(piece.conditions, given)
+    and (span.presence is not :undecided(_)) == is_decided(piece.conditions, given)
+    and match piece.content {
+      :blank(blank) => span.text == blank.fill(given)
+      :reference(target) => target < numbers.size
+        and if numbers[target].is_empty() {
+          span.text is none
+        } else {
+          span.text == numbering.label(numbers[target])
+        }
+      else => span.text is not none
+    }
+}
+
+fn spans_of(pieces: [Piece], numbers: [Number], given: Answers) -> List<Span> {
+  claim result.size == pieces.size
+  claim every at, span in result { is_span_for(span, pieces[at], numbers, given) }
+
+  var spans = List<Span>()
+  for piece in pieces {
+    presence = presence_of(piece.conditions, given)
+    spans.push(Span { piece, presence, text: text_of(piece, numbers, given) })
+  }
+
+  spans
+}
+
+spec fn is_paragraph_for(
+  paragraph: Paragraph,
+  block: Block,
+  numbers: [Number],
+  given: Answers,
+) -> Bool {
+  (paragraph.presence is :kept) == is_chosen(block.conditions, given)
+    and (paragraph.presence is not :undecided(_)) == is_decided(block.conditions, given)
+    and paragraph.spans.size == block.pieces.size
+    and every at, span in paragraph.spans { is_span_for(span, block.pieces[at], numbers, given) }
+}
+
+pub fn Draft.new(source: Template, given: Answers) -> Draft {
+  claim result.paragraphs.size == source.blocks.size
+  claim every at, paragraph in result.paragraphs {
+    is_paragraph_for(paragraph, source.blocks[at], clause_numbers(source.blocks, given), given)
+      and paragraph.label == numbering.label(clause_numbers(source.blocks, given)[at])
+  }
+
+  // A reference is only filled in if its target is kept, and then shows the label on that heading.
+  claim every paragraph in result.paragraphs {
+    every span in paragraph.spans {
+      if span.piece.content is :reference(target) and span.text is some(shown) {
+        result.paragraphs[target].presence is :kept and shown == result.paragraphs[target].label
+      }
+    }
+  }
+
+  numbers = clause_numbers(source.blocks, given)
+  var paragraphs = List<Paragraph>()
+  for at, block in source.blocks {
+    paragraphs.push(Paragraph {
+      presence: presence_of(block.conditions, given),
+      label: numbering.label(numbers[at]),
+      spans: spans_of(block.pieces, numbers, given),
+    })
+  }
+
+  Draft { paragraphs }
+}

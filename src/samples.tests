@@ -1,0 +1,36 @@
+// A small template, and a short way to write answers to it.
+import ./answers { Answers }
+import ./grammar { Party }
+import ./template { Template }
+
+pub const text = """
+  ? client parties Who is the client?
+  ? secret yes/no Keep secrets?
+  ? years number For how many years?
+  ? fee dollars What is the fee?
+  ? court yes/no Allow an injunction?
+
+  = Agreement
+  \{client} \{client: hires|hire} us, at the fee in clause \{#fee}.
+
+  # Secrets \{#secrets} [if secret]
+  We keep \{client their} secrets for \{years in words} \{years: year|years}.
+
+  # Fee \{#fee}
+  The fee is \{fee in words} [if secret: despite clause \{#secrets}].
+
+  ## Injunction [if court]
+  A court may enforce clause \{#secrets}.
+  """
+
+pub fn parsed() -> Template {
+  template.parse(text) catch e { panic("{e.message}") }
+}
+
+// Takes pairs such as "secret=yes fee=5". The clients have no pronouns.
+pub fn answered(clients: [Str], pairs: Str) -> Answers {
+  var given = Answers {}
+  given.parties["client"] = clients.map(name => Party { name })
+  for pair in pairs.words() { given.typed[pair.cut('=').0] = pair.cut('=').1 else "" }
+  given
+}
