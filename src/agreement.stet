@@ -1,0 +1,105 @@
+// The finished agreement. `finish` is the only source of its text.
+import ./answers { Answers }
+import ./draft { Draft, Paragraph, Span, chosen_depth, is_chosen, is_decided }
+import ./markup { Piece }
+import ./template { Template }
+
+// Nothing is left undecided, every blank in the chosen text can be filled, and every reference in
+// it is to a chosen clause.
+spec fn is_ready(source: Template, given: Answers) -> Bool {
+  every block in source.blocks {
+    is_decided(block.conditions, given)
+      and if is_chosen(block.conditions, given) {
+        every piece in block.pieces { is_piece_ready(piece, source, given) }
+      }
+  }
+}
+
+spec fn is_piece_ready(piece: Piece, source: Template, given: Answers) -> Bool {
+  is_decided(piece.conditions, given)
+    and if is_chosen(piece.conditions, given) {
+      match piece.content {
+        :blank(blank) => blank.fill(given) is not none
+        :reference(target) =>
+          target < source.blocks.size and chosen_depth(source.blocks[target], given) > 0
+        else => true
+      }
+    }
+}
+
+// Returns none if the agreement isn't ready.
+pub fn finish(source: Template, given: Answers) -> Text? {
+  claim (result is not none) == is_ready(source, given)
+
+  paragraphs = Draft(source, given).paragraphs
+  if not paragraphs.all(paragraph => is_complete(paragraph)) { return none }
+  lines = paragraphs
+    .filter(paragraph => paragraph.presence is :kept)
+    .map(paragraph => line_for(paragraph))
+  lines.filter(line => not line.is_empty()).join("\n\n") + "\n"
+}
+
+fn is_complete(paragraph: Paragraph) -> Bool {
+  match paragraph.presence {
+    :kept => paragraph.spans.all(span => is_filled(span))
+    :dropped(_) => true
+    :undecided(_) => false
+  }
+}
+
+fn is_filled(span: Span) -> Bool {
+  match span.presence {
+    :kept => span.text is not none
+    :dropped(_) => true
+    :undecided(_) => false
+  }
+}
+
+fn line_for(paragraph: Paragraph) -> Text {
+  spans = tidy(paragraph.spans.filter(span => span.presence is :kept))
+  words = spans.map(span => span.text else panic("a complete paragraph has no gaps")).join("")
+  (number_prefix(paragraph) + words).trim_end()
+}
+
+// Returns "3. " for a clause, "3.1 " for a subclause, and nothing for other paragraphs.
+pub fn number_prefix(paragraph: Paragraph) -> Text {
+  label = paragraph.label
+  if label.is_empty() { "" } else if label.has('.') { "{label} " } else { "{label}. " }
+}
+
+spec fn says_something(span: Span) -> Bool {
+  span.piece.content is not :space | :period and span.text != ""
+}
+
+// Removes the spaces that a dropped phrase leaves behind, and the second period in "Acme Inc..".
+pub fn tidy(spans: [Span]) -> List<Span> {
+  claim result.filter(span => says_something(span)) == spans.filter(span => says_something(span))
+
+  var tidied = List<Span>()
+  for span in spans {
+    if span.text == "" { continue }
+    if span.piece.content is :space or is_closing(span) { drop_last_space(edit tidied) }
+    is_redundant = match span.piece.content {
+      :space => tidied.is_empty()
+      :period => tidied.last()?.text is some(before) and before.ends_with(".")
+      else => false
+    }
+
+    if not is_redundant { tidied.push(span) }
+  }
+
+  drop_last_space(edit tidied)
+  tidied
+}
+
+fn is_closing(span: Span) -> Bool {
+  span.piece.content is :period
+    or span.piece.content is :words(words) and words.get(0) is some(',' | ';' | ':' | ')')
+}
+
+fn drop_last_space(edit spans: List<Span>) {
+  claim spans.filter(span => says_something(span))
+    == (old spans).filter(span => says_something(span))
+
+  if spans.last()?.piece.content is some(:space) { _ = spans.pop() }
+}

@@ -1,0 +1,126 @@
+import ./samples
+
+fn finished(clients: [Str], pairs: Str) -> Text? {
+  finish(samples.parsed(), samples.answered(clients, pairs))
+}
+
+test "every clause is chosen, for two clients" {
+  expect finished(["Ann", "Bo"], "secret=yes years=1 fee=20 court=yes") == """
+    Agreement
+
+    Ann and Bo hire us, at the fee in clause 2.
+
+    1. Secrets
+
+    We keep their secrets for one (1) year.
+
+    2. Fee
+
+    The fee is twenty dollars ($20.00) despite clause 1.
+
+    2.1 Injunction
+
+    A court may enforce clause 1.
+
+    """
+}
+
+test "a dropped clause needs no answers, and leaves no trace" {
+  expect finished(["Ann"], "secret=no years=junk fee=20 court=no") == """
+    Agreement
+
+    Ann hires us, at the fee in clause 1.
+
+    1. Fee
+
+    The fee is twenty dollars ($20.00).
+
+    """
+}
+
+test "a blank, an undecided clause or a reference to a dropped one stops the agreement" {
+  expect finished([], "secret=no fee=20 court=no") is none
+  expect finished(["Ann"], "secret=no court=no") is none
+  expect finished(["Ann"], "secret=no fee=twenty court=no") is none
+  expect finished(["Ann"], "secret=no fee=20") is none
+  expect finished(["Ann"], "secret=no fee=20 court=yes") is none
+  expect finished(["Ann"], "secret=yes years=1 fee=20 court=no") is none  // Ann has no pronoun.
+}
+
+test "spaces and periods are right with or without a phrase" {
+  (text, expected) = each(
+    ("a [if off: b] c", "a c"),
+    ("a [if on: b] c", "a b c"),
+    ("[if off: A.] B [if off: c].", "B."),
+    ("a [if off: b][if on: c] d", "a c d"),
+    ("a [if on: , b] (c [if off: d])", "a, b (c)"),
+    (`a {client: |jointly} b{client: |s}`, "a b"),
+    (`For {client}. {client}, a`, "For Inc. Inc., a"),
+    ("a\n\n[if off: b]\n\nc", "a\n\nc"),
+  )
+  source = template.parse("? on yes/no On?\n? off yes/no Off?\n? client parties Who?\n{text}")
+  expect finish(source, samples.answered(["Inc."], "on=yes off=no")) == "{expected}\n"
+}
+
+// A clause of a generated template. It refers to another, in a phrase that may be optional.
+data Clause { step: u8, switch: Switch?, target: u8, phrase: Switch? }
+type Switch = a | b | c
+
+fn template_text(clauses: [Clause], depths: [Int]) -> Text {
+  var text = "? a yes/no A?\n? b yes/no B?\n? c yes/no C?\n= Title\n"
+  for at, clause in clauses {
+    text += "{"#".repeat(depths[at])} C{at} \{#c{at}}"
+    if clause.switch is some(switch) { text += " [if {switch.name}]" }
+    reference = "C{Int(clause.target) % clauses.size} is \{#c{Int(clause.target) % clauses.size}}"
+    text += if clause.phrase is some(switch) {
+      "\n[if {switch.name}: {reference}]\n"
+    } else {
+      "\n{reference}\n"
+    }
+  }
+
+  text
+}
+
+// The model works on the generated clauses, and numbers each one by counting those before it.
+fn model(clauses: [Clause], depths: [Int], on: [Switch]) -> Text? {
+  var parents = List<Int?>(), labels = List<Text?>()
+  for at, clause in clauses {
+    parent = depths[..at].find_last_where(depth => depth < depths[at])
+    prefix: Text? = if parent is some(up) { labels[up].map(label => "{label}.") } else { "" }
+    var position = 1
+    for before in 0..at {
+      if parents[before] == parent and labels[before] is not none { position += 1 }
+    }
+
+    parents.push(parent)
+    labels.push(
+      if is_on(clause.switch, on) { prefix.map(start => "{start}{position}") } else { none }
+    )
+  }
+
+  var text = "Title\n"
+  for at, clause in clauses {
+    label = labels[at] else continue
+    text += "\n{label}{if depths[at] == 1 { "." } else { "" }} C{at}\n"
+    target = Int(clause.target) % clauses.size
+    if is_on(clause.phrase, on) { text += "\nC{target} is {try labels[target]}\n" }
+  }
+
+  text
+}
+
+fn is_on(switch: Switch?, on: [Switch]) -> Bool { on.has(switch else return true) }
+
+test "numbers and references match a plain model" (clauses: List<Clause>, on: List<Switch>) {
+  var depths = List<Int>()
+  for clause in clauses {
+    depths.push(1 + Int(clause.step) % ((depths.last() else 0) + 1))
+  }
+
+  pairs = Switch.all.map(switch => "{switch.name}={if on.has(switch) { "yes" } else { "no" }}")
+  expect finish(
+    template.parse(template_text(clauses, depths)),
+    samples.answered([], pairs.join(" ")),
+  ) == model(clauses, depths, on)
+}
