@@ -100,6 +100,11 @@ fn plain_form(kind: Kind, modifier: Str) -> Form? {
   }
 }
 
+pub fn Question.is_answered(self, given: Answers) -> Bool {
+  form = plain_form(@kind, "") else panic("every kind has a plain form")
+  Blank { question: @name, form }.fill(given) is not none
+}
+
 fn inflected_form(kind: Kind, modifier: Str, words: Inflection) -> Form? {
   match (kind, modifier) {
     (:number, "") => :agrees_with_number(words)

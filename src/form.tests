@@ -1,0 +1,91 @@
+import ./agreement
+import ./grammar { Party }
+import ./samples
+
+fn form_for(given: Answers) -> List<Field> {
+  source = samples.parsed()
+  fields(source, given, Draft(source, given))
+}
+
+// Lists each field's question, and marks those that aren't answered.
+fn summary(clients: [Str], pairs: Str) -> Text {
+  form_for(samples.answered(clients, pairs))
+    .map(field => {
+      mark = match field.status {
+        :answered => ""
+        :optional => "+"
+        :missing => "?"
+        :invalid => "!"
+        :conflict(_) => "*"
+      }
+
+      "{if field.part is :pronoun { "pronoun" } else { field.question.name }}{mark}"
+    })
+    .join(" ")
+}
+
+test "a clause's blanks are only asked for once it's chosen" {
+  expect summary([], "") == "client? secret? fee? court?"
+  expect summary([], "secret=no") == "client? secret fee? court?"
+  expect summary([], "secret=yes fee=x") == "client? secret years? fee! court?"
+}
+
+test "a pronoun is only asked of a sole party, and only if it's used" {
+  expect summary(["Ann"], "secret=no") == "client client+ secret fee? court?"
+  expect summary(["Ann"], "secret=yes") == "client client+ secret pronoun? years? fee? court?"
+  expect summary(["Ann", "Bo"], "secret=yes") == "client client client+ secret years? fee? court?"
+}
+
+test "the answer that drops a clause is marked while another clause refers to it" {
+  form = form_for(samples.answered(["Ann"], "secret=no court=yes"))
+  expect form[2].status == :conflict(Conflict { question: "secret", source: 7, target: 2 })
+}
+
+test "a field affects the paragraphs that use it" {
+  given = samples.answered(["Ann"], "secret=yes")
+  affected = form_for(given).map(field => field.affected_blocks(samples.parsed(), given))
+  expect affected == [[1, 3], [1, 3], [2, 3, 5], [3], [3], [5], [6, 7]]
+}
+
+// Every combination of a missing, a wrong and each right answer.
+fn each_case(check: fn(Answers)) {
+  clients: [List<Party>] = [
+    [],
+    [Party { name: "Ann" }],
+    [Party { name: "" }, Party { name: "Ann", pronoun: :she }],
+    [Party { name: "Ann" }, Party { name: "?" }],
+    [Party { name: "Ann" }, Party { name: "Bo" }],
+  ]
+
+  for parties in clients {
+    for secret in ["", "x", "yes", "no"] {
+      for court in ["", "yes", "no"] {
+        for rest in ["", "fee=1", "years=2", "fee=1 years=2", "fee=x years=2", "fee=1 years=x"] {
+          var given = samples.answered([], "secret={secret} court={court} {rest}")
+          given.parties["client"] = parties
+          check(given)
+        }
+      }
+    }
+  }
+}
+
+test "the agreement can be finished exactly when every field is settled" {
+  each_case(given => {
+    is_settled = form_for(given).all(field => field.is_settled())
+    expect (agreement.finish(samples.parsed(), given) is not none) == is_settled
+  })
+}
+
+test "a finished agreement needs every answer that was asked for, and no other" {
+  each_case(given => {
+    text = agreement.finish(samples.parsed(), given) else return
+    asked = form_for(given).map(field => field.question.name)
+    for name, _ in given.typed {
+      var without = given
+      without.typed[name] = ""
+      expect agreement.finish(samples.parsed(), without)
+        == if asked.has(name) { none } else { text }
+    }
+  })
+}
