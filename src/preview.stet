@@ -1,0 +1,98 @@
+// Styles the draft's paragraphs for the screen, marking what's missing and what a field changes.
+import extra/tui { Run, Style }
+import ./agreement
+import ./blanks { Blank }
+import ./draft { Presence, Span }
+import ./form { Field }
+import ./interview { Interview }
+
+// Returns the blocks to show beside a field, each under its heading. If the field's answer breaks a
+// reference, that comes first.
+pub fn blocks_beside(state: Interview, field: Field) -> List<Size> {
+  var wanted = field.affected_blocks(state.source, state.given), shown = Set<Size>()
+  if field.status is :conflict(conflict) { wanted.insert(0, conflict.source) }
+  for at in wanted {
+    if heading_of(state, at) is some(heading) { shown.add(heading) }
+    shown.add(at)
+  }
+
+  shown.keys()
+}
+
+// Returns the blocks that are, or may yet be, in the agreement.
+pub fn all_blocks(state: Interview) -> List<Size> {
+  var shown = List<Size>()
+  for at, paragraph in state.drafted.paragraphs {
+    if paragraph.presence is not :dropped(_) { shown.push(at) }
+  }
+
+  shown
+}
+
+fn heading_of(state: Interview, at: Size) -> Size? {
+  state.source.blocks[..at + 1].find_last_where(block => block.role is not :paragraph)
+}
+
+// Returns "Clause 3" for any block in that clause.
+pub fn place_of(state: Interview, at: Size) -> Text {
+  label = heading_of(state, at).map(heading => state.drafted.paragraphs[heading].label) else ""
+  if label.is_empty() { "The text" } else { "Clause {label}" }
+}
+
+// A phrase that's dropped is only shown, struck out, beside the field that dropped it.
+pub fn runs(state: Interview, at: Size, field: Field?) -> List<Run> {
+  paragraph = state.drafted.paragraphs[at]
+  is_heading = state.source.blocks[at].role is not :paragraph
+  base = faded(Style { bold: is_heading }, paragraph.presence)
+  shown = paragraph.spans.filter(span => {
+    span.presence is not :dropped(question) or field?.question.name == question
+  })
+
+  var styled: List<Run> = [Run { text: agreement.number_prefix(paragraph), style: base }]
+  for span in agreement.tidy(shown) {
+    var style = faded(base, span.presence)
+    if field is some(current) and is_changed_by(span, current, state) {
+      style = Style { ..style, color: :cyan, underline: not style.strike }
+    }
+
+    if span.text is none {
+      style.color = if span.piece.content is :reference(_) { :red } else { :yellow }
+    }
+
+    styled.push(Run { text: span.text else placeholder(span), style })
+  }
+
+  if is_heading and paragraph.presence is not :kept {
+    note = if paragraph.presence is :dropped(_) { " (left out)" } else { " (undecided)" }
+    styled.push(Run { text: note, style: Style { italic: true } })
+  }
+
+  styled
+}
+
+fn faded(style: Style, presence: Presence) -> Style {
+  match presence {
+    :kept => style
+    :undecided(_) => Style { ..style, dim: true }
+    :dropped(_) => Style { ..style, dim: true, strike: true }
+  }
+}
+
+fn is_changed_by(span: Span, field: Field, state: Interview) -> Bool {
+  (span.piece.content is :blank(blank) and field.affects(blank, state.given))
+    or span.piece.conditions.any(condition => field.affects(condition.subject, state.given))
+}
+
+fn placeholder(span: Span) -> Text {
+  if span.piece.content is :blank(blank) { "[{blank_name(blank)}]" } else { "[?]" }
+}
+
+fn blank_name(blank: Blank) -> Text {
+  match blank.form {
+    :pronoun(case, _) => case.name
+    :agrees_with_number(words) | :agrees_with_names(words) | :agrees_with_pronoun(words) => {
+      if words.singular.is_empty() { words.plural } else { "{words.singular}/{words.plural}" }
+    }
+    else => blank.question
+  }
+}

@@ -1,0 +1,45 @@
+import ./samples
+
+// Writes what's underlined as <this>, and what's struck out as ~this~.
+fn beside(clients: [Str], pairs: Str, position: Size) -> List<Text> {
+  state = Interview(samples.parsed(), samples.answered(clients, pairs))
+  field = state.fields[position]
+  blocks_beside(state, field).map(at => {
+    marked = runs(state, at, field).filter(run => run.text != "").map(run => {
+      if run.style.strike {
+        "~{run.text}~"
+      } else if run.style.underline {
+        "<{run.text}>"
+      } else {
+        run.text
+      }
+    })
+
+    marked.join("").replace("><", "").replace("~~", "")
+  })
+}
+
+test "the field's blanks are marked, under their clause's heading" {
+  expect beside([], "", 0) == ["Agreement", "<[client]> <[hires/hire]> us, at the fee in clause 1."]
+  expect beside(["Ann", "Bo"], "secret=yes", 1) == [
+    "Agreement",
+    "<Ann and Bo> <hire> us, at the fee in clause 2.",
+    "1. Secrets",
+    "We keep <their> secrets for [years] [year/years].",
+  ]
+}
+
+test "what an answer drops is struck out beside it, and hidden elsewhere" {
+  expect beside(["Ann"], "secret=no fee=1", 2) == [
+    "~Secrets~ (left out)",
+    "~We keep [their] secrets for [years] [year/years].~",
+    "1. Fee",
+    "The fee is one dollar ($1.00) ~despite clause [?]~.",
+  ]
+  expect beside(["Ann"], "secret=no fee=1", 3) == ["1. Fee", "The fee is <one dollar ($1.00)>."]
+}
+
+test "a broken reference is shown first" {
+  expect beside(["Ann"], "secret=no court=yes", 2)[..3]
+    == ["1.1 Injunction", "A court may enforce clause [?].", "~Secrets~ (left out)"]
+}
