@@ -2,10 +2,13 @@
 //
 // It's kept just as it was typed, and is only interpreted when a blank is filled. So a half-typed
 // answer isn't lost, and an old one is checked again if the template has changed.
+import json { Json }
 import unicode
 import ./grammar { Party }
 
 pub data Answers { typed: Map<Text, Text> = Map(), parties: Map<Text, List<Party>> = Map() }
+
+pub Answers is Json { is_saved = true }
 
 pub fn Answers.typed_for(self, question: Str) -> Text { @typed.get(question) else "" }
 

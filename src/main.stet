@@ -1,13 +1,13 @@
-// drafter TEMPLATE
+// drafter TEMPLATE ANSWERS
 //
-// Asks what the template needs, and shows the agreement as it takes shape.
+// Asks what the template needs, and keeps the answers for a later revision.
 import cli
 import io
 import screen_io { ScreenIo }
 import system
 import terminal
 import extra/term_ui as ui
-import ./answers { Answers }
+import ./answer_file { AnswerFile }
 import ./interview { Interview }
 import ./template { Template }
 import ./view { App }
@@ -15,20 +15,36 @@ import ./view { App }
 // Drafts an agreement from a template, by asking only what the chosen clauses need.
 data Options {
   template: cli.File,  // the agreement's text, with its questions and marks
+  answers: cli.File,   // where the answers are kept; if it exists, they're revised
 }
 
-Options is cli.Cli { template as "TEMPLATE" }
+Options is cli.Cli { template as "TEMPLATE", answers as "ANSWERS" }
 
 type Failure { message: LogLine }
+type State { app: App, file: AnswerFile }
+
+const save_interval = 500ms
 
 // How long the program has to finish after a signal such as SIGTERM.
 const time_to_stop = 5s
 
+// The interview goes on after a failure, and the save is tried again.
+fn autosave(path: Path, edit state: State) {
+  if state.file.holds(state.app.interview.given) {
+    state.app.warning = none
+  } else if ui.every("save", save_interval) {
+    state.file.save(path, state.app.interview.given) catch e {
+      state.app.warning = "Answers not saved: {e}"
+    }
+  }
+}
+
 // Takes over the terminal, runs the view until it ends, and then puts the terminal back.
-fn run_on_screen(edit app: App) -> ui.Ending {
+fn run_on_screen(answers: Path, edit state: State) -> ui.Ending {
   (ending, received) = terminal.full_screen(time_to_stop, screen => with ScreenIo = screen.io() {
-    ui.run(edit app, (edit draft, edit provider) => with ui.View = edit provider {
-      view.show(edit draft)
+    ui.run(edit state, (edit draft, edit provider) => with ui.View = edit provider {
+      autosave(answers, edit draft)  // This comes first, so that the screen shows how it went.
+      view.show(edit draft.app)
     })
   })
 
@@ -45,8 +61,24 @@ fn read_template(path: Path) -> Template {
 }
 
 fn run(options: Options) -> ui.Ending {
-  var app = App { interview: Interview(read_template(options.template.path()), Answers {}) }
-  run_on_screen(edit app) catch e { fail Failure { message: "can't use the terminal: {e}" } }
+  source = read_template(options.template.path())
+  answers = options.answers.path()
+  file = AnswerFile.load(answers) catch e {
+    fail Failure { message: "can't read the answers: {e}" }
+  }
+
+  var state = State { app: App { interview: Interview(source, file.saved) }, file }
+  ending = run_on_screen(answers, edit state) catch e {
+    fail Failure { message: "can't use the terminal: {e}" }
+  }
+
+  given = state.app.interview.given
+  state.file.save(answers, given) catch e {
+    Console.print(answer_file.encode(given))
+    fail Failure { message: "can't save the answers, so they're printed above: {e}" }
+  }
+
+  ending
 }
 
 fn main() -> u8 {

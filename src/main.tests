@@ -1,11 +1,14 @@
 // These tests run the real main on a simulated machine.
+import json
 import extra/tui
 import server/scenarios {
-  CommandResult, HostProcess, becomes_true, run_command, start_command, write_file,
+  CommandResult, HostProcess, becomes_true, read_file, main_host, run_command, start_command,
+  write_file,
 }
+import ./answers { Answers }
 import ./samples
 
-const arguments = "terms.txt"
+const arguments = "terms.txt ann.json"
 const quit = "\x11"
 
 fn with_office(scene: fn()) {
@@ -56,5 +59,71 @@ test "it says so if there's no terminal" with scenarios {
   with_office(() => {
     result = run_command(arguments)
     expect result.exit_code == 1 and result.stderr.contains("can't use the terminal")
+  })
+}
+
+fn saved_client() -> Text? {
+  given = json.try_decode<Answers>(try read_file("ann.json")) else panic("the answers are damaged")
+  given.rows_for("client").first()?.name
+}
+
+test "however the program ends, the next run has the answers" with scenarios {
+  with_office(() => {
+    first = start()
+    press(first, "Ann\r\rn\r1,2", "1,2")
+    match each("quit", "interrupt", "hang up", "kill") {
+      "quit" => first.type_text(quit)
+      "interrupt" => first.type_text("\x03")
+      "hang up" => first.signal(:hup)
+      else => {
+        scenarios.wait(1s)
+        first.signal(:kill)
+      }
+    }
+
+    expect first.wait_for_exit(10s) is not none
+    press(start(), "00", "one thousand two hundred")
+  })
+}
+
+test "answers that this template doesn't ask for are kept" with scenarios {
+  with_office(() => {
+    write_file("ann.json", `{"typed":{"older":"kept"}}`)
+    expect finish_with(start(), "Ann{quit}") == 0
+    expect saved_client() == "Ann" and (read_file("ann.json") else "").contains("kept")
+  })
+}
+
+test "a file that doesn't hold answers is left alone" with scenarios {
+  with_office(() => {
+    contents = each("Dear Ann,", `{"name":"another program's"}`)
+    write_file("ann.json", contents)
+    result = run_command(arguments)
+    expect result.exit_code == 1 and result.stderr.contains("can't read the answers")
+    expect read_file("ann.json") == contents
+  })
+}
+
+test "of two people revising at once, the second is told and overwrites nothing" with scenarios {
+  with_office(() => {
+    (first, second) = (start(), start())
+    first.type_text("Ann")
+    second.type_text("Bo")
+    scenarios.wait(2s)
+    (winner, loser) = if saved_client() == "Ann" { ("Ann", second) } else { ("Bo", first) }
+    press(loser, "", "changed by someone else")
+    expect finish_with(loser, quit) == 1 and loser.terminal_output().contains(`"parties"`)
+    expect saved_client() == winner
+  })
+}
+
+test "a full disk is shown, and the answers are saved once there's room" with scenarios {
+  with_office(() => {
+    app = start()
+    main_host().edit_disk(disk => disk.free_bytes = 0)
+    press(app, "Ann", "Answers not saved")
+    main_host().edit_disk(disk => disk.free_bytes = 1 << 30)
+    press(app, "", "need attention")
+    expect saved_client() == "Ann"
   })
 }

@@ -5,7 +5,7 @@ import ./form { Field }
 import ./interview { Interview }
 import ./preview
 
-pub data App { interview: Interview, is_reading: Bool = false }
+pub data App { interview: Interview, is_reading: Bool = false, warning: Text? = none }
 
 const dim = Style { dim: true }
 const alarm = Style { color: :red }
@@ -32,6 +32,7 @@ const form_keys = "↑↓ move  ^N next gap  PgDn/PgUp scroll  ^P read all  ^Q q
 const reading_keys = "↑↓ PgDn/PgUp scroll  Esc back to the form  ^Q quit"
 
 fn status_line(app: App) {
+  if app.warning is some(warning) { return ui.text(warning, style: alarm) }
   open = app.interview.open_count()
   if open == 0 {
     ui.label("The agreement is complete.", style: Style { color: :green })

@@ -27,7 +27,8 @@ fn main() {
   }
 
   io.save("terms.txt", "? client parties Who?\n\{client} \{client: agrees|agree}.")
-  :started(child) = exec.start("{program} terms.txt", options) else panic("it didn't start")
+  :started(child) =
+    exec.start("{program} terms.txt ann.json", options) else panic("it didn't start")
   terminal = Exec.stream(child, :input) else panic("it has no terminal")
   var screen = tui.Pane.new(80, 24, 0)
   wait_for(terminal, edit screen, "Who?")

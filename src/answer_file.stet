@@ -1,0 +1,45 @@
+// Keeps the answers in a JSON file, without overwriting anyone else's changes to it.
+import io
+import json
+import ./answers { Answers }
+
+pub type AnswerFile {
+  pub readonly saved: Answers,
+  // What the file held when it was last read, or none if it was missing.
+  seen: List<u8>?,
+  // A save that fails may still have taken effect, and then it mustn't pass for someone else's.
+  in_doubt: List<u8>? = none,
+}
+
+type ChangedElsewhere {}
+
+ChangedElsewhere is Shown {
+  fn text(self) -> LogLine { "the file was changed by someone else since it was opened" }
+}
+
+// A missing file is a new agreement.
+pub fn AnswerFile.load(path: Path) -> AnswerFile {
+  contents = io.read(path) catch io.Error { reason: :missing, .. } {
+    return AnswerFile { saved: Answers {}, seen: none }
+  }
+
+  AnswerFile { saved: json.decode_saved<Answers>(contents), seen: contents }
+}
+
+pub fn AnswerFile.holds(self, given: Answers) -> Bool { @in_doubt is none and @saved == given }
+
+pub fn AnswerFile.save(edit self, path: Path, given: Answers) {
+  if @holds(given) { return }
+  contents = encode(given).into_bytes()
+  io.update(path, wait: 2s, found => {
+    is_ours = found == @seen or (found is not none and found == @in_doubt)
+    if not is_ours { fail ChangedElsewhere {} }
+    @seen = found
+    @in_doubt = contents
+    contents
+  })
+
+  self = AnswerFile { saved: given, seen: contents }
+}
+
+pub fn encode(given: Answers) -> Text { json.pretty(json.encode(given)) + "\n" }
