@@ -1,27 +1,42 @@
-// drafter TEMPLATE ANSWERS
+// drafter TEMPLATE ANSWERS AGREEMENT
 //
-// Asks what the template needs, and keeps the answers for a later revision.
+// Asks what the template needs, writes the agreement, and keeps the answers for a later revision.
 import cli
 import io
 import screen_io { ScreenIo }
 import system
 import terminal
 import extra/term_ui as ui
+import ./agreement
 import ./answer_file { AnswerFile }
+import ./answers { Answers }
 import ./interview { Interview }
 import ./template { Template }
 import ./view { App }
 
-// Drafts an agreement from a template, by asking only what the chosen clauses need.
-data Options {
-  template: cli.File,  // the agreement's text, with its questions and marks
-  answers: cli.File,   // where the answers are kept; if it exists, they're revised
+// Apart from the answers, all that's ever written is a finished agreement.
+claim before io.save(_, contents) {
+  any agreement.finish(_, _) returned finished { finished is some(text) and contents == text.bytes }
 }
 
-Options is cli.Cli { template as "TEMPLATE", answers as "ANSWERS" }
+claim never uses files except [files.read, io.save, AnswerFile.save]
+
+// Drafts an agreement from a template, by asking only what the chosen clauses need.
+data Options {
+  template: cli.File,   // the agreement's text, with its questions and marks
+  answers: cli.File,    // where the answers are kept; if it exists, they're revised
+  agreement: cli.File,  // where the finished agreement is written
+}
+
+Options is cli.Cli {
+  template as "TEMPLATE", answers as "ANSWERS", agreement as "AGREEMENT"
+}
 
 type Failure { message: LogLine }
-type State { app: App, file: AnswerFile }
+type State { app: App, file: AnswerFile, written: Written? = none }
+
+// The agreement that this run last wrote, and the answers that it came from.
+type Written { text: Text, given: Answers }
 
 const save_interval = 500ms
 
@@ -39,12 +54,61 @@ fn autosave(path: Path, edit state: State) {
   }
 }
 
+type OutputIsInput {}
+
+OutputIsInput is Shown {
+  fn text(self) -> LogLine { "the agreement needs a file of its own" }
+}
+
+fn check_output(options: Options) {
+  output = options.agreement.path()
+  if io.is_same_file(output, options.template.path())
+      or io.is_same_file(output, options.answers.path()) {
+    fail OutputIsInput {}
+  }
+}
+
+fn write_agreement(options: Options, edit state: State, may_replace: Bool) {
+  given = state.app.interview.given
+  text = agreement.finish(state.app.interview.source, given) else return state.app.show_gap()
+
+  // The answers go first, so that every agreement can be revised. That may create their file.
+  state.file.save(options.answers.path(), given)
+  check_output(options)
+
+  path = options.agreement.path()
+  if not may_replace and holds_other_text(path, [text, state.written?.text else text]) {
+    state.app.writing = :confirming(options.agreement.text())
+    return
+  }
+
+  io.save(path, text)
+  state.written = Written { text, given }
+  state.app.report("Written to {options.agreement.text()}.", is_failure: false)
+}
+
+fn holds_other_text(path: Path, ours: [Text]) -> Bool {
+  found = io.read(path) catch io.Error { reason: :missing, .. } { return false }
+  not ours.any(text => text.bytes == found)
+}
+
+// The files come first, so that the screen shows how they fared.
+fn update(options: Options, edit state: State) {
+  if state.app.writing is :requested(may_replace) {
+    write_agreement(options, edit state, may_replace) catch e {
+      state.app.report("Not written: {e}", is_failure: true)
+    }
+  }
+
+  autosave(options.answers.path(), edit state)
+  view.show(edit state.app)
+}
+
 // Takes over the terminal, runs the view until it ends, and then puts the terminal back.
-fn run_on_screen(answers: Path, edit state: State) -> ui.Ending {
+fn run_on_screen(options: Options, edit state: State) -> ui.Ending {
   (ending, received) = terminal.full_screen(time_to_stop, screen => with ScreenIo = screen.io() {
     ui.run(edit state, (edit draft, edit provider) => with ui.View = edit provider {
-      autosave(answers, edit draft)  // This comes first, so that the screen shows how it went.
-      view.show(edit draft.app)
+      update(options, edit draft)
     })
   })
 
@@ -62,20 +126,24 @@ fn read_template(path: Path) -> Template {
 
 fn run(options: Options) -> ui.Ending {
   source = read_template(options.template.path())
-  answers = options.answers.path()
-  file = AnswerFile.load(answers) catch e {
+  check_output(options) catch e { fail Failure { message: "{e}" } }
+  file = AnswerFile.load(options.answers.path()) catch e {
     fail Failure { message: "can't read the answers: {e}" }
   }
 
   var state = State { app: App { interview: Interview(source, file.saved) }, file }
-  ending = run_on_screen(answers, edit state) catch e {
+  ending = run_on_screen(options, edit state) catch e {
     fail Failure { message: "can't use the terminal: {e}" }
   }
 
   given = state.app.interview.given
-  state.file.save(answers, given) catch e {
+  state.file.save(options.answers.path(), given) catch e {
     Console.print(answer_file.encode(given))
     fail Failure { message: "can't save the answers, so they're printed above: {e}" }
+  }
+
+  if given != (state.written?.given else file.saved) {
+    Log.line("drafter: the answers are saved, but the agreement hasn't been written with them")
   }
 
   ending

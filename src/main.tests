@@ -8,7 +8,8 @@ import server/scenarios {
 import ./answers { Answers }
 import ./samples
 
-const arguments = "terms.txt ann.json"
+const arguments = "terms.txt ann.json ann.txt"
+const write = "\x13"
 const quit = "\x11"
 
 fn with_office(scene: fn()) {
@@ -124,6 +125,63 @@ test "a full disk is shown, and the answers are saved once there's room" with sc
     press(app, "Ann", "Answers not saved")
     main_host().edit_disk(disk => disk.free_bytes = 1 << 30)
     press(app, "", "need attention")
+    expect saved_client() == "Ann"
+  })
+}
+
+const all_answers = "Ann\r\rn\r20\rn"
+
+fn agreement_text() -> Text { read_file("ann.txt") else "" }
+
+test "the agreement is written, and a later revision replaces it after asking" with scenarios {
+  with_office(() => {
+    // Typing ahead doesn't lose the write.
+    expect finish_with(start(), "{all_answers}{write}{quit}") == 0
+    expect agreement_text()
+      == "Agreement\n\nAnn hires us, at the fee in clause 1.\n\n1. Fee\n\nThe fee is twenty dollars ($20.00).\n"
+
+    app = start()
+    press(app, "\rBo{write}", "Replace the agreement?")
+    press(app, "\rn", "The agreement is complete.")
+    expect agreement_text().contains("Ann hires")
+    press(app, "{write}y", "Written to ann.txt.")
+    expect agreement_text().contains("Ann and Bo hire us")
+
+    // It needn't ask about its own text.
+    press(app, "b", "The agreement is complete.")
+    press(app, write, "Written to ann.txt.")
+    expect agreement_text().contains("Ann and Bob hire us")
+    expect finish_with(app, quit) == 0
+  })
+}
+
+test "nothing is written while a blank is empty or a reference is broken" with scenarios {
+  with_office(() => {
+    app = start()
+    (keys, field) =
+      each(("Ann\r\rn\r\rn", "An amount"), ("Ann\r\rn\r20\ry", "›! (\u{a0})\u{a0}yes"))
+    press(app, "{keys}{write}", "Not written: 1 field needs attention.")
+    expect screen(app).contains(field) and read_file("ann.txt") is none
+  })
+}
+
+test "it says so if the agreement is behind the answers" with scenarios {
+  with_office(() => {
+    app = start()
+    is_behind = each(false, true)
+    expect finish_with(app, "{all_answers}{write}{if is_behind { "y" } else { "" }}{quit}") == 0
+    expect app.terminal_output().contains("hasn't been written") == is_behind
+  })
+}
+
+test "the agreement never overwrites the template or the answers" with scenarios {
+  with_office(() => {
+    expect run_command("terms.txt ann.json ./terms.txt")
+      == CommandResult { exit_code: 1, stderr: "drafter: the agreement needs a file of its own\n" }
+
+    app = start_command("terms.txt ann.json ./ann.json", has_terminal: true)
+    press(app, "", "Questions")
+    press(app, "{all_answers}{write}", "Not written: the agreement needs a file of its own")
     expect saved_client() == "Ann"
   })
 }

@@ -1,23 +1,54 @@
 // What the screen shows, and what each key does.
 import extra/term_ui as ui
 import extra/tui { Run, Style }
+import ./answers { Answers }
 import ./form { Field }
 import ./interview { Interview }
 import ./preview
 
-pub data App { interview: Interview, is_reading: Bool = false, warning: Text? = none }
+pub data App {
+  interview: Interview,
+  is_reading: Bool = false,
+  writing: Writing = :idle,
+  // How the last attempt to write went. It's shown until an answer changes.
+  notice: Notice? = none,
+  // Why the answers aren't saved.
+  warning: Text? = none,
+}
+
+// The view only asks for the agreement to be written, and main writes it.
+pub type Writing = idle | requested(may_replace: Bool) | confirming(file: Text)
+pub data Notice { text: Text, is_failure: Bool, given: Answers }
+
+pub fn App.report(edit self, text: Str, is_failure: Bool) {
+  @writing = :idle
+  @notice = Notice { text, is_failure, given: @interview.given }
+}
+
+// Takes the user to a field that's holding the agreement up.
+pub fn App.show_gap(edit self) {
+  @is_reading = false
+  if @interview.current()?.is_settled() == true { @interview.move_to_open() }
+  @report("Not written: {attention(@interview.open_count())}", is_failure: true)
+}
+
+fn attention(count: Size) -> Text { "{count.with_noun("field needs", "fields need")} attention." }
 
 const dim = Style { dim: true }
+const success = Style { color: :green }
 const alarm = Style { color: :red }
 
 pub fn show(edit app: App) {
+  is_confirming = app.writing is :confirming(_)
   if app.is_reading {
     whole_draft(app.interview)
   } else {
     ui.with_size((_, rows) => ui.row(height: :fill, () => {
-      // A page is the rows inside the border, less one that stays in view.
-      questions(edit app.interview, page: max(rows - 3, 1))
+      questions(edit app.interview)
       affected_text(app.interview)
+
+      // A page is the rows inside the border, less one that stays in view.
+      if not is_confirming { form_shortcuts(edit app.interview, page: max(rows - 3, 1)) }
     }))
   }
 
@@ -26,22 +57,37 @@ pub fn show(edit app: App) {
   if ui.is_pressed(:char('p'), mods: :ctrl) { app.is_reading = not app.is_reading }
   if app.is_reading and ui.is_pressed(:escape) { app.is_reading = false }
   if ui.is_pressed(:char('q'), mods: :ctrl) { ui.quit() }
+  if ui.is_pressed(:char('s'), mods: :ctrl) { app.writing = :requested(may_replace: false) }
+  if app.writing is :confirming(file) { replace_dialog(edit app, file) }
 }
 
-const form_keys = "↑↓ move  ^N next gap  PgDn/PgUp scroll  ^P read all  ^Q quit"
-const reading_keys = "↑↓ PgDn/PgUp scroll  Esc back to the form  ^Q quit"
+fn replace_dialog(edit app: App, file: Str) {
+  ui.dialog("replace", "Replace the agreement?", gap: 1, () => {
+    ui.text("{file} already has different text. Any edits that were made there will be lost.")
+    if ui.is_pressed(:char('y'), help: "replace it") { app.writing = :requested(may_replace: true) }
+    if ui.is_pressed(:char('n'), help: "keep it") or ui.is_pressed(:escape) { app.writing = :idle }
+    ui.key_help()
+  })
+}
+
+const form_keys = "↑↓ move  ^N next gap  PgDn/PgUp scroll  ^P read all  ^S write  ^Q quit"
+const reading_keys = "↑↓ PgDn/PgUp scroll  Esc back to the form  ^S write  ^Q quit"
 
 fn status_line(app: App) {
   if app.warning is some(warning) { return ui.text(warning, style: alarm) }
+  if app.notice is some(notice) and notice.given == app.interview.given {
+    return ui.text(notice.text, style: if notice.is_failure { alarm } else { success })
+  }
+
   open = app.interview.open_count()
   if open == 0 {
-    ui.label("The agreement is complete.", style: Style { color: :green })
+    ui.label("The agreement is complete. Press Ctrl-S to write it.", style: success)
   } else {
-    ui.label("{open.with_noun("field needs", "fields need")} attention.")
+    ui.label(attention(open))
   }
 }
 
-fn questions(edit state: Interview, page: Int) {
+fn questions(edit state: Interview) {
   ui.panel("Questions", width: :percent(45), height: :fill, () => {
     if state.fields.is_empty() { return ui.text("This template asks nothing.") }
 
@@ -53,7 +99,6 @@ fn questions(edit state: Interview, page: Int) {
 
     if typed is some(value) { state.answer(value) }
     state.move_to(selected)
-    form_shortcuts(edit state, page)
   })
 }
 
@@ -137,7 +182,7 @@ fn prompt(field: Field, state: Interview) -> Text? {
 
 fn status_mark(field: Field) -> (Text, Style) {
   match field.status {
-    :answered => ("✓", Style { color: :green })
+    :answered => ("✓", success)
     :optional => ("+", dim)
     :missing => ("•", Style { color: :yellow })
     :invalid | :conflict(_) => ("!", alarm)

@@ -28,15 +28,18 @@ fn main() {
 
   io.save("terms.txt", "? client parties Who?\n\{client} \{client: agrees|agree}.")
   :started(child) =
-    exec.start("{program} terms.txt ann.json", options) else panic("it didn't start")
+    exec.start("{program} terms.txt ann.json ann.txt", options) else panic("it didn't start")
   terminal = Exec.stream(child, :input) else panic("it has no terminal")
   var screen = tui.Pane.new(80, 24, 0)
   wait_for(terminal, edit screen, "Who?")
   terminal.add("Ann\rBo".bytes)
   wait_for(terminal, edit screen, "Ann and Bo agree.")
+  terminal.add("\x13".bytes)
+  wait_for(terminal, edit screen, "Written to ann.txt.")
   terminal.add("\x11".bytes)
 
   // Read to the end, since it can't end while the terminal's buffer is full.
   while tasks.limit_waits(10s, () => terminal.next()) is not none {}
   if not exec.wait_for_end(child) is :exited(0) { panic("it didn't end cleanly") }
+  if io.read_text("ann.txt") != "Ann and Bo agree.\n" { panic("it wrote something else") }
 }
