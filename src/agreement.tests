@@ -1,3 +1,4 @@
+import ./grammar { Party }
 import ./samples
 
 fn finished(clients: [Str], pairs: Str) -> Text? {
@@ -123,4 +124,36 @@ test "numbers and references match a plain model" (clauses: List<Clause>, on: Li
     template.parse(template_text(clauses, depths)),
     samples.answered([], pairs.join(" ")),
   ) == model(clauses, depths, on)
+}
+
+const services: [u8] = embed "../examples/services.txt"
+
+// Follows each of its references to a heading, by the words that come before the reference.
+test "the sample template's references lead to the right clauses, whatever is chosen" {
+  source = template.parse(services.utf8() else panic("it's text"))
+  switches = ["takes_deposit", "late_fees", "confidential", "injunction"]
+  chosen = switches.map(name => "{name}={each("yes", "no")}").join(" ")
+  var given = samples.answered(
+    ["Ann", "Bo"][..each(1, 2)],
+    "{chosen} billing={each("fixed", "hourly")} start=2027-03-01 services=design fee=1 rate=2 deposit=3 pay_days=4 secret_years=5 notice_days=6 state=Ohio",
+  )
+  given.parties["provider"] = [Party { name: "Acme" }]
+  given.parties["client"][0].pronoun = :she
+
+  finished = finish(source, given)
+  expect (finished is none) == chosen.contains("confidential=no injunction=yes")
+  text = finished else return
+  expect not [`{`, "[", "  ", " .", " ,", ".."].any(mark => text.contains(mark))
+  for (lead, heading) in [
+    ("services in clause ", "Services"),
+    ("fees in clause ", "Fees"),
+    ("deposit in clause ", "Deposit"),
+    ("paid as clause ", "Invoices"),
+    ("owed under clause ", "Payment"),
+    ("breach of clause ", "Confidentiality"),
+  ] {
+    rest = text.cut_text(lead).1 else continue
+    number = (rest.words().first() else "").trim_suffix(",").trim_suffix(".")
+    expect text.contains("\n{number} {heading}\n") or text.contains("\n{number}. {heading}\n")
+  }
 }
