@@ -49,17 +49,13 @@ pub fn runs(state: Interview, at: Size, field: Field?) -> List<Run> {
   })
 
   var styled: List<Run> = [Run { text: agreement.number_prefix(paragraph), style: base }]
-  for span in agreement.tidy(shown) {
-    var style = faded(base, span.presence)
-    if field is some(current) and is_changed_by(span, current, state) {
-      style = Style { ..style, color: :cyan, underline: not style.strike }
-    }
-
-    if span.text is none {
-      style.color = if span.piece.content is :reference(_) { :red } else { :yellow }
-    }
-
-    styled.push(Run { text: span.text else placeholder(span), style })
+  tidied = agreement.tidy(shown)
+  for phrase in tidied.chunks_by(span => span.piece.conditions) {
+    // Without these, the alternatives in an either-or would read as one sentence.
+    is_set_apart = phrase[0].presence is not :kept
+    if is_set_apart { styled.push(Run { text: "«", style: Style { dim: true } }) }
+    for span in phrase { styled.push(span_run(span, base, field, state)) }
+    if is_set_apart { styled.push(Run { text: "»", style: Style { dim: true } }) }
   }
 
   if is_heading and paragraph.presence is not :kept {
@@ -68,6 +64,19 @@ pub fn runs(state: Interview, at: Size, field: Field?) -> List<Run> {
   }
 
   styled
+}
+
+fn span_run(span: Span, base: Style, field: Field?, state: Interview) -> Run {
+  var style = faded(base, span.presence)
+  if field is some(current) and is_changed_by(span, current, state) {
+    style = Style { ..style, color: :cyan, underline: not style.strike }
+  }
+
+  if span.text is none {
+    style.color = if span.piece.content is :reference(_) { :red } else { :yellow }
+  }
+
+  Run { text: span.text else placeholder(span), style }
 }
 
 fn faded(style: Style, presence: Presence) -> Style {

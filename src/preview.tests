@@ -34,7 +34,7 @@ test "what an answer drops is struck out beside it, and hidden elsewhere" {
     "~Secrets~ (left out)",
     "~We keep [their] secrets for [years] [year/years].~",
     "1. Fee",
-    "The fee is one dollar ($1.00) ~despite clause [?]~.",
+    "The fee is one dollar ($1.00) «~despite clause [?]~».",
   ]
   expect beside(["Ann"], "secret=no fee=1", 3) == ["1. Fee", "The fee is <one dollar ($1.00)>."]
 }

@@ -202,13 +202,14 @@ fn placeholder(field: Field) -> Text {
 fn hint(field: Field) -> Text {
   match field.question.kind {
     _ if not field.options().is_empty() => "Press a first letter, or ← →."
+    :text | :parties if field.status is :invalid => "Use letters or digits, and no ___."
     :parties if field.status is :optional => "Leave it empty if that's all."
     :parties if field.status is :answered => "Erase a name to remove it."
-    :parties => "A name, with no blank in it."
+    :parties => "One full name on each row."
     :number => "A whole number, such as 30."
     :money(currency) => "An amount, such as {currency.symbol}1,200.50."
     :date => "A date, such as March 1, 2027."
-    :text | :choice(_) => "Some words, with no blank in them."
+    :text | :choice(_) => "Type it as it should read."
   }
 }
 
