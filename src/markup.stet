@@ -92,6 +92,12 @@ fn parse_tag(tag: Str, names: Names) -> Content {
     return :words(words)
   }
 
+  // A singular and a plural go into the agreement as they are, so they're checked like other text.
+  if tag.find_in(marks) is not none { fail Mistake { message: "a blank can't hold another mark" } }
+  if tag.cut(':').1 is some(forms) {
+    for form in forms.split('|') { check_prose(form) }
+  }
+
   :blank(questions.parse_blank(tag, names.questions))
 }
 

@@ -1,5 +1,5 @@
 fn known() -> Names {
-  lines = ["fee dollars Fee?", "rush yes/no Rush?", "pay fixed/hourly How?"]
+  lines = ["fee dollars Fee?", "days number Days?", "rush yes/no Rush?", "pay fixed/hourly How?"]
   Names {
     questions: Map.of(
       lines.map(line => questions.parse(line)),
@@ -52,3 +52,8 @@ test "a blank, a reference or an amount that's typed by hand is refused" {
 }
 
 expect parse("one\ntwo \{tip}", known()) fails scan.ParseError { line: 2, .. }
+
+test "a singular or a plural can't hide a blank or a reference" {
+  text = each(`{days: a|[Name]}`, `{days: a|{fee}`, `{days: ___|b}`, `{days: a|clause 4}`)
+  expect parse(text, known()) fails scan.ParseError { .. }
+}
