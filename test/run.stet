@@ -1,6 +1,4 @@
 // Types into the built program, PROGRAM, on a terminal of its own, and checks what it draws.
-//
-// Keep this to starting, a key or two and quitting. Test whole screens with a ui.Session.
 import exec
 import io
 import net
@@ -16,7 +14,8 @@ fn wait_for(terminal: net.Conn, edit screen: tui.Pane, text: Str) {
   }
 }
 
-fn main() {
+// Types each step's keys and waits for its text. Then writes the agreement, quits and returns it.
+fn draft(template: Str, answers: Str, steps: [(Str, Str)]) -> Text {
   program = settings.program("PROGRAM") else panic("PROGRAM isn't set")
   options = exec.Start {
     input: :terminal,
@@ -26,14 +25,19 @@ fn main() {
     input_permit: exec.any_input(),
   }
 
-  io.save("terms.txt", "? client parties Who?\n\{client} \{client: agrees|agree}.")
+  io.save("terms.txt", template)
+  io.save("ann.json", answers)
+  io.remove("ann.txt")
   :started(child) =
     exec.start("{program} terms.txt ann.json ann.txt", options) else panic("it didn't start")
   terminal = Exec.stream(child, :input) else panic("it has no terminal")
   var screen = tui.Pane.new(80, 24, 0)
-  wait_for(terminal, edit screen, "Who?")
-  terminal.add("Ann\rBo".bytes)
-  wait_for(terminal, edit screen, "Ann and Bo agree.")
+  wait_for(terminal, edit screen, "Questions")
+  for (keys, text) in steps {
+    terminal.add(keys.bytes)
+    wait_for(terminal, edit screen, text)
+  }
+
   terminal.add("\x13".bytes)
   wait_for(terminal, edit screen, "Written to ann.txt.")
   terminal.add("\x11".bytes)
@@ -41,5 +45,34 @@ fn main() {
   // Read to the end, since it can't end while the terminal's buffer is full.
   while tasks.limit_waits(10s, () => terminal.next()) is not none {}
   if not exec.wait_for_end(child) is :exited(0) { panic("it didn't end cleanly") }
-  if io.read_text("ann.txt") != "Ann and Bo agree.\n" { panic("it wrote something else") }
+  io.read_text("ann.txt")
+}
+
+fn small_agreement() {
+  template = "? client parties Who?\n\{client} \{client: agrees|agree}."
+  written = draft(template, `{}`, [("Ann\rBo", "Ann and Bo agree.")])
+  if written != "Ann and Bo agree.\n" { panic("it wrote {written}") }
+}
+
+// This has 2,000 optional clauses, every second one dropped, and each refers to the last clause.
+fn large_agreement() {
+  var template = "? client parties Who?\n? fee dollars Fee?\n", typed: List<Text> = [`"fee":"5"`]
+  for n in 0..2000 {
+    template += "? q{n} yes/no Keep {n}?\n# Term {n} [if q{n}]\n"
+    template += "\{client} \{client: owes|owe} \{fee in words} under clause \{#last}.\n"
+    typed.push("\"q{n}\":\"{if n % 2 == 0 { "yes" } else { "no" }}\"")
+  }
+
+  template += "# Last \{#last}\n"
+  written =
+    draft(template, "\{\"typed\":\{{typed.join(",")}}}", [("Ann Lee\rBo Ray", "and Bo Ray owe")])
+  if written.count("Bo Ray owe five dollars ($5.00) under clause 1001.") != 1000
+      or not written.ends_with("\n1001. Last\n") {
+    panic("the large agreement is wrong")
+  }
+}
+
+fn main() {
+  small_agreement()
+  large_agreement()
 }
