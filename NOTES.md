@@ -14,3 +14,17 @@
 5. Lists, pronouns and verbs agree with the parties that I named.
 6. I'm asked for everything that the chosen clauses need, and for nothing else.
 7. My answers are there when I come back, even those for a clause that I dropped.
+
+## Other rules
+- Fields come in the order in which the chosen text first needs them. No choice has a default.
+- A party's pronoun is asked only if that party is alone and the chosen text uses it. Erasing the name forgets the pronoun.
+- A text answer or a name needs a letter or a digit, and can't hold `___` or a control character.
+- Numbers and amounts can't be negative, and are never rounded. Commas have to be between thousands, so "12,50" is refused.
+- A date is typed as 2027-03-01, March 1, 2027 or 1 Mar 2027. The form 3/1/27 is refused as unclear.
+- If an answer ends with a period, as "Acme Inc." does, the sentence doesn't add another. A dropped phrase leaves no extra space.
+- Beside a field, text that's dropped or undecided is dimmed, and such a phrase is in «guillemets». Numbers there count only the clauses chosen so far.
+- Answers are saved within a second, and again on leaving. Those that the template doesn't ask for are kept.
+- If someone else changes the answers file meanwhile, it isn't overwritten. Answers that can't be saved are printed on leaving.
+- The agreement is written only at Ctrl-S, and only once its answers are saved. Leaving with later changes prints a reminder.
+- The program asks before it replaces an agreement whose text it didn't write in this run. It never writes one over the template or the answers.
+- The exit code is 0 after Ctrl-Q, 130 after Ctrl-C, 1 for a file or a terminal that can't be used, and 2 for a wrong command line.
