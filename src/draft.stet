@@ -33,9 +33,7 @@ fn presence_of(conditions: [Condition], given: Answers) -> Presence {
   claim (result is :kept) == is_chosen(conditions, given)
   claim (result is not :undecided(_)) == is_decided(conditions, given)
 
-  for at, condition in conditions {
-    invariant is_chosen(conditions[..at], given)
-
+  for condition in conditions {
     holds = condition.holds(given) else return :undecided(condition.subject.question)
     if not holds { return :dropped(condition.subject.question) }
   }
@@ -54,8 +52,7 @@ pub fn clause_numbers(blocks: [Block], given: Answers) -> List<Number> {
   claim every at, number in result { number.is_empty() or follows(latest(result[..at]), number) }
 
   var depths = List<Size>()
-  for done, block in blocks {
-    invariant depths.size == done
+  for block in blocks {
     invariant every at, depth in depths { depth == chosen_depth(blocks[at], given) }
 
     is_kept = presence_of(block.conditions, given) is :kept

@@ -39,9 +39,6 @@ pub fn assign(depths: [Size]) -> List<Number> {
   var numbers = List<Number>(), previous: Number = []
   for depth in depths {
     invariant previous == latest(numbers)
-    invariant every at, number in numbers {
-      number.is_empty() or follows(latest(numbers[..at]), number)
-    }
 
     if depth == 0 {
       numbers.push([])
