@@ -1,10 +1,7 @@
 # Notes
 
 ## Open questions about the spec
-- **What if a clause that's kept refers to one that's dropped?** The program won't guess at new wording. It marks the question that dropped the clause, and won't write the agreement until one of the two choices changes. A template avoids this by putting the reference in an optional phrase.
-- **Is a signature line an unfilled blank?** It's taken not to be, since it's filled in with a pen.
-- **Do the rules cover what's typed into an answer?** An answer is copied as it's typed, so "clause 4" or "ten dollars" inside one isn't checked.
-- **What kind of file is the agreement?** Plain UTF-8 text in American English, with a line for each paragraph, so that it opens cleanly in a word processor.
+None.
 
 ## Rules that must always hold
 1. No finished agreement has an unfilled blank or an undecided clause.
@@ -16,6 +13,10 @@
 7. My answers are there when I come back, even those for a clause that I dropped.
 
 ## Other rules
+- If a clause that's kept refers to one that's dropped, nothing is reworded. The question that dropped it is marked, and the agreement isn't written until one of the two choices changes. A template avoids this by putting the reference in an optional phrase.
+- A signature line isn't an unfilled blank, since it's filled in with a pen.
+- An answer is copied as it's typed, so "clause 4" or "ten dollars" inside one isn't checked.
+- The agreement is plain UTF-8 text in American English, with a line for each paragraph.
 - Fields come in the order in which the chosen text first needs them. No choice has a default.
 - A party's pronoun is asked only if that party is alone and the chosen text uses it. Erasing the name forgets the pronoun.
 - A text answer or a name needs a letter or a digit, and can't hold `___` or a control character.
