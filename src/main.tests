@@ -185,3 +185,25 @@ test "the agreement never overwrites the template or the answers" with scenarios
     expect saved_client() == "Ann"
   })
 }
+
+test "a pronoun that's typed in full is the one in the agreement" with scenarios {
+  with_office(() => {
+    (typed, word) =
+      each(("she", "her"), ("SHE", "her"), ("they", "their"), ("it", "its"), ("he", "his"))
+    write_file("terms.txt", "? client parties Who?\n\{client} gives \{client their} consent.")
+    expect finish_with(start(), "Ann Lee\r\r{typed}{write}{quit}") == 0
+    expect agreement_text() == "Ann Lee gives {word} consent.\n"
+  })
+}
+
+test "an option that's typed in full replaces the one from the last run" with scenarios {
+  with_office(() => {
+    write_file("terms.txt", "? days 1/10/14 How long?\n\{days}")
+    for typed in ["14", "1", "1", "10"] {
+      app = start()
+      press(app, typed, "(●)\u{a0}{typed} ")
+      expect finish_with(app, quit) == 0
+      expect (read_file("ann.json") else "").contains("\"{typed}\"")
+    }
+  })
+}

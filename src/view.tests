@@ -90,3 +90,55 @@ test "no keys crash the screen, at any size" (choices: List<u8>, columns: u8, ro
   for choice in choices.first_items(40) { _ = desk.press(keys[Int(choice) % keys.size]) }
   expect desk.app.interview.current() is not none
 }
+
+// Starts on a choice such as "yes/no", which has a text field below it.
+fn Desk.choosing(options: Str, picked: Str = "") -> Desk {
+  source = template.parse("? pick {options} Which?\n? note text Note?\n\{pick} \{note}") catch e {
+    panic("{e.message}")
+  }
+
+  var desk = Desk()
+  desk.app.interview = Interview(source, samples.answered([], "pick={picked}"))
+  desk.app.interview.move_to(0)
+  desk
+}
+
+// Returns the current field's value after these keys are typed.
+fn Desk.pick(edit self, keys: Str) -> Text {
+  _ = @press(keys)
+  @app.interview.current()?.value(@app.interview.given) else panic("there's a field")
+}
+
+test "characters are read together while they spell the start of an option" {
+  (options, keys, expected) = each(
+    ("weekly/monthly/yearly", "monthly", "monthly"),
+    ("weekly/monthly/yearly", "week", "weekly"),
+    ("weekly/monthly/yearly", "wm", "monthly"),
+    ("weekly/monthly/yearly", "wx", "weekly"),
+    ("10/14/30", "14", "14"),
+    ("yes/no", "yn", "no"),
+  )
+  var desk = Desk.choosing(options)
+  expect desk.pick(keys) == expected
+}
+
+test "a pause doesn't end the spelling" {
+  var desk = Desk.choosing("weekly/monthly/yearly")
+  _ = desk.press("mon")
+  desk.session.advance(3s)
+  expect desk.pick("thly") == "monthly"
+}
+
+test "repeating a letter goes round the options that start with it" {
+  var desk = Desk.choosing("Ohio/Oregon/Texas")
+  for expected in ["Ohio", "Oregon", "Ohio"] { expect desk.pick("o") == expected }
+  expect desk.pick("\t{up}ohio") == "Ohio"
+}
+
+test "a pronoun's spelling starts afresh after a move or an arrow" {
+  var desk = Desk()
+  expect desk.pick("Ann\r\ry\rs") == "she"
+  for (keys, expected) in [("\t{up}h", "he"), ("t", "they"), ("\x1b[C", "it"), ("h", "he")] {
+    expect desk.pick(keys) == expected
+  }
+}
