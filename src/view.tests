@@ -1,3 +1,4 @@
+import sim
 import ./answers { Answers }
 import ./samples
 import ./template
@@ -141,4 +142,46 @@ test "a pronoun's spelling starts afresh after a move or an arrow" {
   for (keys, expected) in [("\t{up}h", "he"), ("t", "they"), ("\x1b[C", "it"), ("h", "he")] {
     expect desk.pick(keys) == expected
   }
+}
+
+// With so few characters, options often share a start, hold one another or differ only in capitals.
+type Letter = a | capital_a | b | one
+type Word = List<Letter> where 1 <= it.size <= 4
+type Words = List<Word> where 1 <= it.size <= 5
+
+fn spelled(word: Word) -> Text {
+  word.map(letter => ["a", "A", "b", "1"][Int(letter)]).join("")
+}
+
+test "typing an option's whole name picks it, whatever came before" (words: Words, earlier: Word) {
+  options = Set.of(words.map(word => spelled(word)) + ["ab"] + ["ba"]).keys()
+  var desk = Desk.choosing(options.join("/"), picked: sim.one_of(options))
+  wanted = sim.one_of(options)
+  expect desk.pick("{spelled(earlier)}\t{up}{wanted}") == wanted
+
+  // Capitals only matter between options that have no other difference.
+  expect desk.pick("\t{up}{wanted.upper_ascii()}").lower_ascii() == wanted.lower_ascii()
+}
+
+test "any other key ends the spelling" {
+  // These are Up, Home, Page Down, Delete, Backspace, Esc, Shift-Tab, Alt-X, F1 and a paste, and
+  // then Ctrl-S, Ctrl-L, and Ctrl-P twice. None of them leaves the field.
+  key = each(
+    up,
+    "\x1b[H",
+    "\x1b[6~",
+    "\x1b[3~",
+    "\x7f",
+    "\x1b",
+    "\x1b[Z",
+    "\x1bx",
+    "\x1bOP",
+    "\x1b[200~x\x1b[201~",
+    "\x13",
+    "\x0c",
+    "\x10\x10",
+  )
+  var desk = Desk.choosing("she/he")
+  expect desk.pick("s{key}") == "she"
+  expect desk.pick("h") == "he"
 }
