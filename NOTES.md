@@ -11,6 +11,7 @@ None.
 5. Lists, pronouns and verbs agree with the parties that I named.
 6. I'm asked for everything that the chosen clauses need, and for nothing else.
 7. My answers are there when I come back, even those for a clause that I dropped.
+8. When I come to a choice and type an option's whole name, that option is picked, whatever was picked before.
 
 ## Other rules
 - If a clause that's kept refers to one that's dropped, nothing is reworded. The question that dropped it is marked, and the agreement isn't written until one of the two choices changes. A template avoids this by putting the reference in an optional phrase.
@@ -18,6 +19,9 @@ None.
 - An answer is copied as it's typed, so "clause 4" or "ten dollars" inside one isn't checked.
 - The agreement is plain UTF-8 text in American English, with a line for each paragraph.
 - Fields come in the order in which the chosen text first needs them. No choice has a default.
+- On a choice or a pronoun, characters are read together for as long as they spell the start of an option, however slowly they're typed. Any other key ends the spelling, and so does leaving the field.
+- A spelling that's a whole option picks it, even if it's one character, so "1" stays on 1 among 1/10/14. Capitals count only between options that differ in nothing else. A longer spelling that isn't whole keeps the pick if that fits, and otherwise picks the next option that does.
+- A character that doesn't continue the spelling starts afresh, and picks the next option that starts with it. If none does, the pick stays.
 - A party's pronoun is asked only if that party is alone and the chosen text uses it. Erasing the name forgets the pronoun.
 - A text answer or a name needs a letter or a digit, and can't hold `___` or a control character.
 - Numbers and amounts can't be negative, and are never rounded. Commas have to be between thousands, so "12,50" is refused.

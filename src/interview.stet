@@ -12,6 +12,8 @@ pub type Interview {
   pub readonly drafted: Frozen<Draft>,
   pub readonly fields: Frozen<List<Field>>,
   pub readonly position: Size = 0,
+  // The characters that have just been typed on a choice, and are being read together.
+  spelling: Text = "",
 }
 
 // Starts at the first field that needs attention.
@@ -65,11 +67,37 @@ pub fn Interview.choose(edit self, is_backward: Bool = false, accepts: fn(Str) -
   if in_turn.first_where(option => accepts(option)) is some(option) { @answer(option) }
 }
 
+// Takes a character that's typed on a choice. If it doesn't continue the spelling, it starts
+// afresh.
+pub fn Interview.spell(edit self, char: Char) {
+  field = @current() else return
+  options = field.options()
+  longer = "{@spelling}{char}"
+  is_continued = not @spelling.is_empty() and options.any(option => is_start(longer, option))
+  typed = if is_continued { longer } else { "{char}" }
+  @spelling = typed
+
+  // Two options may differ only in their capitals, so an exact match comes first.
+  whole = options.find(typed) else options.find_where(option => option.equals_no_case_ascii(typed))
+  if whole is some(at) { return @answer(options[at]) }
+
+  // A first letter goes round the options, but a later one keeps a pick that still fits.
+  if is_continued and is_start(typed, field.value(@given)) { return }
+  @choose(option => is_start(typed, option))
+}
+
+pub fn Interview.end_spelling(edit self) { @spelling = "" }
+
+fn is_start(typed: Str, option: Str) -> Bool {
+  option.lower_ascii().starts_with(typed.lower_ascii())
+}
+
 // Leaving a name empty removes that party.
 pub fn Interview.move_to(edit self, target: Size) {
   if target == @position or target >= @fields.size { return }
   (left, count) = (@position, @fields.size)
   @position = target
+  @end_spelling()
 
   field = @fields[left]
   if field.part is :name(row)

@@ -105,6 +105,12 @@ fn questions(edit state: Interview) {
 fn form_shortcuts(edit state: Interview, page: Int) {
   is_choice = state.current() is some(field) and not field.options().is_empty()
   ui.intercept_keys(event => {
+    if is_choice and event is :key(:char(char), :plain) and char != ' ' {
+      state.spell(char)
+      return true
+    }
+
+    state.end_spelling()
     match event {
       :key(:enter, :plain) => accept(edit state)
       :key(:tab, :plain) => state.move_to(state.position + 1)
@@ -114,9 +120,6 @@ fn form_shortcuts(edit state: Interview, page: Int) {
       :key(:page_up, _) => ui.scroll_by(text_name(state), -page)
       :key(:left, _) if is_choice => state.choose(is_backward: true, _ => true)
       :key(:right | :char(' '), _) if is_choice => state.choose(_ => true)
-      :key(:char(letter), :plain) if is_choice => {
-        state.choose(option => option.lower_ascii().starts_with("{letter.lower_ascii()}"))
-      }
       else => return false
     }
 
@@ -201,7 +204,7 @@ fn placeholder(field: Field) -> Text {
 
 fn hint(field: Field) -> Text {
   match field.question.kind {
-    _ if not field.options().is_empty() => "Press a first letter, or ← →."
+    _ if not field.options().is_empty() => "Type an option, or press ← →."
     :text | :parties if field.status is :invalid => "Use letters or digits, and no ___."
     :parties if field.status is :optional => "Leave it empty if that's all."
     :parties if field.status is :answered => "Erase a name to remove it."

@@ -118,6 +118,11 @@ test "characters are read together while they spell the start of an option" {
     ("weekly/monthly/yearly", "wx", "weekly"),
     ("10/14/30", "14", "14"),
     ("yes/no", "yn", "no"),
+    ("March/Marble", "ma", "March"),
+    ("1/11/14", "11", "11"),
+    ("10/1/2", "21", "1"),
+    ("she/he", "sxh", "he"),
+    ("she/he/it", "s h", "he"),
   )
   var desk = Desk.choosing(options)
   expect desk.pick(keys) == expected
@@ -162,6 +167,15 @@ test "typing an option's whole name picks it, whatever came before" (words: Word
   // Capitals only matter between options that have no other difference.
   expect desk.pick("\t{up}{wanted.upper_ascii()}").lower_ascii() == wanted.lower_ascii()
 }
+
+test "a click on another field ends the spelling" {
+  var desk = Desk.choosing("she/he")
+  expect desk.press("s").contains("Type an option")
+  expect desk.pick(click(row: 6)) == ""
+  expect desk.pick("{click(row: 2)}h") == "he"
+}
+
+fn click(row: Int) -> Text { "\x1b[<0;5;{row}M\x1b[<0;5;{row}m" }
 
 test "any other key ends the spelling" {
   // These are Up, Home, Page Down, Delete, Backspace, Esc, Shift-Tab, Alt-X, F1 and a paste, and
