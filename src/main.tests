@@ -207,3 +207,31 @@ test "an option that's typed in full replaces the one from the last run" with sc
     }
   })
 }
+
+test "a clause number or a percentage that's typed by hand is refused at its line" with scenarios {
+  with_office(() => {
+    line = each(
+      "See clause\u{a0}1.",
+      "See “clause 1”.",
+      "See paragraph 1.",
+      "See ARTICLES 1 and 2.",
+      "See subsection 1.1.",
+      "See §1.",
+      "Add ten percent (15%).",
+      "Wait thirty\u{a0}(30) days.",
+    )
+    write_file("terms.txt", "# Fees\n{line}")
+    result = run_command(arguments)
+    expect result.exit_code == 1 and result.stderr.starts_with("drafter: line 2 of the template: ")
+  })
+}
+
+test "a backslash lets a typed number through, and other text needs none" with scenarios {
+  with_office(() => {
+    line = `Article \4 and § \1542 apply to paragraph {#fees}, at ten percent \(10%). Read this section. 2 copies list particle 3.`
+    write_file("terms.txt", "# Fees \{#fees}\n{line}")
+    expect finish_with(start(), "{write}{quit}") == 0
+    expect agreement_text()
+      == "1. Fees\n\nArticle 4 and § 1542 apply to paragraph 1, at ten percent (10%). Read this section. 2 copies list particle 3.\n"
+  })
+}
