@@ -1,3 +1,6 @@
+import sim
+import unicode
+
 const nested = """
   = Terms
   See \{#b}.
@@ -70,4 +73,74 @@ test "a damaged template is read or refused, and never crashes" (
 ) {
   at = Int(position) % nested.size
   _ = parse(nested[..at] + put + nested[min(at + Int(cut) % 8, nested.size)..]) catch _ {}
+}
+
+// Returns the line at which the template is refused, or none if it's accepted.
+fn refused_at(text: Str) -> Int? {
+  _ = parse(text) catch e { return e.line }
+  none
+}
+
+// Each form as its word and its figures.
+fn typed_forms() -> List<(Text, Text)> {
+  var forms: List<(Text, Text)> = [("§", "4"), ("§§", "12.1"), ("percent", "(.5%)")]
+  for word in "clause subclause section subsection paragraph subparagraph article".words() {
+    forms += [("{word}", "4"), ("{word}s", "12.1")]
+  }
+
+  for word in ["percent", "dollars", "euro", "thirty", "forty-five"] {
+    forms += [("{word}", "(15%)"), ("{word}", "(€15)")]
+  }
+
+  forms
+}
+
+// Every space in Unicode that stays on its line, including those with no width.
+const every_space = " \t\u{a0}\u{1680}\u{180e}\u{2000}\u{2001}\u{2002}\u{2003}\u{2004}\u{2005}\u{2006}\u{2007}\u{2008}\u{2009}\u{200a}\u{200b}\u{202f}\u{205f}\u{2060}\u{3000}\u{feff}"
+
+const punctuation = "\"'(“”‘’«»„‹—–-/*_.,;:!¿•…<\u{a0}"
+
+test "a typed form is refused however it's set, unless it has a backslash" (capitals: u16) {
+  for (word, figures) in typed_forms() {
+    var cased = ""
+    for at, char in word.char_list() {
+      cased.push_char(if (capitals >> at) & 1 == 1 { unicode.upper_char(char) } else { char })
+    }
+
+    lead = "{sim.one_of(["", "See ", "See"])}{sim.one_of(punctuation.char_list())}{cased}"
+    gap = List.filled_by(1 + Sim.below(2), _ => "{sim.one_of(every_space.char_list())}").join("")
+    (above, opening, closing) = sim.one_of([
+      ("# A", "x ", "."),
+      ("# A", "## ", ""),
+      ("# A", "= ", ""),
+      ("? on yes/no On?", "[if on: ", "]"),
+    ])
+    expect refused_at("{above}\n{opening}{lead}{gap}{figures}{closing}") == 2
+    expect refused_at("{above}\n{opening}{lead}{gap}\\{figures}{closing}") is none
+    expect refused_at("? n number N?\n\{n: x|{lead}{gap}{figures}}") == 2
+  }
+}
+
+test "text that only resembles a typed form is accepted" {
+  text = each(
+    "particle 3",
+    "intersection 3",
+    "éarticle 3",
+    "sectional 3",
+    "section. 2 copies",
+    "section, 2 copies",
+    "section (2)",
+    "section A",
+    "clause4",
+    "§ A",
+    "percent 15",
+    "percentage (15%)",
+    "percent (net)",
+    "someone (1)",
+    "section\n\n2 copies",
+    `\§ 1`,
+    "// clause 4\nx",
+    "? on yes/no Keep clause 4?\nx",
+  )
+  expect refused_at(text) is none
 }
