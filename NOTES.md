@@ -12,12 +12,14 @@ None.
 6. I'm asked for everything that the chosen clauses need, and for nothing else.
 7. My answers are there when I come back, even those for a clause that I dropped.
 8. When I come to a choice and type an option's whole name, that option is picked, whatever was picked before.
+9. A template that types a clause number or an amount in one of the forms that README.md lists, with no backslash to allow it, never becomes an agreement.
 
 ## Other rules
 - If a clause that's kept refers to one that's dropped, nothing is reworded. The question that dropped it is marked, and the agreement isn't written until one of the two choices changes. A template avoids this by putting the reference in an optional phrase.
 - A signature line isn't an unfilled blank, since it's filled in with a pen.
 - An answer is copied as it's typed, so "clause 4" or "ten dollars" inside one isn't checked.
 - The agreement is plain UTF-8 text in American English, with a line for each paragraph.
+- A template's prompts and comments aren't checked for typed numbers, since they don't go into the agreement.
 - Fields come in the order in which the chosen text first needs them. No choice has a default.
 - On a choice or a pronoun, characters are read together for as long as they spell the start of an option, however slowly they're typed. Any other key ends the spelling, and so does leaving the field.
 - A spelling that's a whole option picks it, even if it's one character, so "1" stays on 1 among 1/10/14. Capitals count only between options that differ in nothing else. A longer spelling that isn't whole keeps the pick if that fits, and otherwise picks the next option that does.

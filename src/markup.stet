@@ -2,7 +2,7 @@
 import scan { Scanner }
 import ./amounts { Currency }
 import ./blanks { Blank }
-import ./numerals
+import ./by_hand
 import ./questions { Condition, Mistake, Question }
 
 pub type Content =
@@ -21,7 +21,6 @@ pub data Names { questions: Map<Text, Question>, clauses: Map<Text, Size> }
 
 const marks = ascii_set(`{}[]\`)
 const spaces = ascii_set(" \t\n")
-const openers = ascii_set(`("'`)
 
 pub fn parse(text: Str, names: Names) -> List<Piece> {
   var input = scan.new(text), pieces = List<Piece>(), open = List<Condition>()
@@ -95,7 +94,7 @@ fn parse_tag(tag: Str, names: Names) -> Content {
   // A singular and a plural go into the agreement as they are, so they're checked like other text.
   if tag.find_in(marks) is not none { fail Mistake { message: "a blank can't hold another mark" } }
   if tag.cut(':').1 is some(forms) {
-    for form in forms.split('|') { check_prose(form) }
+    for form in forms.split('|') { by_hand.check(form) }
   }
 
   :blank(questions.parse_blank(tag, names.questions))
@@ -111,7 +110,7 @@ fn fixed_amount(figures: Str) -> Text? {
 }
 
 fn parse_prose(prose: Str) -> List<Content> {
-  check_prose(prose)
+  by_hand.check(prose)
   var contents = List<Content>()
   if prose.starts_with(".") { contents.push(:period) }
   rest = prose.trim_prefix(".")
@@ -121,40 +120,4 @@ fn parse_prose(prose: Str) -> List<Content> {
   contents.push(:words(rest.words().list().join(" ")))
   if rest.trim_end().size < rest.size { contents.push(:space) }
   contents
-}
-
-// A blank, a reference or an amount that's typed by hand would get past every other check.
-fn check_prose(prose: Str) {
-  if prose.contains("___") {
-    fail Mistake { message: `write a blank as {name}, or \___ for a line to fill in by pen` }
-  }
-
-  words = prose.lower_ascii().words().map(word => Text(word))
-  for at in 1..words.size {
-    (before, word) = (words[at - 1].trim_chars(openers), words[at])
-    if before is "clause" | "clauses" | "section" | "sections" and word[0].is_digit() {
-      fail Mistake {
-        message: "write '{before} {word}' with a \{#label}, or put \\ before a number in another document",
-      }
-    }
-
-    if ends_an_amount(before) and opens_figures(word) {
-      fail Mistake {
-        message: "write '{before} {word}' as \{30 in words} or \{name in words}, or put \\ before the (",
-      }
-    }
-  }
-}
-
-fn ends_an_amount(word: Str) -> Bool {
-  numerals.is_word(word.cut_last('-').1 else word)
-    or Currency.all.any(currency => currency.is_noun(word))
-}
-
-// A bracket by itself is followed by a mark, such as a blank.
-fn opens_figures(word: Str) -> Bool {
-  inside = word.strip_prefix("(") else return false
-  inside.is_empty()
-    or inside[0].is_digit()
-    or Currency.all.any(currency => inside.starts_with(currency.symbol))
 }

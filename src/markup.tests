@@ -46,6 +46,10 @@ test "a blank, a reference or an amount that's typed by hand is refused" {
     "(sections\n2 and 3)",
     "forty-five (54) days",
     "ten dollars ($12)",
+    `"ten" (12)`,
+    "ten (\u{a0}12)",
+    "para\u{ad}graph 4",
+    "see§4",
     `ten dollars ({fee})`,
   )
   expect parse(text, known()) fails scan.ParseError { .. }
