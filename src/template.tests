@@ -144,3 +144,5 @@ test "text that only resembles a typed form is accepted" {
   )
   expect refused_at(text) is none
 }
+
+expect refused_at("# Fees\nThe fee is due\nas clause 1 says.") == 3
