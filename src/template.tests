@@ -146,3 +146,12 @@ test "text that only resembles a typed form is accepted" {
 }
 
 expect refused_at("# Fees\nThe fee is due\nas clause 1 says.") == 3
+
+test "a mistake is reported at its own line, wherever that is in a paragraph" (above: List<u8>) {
+  fillers = ["Plain “words”", "// A note", `{on}`, "[if on: two\nlines]", `\[`, "\{n: a|\nb}"]
+  lines = above.map(choice => fillers[Int(choice) % fillers.size] + "\n")
+  start = "? on yes/no On?\n? n number N?\nFirst\n{lines.join("")}"
+  mistake = sim.one_of(["clause 4", "clause\n4", "§4", "ten (15)", "___", `{gone}`, "]"])
+  expect refused_at("{start}see {mistake}\nLast") == start.count("\n") + 1
+  expect refused_at("{start}\{n: a|\nclause 4}") == start.count("\n") + 2
+}
