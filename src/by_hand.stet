@@ -3,7 +3,6 @@
 import unicode
 import ./amounts { Currency }
 import ./numerals
-import ./questions { Mistake }
 
 const clause_words: List<Text> = [
   "clause", "subclause", "section", "subsection", "paragraph", "subparagraph", "article",
@@ -12,25 +11,36 @@ const clause_words: List<Text> = [
 const quotes = ascii_set(`"'`)
 const soft_hyphen = "\u{ad}"
 
-// A word that figures mustn't follow, and the text after it.
-data Lead { kind: Kind, word: Str, rest: Str }
+// Text that goes into the agreement as the template has it. Offsets count from its paragraph's
+// start.
+pub data Passage { offset: Size, text: Text }
+pub data Refusal { offset: Size, message: Text }
+
+// A word that figures mustn't follow, and the rest of its passage.
+data Lead { kind: Kind, offset: Size, word: Str, rest: Str }
 type Kind = reference | amount
 
-pub fn check(prose: Str) {
-  if prose.contains("___") {
-    fail Mistake { message: `write a blank as {name}, or \___ for a line to fill in by pen` }
-  }
+// Takes the passages of one paragraph or heading.
+pub fn check(passages: [Passage]) {
+  for passage in passages {
+    if passage.text.find_bytes("___") is some(at) {
+      fail Refusal {
+        offset: passage.offset + at,
+        message: `write a blank as {name}, or \___ for a line to fill in by pen`,
+      }
+    }
 
-  for lead in leads(prose) {
-    (gap, next) = unicode.split_prefix_where(lead.rest, char => is_gap(char))
-    if (lead.word == "§" or not gap.is_empty()) and lead.is_completed_by(next) {
-      fail Mistake { message: lead.advice(next) }
+    for lead in leads(passage) {
+      (gap, next) = unicode.split_prefix_where(lead.rest, char => is_gap(char))
+      if (lead.word == "§" or not gap.is_empty()) and lead.is_completed_by(next) {
+        fail Refusal { offset: lead.offset, message: lead.advice(next) }
+      }
     }
   }
 }
 
-fn leads(prose: Str) -> List<Lead> {
-  var found = List<Lead>(), rest = prose
+fn leads(passage: Passage) -> List<Lead> {
+  var found = List<Lead>(), rest: Str = passage.text
   while not rest.is_empty() {
     start = unicode.split_prefix_where(rest, char => char != '§' and not is_in_word(char)).1
     (word, after) = if start.strip_prefix("§") is some(after_sign) {
@@ -40,11 +50,9 @@ fn leads(prose: Str) -> List<Lead> {
     }
 
     rest = after
-    match kind_of(word.replace(soft_hyphen, "").lower_ascii()) {
-      some(:reference) => found.push(Lead { kind: :reference, word, rest })
-      some(:amount) => found.push(Lead { kind: :amount, word, rest: rest[rest.skip(0, quotes)..] })
-      none => {}
-    }
+    kind = kind_of(word.replace(soft_hyphen, "").lower_ascii()) else continue
+    if kind is :amount { rest = rest[rest.skip(0, quotes)..] }
+    found.push(Lead { kind, offset: passage.offset + passage.text.size - start.size, word, rest })
   }
 
   found

@@ -2,7 +2,7 @@
 import scan { Scanner }
 import ./amounts { Currency }
 import ./blanks { Blank }
-import ./by_hand
+import ./by_hand { Passage }
 import ./questions { Condition, Mistake, Question }
 
 pub type Content =
@@ -24,6 +24,7 @@ const spaces = ascii_set(" \t\n")
 
 pub fn parse(text: Str, names: Names) -> List<Piece> {
   var input = scan.new(text), pieces = List<Piece>(), open = List<Condition>()
+  var passages = List<Passage>()
   while not input.is_at_end() {
     start = input.offset()
     contents = read_next(edit input, edit open, names) catch mistake {
@@ -31,10 +32,26 @@ pub fn parse(text: Str, names: Names) -> List<Piece> {
     }
 
     for content in contents { pieces.push(Piece { content, conditions: open }) }
+    passages += passages_in(input.text_since(start), start, contents)
   }
 
+  by_hand.check(passages) catch e { fail input.error_at(e.offset, e.message) }
   if not open.is_empty() { fail input.error("an optional phrase has no closing ]") }
   pieces
+}
+
+// Takes a run of prose or one mark, and what it was read as. A blank's singular and plural go into
+// the agreement as they are, so they're checked like prose.
+fn passages_in(typed: Str, offset: Size, contents: [Content]) -> List<Passage> {
+  if not marks.has(typed[0]) { return [Passage { offset, text: typed }] }
+  if contents is [:blank(_)] and (typed.find(':'), typed.find('|')) is (some(colon), some(bar)) {
+    return [
+      Passage { offset: offset + colon + 1, text: typed[colon + 1..bar] },
+      Passage { offset: offset + bar + 1, text: typed[bar + 1..typed.size - 1] },
+    ]
+  }
+
+  []
 }
 
 fn read_next(edit input: Scanner, edit open: List<Condition>, names: Names) -> List<Content> {
@@ -91,12 +108,7 @@ fn parse_tag(tag: Str, names: Names) -> Content {
     return :words(words)
   }
 
-  // A singular and a plural go into the agreement as they are, so they're checked like other text.
   if tag.find_in(marks) is not none { fail Mistake { message: "a blank can't hold another mark" } }
-  if tag.cut(':').1 is some(forms) {
-    for form in forms.split('|') { by_hand.check(form) }
-  }
-
   :blank(questions.parse_blank(tag, names.questions))
 }
 
@@ -110,7 +122,6 @@ fn fixed_amount(figures: Str) -> Text? {
 }
 
 fn parse_prose(prose: Str) -> List<Content> {
-  by_hand.check(prose)
   var contents = List<Content>()
   if prose.starts_with(".") { contents.push(:period) }
   rest = prose.trim_prefix(".")
