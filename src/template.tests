@@ -155,3 +155,16 @@ test "a mistake is reported at its own line, wherever that is in a paragraph" (a
   expect refused_at("{start}see {mistake}\nLast") == start.count("\n") + 1
   expect refused_at("{start}\{n: a|\nclause 4}") == start.count("\n") + 2
 }
+
+test "a mark between a word and its figures doesn't hide them" {
+  text = each(
+    "See clause [if on: 4].",
+    `See clause [if on: {#a}][if not on: 4].`,
+    "See [if on: clause][if not on: item] 4.",
+    `See {n: clause|clauses} 4.`,
+    `See Clause{n: |s} 4.`,
+    `See clause {n: 4|5}.`,
+    "Add ten percent [if on: (15%)].",
+  )
+  expect refused_at("? on yes/no On?\n? n number N?\n# A \{#a}\n{text}") == 4
+}
