@@ -1,5 +1,7 @@
 import sim
 import unicode
+import ./agreement
+import ./answers { Answers }
 
 const nested = """
   = Terms
@@ -167,4 +169,75 @@ test "a mark between a word and its figures doesn't hide them" {
     "Add ten percent [if on: (15%)].",
   )
   expect refused_at("? on yes/no On?\n? n number N?\n# A \{#a}\n{text}") == 4
+}
+
+type Bit = word | digit | other | answer | word_or_other | other_or_digit | nothing_or_other
+type When = always | on | not_on | fixed | hourly
+type Bits = List<(Bit, When)> where it.size <= 6
+
+fn paragraph_of(bits: Bits, word: Str) -> Text {
+  parts = bits.map(((bit, when)) => {
+    text: Text = match bit {
+      :word => word
+      :digit => "4"
+      :other => "x"
+      :answer => `{pay}`
+      :word_or_other => "\{a: {word}|x}"
+      :other_or_digit => `{b: x|4}`
+      :nothing_or_other => `{c: |x}`
+    }
+
+    condition = ["", "on", "not on", "pay is fixed", "pay is hourly"][Int(when)]
+    if when is :always { text } else { "[if {condition}: {text}]" }
+  })
+
+  "? on yes/no O\n? pay fixed/hourly P\n? a number A\n? b number B\n? c number C\nSee {parts.join(" ")}"
+}
+
+// Finishes the paragraph under every set of answers, with a harmless word in place of "clause".
+fn could_say_clause_4(bits: Bits) -> Bool {
+  source = parse(paragraph_of(bits, "item")) catch e { panic("{e.message}") }
+  for n in 0..32 {
+    pairs = [
+      ("on", "yes", "no"),
+      ("pay", "fixed", "hourly"),
+      ("a", "1", "2"),
+      ("b", "1", "2"),
+      ("c", "1", "2"),
+    ]
+    var given = Answers {}
+    for at, (name, first, second) in pairs {
+      given.typed[name] = if (n >> at) & 1 == 0 { first } else { second }
+    }
+
+    text = agreement.finish(source, given) else panic("everything is answered")
+    if text.contains("item 4") { return true }
+  }
+
+  false
+}
+
+test "a template is refused if any answers would put a digit after the word" (bits: Bits) {
+  is_refused = refused_at(paragraph_of(bits, "clause")) is not none
+
+  // A plural inside an optional phrase is judged cautiously, and the rest exactly.
+  if bits.all(((bit, when)) => when is :always or bit is :word | :digit | :other | :answer) {
+    expect is_refused == could_say_clause_4(bits)
+  } else {
+    expect is_refused or not could_say_clause_4(bits)
+  }
+}
+
+test "a word and a digit that never meet are accepted" {
+  text = each(
+    "[if on: this section][if not on: 2 copies]",
+    "[if pay is fixed: this section] [if pay is hourly: 2 copies]",
+    "this section [if pay is fixed: lasts][if pay is hourly: ends in] 30 days",
+    `this section {n: lasts|ends in} 30 days`,
+    `[if on: clause {#a}] 30 days`,
+    `clause [if on: \4]`,
+    `{n: clause|clauses} \4`,
+    `clause {n}`,
+  )
+  expect refused_at("? on yes/no O\n? pay fixed/hourly P\n? n number N\n# A \{#a}\n{text}") is none
 }
