@@ -20,6 +20,7 @@ None.
 - An answer is copied as it's typed, so "clause 4" or "ten dollars" inside one isn't checked.
 - The agreement is plain UTF-8 text in American English, with a line for each paragraph.
 - A template's prompts and comments aren't checked for typed numbers, since they don't go into the agreement.
+- A word and figures that marks keep apart are refused if some answers would bring them together, and the line given is the word's. Where optional phrases or plurals are nested between them, or depend on each other, they may be refused even if no answers would.
 - Fields come in the order in which the chosen text first needs them. No choice has a default.
 - On a choice or a pronoun, characters are read together for as long as they spell the start of an option, however slowly they're typed. Any other key ends the spelling, and so does leaving the field.
 - A spelling that's a whole option picks it, even if it's one character, so "1" stays on 1 among 1/10/14. Capitals count only between options that differ in nothing else. A longer spelling that isn't whole keeps the pick if that fits, and otherwise picks the next option that does.

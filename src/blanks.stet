@@ -69,6 +69,17 @@ pub fn Blank.needs_pronoun(self, answers: Answers) -> Bool {
   @form is :pronoun(_, _) | :agrees_with_pronoun(_) and answers.parties_for(@question) is some([_])
 }
 
+// Returns the wordings that the template itself gives for this blank, if it does.
+pub fn Blank.fixed_wordings(self) -> List<Text> {
+  match @form {
+    :choice(options) => options
+    :agrees_with_number(words) | :agrees_with_names(words) | :agrees_with_pronoun(words) => {
+      [words.singular, words.plural]
+    }
+    else => []
+  }
+}
+
 fn Inflection.choose(self, is_singular: Bool) -> Text {
   if is_singular { @singular } else { @plural }
 }

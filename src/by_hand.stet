@@ -3,6 +3,7 @@
 import unicode
 import ./amounts { Currency }
 import ./numerals
+import ./questions { Condition }
 
 const clause_words: List<Text> = [
   "clause", "subclause", "section", "subsection", "paragraph", "subparagraph", "article",
@@ -11,9 +12,8 @@ const clause_words: List<Text> = [
 const quotes = ascii_set(`"'`)
 const soft_hyphen = "\u{ad}"
 
-// Text that goes into the agreement as the template has it. Offsets count from its paragraph's
-// start.
-pub data Passage { offset: Size, text: Text }
+// Text that goes into the agreement if its conditions hold. Offsets are within its paragraph.
+pub data Passage { offset: Size, text: Text, conditions: List<Condition> }
 pub data Refusal { offset: Size, message: Text }
 
 // A word that figures mustn't follow, and the rest of its passage.
@@ -22,7 +22,7 @@ type Kind = reference | amount
 
 // Takes the passages of one paragraph or heading.
 pub fn check(passages: [Passage]) {
-  for passage in passages {
+  for index, passage in passages {
     if passage.text.find_bytes("___") is some(at) {
       fail Refusal {
         offset: passage.offset + at,
@@ -31,12 +31,38 @@ pub fn check(passages: [Passage]) {
     }
 
     for lead in leads(passage) {
-      (gap, next) = unicode.split_prefix_where(lead.rest, char => is_gap(char))
-      if (lead.word == "§" or not gap.is_empty()) and lead.is_completed_by(next) {
-        fail Refusal { offset: lead.offset, message: lead.advice(next) }
+      following = next_texts(lead, passage.conditions, passages[index + 1..])
+      if following.first_where(text => lead.is_completed_by(text)) is some(figures) {
+        fail Refusal { offset: lead.offset, message: lead.advice(figures) }
       }
     }
   }
+}
+
+// Returns each text that could come after the word and a space. If the word ends its passage, that
+// depends on which of the later ones are left out.
+fn next_texts(lead: Lead, conditions: [Condition], later: [Passage]) -> List<Str> {
+  rest = after_gap(lead.rest)
+  if not rest.is_empty() {
+    return if rest.size < lead.rest.size or lead.word == "§" { [rest] } else { [] }
+  }
+
+  var found = List<Str>(), assumed = copy conditions
+  for passage in later {
+    text = after_gap(passage.text)
+    if text.is_empty() or not questions.can_hold(passage.conditions, assumed) { continue }
+    found.push(text)
+
+    // Nothing further on comes next unless one of this passage's conditions fails.
+    failures = passage.conditions.map(condition => condition.opposite())
+    match failures.filter(failure => questions.can_hold([failure], assumed)) {
+      [] => break
+      [failure] => assumed.push(failure)
+      else => {}
+    }
+  }
+
+  found
 }
 
 fn leads(passage: Passage) -> List<Lead> {
@@ -65,6 +91,8 @@ fn is_in_word(char: Char) -> Bool {
 
 // Unicode doesn't count the spaces that have no width as white space.
 fn is_gap(char: Char) -> Bool { char.is_space() or unicode.is_default_ignorable(char) }
+
+fn after_gap(text: Str) -> Str { unicode.split_prefix_where(text, char => is_gap(char)).1 }
 
 fn kind_of(word: Str) -> Kind? {
   if word == "§" or clause_words.has(word.trim_suffix("s")) { return :reference }

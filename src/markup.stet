@@ -32,7 +32,8 @@ pub fn parse(text: Str, names: Names) -> List<Piece> {
     }
 
     for content in contents { pieces.push(Piece { content, conditions: open }) }
-    passages += passages_in(input.text_since(start), start, contents)
+    typed = Passage { offset: start, text: input.text_since(start), conditions: copy open }
+    passages += passages_in(typed, contents)
   }
 
   by_hand.check(passages) catch e { fail input.error_at(e.offset, e.message) }
@@ -40,18 +41,27 @@ pub fn parse(text: Str, names: Names) -> List<Piece> {
   pieces
 }
 
-// Takes a run of prose or one mark, and what it was read as. A blank's singular and plural go into
-// the agreement as they are, so they're checked like prose.
-fn passages_in(typed: Str, offset: Size, contents: [Content]) -> List<Passage> {
-  if not marks.has(typed[0]) { return [Passage { offset, text: typed }] }
-  if contents is [:blank(_)] and (typed.find(':'), typed.find('|')) is (some(colon), some(bar)) {
-    return [
-      Passage { offset: offset + colon + 1, text: typed[colon + 1..bar] },
-      Passage { offset: offset + bar + 1, text: typed[bar + 1..typed.size - 1] },
-    ]
+// Takes a run of prose or one mark, and what it was read as.
+fn passages_in(typed: Passage, contents: [Content]) -> List<Passage> {
+  text = typed.text
+  if not marks.has(text[0]) { return [typed] }
+  if contents.is_empty() { return [] }
+
+  // A singular or a plural goes into the agreement as it is, so it's checked like other text.
+  if contents is [:blank(blank)] and (text.find(':'), text.find('|')) is (some(colon), some(bar)) {
+    bounds = [colon, bar, text.size - 1]
+    return List.filled_by(2, at => {
+      chosen = Condition { subject: blank, option: blank.fixed_wordings()[at], is_negated: false }
+      Passage {
+        offset: typed.offset + bounds[at] + 1,
+        text: text[bounds[at] + 1..bounds[at + 1]],
+        conditions: typed.conditions + [chosen],
+      }
+    })
   }
 
-  []
+  // What any other mark stands for isn't checked, but it does keep its neighbors apart.
+  [Passage { ..typed, text: "…" }]
 }
 
 fn read_next(edit input: Scanner, edit open: List<Condition>, names: Names) -> List<Content> {

@@ -139,6 +139,18 @@ pub fn parse_condition(text: Str, questions: Map<Text, Question>) -> Condition {
 }
 
 // Returns none until the question has been answered.
-pub fn Condition.holds(self, given: Answers) -> Bool? {
-  ((try @subject.fill(given)) == @option) != @is_negated
+pub fn Condition.holds(self, given: Answers) -> Bool? { @accepts(try @subject.fill(given)) }
+
+fn Condition.accepts(self, wording: Str) -> Bool { (wording == @option) != @is_negated }
+
+pub fn Condition.opposite(self) -> Condition { Condition { ..self, is_negated: not @is_negated } }
+
+// Whether these conditions could hold together, and along with those that are assumed to.
+pub fn can_hold(conditions: [Condition], assumed: [Condition]) -> Bool {
+  conditions.all(condition => {
+    subject = condition.subject
+    related = conditions.filter(other => other.subject == subject)
+      + assumed.filter(other => other.subject == subject)
+    subject.fixed_wordings().any(wording => related.all(other => other.accepts(wording)))
+  })
 }

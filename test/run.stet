@@ -72,7 +72,16 @@ fn large_agreement() {
   }
 }
 
+// Every line of this one paragraph has words that the check on typed numbers looks past.
+fn long_paragraph() {
+  line = "Under this section, pay ten dollars for each thing that is done.\n"
+  template = "? client parties Who?\n\{client} agrees.\n\n{line.repeat(100_000)}"
+  written = draft(template, `{}`, [("Ann", "Ann agrees.")])
+  if written.count("ten dollars") != 100_000 { panic("the long paragraph is wrong") }
+}
+
 fn main() {
   small_agreement()
   large_agreement()
+  long_paragraph()
 }
