@@ -17,17 +17,40 @@ pub fn Answers.rows_for(self, question: Str) -> List<Party> { @parties.get(quest
 
 // Returns none if the answer couldn't fill a blank.
 pub fn Answers.text_for(self, question: Str) -> Text? {
+  // It's what was typed for this very question, and it doesn't pass for an empty blank.
+  claim (result is not none)
+    == (@typed.get(question) is some(typed) and is_wording(unicode.trim(typed)))
+  claim if result is some(text) {
+    text == unicode.trim(@typed[question]) and not text.is_empty() and not text.contains("___")
+  }
+
   text: Text = unicode.trim(try @typed.get(question))
   if is_wording(text) { text } else { none }
 }
 
+pub spec fn is_named(row: Party) -> Bool { not unicode.trim(row.name).is_empty() }
+
 // Returns none unless there's at least one party, and every name could fill a blank. A row with no
 // name isn't a party.
 pub fn Answers.parties_for(self, question: Str) -> List<Party>? {
+  spec entered = @parties.get(question) else []
+  claim (result is not none)
+    == (entered.any(row => is_named(row)) and every row in entered {
+      if is_named(row) { is_wording(unicode.trim(row.name)) }
+    })
+
+  // Everyone who was named is there, in order, and has their own pronoun.
+  claim if result is some(parties) {
+    spec listed = entered.filter(row => is_named(row))
+    parties.size == listed.size and every at, party in parties {
+      party.name == unicode.trim(listed[at].name) and party.pronoun == listed[at].pronoun
+    }
+  }
+
   rows = try @parties.get(question)
   named = rows
+    .filter(row => not unicode.trim(row.name).is_empty())
     .map(row => Party { ..row, name: unicode.trim(row.name) })
-    .filter(party => not party.name.is_empty())
   if named.is_empty() or not named.all(party => is_wording(party.name)) { return none }
   named
 }

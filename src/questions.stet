@@ -10,6 +10,9 @@ pub data Question { name: Text, kind: Kind, prompt: Text }
 // Holds if the subject's wording is `option`, or if it's anything else when negated.
 pub data Condition { subject: Blank, option: Text, is_negated: Bool }
 
+// What a condition on parties compares with its option.
+const party_count: Form = :agrees_with_names(Inflection { singular: "one", plural: "several" })
+
 // Something wrong in a template, in words for its author.
 pub data Mistake { message: Text }
 
@@ -116,6 +119,26 @@ fn inflected_form(kind: Kind, modifier: Str, words: Inflection) -> Form? {
 
 // Reads what follows "if", such as "deposit", "not deposit" or "billing is not hourly".
 pub fn parse_condition(text: Str, questions: Map<Text, Question>) -> Condition {
+  // It's about the question and the option that are written, and is negated just if it says "not".
+  claim if succeeds {
+    spec (words, name) = (text.word_list(), result.subject.question)
+    if result.is_negated {
+      words == [name, "is", "not", result.option]
+        or (words == ["not", name] and result.option == "yes")
+    } else {
+      words == [name, "is", result.option] or (words == [name] and result.option == "yes")
+    }
+  }
+
+  // It's one of the two sorts that the claims on `holds` cover.
+  claim if succeeds {
+    questions.get(result.subject.question) is some(question) and match question.kind {
+      :choice(options) => result.subject.form == :choice(options) and options.has(result.option)
+      :parties => result.subject.form == party_count and result.option is "one" | "several"
+      else => false
+    }
+  }
+
   parts: (Str, Str, Bool) = match text.words().list() {
     [name] => (name, "yes", false)
     ["not", name] => (name, "yes", true)
@@ -129,9 +152,7 @@ pub fn parse_condition(text: Str, questions: Map<Text, Question>) -> Condition {
   (name, option, is_negated) = parts
   form: Form = match find(questions, name).kind {
     :choice(options) if options.has(option) => :choice(options)
-    :parties if option is "one" | "several" => {
-      :agrees_with_names(Inflection { singular: "one", plural: "several" })
-    }
+    :parties if option is "one" | "several" => party_count
     else => fail Mistake { message: "'{name}' can never be '{option}'" }
   }
 
@@ -139,7 +160,28 @@ pub fn parse_condition(text: Str, questions: Map<Text, Question>) -> Condition {
 }
 
 // Returns none until the question has been answered.
-pub fn Condition.holds(self, given: Answers) -> Bool? { @accepts(try @subject.fill(given)) }
+pub fn Condition.holds(self, given: Answers) -> Bool? {
+  // A choice goes by the option that was picked, and any other answer leaves it undecided.
+  claim if @subject.form is :choice(options) {
+    if given.text_for(@subject.question) is some(picked) and options.has(picked) {
+      result == if @is_negated { picked != @option } else { picked == @option }
+    } else {
+      result is none
+    }
+  }
+
+  // "One" and "several" go by how many parties are named.
+  claim if @subject.form == party_count and @option is "one" | "several" {
+    if given.parties_for(@subject.question) is some(parties) {
+      spec is_so = if @option == "one" { parties.size == 1 } else { parties.size > 1 }
+      result == if @is_negated { not is_so } else { is_so }
+    } else {
+      result is none
+    }
+  }
+
+  @accepts(try @subject.fill(given))
+}
 
 fn Condition.accepts(self, wording: Str) -> Bool { (wording == @option) != @is_negated }
 
