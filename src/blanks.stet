@@ -2,7 +2,7 @@
 import ./amounts { Currency }
 import ./answers { Answers }
 import ./dates
-import ./grammar { Case, Party }
+import ./grammar { Case, Party, Pronoun }
 
 pub data Blank { question: Text, form: Form }
 
@@ -26,11 +26,55 @@ pub type Form =
 
 const signature_line = "______________________________"
 
+pub spec fn is_about_pronoun(form: Form) -> Bool {
+  form is :pronoun(_, _) | :agrees_with_pronoun(_)
+}
+
+pub spec fn is_about_parties(form: Form) -> Bool {
+  form is :names | :signatures | :agrees_with_names(_) or is_about_pronoun(form)
+}
+
+spec fn agrees_with(parties: [Party], form: Form, text: [u8]) -> Bool {
+  goes_by: Pronoun? = if parties is [party] { party.pronoun } else { :they }
+  match form {
+    :names => grammar.is_list_of(parties, text)
+    :signatures => text == parties.map(party => signature_line + "\n" + party.name).join("\n\n")
+    :pronoun(case, is_capital) =>
+      goes_by is some(pronoun) and text == grammar.word_for(pronoun, case, is_capital)
+    :agrees_with_names(words) => text == if parties is [_] { words.singular } else { words.plural }
+    :agrees_with_pronoun(words) => goes_by is some(pronoun)
+      and text == if pronoun is :they { words.plural } else { words.singular }
+    else => false
+  }
+}
+
 // Returns the wording, or none if the answer is missing or doesn't suit the question.
 pub fn Blank.fill(self, answers: Answers) -> Text? {
   // No blank is ever filled in with a guess or a default.
   claim if result is not none {
     answers.text_for(@question) is not none or answers.parties_for(@question) is not none
+  }
+
+  claim if @form is :text { result == answers.text_for(@question) }
+  claim if @form is :choice(options) {
+    result
+      == if answers.text_for(@question) is some(picked) and options.has(picked) {
+        some(picked)
+      } else {
+        none
+      }
+  }
+
+  // Lists, pronouns and verbs agree with the parties, and all that they wait for is the names and a
+  // sole party's pronoun.
+  claim if is_about_parties(@form) {
+    match answers.parties_for(@question) {
+      none => result is none
+      some(parties) => match result {
+        some(text) => agrees_with(parties, @form, text)
+        none => is_about_pronoun(@form) and parties is [party] and party.pronoun is none
+      }
+    }
   }
 
   match @form {

@@ -23,6 +23,19 @@ pub fn Pronoun.in_case(self, case: Case) -> Text {
   }
 }
 
+// Only claims use this, so it checks the table above.
+pub spec fn word_for(pronoun: Pronoun, case: Case, is_capital: Bool) -> [u8] {
+  words: [Text] = match pronoun {
+    :he => ["he", "him", "his", "his", "himself"]
+    :she => ["she", "her", "her", "hers", "herself"]
+    :they => ["they", "them", "their", "theirs", "themselves"]
+    :it => ["it", "it", "its", "its", "itself"]
+  }
+
+  word = words[Int(case)]
+  if is_capital { [word[0] - 'a' + 'A'] + word[1..] } else { word }
+}
+
 // Returns the pronoun for these parties together, or none if it isn't known yet.
 pub fn pronoun_for(parties: [Party]) -> Pronoun? {
   match parties {
@@ -32,8 +45,24 @@ pub fn pronoun_for(parties: [Party]) -> Pronoun? {
   }
 }
 
+// Whether the text names each party once and in order, with "and" before the last.
+pub spec fn is_list_of(parties: [Party], text: [u8]) -> Bool {
+  names = parties.map(party => party.name)
+  match names {
+    [] => text.is_empty()
+    [only] => text == only
+    [first, second] => text == first + " and " + second
+    else => {
+      mark = if names.any(name => name.has(',')) { "; " } else { ", " }
+      text == names[..names.size - 1].join(mark) + mark + "and " + names[names.size - 1]
+    }
+  }
+}
+
 // Returns "A", "A and B" or "A, B, and C". Semicolons separate names that have commas of their own.
 pub fn list_names(parties: [Party]) -> Text {
+  claim is_list_of(parties, result)
+
   names = parties.map(party => party.name)
   if names.size <= 2 { return names.join(" and ") }
   separator = if names.any(name => name.has(',')) { "; " } else { ", " }
