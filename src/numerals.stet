@@ -161,6 +161,7 @@ fn add_scaled(edit words: List<Word>, group: Int, scale: Word) {
 fn words_for(number: Whole) -> List<Word> {
   // Someone who reads the words gets the number back.
   claim closed_groups(result) + open_group(result) == number
+  claim not result.is_empty()
 
   if number == 0 { return [:zero] }
   var words = List<Word>()
@@ -174,11 +175,56 @@ fn words_for(number: Whole) -> List<Word> {
   words
 }
 
+spec fn is_separator(byte: u8) -> Bool { byte is ' ' | '-' }
+
+spec fn word_named(text: [u8]) -> Word? { Word.all.first_where(word => word.name == text) }
+
+// Splits the text at its spaces and hyphens. Returns none if any part isn't a number word.
+spec fn words_in(text: [u8]) -> List<Word>? {
+  decreases text.size
+
+  at = text.find_last_where(byte => is_separator(byte)) else return [try word_named(text)]
+  (try words_in(text[..at])) + [try word_named(text[at + 1..])]
+}
+
+// The number that someone gets by reading the text.
+pub spec fn value_of(text: [u8]) -> Int? {
+  words = try words_in(text)
+  closed_groups(words) + open_group(words)
+}
+
+proof fn name_reads_back(word: Word) {
+  claim word_named(word.name) == word
+  claim every byte in word.name.bytes { not is_separator(byte) }
+}
+
+proof fn reads_one_more(text: [u8], separator: u8, word: Word) {
+  require is_separator(separator)
+  claim if words_in(text) is some(words) {
+    words_in(text + [separator] + word.name) == words + [word]
+  }
+
+  name_reads_back(word)
+  longer = text + [separator] + word.name
+  prove longer.find_last_where(byte => is_separator(byte)) == text.size
+  prove longer[..text.size] == text and longer[text.size + 1..] == word.name
+}
+
 // Returns words such as "one hundred twenty-one".
 pub fn spell(number: Whole) -> Text {
+  claim value_of(result) == number
+
   words = words_for(number)
   var text = ""
   for at, word in words {
+    invariant if at == 0 { text.is_empty() } else { words_in(text) == words[..at] }
+
+    proof {
+      name_reads_back(word)
+      reads_one_more(text, ' ', word)
+      reads_one_more(text, '-', word)
+    }
+
     if at > 0 {
       text.add(if tens.has(words[at - 1]) and under_twenty.has(word) { "-" } else { " " })
     }

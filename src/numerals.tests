@@ -17,3 +17,21 @@ test "any number reads back from its words" (number: Whole) {
 }
 
 expect readers.number_in(spell(Int.max_value())) == Int.max_value()
+
+// Reading back would also accept "ten ten" for twenty, so this says just how each group is written.
+test "a group is its hundreds, and then its tens and ones with a hyphen between them" {
+  for number in 1..1000 {
+    (hundreds, rest, ones) = (number / 100, number % 100, number % 10)
+    if number < 20 or (number < 100 and ones == 0) {
+      expect is_word(spell(number))
+      continue
+    }
+
+    expect spell(number)
+      == if hundreds > 0 {
+        "{spell(hundreds)} hundred{if rest > 0 { " {spell(rest)}" } else { "" }}"
+      } else {
+        "{spell(rest - ones)}-{spell(ones)}"
+      }
+  }
+}
