@@ -10,6 +10,9 @@ expect written("1.01") == "one dollar and one cent ($1.01)"
 expect written("0") == "zero dollars ($0.00)"
 expect written("£0.02", :pounds) == "two pence (£0.02)"
 expect written("€2.01", :euros) == "two euros and one cent (€2.01)"
+expect written("1.02", :euros) == "one euro and two cents (€1.02)"
+expect written("1.01", :pounds) == "one pound and one penny (£1.01)"
+expect written("2", :pounds) == "two pounds (£2.00)"
 expect number_in_words(1500) == "one thousand five hundred (1,500)"
 
 test "an amount that could be misread is refused" {

@@ -48,6 +48,27 @@ spec fn agrees_with(parties: [Party], form: Form, text: [u8]) -> Bool {
   }
 }
 
+// Forms that aren't about an amount suit any text.
+spec fn states_amount(typed: [u8], form: Form, text: [u8]) -> Bool {
+  match form {
+    :number(is_in_words) => amounts.value_of_figures(typed) is some(number)
+      and if is_in_words {
+        amounts.states_number(text, number)
+      } else {
+        amounts.value_of_figures(text) == number
+      }
+    :money(currency, is_in_words) => amounts.coins_in_figures(typed, currency) is some(total)
+      and if is_in_words {
+        amounts.states_money(text, currency, total)
+      } else {
+        text.starts_with(currency.symbol) and amounts.coins_in_figures(text, currency) == total
+      }
+    :agrees_with_number(words) => amounts.value_of_figures(typed) is some(number)
+      and text == if number == 1 { words.singular } else { words.plural }
+    else => true
+  }
+}
+
 // Returns the wording, or none if the answer is missing or doesn't suit the question.
 pub fn Blank.fill(self, answers: Answers) -> Text? {
   // No blank is ever filled in with a guess or a default.
@@ -63,6 +84,11 @@ pub fn Blank.fill(self, answers: Answers) -> Text? {
       } else {
         none
       }
+  }
+
+  // Words and figures both give the amount that was typed.
+  claim if result is some(text) and answers.text_for(@question) is some(typed) {
+    states_amount(typed, @form, text)
   }
 
   // Lists, pronouns and verbs agree with the parties, and all that they wait for is the names and a
@@ -86,6 +112,7 @@ pub fn Blank.fill(self, answers: Answers) -> Text? {
     }
     :number(is_in_words) => {
       number = try amounts.read_number(try answers.text_for(@question))
+      proof amounts.figures_read_back(number)
       if is_in_words { amounts.number_in_words(number) } else { number.with_commas() }
     }
     :money(currency, is_in_words) => {

@@ -124,6 +124,15 @@ fn parse_tag(tag: Str, names: Names) -> Content {
 
 // Writes out an amount that the template itself gives, such as "30" or "$50".
 fn fixed_amount(figures: Str) -> Text? {
+  claim if result is some(text) {
+    (amounts.value_of_figures(figures) is some(number) and amounts.states_number(text, number))
+      or any currency in Currency.all {
+        figures.starts_with(currency.symbol)
+          and amounts.coins_in_figures(figures, currency) is some(total)
+          and amounts.states_money(text, currency, total)
+      }
+  }
+
   if Currency.all.first_where(currency => figures.starts_with(currency.symbol)) is some(currency) {
     return (try amounts.read_money(figures, currency)).in_words()
   }
