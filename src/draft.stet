@@ -1,7 +1,7 @@
 // A template with the answers so far applied to it, for both the screen and the agreement.
 import ./answers { Answers }
 import ./markup { Piece }
-import ./numbering { Number, follows, latest }
+import ./numbering { Number, printed }
 import ./questions { Condition }
 import ./template { Block, Template }
 
@@ -49,7 +49,14 @@ pub spec fn chosen_depth(block: Block, given: Answers) -> Int {
 pub fn clause_numbers(blocks: [Block], given: Answers) -> List<Number> {
   claim result.size == blocks.size
   claim every at, block in blocks { result[at].size == chosen_depth(block, given) }
-  claim every at, number in result { number.is_empty() or follows(latest(result[..at]), number) }
+  claim numbering.is_consecutive(result)
+
+  // A printed number can only mean one clause.
+  claim every later in 0..result.size {
+    every earlier in 0..later {
+      result[earlier].is_empty() or printed(result[earlier]) != printed(result[later])
+    }
+  }
 
   var depths = List<Size>()
   for block in blocks {
@@ -59,7 +66,9 @@ pub fn clause_numbers(blocks: [Block], given: Answers) -> List<Number> {
     depths.push(if block.role is :clause(depth) and is_kept { depth } else { 0 })
   }
 
-  numbering.assign(depths)
+  numbers = numbering.assign(depths)
+  proof numbering.all_labels_differ(numbers)
+  numbers
 }
 
 fn text_of(piece: Piece, numbers: [Number], given: Answers) -> Text? {

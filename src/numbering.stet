@@ -1,4 +1,5 @@
 // Clause numbers.
+part proofs/numbering
 
 // Clause 3.2 is [3, 2]. An empty list stands for no number.
 pub type Number = List<Int>
@@ -18,6 +19,11 @@ pub spec fn latest(numbers: [Number]) -> [Int] {
   if last.is_empty() { latest(numbers[..numbers.size - 1]) } else { last }
 }
 
+// The numbers start at 1, and none is skipped.
+pub spec fn is_consecutive(numbers: [Number]) -> Bool {
+  every at, number in numbers { number.is_empty() or follows(latest(numbers[..at]), number) }
+}
+
 fn next(previous: Number, depth: Size) -> Number {
   require 1 <= depth <= previous.size + 1
   claim result.size == depth and follows(previous, result)
@@ -32,9 +38,7 @@ fn next(previous: Number, depth: Size) -> Number {
 pub fn assign(depths: [Size]) -> List<Number> {
   claim result.size == depths.size
   claim every at, number in result { number.size == depths[at] }
-
-  // The numbers start at 1, and none is skipped.
-  claim every at, number in result { number.is_empty() or follows(latest(result[..at]), number) }
+  claim is_consecutive(result)
 
   var numbers = List<Number>(), previous: Number = []
   for depth in depths {
@@ -51,7 +55,14 @@ pub fn assign(depths: [Size]) -> List<Number> {
   numbers
 }
 
-pub fn label(number: Number) -> Text { number.map(part => "{part}").join(".") }
+// Clause [3, 2] is printed as "3.2".
+pub spec fn printed(number: [Int]) -> [u8] { number.map(part => signed_decimal(part)).join(".") }
+
+pub fn label(number: Number) -> Text {
+  claim result == printed(number)
+
+  number.map(part => "{part}").join(".")
+}
 
 test "clauses and subclauses are counted separately" {
   expect assign([0, 1, 2, 0, 2, 3, 1, 2]).map(number => label(number))
