@@ -2,11 +2,15 @@
 import ./answers { Answers }
 import ./draft { Draft, Paragraph, Span, chosen_depth, is_chosen, is_decided }
 import ./markup { Piece }
-import ./template { Template }
+import ./numbering { Number, printed }
+import ./template { Block, Template }
+import ./wording { Part }
+
+part proofs/agreement
 
 // Nothing is left undecided, every blank in the chosen text can be filled, and every reference in
 // it is to a chosen clause.
-spec fn is_ready(source: Template, given: Answers) -> Bool {
+pub spec fn is_ready(source: Template, given: Answers) -> Bool {
   every block in source.blocks {
     is_decided(block.conditions, given)
       and if is_chosen(block.conditions, given) {
@@ -29,14 +33,41 @@ spec fn is_piece_ready(piece: Piece, source: Template, given: Answers) -> Bool {
 
 // Returns none if the agreement isn't ready.
 pub fn finish(source: Template, given: Answers) -> Text? {
+  spec numbers = draft.clause_numbers(source.blocks, given)
   claim (result is not none) == is_ready(source, given)
+  claim if result is some(text) { text == wording.agreement(source.blocks, numbers, given) }
 
   paragraphs = Draft(source, given).paragraphs
   if not paragraphs.all(paragraph => is_complete(paragraph)) { return none }
-  lines = paragraphs
-    .filter(paragraph => paragraph.presence is :kept)
-    .map(paragraph => line_for(paragraph))
-  lines.filter(line => not line.is_empty()).join("\n\n") + "\n"
+
+  var lines = List<Text>()
+  for at, paragraph in paragraphs {
+    invariant lines == wording.lines(source.blocks[..at], numbers, given)
+
+    prove source.blocks[..at + 1][..at] == source.blocks[..at]
+    if paragraph.presence is not :kept { continue }
+    line = line_for(paragraph)
+    proof kept_spans_are_chosen(paragraph.spans, source.blocks[at].pieces, numbers, given)
+    proof prefix_shows_number(numbers[at])
+    prove line == wording.line(source.blocks[at], numbers[at], numbers, given)
+    if not line.is_empty() { lines.push(line) }
+  }
+
+  lines.join("\n\n") + "\n"
+}
+
+spec fn has_heading(lines: [List<u8>], number: [Int]) -> Bool {
+  any line in lines { line.starts_with(printed(number)) }
+}
+
+// Whatever number a reference shows, a reader of the agreement finds a line that starts with it.
+pub proof fn every_number_has_its_heading(blocks: [Block], given: Answers) {
+  spec numbers = draft.clause_numbers(blocks, given)
+  claim every at, number in numbers {
+    number.is_empty() or has_heading(wording.lines(blocks, numbers, given), number)
+  } by {
+    if not number.is_empty() { heading_is_a_line(blocks, numbers, given, at) }
+  }
 }
 
 fn is_complete(paragraph: Paragraph) -> Bool {
@@ -56,6 +87,16 @@ fn is_filled(span: Span) -> Bool {
 }
 
 fn line_for(paragraph: Paragraph) -> Text {
+  proved require every span in paragraph.spans {
+    if span.presence is :kept { has_own_text(span) }
+  }
+
+  claim result
+    == (
+      prefix_for(paragraph.label)
+        + wording.sentence(parts_of(paragraph.spans.filter(span => span.presence is :kept)))
+    ).trim_end_chars(wording.ascii_spaces)
+
   spans = tidy(paragraph.spans.filter(span => span.presence is :kept))
   words = spans.map(span => span.text else panic("a complete paragraph has no gaps")).join("")
   (number_prefix(paragraph) + words).trim_end()
@@ -63,6 +104,8 @@ fn line_for(paragraph: Paragraph) -> Text {
 
 // Returns "3. " for a clause, "3.1 " for a subclause, and nothing for other paragraphs.
 pub fn number_prefix(paragraph: Paragraph) -> Text {
+  claim result == prefix_for(paragraph.label)
+
   label = paragraph.label
   if label.is_empty() { "" } else if label.has('.') { "{label} " } else { "{label}. " }
 }
@@ -74,9 +117,17 @@ spec fn says_something(span: Span) -> Bool {
 // Removes the spaces that a dropped phrase leaves behind, and the second period in "Acme Inc..".
 pub fn tidy(spans: [Span]) -> List<Span> {
   claim result.filter(span => says_something(span)) == spans.filter(span => says_something(span))
+  claim if every span in spans { has_own_text(span) } {
+    text_of(result) == wording.sentence(parts_of(spans))
+  }
 
   var tidied = List<Span>()
-  for span in spans {
+  for at, span in spans {
+    invariant if every each in spans { has_own_text(each) } {
+      is_tidied(tidied, parts_of(spans[..at]))
+    }
+
+    prove parts_of(spans[..at + 1])[..at] == parts_of(spans[..at])
     if span.text == "" { continue }
     if span.piece.content is :space or is_closing(span) { drop_last_space(edit tidied) }
     is_redundant = match span.piece.content {

@@ -85,7 +85,7 @@ fn text_of(piece: Piece, numbers: [Number], given: Answers) -> Text? {
   }
 }
 
-spec fn is_span_for(span: Span, piece: Piece, numbers: [Number], given: Answers) -> Bool {
+pub spec fn is_span_for(span: Span, piece: Piece, numbers: [Number], given: Answers) -> Bool {
   span.piece == piece
     and (span.presence is :kept) == is_chosen(piece.conditions, given)
     and (span.presence is not :undecided(_)) == is_decided(piece.conditions, given)
@@ -95,9 +95,11 @@ spec fn is_span_for(span: Span, piece: Piece, numbers: [Number], given: Answers)
         and if numbers[target].is_empty() {
           span.text is none
         } else {
-          span.text == numbering.label(numbers[target])
+          span.text is some(text) and text == printed(numbers[target])
         }
-      else => span.text is not none
+      :words(words) => span.text == words
+      :space => span.text == " "
+      :period => span.text == "."
     }
 }
 
@@ -114,7 +116,7 @@ fn spans_of(pieces: [Piece], numbers: [Number], given: Answers) -> List<Span> {
   spans
 }
 
-spec fn is_paragraph_for(
+pub spec fn is_paragraph_for(
   paragraph: Paragraph,
   block: Block,
   numbers: [Number],
@@ -130,7 +132,7 @@ pub fn Draft.new(source: Template, given: Answers) -> Draft {
   claim result.paragraphs.size == source.blocks.size
   claim every at, paragraph in result.paragraphs {
     is_paragraph_for(paragraph, source.blocks[at], clause_numbers(source.blocks, given), given)
-      and paragraph.label == numbering.label(clause_numbers(source.blocks, given)[at])
+      and paragraph.label == printed(clause_numbers(source.blocks, given)[at])
   }
 
   // A reference is only filled in if its target is kept, and then shows the label on that heading.

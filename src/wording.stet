@@ -1,0 +1,89 @@
+// What an agreement has to say, in terms of its template and the answers. Only claims use this.
+import ./answers { Answers }
+import ./draft { is_chosen }
+import ./markup { Content, Piece }
+import ./numbering { Number, printed }
+import ./template { Block }
+
+// `numbers` has each block's clause number. Paragraphs that come to nothing are left out.
+pub spec fn agreement(blocks: [Block], numbers: [Number], given: Answers) -> [u8] {
+  lines(blocks, numbers, given).join("\n\n") + "\n"
+}
+
+pub spec fn lines(blocks: [Block], numbers: [Number], given: Answers) -> List<List<u8>> {
+  block = blocks.last() else return []
+  earlier = blocks[..blocks.size - 1]
+  text = line(block, numbers.get(earlier.size) else [], numbers, given)
+  lines(earlier, numbers, given)
+    + if is_chosen(block.conditions, given) and not text.is_empty() { [text] } else { [] }
+}
+
+pub spec fn line(block: Block, number: [Int], numbers: [Number], given: Answers) -> [u8] {
+  (heading_number(number) + sentence(chosen_parts(block.pieces, numbers, given))).trim_end_chars(
+    ascii_spaces
+  )
+}
+
+pub const ascii_spaces = ascii_set_where(byte => byte.is_space())
+
+pub spec fn heading_number(number: [Int]) -> [u8] {
+  match number.size {
+    0 => ""
+    1 => printed(number) + ". "
+    else => printed(number) + " "
+  }
+}
+
+// A piece, and the text that stands for it.
+pub spec data Part { content: Content, text: List<u8> }
+
+pub spec fn chosen_parts(pieces: [Piece], numbers: [Number], given: Answers) -> List<Part> {
+  piece = pieces.last() else return []
+  part = Part { content: piece.content, text: text_for(piece.content, numbers, given) }
+  chosen_parts(pieces[..pieces.size - 1], numbers, given)
+    + if is_chosen(piece.conditions, given) { [part] } else { [] }
+}
+
+pub spec fn text_for(content: Content, numbers: [Number], given: Answers) -> [u8] {
+  match content {
+    :words(words) => words
+    :space => " "
+    :period => "."
+    :blank(blank) => blank.fill(given) else ""
+    :reference(target) => printed(numbers.get(target) else [])
+  }
+}
+
+// The parts' texts in order. Any spaces between two of them become one, or none before closing
+// punctuation, and a period isn't doubled.
+pub spec fn sentence(parts: [Part]) -> [u8] {
+  part = parts.last() else return ""
+  earlier = parts[..parts.size - 1]
+  sentence(earlier)
+    + if is_silent(part) or (part.content is :period and last_said(earlier).ends_with(".")) {
+      ""
+    } else if is_space_due(earlier) and not is_closing(part.content) {
+      " " + part.text
+    } else {
+      part.text
+    }
+}
+
+pub spec fn is_silent(part: Part) -> Bool { part.content is :space or part.text.is_empty() }
+
+pub spec fn last_said(parts: [Part]) -> [u8] {
+  part = parts.last() else return ""
+  if is_silent(part) { last_said(parts[..parts.size - 1]) } else { part.text }
+}
+
+// Whether something has been said, and there has been a space since.
+pub spec fn is_space_due(parts: [Part]) -> Bool {
+  part = parts.last() else return false
+  earlier = parts[..parts.size - 1]
+  if part.text.is_empty() { return is_space_due(earlier) }
+  part.content is :space and not last_said(earlier).is_empty()
+}
+
+pub spec fn is_closing(content: Content) -> Bool {
+  content is :period or (content is :words(words) and words.get(0) is some(',' | ';' | ':' | ')'))
+}
