@@ -22,7 +22,27 @@ pub data Names { questions: Map<Text, Question>, clauses: Map<Text, Size> }
 const marks = ascii_set(`{}[]\`)
 const spaces = ascii_set(" \t\n")
 
+pub spec fn is_declared(piece: Piece, declared: Map<Text, Question>) -> Bool {
+  (every condition in piece.conditions { questions.is_decidable(condition, declared) })
+    and if piece.content is :blank(blank) { questions.is_askable(blank, declared) }
+}
+
+pub spec fn is_labeled(content: Content, names: Names) -> Bool {
+  if content is :reference(target) {
+    any _, position in names.clauses { position == target }
+  } else {
+    true
+  }
+}
+
 pub fn parse(text: Str, names: Names) -> List<Piece> {
+  proved require questions.is_keyed_by_name(names.questions)
+  claim if succeeds {
+    every piece in result {
+      is_declared(piece, names.questions) and is_labeled(piece.content, names)
+    }
+  }
+
   var input = scan.new(text), pieces = List<Piece>(), open = List<Condition>()
   var passages = List<Passage>()
   while not input.is_at_end() {
@@ -65,6 +85,16 @@ fn passages_in(typed: Passage, contents: [Content]) -> List<Passage> {
 }
 
 fn read_next(edit input: Scanner, edit open: List<Condition>, names: Names) -> List<Content> {
+  proved require questions.is_keyed_by_name(names.questions)
+  proved require every condition in open { questions.is_decidable(condition, names.questions) }
+  claim every condition in open { questions.is_decidable(condition, names.questions) }
+  claim if succeeds {
+    every content in result {
+      is_labeled(content, names)
+        and if content is :blank(blank) { questions.is_askable(blank, names.questions) }
+    }
+  }
+
   if input.eat(`{`) {
     return [parse_tag(read_until(edit input, '}').trim(), names)]
   }

@@ -16,6 +16,38 @@ const party_count: Form = :agrees_with_names(Inflection { singular: "one", plura
 // Something wrong in a template, in words for its author.
 pub data Mistake { message: Text }
 
+pub spec fn is_keyed_by_name(questions: Map<Text, Question>) -> Bool {
+  every name, question in questions { question.name == name }
+}
+
+// Whether an answer to that kind of question is what the form reads.
+pub spec fn suits(form: Form, kind: Kind) -> Bool {
+  match kind {
+    :text => form is :text
+    :date => form is :date
+    :number => form is :number(_) | :agrees_with_number(_)
+    :money(currency) => form is :money(written, _) and written == currency
+    :choice(options) => form == :choice(options)
+    :parties => blanks.is_about_parties(form)
+  }
+}
+
+pub spec fn is_askable(blank: Blank, questions: Map<Text, Question>) -> Bool {
+  questions.get(blank.question) is some(question)
+    and question.name == blank.question
+    and suits(blank.form, question.kind)
+}
+
+// Whether it can be asked, and is one of the two sorts that the claims on `holds` cover.
+pub spec fn is_decidable(condition: Condition, questions: Map<Text, Question>) -> Bool {
+  is_askable(condition.subject, questions)
+    and if condition.subject.form is :choice(options) {
+      options.has(condition.option)
+    } else {
+      condition.subject.form == party_count and condition.option is "one" | "several"
+    }
+}
+
 const name_chars = ascii_set_where(c => c is 'a'..='z' | 'A'..='Z' | '0'..='9' | '_' | '-')
 
 pub fn is_name(text: Str) -> Bool {
@@ -63,6 +95,8 @@ fn find(questions: Map<Text, Question>, name: Str) -> Question {
 
 // Reads what's between a blank's braces, such as "fee in words" or "client: is|are".
 pub fn parse_blank(tag: Str, questions: Map<Text, Question>) -> Blank {
+  claim if succeeds and is_keyed_by_name(questions) { is_askable(result, questions) }
+
   (head, tail) = tag.cut(':')
   words = head.words().list()
   question = find(questions, words.first() else "")
@@ -130,14 +164,7 @@ pub fn parse_condition(text: Str, questions: Map<Text, Question>) -> Condition {
     }
   }
 
-  // It's one of the two sorts that the claims on `holds` cover.
-  claim if succeeds {
-    questions.get(result.subject.question) is some(question) and match question.kind {
-      :choice(options) => result.subject.form == :choice(options) and options.has(result.option)
-      :parties => result.subject.form == party_count and result.option is "one" | "several"
-      else => false
-    }
-  }
+  claim if succeeds and is_keyed_by_name(questions) { is_decidable(result, questions) }
 
   parts: (Str, Str, Bool) = match text.words().list() {
     [name] => (name, "yes", false)

@@ -2,7 +2,22 @@
 import ./markup { Names, Piece }
 import ./questions { Condition, Mistake, Question }
 
-pub data Template { questions: Map<Text, Question>, blocks: List<Block> }
+pub type Template { pub readonly questions: Map<Text, Question>, pub readonly blocks: List<Block> }
+  // Every blank and condition suits a question that can be asked, and every reference is to a
+  // numbered heading.
+  claim every block in @blocks { is_declared(block, @questions) }
+  claim every block in @blocks {
+    every piece in block.pieces {
+      if piece.content is :reference(target) {
+        target < @blocks.size and @blocks[target].role is :clause(_)
+      }
+    }
+  }
+
+spec fn is_declared(block: Block, declared: Map<Text, Question>) -> Bool {
+  (every condition in block.conditions { questions.is_decidable(condition, declared) })
+    and every piece in block.pieces { markup.is_declared(piece, declared) }
+}
 
 // A heading or a paragraph. `conditions` are those of every heading that it's under, the outermost
 // first, and then its own. So dropping a clause drops all that's inside it.
@@ -23,7 +38,18 @@ pub fn parse(text: Str) -> Template {
 
   // `enclosing` has the conditions of each heading that's open, and `depth` counts the clauses.
   var blocks = List<Block>(), enclosing = List<Condition?>(), depth: Size = 0
-  for source in sources {
+  for at, source in sources {
+    invariant blocks.size == at
+      and every before, block in blocks { block.role == sources[before].role }
+    invariant every block in blocks { is_declared(block, declared) }
+    invariant every block in blocks {
+      every piece in block.pieces { markup.is_labeled(piece.content, names) }
+    }
+
+    invariant every each in enclosing {
+      if each is some(condition) { questions.is_decidable(condition, declared) }
+    }
+
     if source.role is :clause(inner) and inner > depth + 1 {
       fail Error { line: source.line, message: "this subclause has no clause just above its level" }
     }
@@ -45,6 +71,12 @@ pub fn parse(text: Str) -> Template {
 }
 
 fn split(text: Str) -> (List<Source>, Map<Text, Question>) {
+  claim if succeeds {
+    questions.is_keyed_by_name(result.1) and every source in result.0 {
+      if source.role is :paragraph { source.label is none }
+    }
+  }
+
   var sources = List<Source>(), declared = Map<Text, Question>(), is_in_paragraph = false
   for index, untrimmed in text.lines() {
     (line, content) = (index + 1, untrimmed.trim())
@@ -107,6 +139,14 @@ fn cut_ending(heading: Str, open: Str, close: Str) -> (Text, Text?) {
 }
 
 fn labels(sources: [Source]) -> Map<Text, Size> {
+  claim if succeeds {
+    every _, position in result {
+      position < sources.size
+        and sources[position].label is not none
+        and sources[position].role is not :title
+    }
+  }
+
   var positions = Map<Text, Size>()
   for position, source in sources {
     label = source.label else continue
