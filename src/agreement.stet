@@ -61,7 +61,8 @@ spec fn has_heading(lines: [List<u8>], number: [Int]) -> Bool {
 }
 
 // Whatever number a reference shows, a reader of the agreement finds a line that starts with it.
-pub proof fn every_number_has_its_heading(blocks: [Block], given: Answers) {
+pub proof fn every_number_has_its_heading(source: Template, given: Answers) {
+  spec blocks = source.blocks
   spec numbers = draft.clause_numbers(blocks, given)
   claim every at, number in numbers {
     number.is_empty() or has_heading(wording.lines(blocks, numbers, given), number)

@@ -45,8 +45,33 @@ pub spec fn chosen_depth(block: Block, given: Answers) -> Int {
   if block.role is :clause(depth) and is_chosen(block.conditions, given) { depth } else { 0 }
 }
 
+// A subclause is never chosen without its clause.
+proof fn chosen_parent_is_numbered(
+  above: [Block],
+  depths: [Size],
+  level: Int,
+  conditions: [Condition],
+  given: Answers,
+) {
+  decreases above.size
+  require depths.size == above.size,
+    every at, depth in depths { depth == chosen_depth(above[at], given) }
+  require is_chosen(conditions, given)
+  require template.open_heading(above, level) is some(parent)
+    and parent.role is :clause(own)
+    and own == level
+    and parent.conditions.is_prefix_of(conditions)
+  claim numbering.last_depth(depths) >= level
+
+  last = above.size - 1
+  if not (above[last].role is :clause(own) and own <= level) {
+    chosen_parent_is_numbered(above[..last], depths[..last], level, conditions, given)
+  }
+}
+
 // Returns a number for each block, which is empty unless it's the heading of a chosen clause.
 pub fn clause_numbers(blocks: [Block], given: Answers) -> List<Number> {
+  proved require template.is_nested(blocks)
   claim result.size == blocks.size
   claim every at, block in blocks { result[at].size == chosen_depth(block, given) }
   claim numbering.is_consecutive(result)
@@ -64,6 +89,12 @@ pub fn clause_numbers(blocks: [Block], given: Answers) -> List<Number> {
 
     is_kept = presence_of(block.conditions, given) is :kept
     depths.push(if block.role is :clause(depth) and is_kept { depth } else { 0 })
+  }
+
+  prove every at, depth in depths { depth <= numbering.last_depth(depths[..at]) + 1 } by {
+    if depth > 1 {
+      chosen_parent_is_numbered(blocks[..at], depths[..at], depth - 1, blocks[at].conditions, given)
+    }
   }
 
   numbers = numbering.assign(depths)

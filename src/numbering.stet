@@ -26,6 +26,7 @@ pub spec fn is_consecutive(numbers: [Number]) -> Bool {
 
 fn next(previous: Number, depth: Size) -> Number {
   require 1 <= depth <= previous.size + 1
+  proved require 1 <= depth <= previous.size + 1
   claim result.size == depth and follows(previous, result)
 
   var number = copy previous[..depth - 1]
@@ -33,16 +34,24 @@ fn next(previous: Number, depth: Size) -> Number {
   number
 }
 
+pub spec fn last_depth(depths: [Size]) -> Int {
+  claim result >= 0
+
+  last = depths.last() else return 0
+  if last == 0 { last_depth(depths[..depths.size - 1]) } else { last }
+}
+
 // Numbers a document's paragraphs. A depth is 1 for a clause, 2 for a subclause and so on, or 0 for
 // a paragraph that takes no number. A subclause has to be inside a clause.
 pub fn assign(depths: [Size]) -> List<Number> {
+  proved require every at, depth in depths { depth <= last_depth(depths[..at]) + 1 }
   claim result.size == depths.size
   claim every at, number in result { number.size == depths[at] }
   claim is_consecutive(result)
 
   var numbers = List<Number>(), previous: Number = []
-  for depth in depths {
-    invariant previous == latest(numbers)
+  for at, depth in depths {
+    invariant previous == latest(numbers) and previous.size == last_depth(depths[..at])
 
     if depth == 0 {
       numbers.push([])

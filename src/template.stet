@@ -13,6 +13,39 @@ pub type Template { pub readonly questions: Map<Text, Question>, pub readonly bl
       }
     }
   }
+  // A paragraph is under a heading's conditions, and a subclause is under its clause's.
+  claim is_nested(@blocks)
+
+pub spec fn is_nested(blocks: [Block]) -> Bool {
+  every at, block in blocks { fits_under(blocks[..at], block) }
+}
+
+pub spec fn fits_under(above: [Block], block: Block) -> Bool {
+  match block.role {
+    :paragraph => block.conditions
+      == if above.last() is some(previous) { previous.conditions } else { [] }
+    :clause(depth) if depth > 1 => open_heading(above, depth - 1) is some(parent)
+      and parent.role is :clause(outer)
+      and outer == depth - 1
+      and parent.conditions.is_prefix_of(block.conditions)
+    else => true
+  }
+}
+
+// The last heading that's at this depth or an outer one.
+pub spec fn open_heading(blocks: [Block], depth: Int) -> Block? {
+  last = blocks.last() else return none
+  if last.role is :title or (last.role is :clause(own) and own <= depth) { return last }
+  open_heading(blocks[..blocks.size - 1], depth)
+}
+
+spec fn is_open(blocks: [Block], enclosing: [Condition?], level: Int) -> Bool {
+  0 <= level <= enclosing.size
+    and open_heading(blocks, level) is some(heading)
+    and heading.role is :clause(own)
+    and own == level
+    and heading.conditions == enclosing[..level].filter_map(each => each)
+}
 
 spec fn is_declared(block: Block, declared: Map<Text, Question>) -> Bool {
   (every condition in block.conditions { questions.is_decidable(condition, declared) })
@@ -49,6 +82,12 @@ pub fn parse(text: Str) -> Template {
     invariant every each in enclosing {
       if each is some(condition) { questions.is_decidable(condition, declared) }
     }
+
+    invariant is_nested(blocks)
+    invariant depth <= enclosing.size
+      and every level in 1..depth + 1 { is_open(blocks, enclosing, level) }
+    invariant enclosing.filter_map(each => each)
+      == if blocks.last() is some(previous) { previous.conditions } else { [] }
 
     if source.role is :clause(inner) and inner > depth + 1 {
       fail Error { line: source.line, message: "this subclause has no clause just above its level" }
