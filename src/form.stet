@@ -2,8 +2,9 @@
 import unicode
 import ./answers { Answers }
 import ./blanks { Blank }
-import ./draft { Draft }
+import ./draft { Draft, is_chosen }
 import ./grammar { Pronoun }
+import ./markup { Piece }
 import ./questions { Condition, Question }
 import ./template { Block, Template }
 
@@ -32,31 +33,162 @@ pub fn Field.value(self, given: Answers) -> Text {
   }
 }
 
+// Whether the blank is in the chosen text, or decides if some text is chosen. A condition inside
+// one that fails, or isn't decided yet, decides nothing.
+pub spec fn is_needed(blank: Blank, source: Template, given: Answers) -> Bool {
+  any block in source.blocks { is_needed_by(blank, block, given) }
+}
+
+spec fn is_needed_by(blank: Blank, block: Block, given: Answers) -> Bool {
+  decides(blank, block.conditions, given)
+    or (is_chosen(block.conditions, given)
+      and any piece in block.pieces { is_needed_for(blank, piece, given) })
+}
+
+spec fn is_needed_for(blank: Blank, piece: Piece, given: Answers) -> Bool {
+  decides(blank, piece.conditions, given)
+    or (is_chosen(piece.conditions, given) and piece.content == :blank(blank))
+}
+
+spec fn decides(blank: Blank, conditions: [Condition], given: Answers) -> Bool {
+  any at, condition in conditions {
+    condition.subject == blank and is_chosen(conditions[..at], given)
+  }
+}
+
+// Whether the blank's wording hangs on the pronoun of a party who's alone.
+spec fn wants_pronoun(blank: Blank, given: Answers) -> Bool {
+  blanks.is_about_pronoun(blank.form) and given.parties_for(blank.question) is some([_])
+}
+
+spec fn asks(form: [Field], name: Text, is_pronoun: Bool) -> Bool {
+  any field in form {
+    field.question.name == name and (field.part is :pronoun) == is_pronoun
+  }
+}
+
+spec fn asks_for(form: [Field], blank: Blank, given: Answers) -> Bool {
+  asks(form, blank.question, false)
+    and if wants_pronoun(blank, given) { asks(form, blank.question, true) }
+}
+
+spec fn has_a_use(field: Field, source: Template, given: Answers) -> Bool {
+  any blank: Blank {
+    is_needed(blank, source, given)
+      and blank.question == field.question.name
+      and if field.part is :pronoun { wants_pronoun(blank, given) }
+  }
+}
+
+spec fn has_no_repeats(form: [Field]) -> Bool {
+  every later, field in form {
+    every other in form[..later] {
+      other.question.name != field.question.name or other.part != field.part
+    }
+  }
+}
+
 // The fields are in the order in which the text first needs them. So an answer only ever adds or
 // removes fields after its own, and the form doesn't shift under the cursor.
 pub fn fields(source: Template, given: Answers, drafted: Draft) -> List<Field> {
-  clashes = conflicts(drafted)
-  var result = List<Field>(), asked = Set<Text>(), pronouns_asked = Set<Text>()
-  for block in source.blocks {
-    for blank in consulted(block, given) {
-      question = source.questions.get(blank.question) else panic("a blank's question is declared")
-      if not asked.has(question.name) {
-        asked.add(question.name)
-        result += question_fields(question, given, clashes)
-      }
+  // It asks for all that's needed, for nothing else, and for nothing twice.
+  claim every blank: Blank {
+    if is_needed(blank, source, given) { asks_for(result, blank, given) }
+  }
 
-      if blank.needs_pronoun(given) and not pronouns_asked.has(question.name) {
-        pronouns_asked.add(question.name)
-        status: Status = if blank.fill(given) is none { :missing } else { :answered }
-        result.push(Field { question, part: :pronoun, status })
-      }
+  claim every field in result { has_a_use(field, source, given) }
+  claim has_no_repeats(result)
+
+  clashes = conflicts(drafted)
+  var form = Partial {}
+  for at, block in source.blocks {
+    invariant every field in form.fields { has_a_use(field, source, given) }
+    invariant covers(form.fields, source.blocks[..at], given)
+
+    needed = consulted(block, given)
+    for done, blank in needed {
+      invariant every field in form.fields { has_a_use(field, source, given) }
+      invariant covers(form.fields, source.blocks[..at], given)
+      invariant every each in needed[..done] { asks_for(form.fields, each, given) }
+
+      prove is_needed(blank, source, given)
+      proof needed_is_askable(blank, block, source.questions, given)
+      question = source.questions.get(blank.question) else panic("a blank's question is declared")
+      form.ask(question, given, clashes)
+      if blank.needs_pronoun(given) { form.ask_pronoun(question, blank.fill(given) is not none) }
     }
   }
 
-  result
+  form.fields
+}
+
+spec fn covers(form: [Field], blocks: [Block], given: Answers) -> Bool {
+  every block in blocks {
+    every blank: Blank {
+      if is_needed_by(blank, block, given) { asks_for(form, blank, given) }
+    }
+  }
+}
+
+proof fn needed_is_askable(
+  blank: Blank,
+  block: Block,
+  declared: Map<Text, Question>,
+  given: Answers,
+) {
+  require is_needed_by(blank, block, given), template.is_declared(block, declared)
+  claim questions.is_askable(blank, declared)
+}
+
+// The fields so far, and the names of the questions that they ask.
+type Partial {
+  fields: List<Field> = [],
+  asked: Set<Text> = Set(),
+  pronouns_asked: Set<Text> = Set(),
+}
+  claim every name: Text { @asked.has(name) == asks(@fields, name, false) }
+  claim every name: Text { @pronouns_asked.has(name) == asks(@fields, name, true) }
+  claim has_no_repeats(@fields)
+  claim every method {
+    (old @fields).is_prefix_of(@fields)
+      and (every name: Text {
+        if asks(old @fields, name, false) { asks(@fields, name, false) }
+      })
+      and every name: Text {
+        if asks(old @fields, name, true) { asks(@fields, name, true) }
+      }
+  }
+
+fn Partial.ask(edit self, question: Question, given: Answers, clashes: [Conflict]) {
+  claim asks(@fields, question.name, false)
+  claim every field in @fields {
+    (old @fields).has(field) or (field.question == question and field.part is not :pronoun)
+  }
+
+  if @asked.has(question.name) { return }
+  @asked.add(question.name)
+  @fields += question_fields(question, given, clashes)
+}
+
+fn Partial.ask_pronoun(edit self, question: Question, is_known: Bool) {
+  claim asks(@fields, question.name, true)
+  claim every field in @fields {
+    (old @fields).has(field) or (field.question == question and field.part is :pronoun)
+  }
+
+  if @pronouns_asked.has(question.name) { return }
+  @pronouns_asked.add(question.name)
+  @fields.push(Field {
+    question,
+    part: :pronoun,
+    status: if is_known { :answered } else { :missing },
+  })
 }
 
 fn question_fields(question: Question, given: Answers, clashes: [Conflict]) -> List<Field> {
+  claim not result.is_empty() and has_no_repeats(result)
+  claim every field in result { field.question == question and field.part is not :pronoun }
+
   accepted: Status = match clashes.first_where(clash => clash.question == question.name) {
     some(clash) => :conflict(clash)
     none => :answered
@@ -94,9 +226,17 @@ pub fn is_unfilled(typed: Str) -> Bool { unicode.trim(typed).is_empty() }
 
 // Returns the blanks whose answers matter to this block, counting the subjects of its conditions.
 fn consulted(block: Block, given: Answers) -> List<Blank> {
+  claim every blank: Blank { result.has(blank) == is_needed_by(blank, block, given) }
+
   var found = List<Blank>()
   if not consult(block.conditions, given, edit found) { return found }
-  for piece in block.pieces {
+  for at, piece in block.pieces {
+    invariant every each: Blank {
+      found.has(each)
+        == (decides(each, block.conditions, given)
+          or any done in block.pieces[..at] { is_needed_for(each, done, given) })
+    }
+
     if consult(piece.conditions, given, edit found) and piece.content is :blank(blank) {
       found.push(blank)
     }
@@ -107,6 +247,11 @@ fn consulted(block: Block, given: Answers) -> List<Blank> {
 
 // Adds each condition's subject until one doesn't hold. Returns whether they all did.
 fn consult(conditions: [Condition], given: Answers, edit found: List<Blank>) -> Bool {
+  claim result == is_chosen(conditions, given)
+  claim every blank: Blank {
+    found.has(blank) == ((old found).has(blank) or decides(blank, conditions, given))
+  }
+
   for condition in conditions {
     found.push(condition.subject)
     if condition.holds(given) != true { return false }

@@ -47,7 +47,7 @@ spec fn is_open(blocks: [Block], enclosing: [Condition?], level: Int) -> Bool {
     and heading.conditions == enclosing[..level].filter_map(each => each)
 }
 
-spec fn is_declared(block: Block, declared: Map<Text, Question>) -> Bool {
+pub spec fn is_declared(block: Block, declared: Map<Text, Question>) -> Bool {
   (every condition in block.conditions { questions.is_decidable(condition, declared) })
     and every piece in block.pieces { markup.is_declared(piece, declared) }
 }
