@@ -40,6 +40,7 @@ pub fn finish(source: Template, given: Answers) -> Text? {
   paragraphs = Draft(source, given).paragraphs
   if not paragraphs.all(paragraph => is_complete(paragraph)) { return none }
 
+  prove numbers.size == paragraphs.size
   var lines = List<Text>()
   for at, paragraph in paragraphs {
     invariant lines == wording.lines(source.blocks[..at], numbers, given)

@@ -76,6 +76,17 @@ pub fn Blank.fill(self, answers: Answers) -> Text? {
     answers.text_for(@question) is not none or answers.parties_for(@question) is not none
   }
 
+  // An amount or a date is filled in whenever its answer can be read.
+  spec typed_text = answers.text_for(@question)
+  claim match @form {
+    :date => (result is not none) == (typed_text is some(typed) and dates.read(typed) is not none)
+    :number(_) | :agrees_with_number(_) =>
+      (result is not none) == (typed_text is some(typed) and amounts.read_number(typed) is not none)
+    :money(currency, _) => (result is not none)
+      == (typed_text is some(typed) and amounts.read_money(typed, currency) is not none)
+    else => true
+  }
+
   claim if @form is :text { result == answers.text_for(@question) }
   claim if @form is :choice(options) {
     result

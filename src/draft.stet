@@ -5,6 +5,8 @@ import ./numbering { Number, printed }
 import ./questions { Condition }
 import ./template { Block, Template }
 
+part proofs/draft
+
 // `question` is the outermost one that keeps the text out.
 pub type Presence = kept | dropped(question: Text) | undecided(question: Text)
 
@@ -29,9 +31,34 @@ pub spec fn is_decided(conditions: [Condition], given: Answers) -> Bool {
   }
 }
 
+pub spec fn is_presence_for(presence: Presence, conditions: [Condition], given: Answers) -> Bool {
+  (presence is :kept) == is_chosen(conditions, given)
+    and (presence is not :undecided(_)) == is_decided(conditions, given)
+    and (if presence is :dropped(question) { is_dropped_by(question, conditions, given) })
+    and were_tried(conditions, given)
+}
+
+spec fn is_dropped_by(question: Text, conditions: [Condition], given: Answers) -> Bool {
+  opaque
+
+  any at, condition in conditions {
+    condition.subject.question == question
+      and is_chosen(conditions[..at], given)
+      and condition.holds(given) == false
+  }
+}
+
+// A proof takes a call that never returns for one that gives none, so this rules that out.
+spec fn were_tried(conditions: [Condition], given: Answers) -> Bool {
+  opaque
+
+  every at, condition in conditions {
+    if is_chosen(conditions[..at], given) { condition.subject.fill(given) returns _ }
+  }
+}
+
 fn presence_of(conditions: [Condition], given: Answers) -> Presence {
-  claim (result is :kept) == is_chosen(conditions, given)
-  claim (result is not :undecided(_)) == is_decided(conditions, given)
+  claim is_presence_for(result, conditions, given)
 
   for condition in conditions {
     holds = condition.holds(given) else return :undecided(condition.subject.question)
@@ -43,30 +70,6 @@ fn presence_of(conditions: [Condition], given: Answers) -> Presence {
 
 pub spec fn chosen_depth(block: Block, given: Answers) -> Int {
   if block.role is :clause(depth) and is_chosen(block.conditions, given) { depth } else { 0 }
-}
-
-// A subclause is never chosen without its clause.
-proof fn chosen_parent_is_numbered(
-  above: [Block],
-  depths: [Size],
-  level: Int,
-  conditions: [Condition],
-  given: Answers,
-) {
-  decreases above.size
-  require depths.size == above.size,
-    every at, depth in depths { depth == chosen_depth(above[at], given) }
-  require is_chosen(conditions, given)
-  require template.open_heading(above, level) is some(parent)
-    and parent.role is :clause(own)
-    and own == level
-    and parent.conditions.is_prefix_of(conditions)
-  claim numbering.last_depth(depths) >= level
-
-  last = above.size - 1
-  if not (above[last].role is :clause(own) and own <= level) {
-    chosen_parent_is_numbered(above[..last], depths[..last], level, conditions, given)
-  }
 }
 
 // Returns a number for each block, which is empty unless it's the heading of a chosen clause.
@@ -118,10 +121,9 @@ fn text_of(piece: Piece, numbers: [Number], given: Answers) -> Text? {
 
 pub spec fn is_span_for(span: Span, piece: Piece, numbers: [Number], given: Answers) -> Bool {
   span.piece == piece
-    and (span.presence is :kept) == is_chosen(piece.conditions, given)
-    and (span.presence is not :undecided(_)) == is_decided(piece.conditions, given)
+    and is_presence_for(span.presence, piece.conditions, given)
     and match piece.content {
-      :blank(blank) => span.text == blank.fill(given)
+      :blank(blank) => blank.fill(given) returns _ and span.text == blank.fill(given)
       :reference(target) => target < numbers.size
         and if numbers[target].is_empty() {
           span.text is none
@@ -153,13 +155,29 @@ pub spec fn is_paragraph_for(
   numbers: [Number],
   given: Answers,
 ) -> Bool {
-  (paragraph.presence is :kept) == is_chosen(block.conditions, given)
-    and (paragraph.presence is not :undecided(_)) == is_decided(block.conditions, given)
+  is_presence_for(paragraph.presence, block.conditions, given)
     and paragraph.spans.size == block.pieces.size
     and every at, span in paragraph.spans { is_span_for(span, block.pieces[at], numbers, given) }
 }
 
+// What's kept, dropped or undecided in the draft is just what the answers make so.
+pub spec fn is_draft_of(paragraphs: [Paragraph], source: Template, given: Answers) -> Bool {
+  paragraphs.size == source.blocks.size
+    and every at, paragraph in paragraphs { is_outline_of(paragraph, source.blocks[at], given) }
+}
+
+pub spec fn is_outline_of(paragraph: Paragraph, block: Block, given: Answers) -> Bool {
+  is_presence_for(paragraph.presence, block.conditions, given)
+    and paragraph.spans.size == block.pieces.size
+    and every at, span in paragraph.spans {
+      span.piece == block.pieces[at]
+        and is_presence_for(span.presence, span.piece.conditions, given)
+        and if span.piece.content is :blank(blank) { blank.fill(given) returns _ }
+    }
+}
+
 pub fn Draft.new(source: Template, given: Answers) -> Draft {
+  claim is_draft_of(result.paragraphs, source, given)
   claim result.paragraphs.size == source.blocks.size
   claim every at, paragraph in result.paragraphs {
     is_paragraph_for(paragraph, source.blocks[at], clause_numbers(source.blocks, given), given)
@@ -178,11 +196,23 @@ pub fn Draft.new(source: Template, given: Answers) -> Draft {
   numbers = clause_numbers(source.blocks, given)
   var paragraphs = List<Paragraph>()
   for at, block in source.blocks {
+    invariant paragraphs.size == at
+    invariant every done, paragraph in paragraphs {
+      is_paragraph_for(paragraph, source.blocks[done], numbers, given)
+        and paragraph.label == printed(numbers[done])
+    }
+
     paragraphs.push(Paragraph {
       presence: presence_of(block.conditions, given),
       label: numbering.label(numbers[at]),
       spans: spans_of(block.pieces, numbers, given),
     })
+  }
+
+  prove every at, paragraph in paragraphs {
+    is_outline_of(paragraph, source.blocks[at], given)
+  } by {
+    paragraph_has_outline(paragraph, source.blocks[at], numbers, given)
   }
 
   Draft { paragraphs }

@@ -1,12 +1,15 @@
 // Derives the form: which fields the chosen text needs, and which paragraphs each one affects.
 import unicode
+import ./agreement
 import ./answers { Answers }
 import ./blanks { Blank }
-import ./draft { Draft, is_chosen }
+import ./draft { Draft, Paragraph, Presence, Span, is_chosen }
 import ./grammar { Pronoun }
 import ./markup { Piece }
 import ./questions { Condition, Question }
 import ./template { Block, Template }
+
+part proofs/form
 
 pub data Field { question: Question, part: Part, status: Status }
 
@@ -91,6 +94,8 @@ spec fn has_no_repeats(form: [Field]) -> Bool {
 // The fields are in the order in which the text first needs them. So an answer only ever adds or
 // removes fields after its own, and the form doesn't shift under the cursor.
 pub fn fields(source: Template, given: Answers, drafted: Draft) -> List<Field> {
+  proved require draft.is_draft_of(drafted.paragraphs, source, given)
+
   // It asks for all that's needed, for nothing else, and for nothing twice.
   claim every blank: Blank {
     if is_needed(blank, source, given) { asks_for(result, blank, given) }
@@ -99,16 +104,21 @@ pub fn fields(source: Template, given: Answers, drafted: Draft) -> List<Field> {
   claim every field in result { has_a_use(field, source, given) }
   claim has_no_repeats(result)
 
+  // Whatever holds the agreement up is shown on a field, and nothing else is.
+  claim result.all(field => field.is_settled()) == agreement.is_ready(source, given)
+
   clashes = conflicts(drafted)
   var form = Partial {}
   for at, block in source.blocks {
     invariant every field in form.fields { has_a_use(field, source, given) }
     invariant covers(form.fields, source.blocks[..at], given)
+    invariant are_judged(form.fields, given, clashes) and are_declared(form.fields, source)
 
     needed = consulted(block, given)
     for done, blank in needed {
       invariant every field in form.fields { has_a_use(field, source, given) }
       invariant covers(form.fields, source.blocks[..at], given)
+      invariant are_judged(form.fields, given, clashes) and are_declared(form.fields, source)
       invariant every each in needed[..done] { asks_for(form.fields, each, given) }
 
       prove is_needed(blank, source, given)
@@ -119,25 +129,11 @@ pub fn fields(source: Template, given: Answers, drafted: Draft) -> List<Field> {
     }
   }
 
+  proof clashes_are_broken_references(clashes, drafted.paragraphs, source, given)
+  proof needed_was_tried(drafted.paragraphs, source, given)
+  proof clear_means_fillable(form.fields, source, given, clashes)
+  proof ready_means_fillable(source, given)
   form.fields
-}
-
-spec fn covers(form: [Field], blocks: [Block], given: Answers) -> Bool {
-  every block in blocks {
-    every blank: Blank {
-      if is_needed_by(blank, block, given) { asks_for(form, blank, given) }
-    }
-  }
-}
-
-proof fn needed_is_askable(
-  blank: Blank,
-  block: Block,
-  declared: Map<Text, Question>,
-  given: Answers,
-) {
-  require is_needed_by(blank, block, given), template.is_declared(block, declared)
-  claim questions.is_askable(blank, declared)
 }
 
 // The fields so far, and the names of the questions that they ask.
@@ -161,6 +157,7 @@ type Partial {
 
 fn Partial.ask(edit self, question: Question, given: Answers, clashes: [Conflict]) {
   claim asks(@fields, question.name, false)
+  claim if are_judged(old @fields, given, clashes) { are_judged(@fields, given, clashes) }
   claim every field in @fields {
     (old @fields).has(field) or (field.question == question and field.part is not :pronoun)
   }
@@ -172,6 +169,11 @@ fn Partial.ask(edit self, question: Question, given: Answers, clashes: [Conflict
 
 fn Partial.ask_pronoun(edit self, question: Question, is_known: Bool) {
   claim asks(@fields, question.name, true)
+  claim @fields == old @fields
+    or (@fields.size == old @fields.size + 1
+      and @fields[old @fields.size].is_settled() == is_known
+      and @fields[old @fields.size].part is :pronoun
+      and @fields[old @fields.size].question == question)
   claim every field in @fields {
     (old @fields).has(field) or (field.question == question and field.part is :pronoun)
   }
@@ -188,6 +190,7 @@ fn Partial.ask_pronoun(edit self, question: Question, is_known: Bool) {
 fn question_fields(question: Question, given: Answers, clashes: [Conflict]) -> List<Field> {
   claim not result.is_empty() and has_no_repeats(result)
   claim every field in result { field.question == question and field.part is not :pronoun }
+  claim (every field in result { field.is_settled() }) == is_accepted(question, given, clashes)
 
   accepted: Status = match clashes.first_where(clash => clash.question == question.name) {
     some(clash) => :conflict(clash)
@@ -261,6 +264,9 @@ fn consult(conditions: [Condition], given: Answers, edit found: List<Blank>) -> 
 }
 
 fn conflicts(drafted: Draft) -> List<Conflict> {
+  claim every clash in result { is_conflict(clash, drafted.paragraphs) }
+  claim not result.is_empty() or are_sound(drafted.paragraphs, drafted.paragraphs)
+
   var found = List<Conflict>()
   for source, paragraph in drafted.paragraphs {
     if paragraph.presence is not :kept { continue }

@@ -2,6 +2,7 @@
 import ./amounts { Currency }
 import ./answers { Answers }
 import ./blanks { Blank, Form, Inflection }
+import ./dates
 import ./grammar { Case }
 
 pub type Kind = text | number | date | money(Currency) | choice(options: List<Text>) | parties
@@ -137,7 +138,22 @@ fn plain_form(kind: Kind, modifier: Str) -> Form? {
   }
 }
 
+// Whether the answer is one that this kind of question takes.
+pub spec fn has_answer(question: Question, given: Answers) -> Bool {
+  if question.kind is :parties { return given.parties_for(question.name) is not none }
+  typed = given.text_for(question.name) else return false
+  match question.kind {
+    :number => amounts.read_number(typed) is not none
+    :date => dates.read(typed) is not none
+    :money(currency) => amounts.read_money(typed, currency) is not none
+    :choice(options) => options.has(typed)
+    :text | :parties => true
+  }
+}
+
 pub fn Question.is_answered(self, given: Answers) -> Bool {
+  claim result == has_answer(self, given)
+
   form = plain_form(@kind, "") else panic("every kind has a plain form")
   Blank { question: @name, form }.fill(given) is not none
 }
