@@ -287,10 +287,25 @@ pub fn Field.affects(self, blank: Blank, given: Answers) -> Bool {
   blank.question == @question.name and (@part is not :pronoun or blank.needs_pronoun(given))
 }
 
+spec fn has_a_say(field: Field, block: Block, given: Answers) -> Bool {
+  any blank: Blank {
+    is_needed_by(blank, block, given)
+      and blank.question == field.question.name
+      and if field.part is :pronoun { wants_pronoun(blank, given) }
+  }
+}
+
 // Returns the positions of the blocks that the field affects.
 pub fn Field.affected_blocks(self, source: Template, given: Answers) -> List<Size> {
+  claim every at, block in source.blocks { result.has(at) == has_a_say(self, block, given) }
+
   var found = List<Size>()
   for at, block in source.blocks {
+    invariant every earlier in found { earlier < at }
+    invariant every done in 0..at {
+      found.has(done) == has_a_say(self, source.blocks[done], given)
+    }
+
     if consulted(block, given).any(blank => @affects(blank, given)) { found.push(at) }
   }
 

@@ -1,5 +1,6 @@
 // The form as it's being filled in. This module knows nothing about the screen or about files.
-import ./answers { Answers }
+import ./agreement
+import ./answers { Answers, is_named }
 import ./draft { Draft }
 import ./form { Field }
 import ./grammar { Party, Pronoun }
@@ -15,27 +16,59 @@ pub type Interview {
   // The characters that have just been typed on a choice, and are being read together.
   spelling: Text = "",
 }
+  // The text and the fields on the screen are never out of date.
+  claim @drafted == Draft(@source, @given)
+  claim draft.is_draft_of(@drafted.paragraphs, @source, @given)
+    and @fields == form.fields(@source, @given, @drafted)
+  claim @fields.all(field => field.is_settled()) == agreement.is_ready(@source, @given)
+
+  // Nothing changes the template, or the answer to any question but the one under the cursor. So
+  // dropping a clause keeps its answers.
+  claim every method {
+    identical(@source, old @source) and every name: Text {
+      (old self).is_at(name) or has_same_answer(name, @given, old @given)
+    }
+  }
+
+spec fn Interview.is_at(self, name: Text) -> Bool {
+  @fields.get(@position) is some(field) and field.question.name == name
+}
+
+spec fn has_same_answer(name: Text, one: Answers, other: Answers) -> Bool {
+  one.typed.get(name) == other.typed.get(name) and one.parties.get(name) == other.parties.get(name)
+}
 
 // Starts at the first field that needs attention.
 pub fn Interview.new(take source: Template, take given: Answers) -> Interview {
-  drafted = Draft(source, given)
-  fields = form.fields(source, given, drafted)
+  claim identical(result.source.value, source) and identical(result.given, given)
+
+  (drafted, fields) = derive(source, given)
   Interview {
     position: fields.find_where(field => not field.is_settled()) else 0,
     source: Frozen.of(source),
     given,
-    drafted: Frozen.of(drafted),
-    fields: Frozen.of(fields),
+    drafted,
+    fields,
   }
 }
 
 // Returns none only if the template asks nothing.
 pub fn Interview.current(self) -> Field? { @fields.get(@position) }
 
-pub fn Interview.open_count(self) -> Size { @fields.count(field => not field.is_settled()) }
+pub fn Interview.open_count(self) -> Size {
+  // The screen says that the agreement is complete exactly when it can be written.
+  claim (result == 0) == agreement.is_ready(@source, @given)
+
+  @fields.count(field => not field.is_settled())
+}
 
 // Replaces the current field's value.
 pub fn Interview.answer(edit self, value: Str) {
+  // It's kept just as it was typed.
+  claim if (old self).current() is some(edited) and edited.part is not :pronoun {
+    edited.value(@given) == value
+  }
+
   field = @current() else return
   name = field.question.name
   match field.part {
@@ -55,7 +88,7 @@ pub fn Interview.answer(edit self, value: Str) {
     }
   }
 
-  @refresh()
+  (@drafted, @fields) = derive(@source, @given)
 }
 
 // Picks the next option that `accepts` likes, going round from the current one.
@@ -94,6 +127,12 @@ fn is_start(typed: Str, option: Str) -> Bool {
 
 // Leaving a name empty removes that party.
 pub fn Interview.move_to(edit self, target: Size) {
+  claim identical(@given.typed, old @given.typed)
+  claim every name: Text {
+    @given.rows_for(name).filter(row => is_named(row))
+      == (old @given).rows_for(name).filter(row => is_named(row))
+  }
+
   if target == @position or target >= @fields.size { return }
   (left, count) = (@position, @fields.size)
   @position = target
@@ -105,7 +144,7 @@ pub fn Interview.move_to(edit self, target: Size) {
       and edit @given.parties.get(field.question.name) is some(rows)
       and row < rows.size {
     _ = rows.remove(row)
-    @refresh()
+    (@drafted, @fields) = derive(@source, @given)
     if target > left { @position = target - (count - @fields.size) }
   }
 }
@@ -118,7 +157,8 @@ pub fn Interview.move_to_open(edit self) {
   }
 }
 
-fn Interview.refresh(edit self) {
-  @drafted = Frozen.of(Draft(@source, @given))
-  @fields = Frozen.of(form.fields(@source, @given, @drafted))
+fn derive(source: Template, given: Answers) -> (Frozen<Draft>, Frozen<List<Field>>) {
+  drafted = Draft(source, given)
+  fields = form.fields(source, given, drafted)
+  (Frozen.of(drafted), Frozen.of(fields))
 }
