@@ -29,6 +29,16 @@ pub fn AnswerFile.load(path: Path) -> AnswerFile {
 pub fn AnswerFile.holds(self, given: Answers) -> Bool { @in_doubt is none and @saved == given }
 
 pub fn AnswerFile.save(edit self, path: Path, given: Answers) {
+  claim never uses files except [io.update]
+  claim before io.update(updated) { updated == path }
+
+  // It only skips the write if these are the answers that it last read or wrote.
+  claim if succeeds {
+    @saved == given and ((old self).holds(given) or io.update(path) returned _)
+  }
+
+  claim if fails { @saved == old @saved }
+
   if @holds(given) { return }
   contents = encode(given).into_bytes()
   io.update(path, wait: 2s, found => {

@@ -14,12 +14,18 @@ import ./interview { Interview }
 import ./template { Template }
 import ./view { App }
 
-// Apart from the answers, all that's ever written is a finished agreement.
-claim before io.save(_, contents) {
-  any agreement.finish(_, _) returned finished { finished is some(text) and contents == text.bytes }
+// All that's ever written is the agreement and the answers, each to the file that the command line
+// gave for it. The claims on `update` say which agreement is written, and when.
+claim never uses files except [files.read, io.save, AnswerFile.save]
+claim never uses io.save except [update]
+
+claim before io.save(path, _) {
+  any cli.read<Options>(_) returned options { path == options.agreement.path() }
 }
 
-claim never uses files except [files.read, io.save, AnswerFile.save]
+claim before AnswerFile.save(_, path, _) {
+  any cli.read<Options>(_) returned options { path == options.answers.path() }
+}
 
 // Drafts an agreement from a template, by asking only what the chosen clauses need.
 data Options {
@@ -94,6 +100,42 @@ fn holds_other_text(path: Path, ours: [Text]) -> Bool {
 
 // The files come first, so that the screen shows how they fared.
 fn update(options: Options, edit state: State) {
+  spec shown = old state.app.interview
+
+  // It's the agreement for the answers that are in the form now, and only if the user asked for it.
+  claim before io.save(_, contents) {
+    old state.app.writing is :requested(_)
+      and agreement.finish(shown.source, shown.given) is some(text)
+      and contents == text.bytes
+  }
+
+  // Those very answers have been saved first.
+  claim before io.save(_, _) {
+    last AnswerFile.save(_, path, saved) returned _
+      and path == options.answers.path()
+      and saved == shown.given
+  }
+
+  // It doesn't go over the template or the answers.
+  claim before io.save(path, _) {
+    io.is_same_file(path, options.template.path()) returned false
+      and io.is_same_file(path, options.answers.path()) returned false
+  }
+
+  // Unless the user has agreed, it replaces only the same text, or what this run last wrote.
+  claim before io.save(path, contents) {
+    old state.app.writing is :requested(true)
+      or (any io.read(read) failed problem { read == path and problem.reason is :missing })
+      or any io.read(read) returned found {
+        read == path
+          and (found == contents or (old state.written is some(ours) and found == ours.text.bytes))
+      }
+  }
+
+  // What it remembers having written, it did write.
+  claim state.written == old state.written
+    or (state.written is some(ours) and io.save(_, ours.text.bytes) returned _)
+
   if state.app.writing is :requested(may_replace) {
     write_agreement(options, edit state, may_replace) catch e {
       state.app.report("Not written: {e}", is_failure: true)
@@ -104,13 +146,25 @@ fn update(options: Options, edit state: State) {
   view.show(edit state.app)
 }
 
-// Takes over the terminal, runs the view until it ends, and then puts the terminal back.
-fn run_on_screen(options: Options, edit state: State) -> ui.Ending {
-  (ending, received) = terminal.full_screen(time_to_stop, screen => with ScreenIo = screen.io() {
+// This is apart from `run_on_screen` so that a proof can follow one closure at a time.
+fn run_view(options: Options, edit state: State, screen: terminal.Screen) -> ui.Ending {
+  claim before io.save(path, _) { path == options.agreement.path() }
+  claim before AnswerFile.save(_, path, _) { path == options.answers.path() }
+
+  with ScreenIo = screen.io() {
     ui.run(edit state, (edit draft, edit provider) => with ui.View = edit provider {
       update(options, edit draft)
     })
-  })
+  }
+}
+
+// Takes over the terminal, runs the view until it ends, and then puts the terminal back.
+fn run_on_screen(options: Options, edit state: State) -> ui.Ending {
+  claim before io.save(path, _) { path == options.agreement.path() }
+  claim before AnswerFile.save(_, path, _) { path == options.answers.path() }
+
+  (ending, received) =
+    terminal.full_screen(time_to_stop, screen => run_view(options, edit state, screen))
 
   // If a signal stopped the program, it exits by that signal once main has returned.
   if received is some(signal) { Signals.exit_with_signal(signal) }
@@ -125,6 +179,9 @@ fn read_template(path: Path) -> Template {
 }
 
 fn run(options: Options) -> ui.Ending {
+  claim before io.save(path, _) { path == options.agreement.path() }
+  claim before AnswerFile.save(_, path, _) { path == options.answers.path() }
+
   source = read_template(options.template.path())
   check_output(options) catch e { fail Failure { message: "{e}" } }
   file = AnswerFile.load(options.answers.path()) catch e {
