@@ -9,6 +9,8 @@ pub type AnswerFile {
   seen: List<u8>?,
   // A save that fails may still have taken effect, and then it mustn't pass for someone else's.
   in_doubt: List<u8>? = none,
+  // Whether `recheck` found that the file no longer holds what was seen.
+  is_stale: Bool = false,
 }
 
 type ChangedElsewhere {}
@@ -26,7 +28,15 @@ pub fn AnswerFile.load(path: Path) -> AnswerFile {
   AnswerFile { saved: json.decode_saved<Answers>(contents), seen: contents }
 }
 
-pub fn AnswerFile.holds(self, given: Answers) -> Bool { @in_doubt is none and @saved == given }
+pub fn AnswerFile.holds(self, given: Answers) -> Bool {
+  not @is_stale and @in_doubt is none and @saved == given
+}
+
+// `holds` goes by memory, so this looks for a change that was made since the last read or save.
+pub fn AnswerFile.recheck(edit self, path: Path) {
+  found: List<u8>? = io.read(path) catch io.Error { reason: :missing, .. } { none }
+  @is_stale = found != @seen
+}
 
 pub fn AnswerFile.save(edit self, path: Path, given: Answers) {
   claim never uses files except [io.update]

@@ -174,6 +174,24 @@ test "it says so if the agreement is behind the answers" with scenarios {
   })
 }
 
+test "no agreement is written from answers that their file has lost" with scenarios {
+  with_office(() => {
+    app = start()
+    press(app, all_answers, "The agreement is complete.")
+    scenarios.wait(2s)
+    theirs: Text? = each(some(`{"typed":{"fee":"99"}}`), none)
+    if theirs is some(text) {
+      write_file("ann.json", text)
+    } else {
+      main_host().edit_disk(disk => disk.files.retain((name, _) => not name.ends_with("ann.json")))
+    }
+
+    press(app, write, "changed by someone else")
+    expect finish_with(app, quit) == 1 and app.terminal_output().contains(`"parties"`)
+    expect read_file("ann.txt") is none and read_file("ann.json") == theirs
+  })
+}
+
 test "the agreement never overwrites the template or the answers" with scenarios {
   with_office(() => {
     expect run_command("terms.txt ann.json ./terms.txt")
