@@ -1,5 +1,6 @@
 import ./agreement
 import ./grammar { Party }
+import ./model { Entries, Office }
 import ./samples
 
 fn form_for(given: Answers) -> List<Field> {
@@ -88,4 +89,29 @@ test "a finished agreement needs every answer that was asked for, and no other" 
         == if asked.has(name) { none } else { text }
     }
   })
+}
+
+test "any template asks and says what a plain model does" (entries: Entries, offices: [Office; 4]) {
+  source = template.parse(model.template_text(entries))
+  for office in offices {
+    (given, expected) = (office.answers(), model.expected(entries, office))
+    form = fields(source, given, Draft(source, given))
+    expect agreement.finish(source, given) == expected.text
+    expect form.all(field => field.is_settled()) == (expected.text is not none)
+
+    var asked: List<Text> = form.map(field => if field.part is :pronoun {
+      Text("pronoun")
+    } else {
+      copy field.question.name
+    })
+
+    asked.dedup()
+    expect asked == expected.asked
+
+    // What isn't asked makes no difference to the agreement.
+    var fewer = given
+    fewer.typed.retain((name, _) => asked.has(name))
+    fewer.parties.retain((name, _) => asked.has(name))
+    expect agreement.finish(source, fewer) == expected.text
+  }
 }

@@ -1,3 +1,4 @@
+import ./model { Entries, Office }
 import ./samples
 
 fn started(clients: [Str], pairs: Str) -> Interview {
@@ -54,7 +55,18 @@ test "options go round in both directions" {
 type Step = move(u8) | next_option | erase | name | junk
 
 test "the cursor stays on the field that the user chose" (steps: List<Step>) {
-  var interview = started([], "")
+  check_cursor(started([], ""), steps)
+}
+
+type Steps = List<Step> where it.size <= 12
+
+test "the cursor stays put on any template" (entries: Entries, office: Office, steps: Steps) {
+  interview = Interview(template.parse(model.template_text(entries)), office.answers())
+  if not interview.fields.is_empty() { check_cursor(interview, steps) }
+}
+
+fn check_cursor(start: Interview, steps: [Step]) {
+  var interview = copy start
   for step in steps {
     var expected = interview.fields[interview.position]
     match step {
