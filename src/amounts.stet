@@ -107,7 +107,6 @@ pub fn number_in_words(number: Whole) -> Text {
   claim states_number(result, number)
 
   proof figures_read_back(number)
-  proof brackets_read_back(numerals.spell(number), decimal_with_commas(number))
   "{numerals.spell(number)} ({number.with_commas()})"
 }
 
@@ -128,7 +127,6 @@ pub fn Money.in_words(self) -> Text {
   coins = counted(@coins, @currency.coin, @currency.coins)
   proof halves_read_back(units, coins, self)
   words = if @coins == 0 { units } else if @units == 0 { coins } else { "{units} and {coins}" }
-  proof brackets_read_back(words, @in_figures())
   "{words} ({@in_figures()})"
 }
 

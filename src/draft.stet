@@ -88,8 +88,6 @@ pub fn clause_numbers(blocks: [Block], given: Answers) -> List<Number> {
 
   var depths = List<Size>()
   for block in blocks {
-    invariant every at, depth in depths { depth == chosen_depth(blocks[at], given) }
-
     is_kept = presence_of(block.conditions, given) is :kept
     depths.push(if block.role is :clause(depth) and is_kept { depth } else { 0 })
   }

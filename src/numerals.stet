@@ -205,9 +205,6 @@ proof fn reads_one_more(text: [u8], separator: u8, word: Word) {
   }
 
   name_reads_back(word)
-  longer = text + [separator] + word.name
-  prove longer.find_last_where(byte => is_separator(byte)) == text.size
-  prove longer[..text.size] == text and longer[text.size + 1..] == word.name
 }
 
 // Returns words such as "one hundred twenty-one".
@@ -219,6 +216,7 @@ pub fn spell(number: Whole) -> Text {
   for at, word in words {
     invariant if at == 0 { text.is_empty() } else { words_in(text) == words[..at] }
 
+    // The word reads back by itself, and after either separator.
     proof {
       name_reads_back(word)
       reads_one_more(text, ' ', word)

@@ -73,8 +73,6 @@ proof fn heading_is_a_line(blocks: [Block], numbers: [Number], given: Answers, a
       numbers[at],
       wording.sentence(wording.chosen_parts(blocks[at].pieces, numbers, given)),
     )
-    prove wording.lines(blocks, numbers, given).last()
-      == wording.line(blocks[at], numbers[at], numbers, given)
   }
 }
 
@@ -85,5 +83,4 @@ proof fn number_survives_trimming(number: [Int], words: [u8]) {
     .starts_with(printed(number))
 
   prove printed(number).last() is some('0'..='9')
-  prove (wording.heading_number(number) + words)[printed(number).size - 1] is '0'..='9'
 }

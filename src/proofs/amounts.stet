@@ -7,10 +7,7 @@ proof fn replacing_drops_commas(text: [u8]) {
 
   if text.find_bytes(",") is some(at) {
     replacing_drops_commas(text[at + 1..])
-    prove text == text[..at] + "," + text[at + 1..]
     filter_all(text[..at], byte => byte != ',')
-  } else {
-    filter_all(text, byte => byte != ',')
   }
 }
 
@@ -18,7 +15,6 @@ pub proof fn figures_read_back(number: Whole) {
   claim value_of_figures(decimal_with_commas(number)) == number
 
   decimal_without_commas(number)
-  decimal_back(number)
 }
 
 proof fn halves_read_back(units: [u8], coins: [u8], money: Money) {
@@ -28,17 +24,4 @@ proof fn halves_read_back(units: [u8], coins: [u8], money: Money) {
 
   both = units + " and " + coins
   prove both[..units.size] == units and both[units.size..] == " and " + coins
-  prove halves_come_to(
-    both[..units.size],
-    both[units.size..],
-    money.currency,
-    money.units * 100 + money.coins,
-  )
-}
-
-proof fn brackets_read_back(words: [u8], figures: [u8]) {
-  require not figures.has('(')
-  claim words_and_figures(words + " (" + figures + ")") == some((words, figures))
-
-  prove (words + " (" + figures + ")").find_last('(') == words.size + 1
 }

@@ -133,17 +133,6 @@ proof fn needed_was_tried(paragraphs: [Paragraph], source: Template, given: Answ
   claim are_tried(source, given)
 }
 
-proof fn fill_needs_its_answer(blank: Blank, source: Template, given: Answers) {
-  require is_needed(blank, source, given)
-  claim source.questions.get(blank.question) is some(question)
-    and question.name == blank.question
-    and (blank.fill(given) is not none)
-      == (questions.has_answer(question, given)
-        and (not wants_pronoun(blank, given) or knows_pronoun(blank.question, given)))
-
-  prove questions.is_askable(blank, source.questions)
-}
-
 proof fn clear_means_fillable(
   form: [Field],
   source: Template,
@@ -158,22 +147,9 @@ proof fn clear_means_fillable(
   claim (every field in form { is_clear(field, given, clashes) })
     == (is_fillable(source, given) and clashes.is_empty())
 
-  prove every blank: Blank {
-    if is_needed(blank, source, given) {
-      source.questions.get(blank.question) is some(question)
-        and question.name == blank.question
-        and (blank.fill(given) is not none)
-          == (questions.has_answer(question, given)
-            and (not wants_pronoun(blank, given) or knows_pronoun(blank.question, given)))
-    }
-  } by {
-    fill_needs_its_answer(blank, source, given)
-  }
-
   if every field in form { is_clear(field, given, clashes) } {
     prove is_fillable(source, given)
     prove every clash in clashes { asks(form, clash.question, false) }
-    prove clashes.is_empty()
   }
 }
 

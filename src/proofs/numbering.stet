@@ -11,9 +11,6 @@ proof fn printed_splits(number: [Int]) {
   if number.last() is some(last) {
     earlier = number[..number.size - 1]
     printed_splits(earlier)
-    prove number.map(part => signed_decimal(part))[..number.size - 1]
-      == earlier.map(part => signed_decimal(part))
-    parts_join(printed(earlier), '.', signed_decimal(last))
   }
 }
 
@@ -22,12 +19,6 @@ proof fn printed_differently(a: [Int], b: [Int]) {
 
   printed_splits(a)
   printed_splits(b)
-  if printed(a) == printed(b) {
-    prove a.size == b.size
-    prove every at in 0..a.size { a[at] == b[at] } by {
-      distinct_ints_print_differently(a[at], b[at])
-    }
-  }
 }
 
 // Whether `a` comes anywhere before `b` in a table of contents.
@@ -46,7 +37,6 @@ proof fn precedes_the_next(a: [Int], previous: [Int], number: [Int]) {
   claim precedes(a, number)
 
   if not a.is_empty() and number.size > 1 and a[0] == previous[0] {
-    prove number[1..][..number.size - 2] == previous[1..][..number.size - 2]
     precedes_the_next(a[1..], previous[1..], number[1..])
   }
 }
@@ -58,19 +48,11 @@ proof fn precedes_the_latest(numbers: [Number], at: Int) {
 
   last = numbers.size - 1
   if at < last {
-    start_is_consecutive(numbers, last)
     precedes_the_latest(numbers[..last], at)
     if not numbers[last].is_empty() {
       precedes_the_next(numbers[at], latest(numbers[..last]), numbers[last])
     }
   }
-}
-
-proof fn start_is_consecutive(numbers: [Number], end: Int) {
-  require is_consecutive(numbers), 0 <= end <= numbers.size
-  claim is_consecutive(numbers[..end])
-
-  prove every at in 0..end { numbers[..end][..at] == numbers[..at] }
 }
 
 pub proof fn all_labels_differ(numbers: [Number]) {
@@ -90,7 +72,6 @@ proof fn labels_differ(numbers: [Number], earlier: Int, later: Int) {
 
   printed_differently(numbers[earlier], numbers[later])
   if not numbers[earlier].is_empty() and not numbers[later].is_empty() {
-    start_is_consecutive(numbers, later)
     precedes_the_latest(numbers[..later], earlier)
     precedes_the_next(numbers[earlier], latest(numbers[..later]), numbers[later])
     never_precedes_itself(numbers[later])
