@@ -174,21 +174,38 @@ test "it says so if the agreement is behind the answers" with scenarios {
   })
 }
 
+// Replaces the answers' file or removes it, as someone else might. Returns what it then holds.
+fn lose_answers() -> Text? {
+  theirs: Text? = each(some(`{"typed":{"fee":"99"}}`), none)
+  if theirs is some(text) {
+    write_file("ann.json", text)
+  } else {
+    main_host().edit_disk(disk => disk.files.retain((name, _) => not name.ends_with("ann.json")))
+  }
+
+  theirs
+}
+
 test "no agreement is written from answers that their file has lost" with scenarios {
   with_office(() => {
     app = start()
     press(app, all_answers, "The agreement is complete.")
     scenarios.wait(2s)
-    theirs: Text? = each(some(`{"typed":{"fee":"99"}}`), none)
-    if theirs is some(text) {
-      write_file("ann.json", text)
-    } else {
-      main_host().edit_disk(disk => disk.files.retain((name, _) => not name.ends_with("ann.json")))
-    }
-
+    theirs = lose_answers()
     press(app, write, "changed by someone else")
     expect finish_with(app, quit) == 1 and app.terminal_output().contains(`"parties"`)
     expect read_file("ann.txt") is none and read_file("ann.json") == theirs
+  })
+}
+
+test "answers that their file has lost are printed on leaving" with scenarios {
+  with_office(() => {
+    app = start()
+    press(app, "Ann", "Ann hires")
+    scenarios.wait(2s)
+    theirs = lose_answers()
+    expect finish_with(app, each(quit, "\x03")) == 1
+    expect app.terminal_output().contains(`"name": "Ann"`) and read_file("ann.json") == theirs
   })
 }
 
