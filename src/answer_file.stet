@@ -47,6 +47,15 @@ pub fn AnswerFile.save(edit self, path: Path, given: Answers) {
     @saved == given and ((old self).holds(given) or io.update(path) returned _)
   }
 
+  // It never goes by memory alone. If it doesn't write, it has just found the file as it was.
+  claim if succeeds {
+    io.update(path) returned _
+      or (any io.read(read) returned found { read == path and @seen == found })
+      or any io.read(read) failed problem {
+        read == path and problem.reason is :missing and @seen is none
+      }
+  }
+
   claim if fails { @saved == old @saved }
 
   if @holds(given) { return }
