@@ -9,7 +9,7 @@ pub type AnswerFile {
   seen: List<u8>?,
   // A save that fails may still have taken effect, and then it mustn't pass for someone else's.
   in_doubt: List<u8>? = none,
-  // Whether `recheck` found that the file no longer holds what was seen.
+  // Whether `save` found that the file no longer holds what was seen.
   is_stale: Bool = false,
 }
 
@@ -32,14 +32,8 @@ pub fn AnswerFile.holds(self, given: Answers) -> Bool {
   not @is_stale and @in_doubt is none and @saved == given
 }
 
-// `holds` goes by memory, so this looks for a change that was made since the last read or save.
-pub fn AnswerFile.recheck(edit self, path: Path) {
-  found: List<u8>? = io.read(path) catch io.Error { reason: :missing, .. } { none }
-  @is_stale = found != @seen
-}
-
 pub fn AnswerFile.save(edit self, path: Path, given: Answers) {
-  claim never uses files except [io.update]
+  claim never uses files except [files.read, io.update]
   claim before io.update(updated) { updated == path }
 
   // It only skips the write if these are the answers that it last read or wrote.
@@ -58,7 +52,12 @@ pub fn AnswerFile.save(edit self, path: Path, given: Answers) {
 
   claim if fails { @saved == old @saved }
 
-  if @holds(given) { return }
+  if @holds(given) {
+    found: List<u8>? = io.read(path) catch io.Error { reason: :missing, .. } { none }
+    if found == @seen { return }
+    @is_stale = true
+  }
+
   contents = encode(given).into_bytes()
   io.update(path, wait: 2s, found => {
     is_ours = found == @seen or (found is not none and found == @in_doubt)

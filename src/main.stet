@@ -79,7 +79,6 @@ fn write_agreement(options: Options, edit state: State, may_replace: Bool) {
   text = agreement.finish(state.app.interview.source, given) else return state.app.show_gap()
 
   // The answers go first, so that every agreement can be revised. That may create their file.
-  state.file.recheck(options.answers.path())
   state.file.save(options.answers.path(), given)
   check_output(options)
 
@@ -115,7 +114,6 @@ fn update(options: Options, edit state: State) {
     last AnswerFile.save(_, path, saved) returned _
       and path == options.answers.path()
       and saved == shown.given
-      and AnswerFile.recheck(_, path) returned _
   }
 
   // It doesn't go over the template or the answers.
