@@ -14,8 +14,8 @@ fn wait_for(terminal: net.Conn, edit screen: tui.Pane, text: Str) {
   }
 }
 
-// Types each step's keys and waits for its text. Then writes the agreement, quits and returns it.
-fn draft(template: Str, answers: Str, steps: [(Str, Str)]) -> Text {
+// Types each step's keys and waits for its text, and then quits.
+fn interview(template: Str, answers: Str, output: Str, steps: [(Str, Str)]) {
   program = settings.program("PROGRAM") else panic("PROGRAM isn't set")
   options = exec.Start {
     input: :terminal,
@@ -27,9 +27,8 @@ fn draft(template: Str, answers: Str, steps: [(Str, Str)]) -> Text {
 
   io.save("terms.txt", template)
   io.save("ann.json", answers)
-  io.remove("ann.txt")
-  :started(child) =
-    exec.start("{program} terms.txt ann.json ann.txt", options) else panic("it didn't start")
+  :started(child) = exec.start("{program} terms.txt ann.json {exec.any_argument(output)}", options)
+    else panic("it didn't start")
   terminal = Exec.stream(child, :input) else panic("it has no terminal")
   var screen = tui.Pane.new(80, 24, 0)
   wait_for(terminal, edit screen, "Questions")
@@ -38,13 +37,17 @@ fn draft(template: Str, answers: Str, steps: [(Str, Str)]) -> Text {
     wait_for(terminal, edit screen, text)
   }
 
-  terminal.add("\x13".bytes)
-  wait_for(terminal, edit screen, "Written to ann.txt.")
   terminal.add("\x11".bytes)
 
   // Read to the end, since it can't end while the terminal's buffer is full.
   while tasks.limit_waits(10s, () => terminal.next()) is not none {}
   if not exec.wait_for_end(child) is :exited(0) { panic("it didn't end cleanly") }
+}
+
+// Writes the agreement after the steps, and returns it.
+fn draft(template: Str, answers: Str, steps: [(Str, Str)]) -> Text {
+  io.remove("ann.txt")
+  interview(template, answers, "ann.txt", steps + [("\x13", "Written to ann.txt.")])
   io.read_text("ann.txt")
 }
 
@@ -80,7 +83,13 @@ fn long_paragraph() {
   if written.count("ten dollars") != 100_000 { panic("the long paragraph is wrong") }
 }
 
+// Reading this, to see what it holds, would wait for ever.
+fn terminal_as_agreement() {
+  interview("Hello.", `{}`, "/dev/stdout", [("\x13", "Not written")])
+}
+
 fn main() {
+  terminal_as_agreement()
   small_agreement()
   large_agreement()
   long_paragraph()
