@@ -132,6 +132,11 @@ fn update(options: Options, edit state: State) {
       }
   }
 
+  // It only reads plain files, since waiting for a pipe or a terminal would freeze the screen.
+  claim before io.read(path) {
+    any io.stat(checked) returned found { checked == path and found?.kind is none | some(:file) }
+  }
+
   // What it remembers having written, it did write.
   claim state.written == old state.written
     or (state.written is some(ours) and io.save(_, ours.text.bytes) returned _)
