@@ -35,4 +35,5 @@ None.
 - If someone else changes or removes the answers file meanwhile, it's left as it is. Answers that can't be saved are printed on leaving, with exit code 1, even if I've typed nothing since the file changed.
 - The agreement is written only at Ctrl-S, and only once its answers are saved. So it's refused if someone has changed or removed the answers file meanwhile, even if I've typed nothing since. Leaving with later changes prints a reminder.
 - The program asks before it replaces an agreement whose text it didn't write in this run. It never writes one over the template or the answers.
+- The answers and the agreement have to be plain files, or links to them. A pipe or a terminal is refused.
 - The exit code is 0 after Ctrl-Q, 130 after Ctrl-C, 1 for a file or a terminal that can't be used, and 2 for a wrong command line.

@@ -2,6 +2,7 @@
 import io
 import json
 import ./answers { Answers }
+import ./plain_file
 
 pub type AnswerFile {
   pub readonly saved: Answers,
@@ -21,10 +22,7 @@ ChangedElsewhere is Shown {
 
 // A missing file is a new agreement.
 pub fn AnswerFile.load(path: Path) -> AnswerFile {
-  contents = io.read(path) catch io.Error { reason: :missing, .. } {
-    return AnswerFile { saved: Answers {}, seen: none }
-  }
-
+  contents = plain_file.read(path) else return AnswerFile { saved: Answers {}, seen: none }
   AnswerFile { saved: json.decode_saved<Answers>(contents), seen: contents }
 }
 
@@ -35,6 +33,9 @@ pub fn AnswerFile.holds(self, given: Answers) -> Bool {
 pub fn AnswerFile.save(edit self, path: Path, given: Answers) {
   claim never uses files except [files.read, io.update]
   claim before io.update(updated) { updated == path }
+  claim before io.read(read) {
+    any io.stat(checked) returned found { checked == read and found?.kind is none | some(:file) }
+  }
 
   // It only skips the write if these are the answers that it last read or wrote.
   claim if succeeds {
@@ -53,8 +54,7 @@ pub fn AnswerFile.save(edit self, path: Path, given: Answers) {
   claim if fails { @saved == old @saved }
 
   if @holds(given) {
-    found: List<u8>? = io.read(path) catch io.Error { reason: :missing, .. } { none }
-    if found == @seen { return }
+    if plain_file.read(path) == @seen { return }
     @is_stale = true
   }
 

@@ -11,6 +11,7 @@ import ./agreement
 import ./answer_file { AnswerFile }
 import ./answers { Answers }
 import ./interview { Interview }
+import ./plain_file
 import ./template { Template }
 import ./view { App }
 
@@ -94,7 +95,7 @@ fn write_agreement(options: Options, edit state: State, may_replace: Bool) {
 }
 
 fn holds_other_text(path: Path, ours: [Text]) -> Bool {
-  found = io.read(path) catch io.Error { reason: :missing, .. } { return false }
+  found = plain_file.read(path) else return false
   not ours.any(text => text.bytes == found)
 }
 
