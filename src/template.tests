@@ -2,6 +2,7 @@ import sim
 import unicode
 import ./agreement
 import ./answers { Answers }
+import ./samples
 
 const nested = """
   = Terms
@@ -240,4 +241,10 @@ test "a word and a digit that never meet are accepted" {
     `clause {n}`,
   )
   expect refused_at("? on yes/no O\n? pay fixed/hourly P\n? n number N\n# A \{#a}\n{text}") is none
+}
+
+test "a heading or a note is one, whatever unseen character comes before it" {
+  (above, start) = ("? on yes/no On?\n# Extra [if on]\nMore.", each("\n\u{a0}", "\n\u{feff}", "\r"))
+  source = parse("{above}{start}# Fee\nPay.{start}// Never go lower.\n# End")
+  expect agreement.finish(source, samples.answered([], "on=no")) == "1. Fee\n\nPay.\n\n2. End\n"
 }
