@@ -2,6 +2,7 @@ import sim
 import unicode
 import ./agreement
 import ./answers { Answers }
+import ./model
 import ./samples
 
 const nested = """
@@ -247,4 +248,20 @@ test "a heading or a note is one, whatever unseen character comes before it" {
   (above, start) = ("? on yes/no On?\n# Extra [if on]\nMore.", each("\n\u{a0}", "\n\u{feff}", "\r"))
   source = parse("{above}{start}# Fee\nPay.{start}// Never go lower.\n# End")
   expect agreement.finish(source, samples.answered([], "on=no")) == "1. Fee\n\nPay.\n\n2. End\n"
+}
+
+test "templates that look the same are read the same" (entries: model.Entries) {
+  plain = "// A note\n{model.template_text(entries)}One\n// Another\nparagraph.\n"
+  var dressed = ""
+  for line in plain.lines() {
+    (before, after) = (sim.one_of(every_space.char_list()), sim.one_of(every_space.char_list()))
+
+    // A paragraph's own spaces go into the agreement.
+    is_prose = line.get(0) is some(first) and first is not '/' | '?' | '#' | '='
+    dressed += if is_prose { "{line} " } else { "{before}{line}{after}" }
+    dressed += sim.one_of(["\n", "\r\n", "\r", "\x0b", "\u{85}", "\u{2028}", "\u{2029}"])
+  }
+
+  expect parse(dressed) == parse(plain)
+  expect refused_at("{dressed}]") == plain.count("\n") + 1
 }
