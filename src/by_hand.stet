@@ -4,6 +4,7 @@ import unicode
 import ./amounts { Currency }
 import ./numerals
 import ./questions { Condition }
+import ./spacing { is_gap }
 
 const clause_words: List<Text> = [
   "clause", "subclause", "section", "subsection", "paragraph", "subparagraph", "article",
@@ -88,9 +89,6 @@ fn leads(passage: Passage) -> List<Lead> {
 fn is_in_word(char: Char) -> Bool {
   unicode.is_letter(char) or unicode.is_digit(char) or char == '\u{ad}'
 }
-
-// Unicode doesn't count the spaces that have no width as white space.
-fn is_gap(char: Char) -> Bool { char.is_space() or unicode.is_default_ignorable(char) }
 
 fn after_gap(text: Str) -> Str { unicode.split_prefix_where(text, char => is_gap(char)).1 }
 

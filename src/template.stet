@@ -1,6 +1,8 @@
 // Reads a whole template. README.md describes the format.
+import unicode
 import ./markup { Names, Piece }
 import ./questions { Condition, Mistake, Question }
+import ./spacing
 
 pub type Template { pub readonly questions: Map<Text, Question>, pub readonly blocks: List<Block> }
   // Every blank and condition suits a question that can be asked, and every reference is to a
@@ -65,7 +67,7 @@ pub data Error { line: Int, message: Text }
 data Source { line: Int, role: Role, text: Text, label: Text? = none, condition: Text? = none }
 
 pub fn parse(text: Str) -> Template {
-  (sources, declared) = split(text)
+  (sources, declared) = split(spacing.with_plain_line_ends(text))
   if sources.is_empty() { fail Error { line: 1, message: "the template has no text" } }
   names = Names { questions: declared, clauses: labels(sources) }
 
@@ -118,18 +120,20 @@ fn split(text: Str) -> (List<Source>, Map<Text, Question>) {
 
   var sources = List<Source>(), declared = Map<Text, Question>(), is_in_paragraph = false
   for index, untrimmed in text.lines() {
-    (line, content) = (index + 1, untrimmed.trim())
+    // What can be seen decides the kind of line, but prose keeps a space such as a no-break one.
+    (line, prose) = (index + 1, untrimmed.trim())
+    content = unicode.trim_where(untrimmed, char => spacing.is_gap(char))
     is_comment = content.starts_with("//")
     is_prose = not is_comment and content.get(0) is some(first) and first is not '?' | '#' | '='
     if is_in_paragraph and (is_prose or is_comment) {
       // A comment leaves its line break, so that a mistake after it gets the right line number.
-      sources[sources.size - 1].text.add(if is_comment { "\n" } else { "\n{content}" })
+      sources[sources.size - 1].text.add(if is_comment { "\n" } else { "\n{prose}" })
       continue
     }
 
     is_in_paragraph = is_prose
     if is_prose {
-      sources.push(Source { line, role: :paragraph, text: content })
+      sources.push(Source { line, role: :paragraph, text: prose })
     } else if content.strip_prefix("?") is some(declaration) {
       declare(edit declared, declaration) catch e { fail Error { line, message: e.message } }
     } else if not content.is_empty() and not is_comment {

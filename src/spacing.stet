@@ -1,0 +1,15 @@
+// The characters in a template that can't be seen. A word processor leaves many kinds.
+import unicode
+
+// Unicode doesn't count the spaces that have no width as white space.
+pub fn is_gap(char: Char) -> Bool { char.is_space() or unicode.is_default_ignorable(char) }
+
+// Makes every line end with LF.
+pub fn with_plain_line_ends(text: Str) -> Text {
+  var plain = text.replace("\r\n", "\n")
+  for ending in ["\r", "\x0b", "\u{85}", "\u{2028}", "\u{2029}"] {
+    plain = plain.replace(ending, "\n")
+  }
+
+  plain
+}
