@@ -265,3 +265,8 @@ test "templates that look the same are read the same" (entries: model.Entries) {
   expect parse(dressed) == parse(plain)
   expect refused_at("{dressed}]") == plain.count("\n") + 1
 }
+
+test "a question in the middle of a sentence doesn't break it" {
+  source = parse("The fee is\n? fee dollars Fee?\n\{fee} a month.")
+  expect agreement.finish(source, samples.answered([], "fee=5")) == "The fee is $5.00 a month.\n"
+}
