@@ -270,3 +270,13 @@ test "a question in the middle of a sentence doesn't break it" {
   source = parse("The fee is\n? fee dollars Fee?\n\{fee} a month.")
   expect agreement.finish(source, samples.answered([], "fee=5")) == "The fee is $5.00 a month.\n"
 }
+
+test "a question or a note changes no text, wherever it's put" (entries: model.Entries) {
+  text = "{model.template_text(entries)}\n{nested}"
+  var mixed = ""
+  for at, line in text.lines() {
+    mixed += sim.one_of(["{line}\n", "// A note\n{line}\n", "? q{at} text Q?\n{line}\n"])
+  }
+
+  expect parse(mixed).blocks == parse(text).blocks
+}
