@@ -101,7 +101,7 @@ pub fn parse(text: Str) -> Template {
       enclosing.push(condition_of(source, declared))
     }
 
-    pieces = markup.parse(source.text, names) catch e {
+    pieces = markup.parse(source.text.trim_end(), names) catch e {
       fail Error { line: source.line + e.line - 1, message: e.message }
     }
 
@@ -123,21 +123,23 @@ fn split(text: Str) -> (List<Source>, Map<Text, Question>) {
     // What can be seen decides the kind of line, but prose keeps a space such as a no-break one.
     (line, prose) = (index + 1, untrimmed.trim())
     content = unicode.trim_where(untrimmed, char => spacing.is_gap(char))
-    is_comment = content.starts_with("//")
-    is_prose = not is_comment and content.get(0) is some(first) and first is not '?' | '#' | '='
-    if is_in_paragraph and (is_prose or is_comment) {
-      // A comment leaves its line break, so that a mistake after it gets the right line number.
-      sources[sources.size - 1].text.add(if is_comment { "\n" } else { "\n{prose}" })
-      continue
+    if content.strip_prefix("?") is some(declaration) {
+      declare(edit declared, declaration) catch e { fail Error { line, message: e.message } }
     }
 
-    is_in_paragraph = is_prose
-    if is_prose {
-      sources.push(Source { line, role: :paragraph, text: prose })
-    } else if content.strip_prefix("?") is some(declaration) {
-      declare(edit declared, declaration) catch e { fail Error { line, message: e.message } }
-    } else if not content.is_empty() and not is_comment {
+    if content.starts_with("?") or content.starts_with("//") {
+      // It leaves its line break, so that a mistake after it gets the right line number.
+      if is_in_paragraph { sources[sources.size - 1].text.add("\n") }
+    } else if content.is_empty() {
+      is_in_paragraph = false
+    } else if content[0] is '#' | '=' {
       sources.push(parse_heading(line, content))
+      is_in_paragraph = false
+    } else if is_in_paragraph {
+      sources[sources.size - 1].text.add("\n{prose}")
+    } else {
+      sources.push(Source { line, role: :paragraph, text: prose })
+      is_in_paragraph = true
     }
   }
 
