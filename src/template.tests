@@ -280,3 +280,7 @@ test "a question or a note changes no text, wherever it's put" (entries: model.E
 
   expect parse(mixed).blocks == parse(text).blocks
 }
+
+test "a heading may end with brackets that have backslashes" {
+  expect agreement.finish(parse(`# Notices \[if any\]`), Answers {}) == "1. Notices [if any]\n"
+}
