@@ -284,3 +284,20 @@ test "a question or a note changes no text, wherever it's put" (entries: model.E
 test "a heading may end with brackets that have backslashes" {
   expect agreement.finish(parse(`# Notices \[if any\]`), Answers {}) == "1. Notices [if any]\n"
 }
+
+test "a backslash gives the next sign as it is, in any kind of block" (picks: List<u8>) {
+  signs = ["[if on]", `{#a}`, "[", "]", `{`, `}`, `\`, "x"]
+  wanted = "A" + picks.map(pick => signs[Int(pick) % signs.size]).join("")
+  var escaped = copy wanted
+  for sign in [`\`, "[", "]", `{`, `}`] { escaped = escaped.replace(sign, `\` + sign) }
+  for (marker, ending, number) in [
+    ("", "", ""),
+    ("= ", "", ""),
+    ("# ", "", "1. "),
+    ("# ", `{#a}`, "1. "),
+    ("# ", "[if on]", "1. "),
+  ] {
+    source = parse("? on yes/no On?\n{marker}{escaped}{ending}")
+    expect agreement.finish(source, samples.answered([], "on=yes")) == "{number}{wanted}\n"
+  }
+}
