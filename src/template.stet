@@ -175,12 +175,18 @@ fn cut_ending(heading: Str, open: Str, close: Str) -> (Text, Text?) {
   if whole.strip_suffix(close) is some(unclosed)
       and unclosed.find_last(open[0]) is some(at)
       and unclosed[at..].strip_prefix(open) is some(inside)
+      and not ends_with_escape(unclosed[..at])
       and not inside.has(':')
       and not inside.contains(close) {
     return (unclosed[..at].trim(), inside)
   }
 
   (whole, none)
+}
+
+// Backslashes go in pairs, so only an odd one applies to what comes next.
+fn ends_with_escape(text: Str) -> Bool {
+  unicode.split_suffix_where(text, char => char == '\\').1.size % 2 == 1
 }
 
 fn labels(sources: [Source]) -> Map<Text, Size> {
