@@ -301,3 +301,8 @@ test "a backslash gives the next sign as it is, in any kind of block" (picks: Li
     expect agreement.finish(source, samples.answered([], "on=yes")) == "{number}{wanted}\n"
   }
 }
+
+test "a question's name isn't taken for an amount" {
+  expect refused_at("? 1 dollars What is the fee?\nThe fee is \{1 in words}.") == 2
+  expect refused_at("? 1 dollars What is the fee?\nPay \{1} in \{30 in words} days.") is none
+}
