@@ -138,6 +138,11 @@ fn read_escaped(edit input: Scanner) -> Text {
 }
 
 fn parse_tag(tag: Str, names: Names) -> Content {
+  // A mark only becomes fixed words if it can't mean a question.
+  claim if succeeds and result is :words(_) {
+    every name: Text { if tag == name + " in words" { not names.questions.has(name) } }
+  }
+
   if tag.strip_prefix("#") is some(label) {
     target = names.clauses.get(label)
       else fail Mistake { message: "no clause is labeled '{label}'" }
