@@ -20,6 +20,7 @@ None.
 - An answer is copied as it's typed, so "clause 4" or "ten dollars" inside one isn't checked.
 - The agreement is plain UTF-8 text in American English, with a line for each paragraph.
 - A template's lines may end with CR, LF or Unicode's other line breaks. Spaces of any kind, even those with no width, don't count around a heading, a question or a note, or on a blank line.
+- A template is refused if it has `{1 in words}` and also a question named 1, since that could mean either.
 - A template's prompts and comments aren't checked for typed numbers, since they don't go into the agreement.
 - A word and figures that marks keep apart are refused if some answers would bring them together, and the line given is the word's. Where optional phrases or plurals are nested between them, or depend on each other, they may be refused even if no answers would.
 - Fields come in the order in which the chosen text first needs them. No choice has a default.

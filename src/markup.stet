@@ -140,7 +140,9 @@ fn read_escaped(edit input: Scanner) -> Text {
 fn parse_tag(tag: Str, names: Names) -> Content {
   // A mark only becomes fixed words if it can't mean a question.
   claim if succeeds and result is :words(_) {
-    every name: Text { if tag == name + " in words" { not names.questions.has(name) } }
+    every name: Text {
+      if tag == name + " in words" { not names.questions.has(name) }
+    }
   }
 
   if tag.strip_prefix("#") is some(label) {
@@ -150,6 +152,12 @@ fn parse_tag(tag: Str, names: Names) -> Content {
   }
 
   if tag.strip_suffix(" in words") is some(figures) and fixed_amount(figures) is some(words) {
+    if names.questions.has(figures) {
+      fail Mistake {
+        message: "'{figures}' is both a number and a question, so rename the question",
+      }
+    }
+
     return :words(words)
   }
 
