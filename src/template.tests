@@ -306,3 +306,13 @@ test "a question's name isn't taken for an amount" {
   expect refused_at("? 1 dollars What is the fee?\nThe fee is \{1 in words}.") == 2
   expect refused_at("? 1 dollars What is the fee?\nPay \{1} in \{30 in words} days.") is none
 }
+
+test "a mark inside a word doesn't hide a typed form" {
+  text = each(
+    "[if on: C][if not on: Otherwise, c]lause 4 applies.",
+    "Wait thir[if on: ty][if not on: teen] (31) days.",
+    `Add a penn{n: y|ies} (£2).`,
+    "Name: __[if on: __]",
+  )
+  expect refused_at("? on yes/no On?\n? n number N?\n{text}") == 3
+}
