@@ -316,3 +316,31 @@ test "a mark inside a word doesn't hide a typed form" {
   )
   expect refused_at("? on yes/no On?\n? n number N?\n{text}") == 3
 }
+
+// Sets the text in marks, with a cut before each character whose bit is set. Some answers join it
+// up.
+fn cut_by_marks(text: Str, cuts: u16) -> Text {
+  var parts: List<Text> = [""]
+  for at, char in text.char_list() {
+    if (cuts >> at) & 1 == 1 { parts.push("") }
+    parts[parts.size - 1].push_char(char)
+  }
+
+  var marked = ""
+  for part in parts {
+    marked += sim.one_of(["[if on: {part}]", "{part}[if not on: x]", "\{n: {part} | x }"])
+  }
+
+  marked
+}
+
+test "a typed form is refused wherever marks cut it" (cuts: u16, more_cuts: u16) {
+  start = "? on yes/no On?\n? n number N?\nSee\n"
+  for (word, figures) in typed_forms() + [("___", "")] {
+    expect refused_at("{start}{cut_by_marks(word, cuts)} {cut_by_marks(figures, more_cuts)}") == 4
+  }
+
+  for word in ["claim", "sectors", "__"] {
+    expect refused_at("{start}{cut_by_marks(word, cuts)} 4") is none
+  }
+}
