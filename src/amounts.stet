@@ -9,7 +9,7 @@ pub table Currency | symbol: Str | unit: Str | units: Str | coin: Str | coins: S
   pounds           | "£"         | "pound"   | "pounds"   | "penny"   | "pence"
 }
 
-pub fn Currency.is_noun(self, word: Str) -> Bool { [@unit, @units, @coin, @coins].has(word) }
+pub fn Currency.nouns(self) -> List<Text> { [@unit, @units, @coin, @coins] }
 
 pub data Money { currency: Currency, units: Whole, coins: Coins }
 pub type Coins = Int where 0 <= it < 100

@@ -6,9 +6,8 @@ import ./numerals
 import ./questions { Condition }
 import ./spacing { is_gap }
 
-const clause_words: List<Text> = [
-  "clause", "subclause", "section", "subsection", "paragraph", "subparagraph", "article",
-]
+// The words that figures mustn't follow, in lower case.
+const lead_words: Map<Text, Kind> = list_lead_words()
 
 const quotes = ascii_set(`"'`)
 const soft_hyphen = "\u{ad}"
@@ -17,42 +16,98 @@ const soft_hyphen = "\u{ad}"
 pub data Passage { offset: Size, text: Text, conditions: List<Condition> }
 pub data Refusal { offset: Size, message: Text }
 
-// A word that figures mustn't follow, and the rest of its passage.
-data Lead { kind: Kind, offset: Size, word: Str, rest: Str }
+// A word, the sign § or a run of underscores. `rest` is what's left of the passage that it ends in.
+data Word { offset: Size, text: Str, rest: Str }
 type Kind = reference | amount
+
+// The position of a passage that could come next, and the conditions under which it would.
+data Follower { at: Size, conditions: List<Condition> }
+
+fn list_lead_words() -> Map<Text, Kind> {
+  var words = Map<Text, Kind>()
+  words["§"] = :reference
+  for word in "clause subclause section subsection paragraph subparagraph article".words() {
+    words[word] = :reference
+    words["{word}s"] = :reference
+  }
+
+  words["percent"] = :amount
+  for word in numerals.all_words() + Currency.all.flat_map(currency => currency.nouns()) {
+    words[word] = :amount
+  }
+
+  words
+}
 
 // Takes the passages of one paragraph or heading.
 pub fn check(passages: [Passage]) {
   for index, passage in passages {
-    if passage.text.find_bytes("___") is some(at) {
-      fail Refusal {
-        offset: passage.offset + at,
-        message: `write a blank as {name}, or \___ for a line to fill in by pen`,
-      }
-    }
-
-    for lead in leads(passage) {
-      following = next_texts(lead, passage.conditions, passages[index + 1..])
-      if following.first_where(text => lead.is_completed_by(text)) is some(figures) {
-        fail Refusal { offset: lead.offset, message: lead.advice(figures) }
-      }
+    var rest: Str = passage.text
+    loop {
+      start = unicode.split_prefix_where(rest, char => not starts_word(char)).1
+      if start.is_empty() { break }
+      (text, after) = split_word(start)
+      word = Word { offset: passage.offset + passage.text.size - start.size, text, rest: after }
+      check_word(word, passage.conditions, passages[index + 1..])
+      rest = after
     }
   }
 }
 
-// Returns each text that could come after the word and a space. If the word ends its passage, that
-// depends on which of the later ones are left out.
-fn next_texts(lead: Lead, conditions: [Condition], later: [Passage]) -> List<Str> {
-  rest = after_gap(lead.rest)
-  if not rest.is_empty() {
-    return if rest.size < lead.rest.size or lead.word == "§" { [rest] } else { [] }
+fn check_word(word: Word, conditions: [Condition], later: [Passage]) {
+  if word.text.starts_with("___") {
+    fail Refusal {
+      offset: word.offset,
+      message: `write a blank as {name}, or \___ for a line to fill in by pen`,
+    }
   }
 
-  var found = List<Str>(), assumed = copy conditions
-  for passage in later {
-    text = after_gap(passage.text)
-    if text.is_empty() or not questions.can_hold(passage.conditions, assumed) { continue }
-    found.push(text)
+  plain = word.text.replace(soft_hyphen, "").lower_ascii()
+  if lead_words.get(plain) is some(kind) { check_figures(word, kind, conditions, later) }
+
+  // A mark may fall inside a word, so one that ends its passage may go on in another.
+  if not word.rest.is_empty() or not could_grow(plain) { return }
+  for next in followers(conditions, later, text => text.is_empty()) {
+    joined = word.text + later[next.at].text
+    (text, rest) = split_word(joined)
+    if text.size > word.text.size {
+      check_word(Word { offset: word.offset, text, rest }, next.conditions, later[next.at + 1..])
+    }
+  }
+}
+
+fn could_grow(start: Str) -> Bool {
+  start.starts_with("_")
+    or (not start.is_empty() and lead_words.any((word, _) => word.starts_with(start)))
+}
+
+fn check_figures(word: Word, kind: Kind, conditions: [Condition], later: [Passage]) {
+  unquoted = if kind is :amount { word.rest[word.rest.skip(0, quotes)..] } else { word.rest }
+  rest = after_gap(unquoted)
+  following: List<Str> = if rest.is_empty() {
+    followers(conditions, later, text => after_gap(text).is_empty())
+      .map(next => after_gap(later[next.at].text))
+  } else if rest.size < unquoted.size or word.text == "§" {
+    [rest]
+  } else {
+    []
+  }
+
+  if following.first_where(text => kind.is_completed_by(text)) is some(figures) {
+    fail Refusal { offset: word.offset, message: kind.advice(word.text, figures) }
+  }
+}
+
+// Which passage comes next depends on which of the later ones are left out.
+fn followers(
+  conditions: [Condition],
+  later: [Passage],
+  is_skipped: fn(Str) -> Bool,
+) -> List<Follower> {
+  var found = List<Follower>(), assumed = copy conditions
+  for at, passage in later {
+    if is_skipped(passage.text) or not questions.can_hold(passage.conditions, assumed) { continue }
+    found.push(Follower { at, conditions: assumed + passage.conditions })
 
     // Nothing further on comes next unless one of this passage's conditions fails.
     failures = passage.conditions.map(condition => condition.opposite())
@@ -66,23 +121,12 @@ fn next_texts(lead: Lead, conditions: [Condition], later: [Passage]) -> List<Str
   found
 }
 
-fn leads(passage: Passage) -> List<Lead> {
-  var found = List<Lead>(), rest: Str = passage.text
-  while not rest.is_empty() {
-    start = unicode.split_prefix_where(rest, char => char != '§' and not is_in_word(char)).1
-    (word, after) = if start.strip_prefix("§") is some(after_sign) {
-      (start[.."§".size], after_sign)
-    } else {
-      unicode.split_prefix_where(start, char => is_in_word(char))
-    }
+fn starts_word(char: Char) -> Bool { char is '§' | '_' or is_in_word(char) }
 
-    rest = after
-    kind = kind_of(word.replace(soft_hyphen, "").lower_ascii()) else continue
-    if kind is :amount { rest = rest[rest.skip(0, quotes)..] }
-    found.push(Lead { kind, offset: passage.offset + passage.text.size - start.size, word, rest })
-  }
-
-  found
+fn split_word(text: Str) -> (Str, Str) {
+  if text.strip_prefix("§") is some(after) { return (text[.."§".size], after) }
+  if text.starts_with("_") { return unicode.split_prefix_where(text, char => char == '_') }
+  unicode.split_prefix_where(text, char => is_in_word(char))
 }
 
 // A word processor may leave a soft hyphen, which can't be seen, inside a word.
@@ -92,19 +136,13 @@ fn is_in_word(char: Char) -> Bool {
 
 fn after_gap(text: Str) -> Str { unicode.split_prefix_where(text, char => is_gap(char)).1 }
 
-fn kind_of(word: Str) -> Kind? {
-  if word == "§" or clause_words.has(word.trim_suffix("s")) { return :reference }
-  is_unit = word == "percent" or Currency.all.any(currency => currency.is_noun(word))
-  if is_unit or numerals.is_word(word) { :amount } else { none }
+fn Kind.is_completed_by(self, next: Str) -> Bool {
+  if self is :reference { starts_with_digit(next) } else { opens_figures(next) }
 }
 
-fn Lead.is_completed_by(self, next: Str) -> Bool {
-  if @kind is :reference { starts_with_digit(next) } else { opens_figures(next) }
-}
-
-fn Lead.advice(self, next: Str) -> Text {
-  typed = "{@word} {unicode.split_prefix_where(next, char => not is_gap(char)).0}"
-  match @kind {
+fn Kind.advice(self, word: Str, next: Str) -> Text {
+  typed = "{word} {unicode.split_prefix_where(next, char => not is_gap(char)).0}"
+  match self {
     :reference => "write '{typed}' with a \{#label}, or put \\ before a number in another document"
     :amount => "write '{typed}' as \{30 in words} or \{name in words}, or put \\ before the ("
   }
@@ -112,10 +150,10 @@ fn Lead.advice(self, next: Str) -> Text {
 
 // A bracket by itself may be followed by a mark, such as a blank.
 fn opens_figures(text: Str) -> Bool {
-  inside = text.strip_prefix("(") else return false
+  inside = (text.strip_prefix("(") else return false).trim_prefix(".")
   inside.is_empty()
     or starts_with(inside, char => is_gap(char))
-    or starts_with_digit(inside.trim_prefix("."))
+    or starts_with_digit(inside)
     or Currency.all.any(currency => inside.starts_with(currency.symbol))
 }
 

@@ -72,9 +72,10 @@ fn passages_in(typed: Passage, contents: [Content]) -> List<Passage> {
     bounds = [colon, bar, text.size - 1]
     return List.filled_by(2, at => {
       chosen = Condition { subject: blank, option: blank.fixed_wordings()[at], is_negated: false }
+      wording = text[bounds[at] + 1..bounds[at + 1]].trim_start()
       Passage {
-        offset: typed.offset + bounds[at] + 1,
-        text: text[bounds[at] + 1..bounds[at + 1]],
+        offset: typed.offset + bounds[at + 1] - wording.size,
+        text: wording.trim_end(),
         conditions: typed.conditions + [chosen],
       }
     })

@@ -233,4 +233,4 @@ pub fn spell(number: Whole) -> Text {
   text
 }
 
-pub fn is_word(text: Str) -> Bool { Word.from_name(text) is not none }
+pub fn all_words() -> List<Text> { Word.all.map(word => Text(word.name)) }

@@ -23,7 +23,7 @@ test "a group is its hundreds, and then its tens and ones with a hyphen between 
   for number in 1..1000 {
     (hundreds, rest, ones) = (number / 100, number % 100, number % 10)
     if number < 20 or (number < 100 and ones == 0) {
-      expect is_word(spell(number))
+      expect all_words().has(spell(number))
       continue
     }
 
