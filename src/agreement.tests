@@ -59,8 +59,17 @@ test "spaces and periods are right with or without a phrase" {
     (`For {client}. {client}, a`, "For Inc. Inc., a"),
     ("a\n\n[if off: b]\n\nc", "a\n\nc"),
   )
+  expect sentence_from(text) == "{expected}\n"
+}
+
+fn sentence_from(text: Str) -> Text? {
   source = template.parse("? on yes/no On?\n? off yes/no Off?\n? client parties Who?\n{text}")
-  expect finish(source, samples.answered(["Inc."], "on=yes off=no")) == "{expected}\n"
+  finish(source, samples.answered(["Inc."], "on=yes off=no n=5"))
+}
+
+test "a decimal point isn't taken for the end of a sentence" {
+  expect sentence_from("It accrues. [if on: .5% is added.]") == "It accrues. .5% is added.\n"
+  expect sentence_from("? n number N?\nAdd [if on: .\{n}%]") == "Add .5%\n"
 }
 
 // A clause of a generated template. It refers to another, in a phrase that may be optional.
