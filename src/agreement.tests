@@ -72,6 +72,18 @@ test "a decimal point isn't taken for the end of a sentence" {
   expect sentence_from("? n number N?\nAdd [if on: .\{n}%]") == "Add .5%\n"
 }
 
+test "a phrase that's kept reads as if it had no marks" (picks: List<(u8, Bool)>) {
+  words = ["a", "end.", ".5%", ".NET", ".é", "1.5", "(b)", "\"c\"", "“d”", "’27", "-3", "—", "$5,"]
+  var plain = "Start", marked = "Start"
+  for (pick, is_optional) in picks {
+    word = words[Int(pick) % words.size]
+    plain += " {word}"
+    marked += if is_optional { " [if on: {word}]" } else { " {word}" }
+  }
+
+  expect sentence_from(marked) == "{plain}\n"
+}
+
 // A clause of a generated template. It refers to another, in a phrase that may be optional.
 data Clause { step: u8, switch: Switch?, target: u8, phrase: Switch? }
 type Switch = a | b | c
