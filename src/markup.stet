@@ -4,6 +4,7 @@ import ./amounts { Currency }
 import ./blanks { Blank }
 import ./by_hand { Passage }
 import ./questions { Condition, Mistake, Question }
+import ./spacing
 
 pub type Content =
   | words(Text)
@@ -120,7 +121,8 @@ fn read_next(edit input: Scanner, edit open: List<Condition>, names: Names) -> L
     return []
   }
 
-  parse_prose(input.eat_until_one_of(marks))
+  prose = input.eat_until_one_of(marks)
+  parse_prose(prose, input.peek())
 }
 
 fn read_until(edit input: Scanner, end: Ascii) -> Text {
@@ -184,10 +186,14 @@ fn fixed_amount(figures: Str) -> Text? {
   amounts.number_in_words(try amounts.read_number(figures))
 }
 
-fn parse_prose(prose: Str) -> List<Content> {
-  var contents = List<Content>()
-  if prose.starts_with(".") { contents.push(:period) }
-  rest = prose.trim_prefix(".")
+fn parse_prose(prose: Str, next_mark: Char?) -> List<Content> {
+  var contents = List<Content>(), rest = prose
+  if prose.strip_prefix(".") is some(after)
+      and not spacing.continues_point(after.decode_char(0)?.0 else next_mark) {
+    contents.push(:period)
+    rest = after
+  }
+
   if rest.trim_start().size < rest.size { contents.push(:space) }
   if rest.is_blank() { return contents }
 

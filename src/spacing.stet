@@ -1,4 +1,4 @@
-// The characters in a template that can't be seen. A word processor leaves many kinds.
+// A template's spaces and line ends, and the punctuation that decides where a space belongs.
 import unicode
 
 // Unicode doesn't count the spaces that have no width as white space.
@@ -12,4 +12,9 @@ pub fn with_plain_line_ends(text: Str) -> Text {
   }
 
   plain
+}
+
+// Whether a point that comes before this character is part of a word, as in ".5%" or ".{rate}%".
+pub fn continues_point(next: Char?) -> Bool {
+  next is some(char) and (unicode.is_letter(char) or unicode.is_digit(char) or char == '{')
 }
