@@ -84,6 +84,11 @@ test "a phrase that's kept reads as if it had no marks" (picks: List<(u8, Bool)>
   expect sentence_from(marked) == "{plain}\n"
 }
 
+test "a dropped phrase leaves no space inside quotes or brackets" {
+  expect sentence_from(`the "Services [if off: and Goods]" ([if off: all] work)`)
+    == "the \"Services\" (work)\n"
+}
+
 // A clause of a generated template. It refers to another, in a phrase that may be optional.
 data Clause { step: u8, switch: Switch?, target: u8, phrase: Switch? }
 type Switch = a | b | c
