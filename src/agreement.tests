@@ -89,6 +89,34 @@ test "a dropped phrase leaves no space inside quotes or brackets" {
     == "the \"Services\" (work)\n"
 }
 
+test "a phrase that's dropped reads as if it had never been there" (first: u8, last: u8) {
+  signs = [
+    ("(", ")"),
+    (`\[`, `\]`),
+    ("\"", "\""),
+    ("'", "'"),
+    ("“", "”"),
+    ("‘", "’"),
+    ("(\"", "\")"),
+    ("x—", "—y"),
+    ("", "?"),
+    ("", "!"),
+    ("", "."),
+    ("", ","),
+    ("", "'s"),
+    ("", "’s"),
+    ("— ", " —"),
+    ("\"x\" ", " \"y\""),
+  ]
+  (before, after) = ("[if off: b] ".repeat(first % 3), " [if off: d]".repeat(last % 3))
+  for (opening, closing) in signs {
+    for word in ["c", "[if on: c]", `{client: c|cs}`] {
+      expect sentence_from("a {opening}{before}{word}{after}{closing} e")
+        == sentence_from("a {opening}c{closing} e")
+    }
+  }
+}
+
 // A clause of a generated template. It refers to another, in a phrase that may be optional.
 data Clause { step: u8, switch: Switch?, target: u8, phrase: Switch? }
 type Switch = a | b | c
