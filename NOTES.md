@@ -31,7 +31,7 @@ None.
 - A text answer or a name needs a letter or a digit, and can't hold `___` or a control character.
 - Numbers and amounts can't be negative, and are never rounded. Commas have to be between thousands, so "12,50" is refused.
 - A date is typed as 2027-03-01, March 1, 2027 or 1 Mar 2027. The form 3/1/27 is refused as unclear.
-- If an answer ends with a period, as "Acme Inc." does, the sentence doesn't add another. A dropped phrase leaves no extra space.
+- If an answer ends with a period, as "Acme Inc." does, the sentence doesn't add another. A dropped phrase leaves no extra space between words, inside quotes or brackets, or before the end of a sentence. A no-break space always stays.
 - Beside a field, text that's dropped or undecided is dimmed, and such a phrase is in «guillemets». Numbers there count only the clauses chosen so far.
 - Answers are saved within a second, and again on leaving. Those that the template doesn't ask for are kept.
 - If someone else changes or removes the answers file meanwhile, it's left as it is. Answers that can't be saved are printed on leaving, with exit code 1, even if I've typed nothing since the file changed.

@@ -133,7 +133,7 @@ pub fn tidy(spans: [Span]) -> List<Span> {
     if span.text == "" { continue }
     if span.piece.content is :space or is_closing(span) { drop_last_space(edit tidied) }
     is_redundant = match span.piece.content {
-      :space => tidied.is_empty()
+      :space => tidied.last()?.piece.is_opening else true
       :period => tidied.last()?.text is some(before) and before.ends_with(".")
       else => false
     }
@@ -146,7 +146,8 @@ pub fn tidy(spans: [Span]) -> List<Span> {
 }
 
 fn is_closing(span: Span) -> Bool {
-  span.piece.content is :period
+  span.piece.is_closing
+    or span.piece.content is :period
     or span.piece.content is :words(words) and words.get(0) is some(',' | ';' | ':' | ')')
 }
 

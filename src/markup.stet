@@ -15,7 +15,14 @@ pub type Content =
   | reference(target: Size)
 
 // `conditions` are those of the optional phrases around the piece, the outermost first.
-pub data Piece { content: Content, conditions: List<Condition> = [] }
+pub data Piece {
+  content: Content,
+  conditions: List<Condition> = [],
+  // Whether it starts with a sign that takes no space before it, even if a phrase is dropped.
+  is_closing: Bool = false,
+  // Whether it ends with one that takes no space after it.
+  is_opening: Bool = false,
+}
 
 // What a paragraph can name. `clauses` gives the position of each labeled clause's heading.
 pub data Names { questions: Map<Text, Question>, clauses: Map<Text, Size> }
@@ -52,7 +59,16 @@ pub fn parse(text: Str, names: Names) -> List<Piece> {
       fail input.error_at(start, mistake.message)
     }
 
-    for content in contents { pieces.push(Piece { content, conditions: open }) }
+    end = input.offset()
+    for at, content in contents {
+      pieces.push(Piece {
+        content,
+        conditions: open,
+        is_closing: at == 0 and spacing.closes_after_mark(text[..start], text[start..]),
+        is_opening: at == contents.size - 1 and spacing.opens_before_mark(text[..end], text[end..]),
+      })
+    }
+
     typed = Passage { offset: start, text: input.text_since(start), conditions: copy open }
     passages += passages_in(typed, contents)
   }

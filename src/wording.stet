@@ -35,11 +35,11 @@ pub spec fn heading_number(number: [Int]) -> [u8] {
 }
 
 // A piece, and the text that stands for it.
-pub spec data Part { content: Content, text: List<u8> }
+pub spec data Part { piece: Piece, text: List<u8> }
 
 pub spec fn chosen_parts(pieces: [Piece], numbers: [Number], given: Answers) -> List<Part> {
   piece = pieces.last() else return []
-  part = Part { content: piece.content, text: text_for(piece.content, numbers, given) }
+  part = Part { piece, text: text_for(piece.content, numbers, given) }
   chosen_parts(pieces[..pieces.size - 1], numbers, given)
     + if is_chosen(piece.conditions, given) { [part] } else { [] }
 }
@@ -54,36 +54,49 @@ pub spec fn text_for(content: Content, numbers: [Number], given: Answers) -> [u8
   }
 }
 
-// The parts' texts in order. Any spaces between two of them become one, or none before closing
-// punctuation, and a period isn't doubled.
+// The parts' texts in order. Any spaces between two of them become one, or none after opening
+// punctuation or before closing punctuation, and a period isn't doubled.
 pub spec fn sentence(parts: [Part]) -> [u8] {
   part = parts.last() else return ""
   earlier = parts[..parts.size - 1]
   sentence(earlier)
-    + if is_silent(part) or (part.content is :period and last_said(earlier).ends_with(".")) {
+    + if is_left_out(part, earlier) {
       ""
-    } else if is_space_due(earlier) and not is_closing(part.content) {
+    } else if is_space_due(earlier) and not is_closing(part.piece) {
       " " + part.text
     } else {
       part.text
     }
 }
 
-pub spec fn is_silent(part: Part) -> Bool { part.content is :space or part.text.is_empty() }
+pub spec fn is_left_out(part: Part, earlier: [Part]) -> Bool {
+  is_silent(part) or (part.piece.content is :period and last_said(earlier).ends_with("."))
+}
+
+pub spec fn is_silent(part: Part) -> Bool { part.piece.content is :space or part.text.is_empty() }
 
 pub spec fn last_said(parts: [Part]) -> [u8] {
   part = parts.last() else return ""
   if is_silent(part) { last_said(parts[..parts.size - 1]) } else { part.text }
 }
 
-// Whether something has been said, and there has been a space since.
+// Whether something has been said, and it didn't end with opening punctuation.
+pub spec fn takes_space(parts: [Part]) -> Bool {
+  part = parts.last() else return false
+  earlier = parts[..parts.size - 1]
+  if is_left_out(part, earlier) { takes_space(earlier) } else { not part.piece.is_opening }
+}
+
+// Whether what was last said takes a space, and there has been one since.
 pub spec fn is_space_due(parts: [Part]) -> Bool {
   part = parts.last() else return false
   earlier = parts[..parts.size - 1]
   if part.text.is_empty() { return is_space_due(earlier) }
-  part.content is :space and not last_said(earlier).is_empty()
+  part.piece.content is :space and takes_space(earlier)
 }
 
-pub spec fn is_closing(content: Content) -> Bool {
-  content is :period or (content is :words(words) and words.get(0) is some(',' | ';' | ':' | ')'))
+pub spec fn is_closing(piece: Piece) -> Bool {
+  piece.is_closing
+    or piece.content is :period
+    or (piece.content is :words(words) and words.get(0) is some(',' | ';' | ':' | ')'))
 }

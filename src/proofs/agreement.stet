@@ -18,7 +18,7 @@ spec fn has_own_text(span: Span) -> Bool {
 }
 
 spec fn parts_of(spans: [Span]) -> List<Part> {
-  spans.map(span => Part { content: span.piece.content, text: span.text else "" })
+  spans.map(span => Part { piece: span.piece, text: span.text else "" })
 }
 
 spec fn text_of(spans: [Span]) -> [u8] { spans.map(span => span.text else "").join("") }
@@ -30,6 +30,7 @@ spec fn is_tidied(tidied: [Span], parts: [Part]) -> Bool {
       and last.piece.content is :space
       and last.text == " "
       and tidied.size > 1
+      and wording.takes_space(parts)
       and is_said(tidied[..tidied.size - 1], parts)
   } else {
     is_said(tidied, parts)
@@ -39,6 +40,7 @@ spec fn is_tidied(tidied: [Span], parts: [Part]) -> Bool {
 spec fn is_said(said: [Span], parts: [Part]) -> Bool {
   text_of(said) == wording.sentence(parts)
     and said.is_empty() == wording.last_said(parts).is_empty()
+    and wording.takes_space(parts) == (said.last() is some(final) and not final.piece.is_opening)
     and if said.last() is some(last) {
       last.piece.content is not :space
         and last.text is some(text)
