@@ -199,3 +199,8 @@ test "any other key ends the spelling" {
   expect desk.pick("s{key}") == "she"
   expect desk.pick("h") == "he"
 }
+
+test "the pick is on the screen in a list of fifty states" {
+  var desk = Desk.choosing(List.filled_by(50, n => "North-Carolina{n}").join("/"))
+  expect desk.press("\x1b[D").contains("(●)\u{a0}North-Carolina49")
+}
