@@ -204,3 +204,13 @@ test "the pick is on the screen in a list of fifty states" {
   var desk = Desk.choosing(List.filled_by(50, n => "North-Carolina{n}").join("/"))
   expect desk.press("\x1b[D").contains("(●)\u{a0}North-Carolina49")
 }
+
+test "the pick is on the screen, however many options there are" (count: u8, size: u8, pick: u8) {
+  options = List.filled_by(2 + Int(count), n => "{"x".repeat(size % 16)}{n}z")
+  picked = options[Int(pick) % options.size]
+  var desk = Desk.choosing(options.join("/"), picked)
+  desk.session = ui.Session.new(sim.one_of([(80, 24), (70, 12), (150, 40)]))
+
+  // That's so at the start, and on coming back from the next field.
+  for keys in ["", "\t{up}"] { expect desk.press(keys).contains("(●)\u{a0}{picked}") }
+}
