@@ -27,6 +27,7 @@ None.
 - On a choice or a pronoun, characters are read together for as long as they spell the start of an option, however slowly they're typed. Any other key ends the spelling, and so does leaving the field.
 - A spelling that's a whole option picks it, even if it's one character, so "1" stays on 1 among 1/10/14. Capitals count only between options that differ in nothing else. A longer spelling that isn't whole keeps the pick if that fits, and otherwise picks the next option that does.
 - A character that doesn't continue the spelling starts afresh, and picks the next option that starts with it. If none does, the pick stays.
+- A choice with more options than fit on the screen shows the page of them that has the pick. Any of them can still be typed.
 - A party's pronoun is asked only if that party is alone and the chosen text uses it. Erasing the name forgets the pronoun.
 - A text answer or a name needs a letter or a digit, and can't hold `___` or a control character.
 - Numbers and amounts can't be negative, and are never rounded. Commas have to be between thousands, so "12,50" is refused.

@@ -43,8 +43,8 @@ pub fn show(edit app: App) {
   if app.is_reading {
     whole_draft(app.interview)
   } else {
-    ui.with_size((_, rows) => ui.row(height: :fill, () => {
-      questions(edit app.interview)
+    ui.with_size((columns, rows) => ui.row(height: :fill, () => {
+      questions(edit app.interview, room_for_options(columns, rows))
       affected_text(app.interview)
 
       // A page is the rows inside the border, less one that stays in view.
@@ -87,14 +87,24 @@ fn status_line(app: App) {
   }
 }
 
-fn questions(edit state: Interview) {
-  ui.panel("Questions", width: :percent(45), height: :fill, () => {
+const questions_percent = 45
+
+data Room { columns: Int, rows: Int }
+
+// The panel's border, its scroll bar and a field's mark take six columns. The border, a long prompt
+// and the hint take six rows.
+fn room_for_options(columns: Int, rows: Int) -> Room {
+  Room { columns: max(columns * questions_percent / 100 - 6, 1), rows: rows - 6 }
+}
+
+fn questions(edit state: Interview, room: Room) {
+  ui.panel("Questions", width: :percent(questions_percent), height: :fill, () => {
     if state.fields.is_empty() { return ui.text("This template asks nothing.") }
 
     // An answer changes the fields, so it's applied once the list has been drawn.
     var typed: Text? = none
     selected = ui.list("fields", state.fields.size, state.position, takes_focus: false, at => {
-      if field_row(state, at) is some(value) { typed = value }
+      if field_row(state, at, room) is some(value) { typed = value }
     })
 
     if typed is some(value) { state.answer(value) }
@@ -138,7 +148,7 @@ fn accept(edit state: Interview) {
 }
 
 // Returns the field's new value if the user has just edited it.
-fn field_row(state: Interview, at: Size) -> Text? {
+fn field_row(state: Interview, at: Size, room: Room) -> Text? {
   field = state.fields[at]
   is_current = at == state.position
   before = field.value(state.given)
@@ -148,7 +158,7 @@ fn field_row(state: Interview, at: Size) -> Text? {
     (mark, style) = status_mark(field)
     ui.label("{if is_current { "›" } else { " " }}{mark} ", style: style, width: :fixed(3))
     if not field.options().is_empty() {
-      ui.text(option_row(field.options(), value), width: :fill)
+      ui.text(option_row(field.options(), value, room), width: :fill)
     } else if is_current {
       name = "{field.question.name} {at}"
       _ = ui.text_input(name, edit value, placeholder: placeholder(field), max_rows: 5)
@@ -192,7 +202,19 @@ fn status_mark(field: Field) -> (Text, Style) {
   }
 }
 
-fn option_row(options: [Text], chosen: Str) -> Text {
+// If the options don't all fit, this shows the page that has the pick, and says so.
+fn option_row(options: [Text], chosen: Str, room: Room) -> Text {
+  widest = "( ) ".size + (options.map(option => option.size).max() else 0)
+  per_row = max((room.columns + 2) / (widest + 2), 1)
+  per_page = per_row * max(room.rows / widest.ceil_div(room.columns), 1)
+  if options.size <= per_page { return buttons(options, chosen) }
+
+  first = (options.find(chosen) else 0) / per_page * per_page
+  page = options[first..].first_items(per_page)
+  "{buttons(page, chosen)}\n{first + 1} to {first + page.size} of {options.size} options"
+}
+
+fn buttons(options: [Text], chosen: Str) -> Text {
   options
     .map(option => "({if option == chosen { "●" } else { "\u{a0}" }})\u{a0}{option}")
     .join("  ")
