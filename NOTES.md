@@ -5,6 +5,8 @@
 - Should more typed forms be refused in a template? Today "ten dollars (US$12)", "ten days (12)", "thirty(31)", "$10 (twelve dollars)", "clause four", `clauses {#a} and 4` and `clause {#a}.7` all get through. Refusing them would mean more backslashes.
 - Should a pronoun be asked again when a name is edited? Today it stays unless the name is erased first, so typing Bob over Ann keeps "her". Asking again would also do so after mending a typo.
 - Should a heading be able to end with a reference? Today a `{#label}` there always labels the heading, so `# Exceptions to clause {#fee}` is refused, or loses its number if the label is misspelled.
+- Should an unlikely year be refused? Today 0027-03-01 is written as March 1, 27.
+- Should `{client THEIR}` give capitals throughout, for a clause that's set that way? Today it gives "Their".
 
 ## Rules that must always hold
 1. No finished agreement has an unfilled blank or an undecided clause.
