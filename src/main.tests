@@ -270,3 +270,62 @@ test "a backslash lets a typed number through, and other text needs none" with s
       == "1. Fees\n\nArticle 4 and § 1542 apply to paragraph 1, at ten percent (10%). Read this section. 2 copies list particle 3.\n"
   })
 }
+
+const left = "\x1b[D"
+const right = "\x1b[C"
+const up = "\x1b[A"
+const backspace = "\x7f"
+
+// Starts from answers that were saved for Ann Lee, who goes by "she".
+fn with_ann_lee(scene: fn()) {
+  with_office(() => {
+    write_file("terms.txt", "? client parties Who?\n\{client} gives \{client their} consent.")
+    write_file("ann.json", `{"parties":{"client":[{"name":"Ann Lee","pronoun":"she"}]}}`)
+    scene()
+  })
+}
+
+fn expect_pronoun_needed(app: HostProcess, name: Str) {
+  press(app, write, "Not written: 1 field needs attention.")
+  expect screen(app).contains("Which pronoun for {name}?") and not screen(app).contains("●")
+  expect read_file("ann.txt") is none
+}
+
+test "a changed name has no pronoun until one is picked, even in the next run" with scenarios {
+  with_ann_lee(() => {
+    first = start()
+    first.type_text("{left.repeat(4)}{backspace.repeat(3)}Bob")
+    expect_pronoun_needed(first, "Bob Lee")
+    expect finish_with(first, quit) == 0
+
+    second = start()
+    expect_pronoun_needed(second, "Bob Lee")
+    expect finish_with(second, "he{write}{quit}") == 0
+    expect agreement_text() == "Bob Lee gives his consent.\n"
+  })
+}
+
+test "changing a name back doesn't bring its pronoun back" with scenarios {
+  with_ann_lee(() => {
+    app = start()
+    app.type_text("s{backspace}")
+    expect_pronoun_needed(app, "Ann Lee")
+  })
+}
+
+test "a changed name loses its pronoun while that isn't being asked" with scenarios {
+  with_ann_lee(() => {
+    app = start()
+    press(app, "\tBo{up}ds", "Ann Leeds and Bo gives their")
+    app.type_text("\t{backspace.repeat(2)}")
+    expect_pronoun_needed(app, "Ann Leeds")
+  })
+}
+
+test "a pronoun outlasts the cursor's moves, outer spaces and other parties" with scenarios {
+  with_ann_lee(() => {
+    keys = each("{left}{right} \t{up}", "\tBo\t{up}b{backspace.repeat(3)}")
+    expect finish_with(start(), "{keys}{write}{quit}") == 0
+    expect agreement_text() == "Ann Lee gives her consent.\n"
+  })
+}
