@@ -1,4 +1,5 @@
 // The form as it's being filled in. This module knows nothing about the screen or about files.
+import unicode
 import ./agreement
 import ./answers { Answers, is_named }
 import ./draft { Draft }
@@ -30,9 +31,37 @@ pub type Interview {
     }
   }
 
+  // A pronoun belongs to the name that it was picked for. Only picking it gives it to another.
+  claim every method {
+    every name: Text {
+      (old self).is_on(name, :pronoun) or every party in @given.rows_for(name) {
+        party.pronoun is none or any before in (old @given).rows_for(name) {
+          before.pronoun == party.pronoun and is_same_name(before.name, party.name)
+        }
+      }
+    }
+  }
+
+  // A party is left as it is, unless the cursor is on its name or on the pronoun.
+  claim every method {
+    every name: Text {
+      (old self).is_on(name, :pronoun) or every row, party in (old @given).rows_for(name) {
+        if is_named(party) {
+          (old self).is_on(name, :name(row)) or @given.rows_for(name).has(party)
+        }
+      }
+    }
+  }
+
 spec fn Interview.is_at(self, name: Text) -> Bool {
   @fields.get(@position) is some(field) and field.question.name == name
 }
+
+spec fn Interview.is_on(self, name: Text, part: form.Part) -> Bool {
+  @is_at(name) and @fields[@position].part == part
+}
+
+spec fn is_same_name(one: Str, other: Str) -> Bool { unicode.trim(one) == unicode.trim(other) }
 
 spec fn has_same_answer(name: Text, one: Answers, other: Answers) -> Bool {
   one.typed.get(name) == other.typed.get(name) and one.parties.get(name) == other.parties.get(name)
@@ -67,6 +96,17 @@ pub fn Interview.answer(edit self, value: Str) {
   // It's kept just as it was typed.
   claim if (old self).current() is some(edited) and edited.part is not :pronoun {
     edited.value(@given) == value
+  }
+
+  // A party keeps its pronoun exactly when its name stays the same.
+  claim if (old self).current() is some(edited) and edited.part is :name(at) {
+    spec before = (old @given).rows_for(edited.question.name).get(at)
+    @given.rows_for(edited.question.name)[at].pronoun
+      == if before is some(party) and is_same_name(party.name, value) {
+        party.pronoun
+      } else {
+        none
+      }
   }
 
   field = @current() else return

@@ -1,5 +1,7 @@
 import sim
+import unicode
 import ./answers { Answers }
+import ./grammar { Party, Pronoun }
 import ./samples
 import ./template
 
@@ -213,4 +215,39 @@ test "the pick is on the screen, however many options there are" (count: u8, siz
 
   // That's so at the start, and on coming back from the next field.
   for keys in ["", "\t{up}"] { expect desk.press(keys).contains("(●)\u{a0}{picked}") }
+}
+
+table Edit    | keys: Str {
+  letter      | "n"
+  capital     | "N"
+  space       | " "
+  no_break    | "\u{a0}"
+  backspace   | "\x7f"
+  delete      | "\x1b[3~"
+  left        | "\x1b[D"
+  right       | "\x1b[C"
+  home        | "\x1b[H"
+  cut_word    | "\x17"
+  put_back    | "\x19"
+  undo        | "\x1f"
+  paste_word  | "\x1b[200~Inc.\x1b[201~"
+  paste_break | "\x1b[200~\n\x1b[201~"
+}
+
+type Edits = List<Edit> where it.size <= 8
+
+test "a pronoun lasts until any key changes its own party's name" (edits: Edits, is_alone: Bool) {
+  others: List<Party> = if is_alone { [] } else { [Party { name: "Bo", pronoun: :he }] }
+  var given = samples.answered([], "secret=yes")
+  given.parties["client"] = [Party { name: "Ann Lee", pronoun: :she }] + others
+  var desk = Desk()
+  desk.app.interview = Interview(samples.parsed(), given)
+  desk.app.interview.move_to(0)
+
+  var expected: Pronoun? = :she
+  for step in edits {
+    if unicode.trim(desk.pick(step.keys)) != "Ann Lee" { expected = none }
+    rows = desk.app.interview.given.rows_for("client")
+    expect rows[0].pronoun == expected and rows[1..] == others
+  }
 }
