@@ -3,7 +3,6 @@
 ## Open questions about the spec
 - Should answers be checked as the template is? Today "[TBD]", "clause 9" or "ten dollars ($12)" in an answer goes into the agreement. Refusing them would also refuse a true mention of another document.
 - Should more typed forms be refused in a template? Today "ten dollars (US$12)", "ten days (12)", "thirty(31)", "$10 (twelve dollars)", "clause four", `clauses {#a} and 4` and `clause {#a}.7` all get through. Refusing them would mean more backslashes.
-- Should a pronoun be asked again when a name is edited? Today it stays unless the name is erased first, so typing Bob over Ann keeps "her". Asking again would also do so after mending a typo.
 - Should a heading be able to end with a reference? Today a `{#label}` there always labels the heading, so `# Exceptions to clause {#fee}` is refused, or loses its number if the label is misspelled.
 - Should an unlikely year be refused? Today 0027-03-01 is written as March 1, 27.
 - Should `{client THEIR}` give capitals throughout, for a clause that's set that way? Today it gives "Their".
@@ -18,6 +17,8 @@
 7. My answers are there when I come back, even those for a clause that I dropped.
 8. When I come to a choice and type an option's whole name, that option is picked, whatever was picked before.
 9. A template that types a clause number or an amount in one of the forms that README.md lists, with no backslash to allow it, never becomes an agreement.
+10. Once I've changed a party's name, no agreement uses the pronoun that was picked before the change, unless I pick it again.
+11. A party whose name I haven't changed keeps the pronoun that I picked.
 
 ## Other rules
 - If a clause that's kept refers to one that's dropped, nothing is reworded. The question that dropped it is marked, and the agreement isn't written until one of the two choices changes. A template avoids this by putting the reference in an optional phrase.
@@ -33,7 +34,8 @@
 - A spelling that's a whole option picks it, even if it's one character, so "1" stays on 1 among 1/10/14. Capitals count only between options that differ in nothing else. A longer spelling that isn't whole keeps the pick if that fits, and otherwise picks the next option that does.
 - A character that doesn't continue the spelling starts afresh, and picks the next option that starts with it. If none does, the pick stays.
 - A choice with more options than fit on the screen shows the page of them that has the pick. Any of them can still be typed.
-- A party's pronoun is asked only if that party is alone and the chosen text uses it. Erasing the name forgets the pronoun.
+- A party's pronoun is asked only if that party is alone and the chosen text uses it.
+- A change to a name forgets its pronoun even while that isn't being asked. The spaces at its ends that aren't a change are those that the agreement leaves out, so a no-break space isn't one, and a character with no width is.
 - A text answer or a name needs a letter or a digit, and can't hold `___` or a control character.
 - Numbers and amounts can't be negative, and are never rounded. Commas have to be between thousands, so "12,50" is refused.
 - A date is typed as 2027-03-01, March 1, 2027 or 1 Mar 2027. The form 3/1/27 is refused as unclear.

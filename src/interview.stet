@@ -117,11 +117,9 @@ pub fn Interview.answer(edit self, value: Str) {
       edit rows = @given.parties.get_or_insert(name, [])
       if row == rows.size { rows.push(Party { name: "" }) }
 
-      // Whoever is named after a name has been erased mustn't inherit its pronoun.
-      rows[row] = Party {
-        name: value,
-        pronoun: if form.is_unfilled(value) { none } else { rows[row].pronoun },
-      }
+      // A new party can't be told from a mended typo, so any change forgets the pronoun.
+      is_changed = unicode.trim(value) != unicode.trim(rows[row].name)
+      rows[row] = Party { name: value, pronoun: if is_changed { none } else { rows[row].pronoun } }
     }
     :pronoun => for edit party in @given.parties.get_or_insert(name, []) {
       if not form.is_unfilled(party.name) { party.pronoun = Pronoun.from_name(value) }
