@@ -211,3 +211,19 @@ test "the sample template's references lead to the right clauses, whatever is ch
     expect text.contains("\n{number} {heading}\n") or text.contains("\n{number}. {heading}\n")
   }
 }
+
+fn said_of(clients: List<Party>, text: Str) -> Text? {
+  given = Answers { parties: Map.of_pairs([("client", clients)]) }
+  finish(template.parse("? client parties Who?\n{text}"), given)
+}
+
+test "a waiver that's set in capitals has its pronouns in capitals" {
+  text = `{client THEY} {client after they: WAIVES|WAIVE} {client THEIR} RIGHTS FOR {client THEMSELVES}. PAY {client THEM} WHAT IS {client THEIRS}. {client Their} word binds {client them}.`
+  ann = Party { name: "Ann", pronoun: :she }
+  expect said_of([ann], text)
+    == "SHE WAIVES HER RIGHTS FOR HERSELF. PAY HER WHAT IS HERS. Her word binds her.\n"
+  expect said_of([Party { name: "Acme", pronoun: :it }], text)
+    == "IT WAIVES ITS RIGHTS FOR ITSELF. PAY IT WHAT IS ITS. Its word binds it.\n"
+  expect said_of([ann, Party { name: "Bo" }], text)
+    == "THEY WAIVE THEIR RIGHTS FOR THEMSELVES. PAY THEM WHAT IS THEIRS. Their word binds them.\n"
+}
