@@ -1,4 +1,4 @@
-import ./grammar { Party }
+import ./grammar { Party, Pronoun }
 
 fn known() -> Map<Text, Question> {
   lines = ["fee dollars Fee?", "client parties Who?", "rush yes/no Rush?", "pay fixed/hourly How?"]
@@ -56,4 +56,39 @@ test "a condition is decided only once its question is answered" {
 test "a condition that could never hold is refused" {
   text = each("", "pay", "pay is daily", "fee is 5", "client is Ann", "rush and pay")
   expect parse_condition(text, known()) fails Mistake { .. }
+}
+
+// Makes a capital of each letter whose bit is set.
+fn with_capitals(word: Str, bits: Int) -> Text {
+  letters = List.filled_by(word.size, at => {
+    letter: Text = word[at..at + 1]
+    if (bits >> at) & 1 == 1 { letter.upper_ascii() } else { letter }
+  })
+
+  letters.join("")
+}
+
+test "every spelling of a pronoun agrees with the parties, and has the right capitals" {
+  cases: List<(List<Pronoun>, Text)> = [
+    ([:he], "he him his his himself"),
+    ([:she], "she her her hers herself"),
+    ([:it], "it it its its itself"),
+    ([:they], "they them their theirs themselves"),
+    ([:she, :he], "they them their theirs themselves"),
+  ]
+  (pronouns, words) = each(cases)
+  parties = pronouns.map(pronoun => Party { name: "A", pronoun })
+  given = Answers { parties: Map.of_pairs([("client", parties)]) }
+  for at, mark in ["they", "them", "their", "theirs", "themselves"] {
+    (word, every_letter) = (words.words().list()[at], (1 << mark.size) - 1)
+    for bits in 0..=every_letter {
+      expected = if bits == every_letter {
+        word.upper_ascii()
+      } else {
+        with_capitals(word, bits & 1)
+      }
+
+      expect parse_blank("client {with_capitals(mark, bits)}", known()).fill(given) == expected
+    }
+  }
 }
