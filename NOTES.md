@@ -5,14 +5,13 @@
 - Should more typed forms be refused in a template? Today "ten dollars (US$12)", "ten days (12)", "thirty(31)", "$10 (twelve dollars)", "clause four", `clauses {#a} and 4` and `clause {#a}.7` all get through. Refusing them would mean more backslashes.
 - Should a heading be able to end with a reference? Today a `{#label}` there always labels the heading, so `# Exceptions to clause {#fee}` is refused, or loses its number if the label is misspelled.
 - Should an unlikely year be refused? Today 0027-03-01 is written as March 1, 27.
-- Should `{client THEIR}` give capitals throughout, for a clause that's set that way? Today it gives "Their".
 
 ## Rules that must always hold
 1. No finished agreement has an unfilled blank or an undecided clause.
 2. No finished agreement refers to a clause that was left out.
 3. Clauses are numbered in order with no gaps, and every reference shows its target's final number.
 4. An amount in words is the same amount as the figures beside it.
-5. Lists, pronouns and verbs agree with the parties that I named.
+5. Lists, pronouns and verbs agree with the parties that I named, whatever a pronoun's capitals.
 6. I'm asked for everything that the chosen clauses need, and for nothing else.
 7. My answers are there when I come back, even those for a clause that I dropped.
 8. When I come to a choice and type an option's whole name, that option is picked, whatever was picked before.

@@ -2,7 +2,7 @@
 import ./amounts { Currency }
 import ./answers { Answers }
 import ./dates
-import ./grammar { Case, Party, Pronoun }
+import ./grammar { Capitals, Case, Party, Pronoun }
 
 pub data Blank { question: Text, form: Form }
 
@@ -19,7 +19,7 @@ pub type Form =
   | agrees_with_number(Inflection)
   | names
   | signatures
-  | pronoun(Case, is_capital: Bool)
+  | pronoun(Case, Capitals)
   | agrees_with_names(Inflection)
   // This differs for one person who goes by "they": Sam agrees, but they agree.
   | agrees_with_pronoun(Inflection)
@@ -39,8 +39,8 @@ spec fn agrees_with(parties: [Party], form: Form, text: [u8]) -> Bool {
   match form {
     :names => grammar.is_list_of(parties, text)
     :signatures => text == parties.map(party => signature_line + "\n" + party.name).join("\n\n")
-    :pronoun(case, is_capital) =>
-      goes_by is some(pronoun) and text == grammar.word_for(pronoun, case, is_capital)
+    :pronoun(case, capitals) =>
+      goes_by is some(pronoun) and text == grammar.word_for(pronoun, case, capitals)
     :agrees_with_names(words) => text == if parties is [_] { words.singular } else { words.plural }
     :agrees_with_pronoun(words) => goes_by is some(pronoun)
       and text == if pronoun is :they { words.plural } else { words.singular }
@@ -135,9 +135,13 @@ pub fn Blank.fill(self, answers: Answers) -> Text? {
     }
     :names => grammar.list_names(try answers.parties_for(@question))
     :signatures => signature_lines(try answers.parties_for(@question))
-    :pronoun(case, is_capital) => {
+    :pronoun(case, capitals) => {
       word = (try grammar.pronoun_for(try answers.parties_for(@question))).in_case(case)
-      if is_capital { word[..1].upper_ascii() + word[1..] } else { word }
+      match capitals {
+        :lower => word
+        :initial => word[..1].upper_ascii() + word[1..]
+        :upper => word.upper_ascii()
+      }
     }
     :agrees_with_names(words) => words.choose((try answers.parties_for(@question)).size == 1)
     :agrees_with_pronoun(words) => {

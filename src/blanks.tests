@@ -24,7 +24,7 @@ expect ["0", "1", "2"].filter_map(typed => with_typed(:agrees_with_number(to_be)
   == ["are", "is", "are"]
 
 test "a second party changes the list, the pronoun and the verb" {
-  forms: [Form] = [:names, :pronoun(:their, true), :agrees_with_names(to_be)]
+  forms: [Form] = [:names, :pronoun(:their, :initial), :agrees_with_names(to_be)]
   expect forms.filter_map(form => with_parties(form, [ann])) == ["Ann", "Her", "is"]
   expect forms.filter_map(form => with_parties(form, [ann, sam])) == ["Ann and Sam", "Their", "are"]
 }
@@ -36,12 +36,12 @@ test "one person who goes by they takes a plural verb only after the pronoun" {
 }
 
 test "a row with no name isn't a party" {
-  expect with_parties(:pronoun(:they, false), [Party { name: " " }, ann]) == "she"
+  expect with_parties(:pronoun(:they, :lower), [Party { name: " " }, ann]) == "she"
   expect with_parties(:names, [Party { name: "" }]) is none
 }
 
 test "a pronoun is never guessed" {
-  expect with_parties(:pronoun(:they, false), [Party { name: "Ann" }]) is none
+  expect with_parties(:pronoun(:they, :lower), [Party { name: "Ann" }]) is none
 }
 
 expect with_parties(:signatures, [ann, sam]) == "{signature_line}\nAnn\n\n{signature_line}\nSam"

@@ -10,6 +10,15 @@ pub table Pronoun | object: Str | possessive: Str | independent: Str | reflexive
 // A template asks for a pronoun by writing the plural one that would fit there.
 pub type Case = they | them | their | theirs | themselves
 
+// Which of a word's letters are capitals, as in her, Her and HER.
+pub type Capitals = lower | initial | upper
+
+// A word that isn't wholly in capitals goes by its first letter.
+pub fn Capitals.of_word(word: Str) -> Capitals {
+  if word == word.upper_ascii() { return :upper }
+  if word.get(0) is some('A'..='Z') { :initial } else { :lower }
+}
+
 // A person or a company. The pronoun is only asked for if the agreement uses it.
 pub data Party { name: Text, pronoun: Pronoun? = none }
 
@@ -24,7 +33,7 @@ pub fn Pronoun.in_case(self, case: Case) -> Text {
 }
 
 // Only claims use this, so it checks the table above.
-pub spec fn word_for(pronoun: Pronoun, case: Case, is_capital: Bool) -> [u8] {
+pub spec fn word_for(pronoun: Pronoun, case: Case, capitals: Capitals) -> [u8] {
   words: [Text] = match pronoun {
     :he => ["he", "him", "his", "his", "himself"]
     :she => ["she", "her", "her", "hers", "herself"]
@@ -33,7 +42,11 @@ pub spec fn word_for(pronoun: Pronoun, case: Case, is_capital: Bool) -> [u8] {
   }
 
   word = words[Int(case)]
-  if is_capital { [word[0] - 'a' + 'A'] + word[1..] } else { word }
+  match capitals {
+    :lower => word
+    :initial => [word[0] - 'a' + 'A'] + word[1..]
+    :upper => word.bytes.map(letter => letter - 'a' + 'A')
+  }
 }
 
 // Returns the pronoun for these parties together, or none if it isn't known yet.

@@ -3,7 +3,7 @@ import ./amounts { Currency }
 import ./answers { Answers }
 import ./blanks { Blank, Form, Inflection }
 import ./dates
-import ./grammar { Case }
+import ./grammar { Capitals, Case }
 
 pub type Kind = text | number | date | money(Currency) | choice(options: List<Text>) | parties
 pub data Question { name: Text, kind: Kind, prompt: Text }
@@ -133,7 +133,8 @@ fn plain_form(kind: Kind, modifier: Str) -> Form? {
     (:money(currency), "" | "in words") => :money(currency, modifier == "in words")
     (:parties, "") => :names
     (:parties, "signatures") => :signatures
-    (:parties, _) => :pronoun(try Case.from_name(modifier.lower_ascii()), modifier.starts_with("T"))
+    (:parties, _) =>
+      :pronoun(try Case.from_name(modifier.lower_ascii()), Capitals.of_word(modifier))
     else => none
   }
 }

@@ -14,7 +14,7 @@ test "a faulty declaration is refused" {
 }
 
 expect parse_blank("fee in words", known()).form == :money(:dollars, true)
-expect parse_blank("client Their", known()).form == :pronoun(:their, true)
+expect parse_blank("client Their", known()).form == :pronoun(:their, :initial)
 
 expect parse_blank("client: |s", known()).form
   == :agrees_with_names(Inflection { singular: "", plural: "s" })
