@@ -329,3 +329,29 @@ test "a pronoun outlasts the cursor's moves, outer spaces and other parties" wit
     expect agreement_text() == "Ann Lee gives her consent.\n"
   })
 }
+
+const dated = "? start date When?\nOn \{start}."
+
+test "a year before 1000 is refused as February 30 is, and stays as it was typed" with scenarios {
+  with_office(() => {
+    typed = each("2027-02-30", "0027-03-01", "March 1, 0027", "31 Dec 0999", "0000-01-01")
+    write_file("terms.txt", dated)
+    app = start()
+    press(app, "{typed}{write}", "Not written: 1 field needs attention.")
+    expect finish_with(app, quit) == 0 and read_file("ann.txt") is none
+    press(start(), "", "›! {typed}")
+  })
+}
+
+test "any later year is written, however unlikely" with scenarios {
+  with_office(() => {
+    (typed, written) = each(
+      ("1000-01-01", "January 1, 1000"),
+      ("31 Dec 1899", "December 31, 1899"),
+      ("9999-12-31", "December 31, 9999"),
+    )
+    write_file("terms.txt", dated)
+    expect finish_with(start(), "{typed}{write}{quit}") == 0
+    expect agreement_text() == "On {written}.\n"
+  })
+}
