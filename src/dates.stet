@@ -9,6 +9,8 @@ const months: [Str; 12] = [
 // Reads "2027-03-01", "March 1, 2027" or "1 Mar 2027". It refuses "3/1/27", which people read in
 // different ways.
 pub fn read(typed: Str) -> Date? {
+  claim if result is some(date) { 1000 <= date.year <= 9999 }
+
   spaced = typed.replace(",", " ")
   match spaced.words().list() {
     [iso] => Date.parse(iso)
@@ -32,4 +34,13 @@ test "each way of typing a date gives the same one" {
 
 test "a date that's unclear or impossible is refused" {
   expect read(each("", "3/1/27", "1 3 2027", "1 Ma 2027", "1 March 27", "2027-02-29")) is none
+}
+
+test "every year is written with the four digits that were typed, or refused if the first is 0" {
+  form = each("YEAR-03-01", "March 1, YEAR", "1 Mar YEAR")
+  for year in 0..=9999 {
+    digits = year.zero_pad(4)
+    expected: Text? = if digits.starts_with("0") { none } else { "March 1, {digits}" }
+    expect read(form.replace("YEAR", digits)).map(date => write(date)) == expected
+  }
 }
