@@ -6,17 +6,22 @@ const months: [Str; 12] = [
   "November", "December",
 ]
 
+// An earlier year, such as 0027, is a slip, and its century would be a guess.
+const first_year = 1000
+
 // Reads "2027-03-01", "March 1, 2027" or "1 Mar 2027". It refuses "3/1/27", which people read in
 // different ways.
 pub fn read(typed: Str) -> Date? {
   claim if result is some(date) { 1000 <= date.year <= 9999 }
 
   spaced = typed.replace(",", " ")
-  match spaced.words().list() {
+  found = try match spaced.words().list() {
     [iso] => Date.parse(iso)
     [first, second, year] => of_words(year, first, second) else of_words(year, second, first)
     else => none
   }
+
+  if found.year >= first_year { found } else { none }
 }
 
 fn of_words(year: Str, month: Str, day: Str) -> Date? {
