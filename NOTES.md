@@ -3,7 +3,6 @@
 ## Open questions about the spec
 - Should answers be checked as the template is? Today "[TBD]", "clause 9" or "ten dollars ($12)" in an answer goes into the agreement. Refusing them would also refuse a true mention of another document.
 - Should more typed forms be refused in a template? Today "ten dollars (US$12)", "ten days (12)", "thirty(31)", "$10 (twelve dollars)", "clause four", `clauses {#a} and 4` and `clause {#a}.7` all get through. Refusing them would mean more backslashes.
-- Should a heading be able to end with a reference? Today a `{#label}` there always labels the heading, so `# Exceptions to clause {#fee}` is refused, or loses its number if the label is misspelled.
 
 ## Rules that must always hold
 1. No finished agreement has an unfilled blank or an undecided clause.

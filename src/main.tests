@@ -355,3 +355,14 @@ test "any later year is written, however unlikely" with scenarios {
     expect agreement_text() == "On {written}.\n"
   })
 }
+
+test "a heading that ends with a reference is told to add a label" with scenarios {
+  with_office(() => {
+    (fee, exceptions) = (`# Fee {#fee}`, `# Exceptions to clause {#fee}`)
+    write_file("terms.txt", each("{fee}\n{exceptions}", "{exceptions}\n{fee}"))
+    expect run_command(arguments) == CommandResult {
+      exit_code: 1,
+      stderr: "drafter: line 2 of the template: two clauses are labeled 'fee' (a heading that ends with a reference needs a label of its own after it, as in \{#fee} \{#new-label})\n",
+    }
+  })
+}

@@ -211,7 +211,10 @@ fn labels(sources: [Source]) -> Map<Text, Size> {
     }
 
     if positions.has(label) {
-      fail Error { line, message: "two clauses are labeled '{label}'" }
+      fail Error {
+        line,
+        message: "two clauses are labeled '{label}' (a heading that ends with a reference needs a label of its own after it, as in \{#{label}} \{#new-label})",
+      }
     }
 
     positions[label] = position

@@ -344,3 +344,11 @@ test "a typed form is refused wherever marks cut it" (cuts: u16, more_cuts: u16)
     expect refused_at("{start}{cut_by_marks(word, cuts)} 4") is none
   }
 }
+
+test "a heading's last label is its own, and one before that is a reference" {
+  (heading, expected) = each(
+    (`# Exceptions to clause {#fee} {#exceptions}`, "2. Exceptions to clause 1"),
+    (`# Arbitration clause {#arbitration}`, "2. Arbitration clause"),
+  )
+  expect agreement.finish(parse("# Fee \{#fee}\n{heading}"), Answers {}) == "1. Fee\n\n{expected}\n"
+}
