@@ -1,8 +1,7 @@
 # Notes
 
 ## Open questions about the spec
-- Should answers be checked as the template is? Today "[TBD]", "clause 9" or "ten dollars ($12)" in an answer goes into the agreement. Refusing them would also refuse a true mention of another document.
-- Should more typed forms be refused in a template? Today "ten dollars (US$12)", "ten days (12)", "thirty(31)", "$10 (twelve dollars)", "clause four", `clauses {#a} and 4` and `clause {#a}.7` all get through. Refusing them would mean more backslashes.
+None.
 
 ## Rules that must always hold
 1. No finished agreement has an unfilled blank or an undecided clause.
@@ -20,7 +19,6 @@
 ## Other rules
 - If a clause that's kept refers to one that's dropped, nothing is reworded. The question that dropped it is marked, and the agreement isn't written until one of the two choices changes. A template avoids this by putting the reference in an optional phrase.
 - A signature line isn't an unfilled blank, since it's filled in with a pen.
-- An answer is copied as it's typed, so "clause 4" or "ten dollars" inside one isn't checked.
 - The agreement is plain UTF-8 text in American English, with a line for each paragraph.
 - A template's lines may end with CR, LF or Unicode's other line breaks. Spaces of any kind, even those with no width, don't count around a heading, a question or a note, or on a blank line.
 - A template is refused if it has `{1 in words}` and also a question named 1, since that could mean either.
