@@ -30,7 +30,7 @@ None.
 - A character that doesn't continue the spelling starts afresh, and picks the next option that starts with it. If none does, the pick stays.
 - A choice with more options than fit on the screen shows the page of them that has the pick. Any of them can still be typed.
 - A party's pronoun is asked only if that party is alone and the chosen text uses it.
-- A change to a name forgets its pronoun even while that isn't being asked. The spaces at its ends that aren't a change are those that the agreement leaves out, so a no-break space isn't one, and a character with no width is.
+- A change to a name forgets its pronoun even while that isn't being asked. A no-break space at either end isn't a change, since the agreement leaves it out. A character with no width is one.
 - A text answer or a name needs a letter or a digit, and can't hold `___` or a control character.
 - Numbers and amounts can't be negative, and are never rounded. Commas have to be between thousands, so "12,50" is refused.
 - A date is typed as 2027-03-01, March 1, 2027 or 1 Mar 2027. The form 3/1/27 is refused as unclear.
