@@ -1,29 +1,35 @@
 # Notes
 
 ## Open questions about the spec
-None.
+- Should `{$0.02 in 3 monthly payments from first}` be refused? No answer can save it, but it does come from a field, the date. So as the ticket is worded, the template is accepted, and that field says that a payment would be zero.
 
 ## Rules that must always hold
 1. No finished agreement has an unfilled blank or an undecided clause.
 2. No finished agreement refers to a clause that was left out.
 3. Clauses are numbered in order with no gaps, and every reference shows its target's final number.
-4. An amount in words is the same amount as the figures beside it.
+4. An amount or a percentage in words is the same as the figures beside it.
 5. Lists, pronouns and verbs agree with the parties that I named, whatever a pronoun's capitals.
-6. I'm asked for everything that the chosen clauses need, and for nothing else.
+6. I'm asked for everything that the chosen clauses, amounts and schedules need, and for nothing else.
 7. My answers are there when I come back, even those for a clause that I dropped.
 8. When I come to a choice and type an option's whole name, that option is picked, whatever was picked before.
 9. A template that types a clause number or an amount in one of the forms that README.md lists, with no backslash to allow it, never becomes an agreement.
 10. Once I've changed a party's name, no agreement uses the pronoun that was picked before the change, unless I pick it again.
 11. A party whose name I haven't changed keeps the pronoun that I picked.
+12. A schedule's payments add up exactly to its amount.
+13. Every worked-out amount in a finished agreement is right for the answers now in the form, is never negative, and takes nothing from a term that's left out.
 
 ## Other rules
 - If a clause that's kept refers to one that's dropped, nothing is reworded. The question that dropped it is marked, and the agreement isn't written until one of the two choices changes. A template avoids this by putting the reference in an optional phrase.
 - A signature line isn't an unfilled blank, since it's filled in with a pen.
 - The agreement is plain UTF-8 text in American English, with a line for each paragraph.
 - A template's lines may end with CR, LF or Unicode's other line breaks. Spaces of any kind, even those with no width, don't count around a heading, a question or a note, or on a blank line.
-- A template is refused if it has `{1 in words}` and also a question named 1, since that could mean either.
+- A template is refused if it has `{1 in words}` and also a question or a worked-out amount named 1, since that could mean either. The same goes for a 1 in a term or a schedule.
 - A template's prompts and comments aren't checked for typed numbers, since they don't go into the agreement.
 - A word and figures that marks keep apart are refused if some answers would bring them together, and the line given is the word's. Where optional phrases or plurals are nested between them, or depend on each other, they may be refused even if no answers would.
+- Every worked-out line is checked when the template is read, even if no text uses it. Of two lines with one name, the later is refused. Of lines that depend on each other, the first is.
+- A term's sign goes inside its optional phrase, and a phrase holds whole terms or other phrases.
+- A fault is shown as soon as the answers that cause it are there, even while others are missing. A field that's empty or can't be read says that instead, and one with several faults gives the first.
+- An amount that's worked out from a faulty one has no value, and isn't itself faulty. So its other fields aren't marked.
 - Fields come in the order in which the chosen text first needs them. No choice has a default.
 - On a choice or a pronoun, characters are read together for as long as they spell the start of an option, however slowly they're typed. Any other key ends the spelling, and so does leaving the field.
 - A spelling that's a whole option picks it, even if it's one character, so "1" stays on 1 among 1/10/14. Capitals count only between options that differ in nothing else. A longer spelling that isn't whole keeps the pick if that fits, and otherwise picks the next option that does.
@@ -32,7 +38,7 @@ None.
 - A party's pronoun is asked only if that party is alone and the chosen text uses it.
 - A change to a name forgets its pronoun even while that isn't being asked. A no-break space at either end isn't a change, since the agreement leaves it out. A character with no width is one.
 - A text answer or a name needs a letter or a digit, and can't hold `___` or a control character.
-- Numbers and amounts can't be negative, and are never rounded. Commas have to be between thousands, so "12,50" is refused.
+- Numbers, amounts and percentages that are typed can't be negative, and are never rounded. Commas have to be between thousands, so "12,50" is refused. A point needs a digit on each side.
 - A date is typed as 2027-03-01, March 1, 2027 or 1 Mar 2027. The form 3/1/27 is refused as unclear.
 - If an answer ends with a period, as "Acme Inc." does, the sentence doesn't add another. A dropped phrase leaves no extra space between words, inside quotes or brackets, or before the end of a sentence. A no-break space always stays.
 - Beside a field, text that's dropped or undecided is dimmed, and such a phrase is in «guillemets». Numbers there count only the clauses chosen so far.
