@@ -21,15 +21,19 @@ pub spec fn value_of_figures(text: [u8]) -> Int? {
 
 // The same for an amount such as "$1,200.5", in hundredths.
 pub spec fn coins_in_figures(text: [u8], currency: Currency) -> Int? {
-  (whole, fraction) = (text.strip_prefix(currency.symbol) else text).cut('.')
-  coins = match fraction {
+  hundredths_in_figures(text.strip_prefix(currency.symbol) else text)
+}
+
+pub spec fn hundredths_in_figures(text: [u8]) -> Int? {
+  (whole, fraction) = text.cut('.')
+  hundredths = match fraction {
     none => 0
     some(digits) if digits.size == 1 => (try digits.parse_digits(10)) * 10
     some(digits) if digits.size == 2 => try digits.parse_digits(10)
     else => return none
   }
 
-  (try value_of_figures(whole)) * 100 + coins
+  (try value_of_figures(whole)) * 100 + hundredths
 }
 
 // Reads "two dollars" as 2. Returns none if the noun is another, or doesn't agree with the number.
@@ -94,11 +98,21 @@ pub fn read_money(typed: Str, currency: Currency) -> Money? {
       and coins_in_figures(typed, currency) == money.units * 100 + money.coins
   }
 
-  (whole, fraction) = typed.trim_prefix(currency.symbol).cut('.')
-  digits = fraction else "00"
+  (units, coins) = try read_decimal(typed.trim_prefix(currency.symbol))
+  Money { currency, units, coins }
+}
+
+// Reads a number with up to two decimals, as its whole part and its hundredths.
+pub fn read_decimal(typed: Str) -> (Whole, Coins)? {
+  claim if result is some((whole, hundredths)) {
+    hundredths_in_figures(typed) == whole * 100 + hundredths
+  }
+
+  (before, after) = typed.cut('.')
+  digits = after else "00"
   if digits.size is not 1..=2 { return none }
-  coins = try Coins.of(try digits.pad_end(2, '0').parse_digits(10))
-  Money { currency, units: try read_number(whole), coins }
+  fraction = try Coins.of(try digits.pad_end(2, '0').parse_digits(10))
+  (try read_number(before), fraction)
 }
 
 // Returns "thirty (30)". Words are only ever written along with their own figures, so that no

@@ -3,6 +3,7 @@ import ./amounts { Currency }
 import ./answers { Answers }
 import ./dates
 import ./grammar { Capitals, Case, Party, Pronoun }
+import ./percents
 
 pub data Blank { question: Text, form: Form }
 
@@ -16,6 +17,7 @@ pub type Form =
   | choice(options: List<Text>)
   | number(is_in_words: Bool)
   | money(Currency, is_in_words: Bool)
+  | percent(is_in_words: Bool)
   | agrees_with_number(Inflection)
   | names
   | signatures
@@ -84,6 +86,8 @@ pub fn Blank.fill(self, answers: Answers) -> Text? {
       (result is not none) == (typed_text is some(typed) and amounts.read_number(typed) is not none)
     :money(currency, _) => (result is not none)
       == (typed_text is some(typed) and amounts.read_money(typed, currency) is not none)
+    :percent(_) =>
+      (result is not none) == (typed_text is some(typed) and percents.read(typed) is not none)
     else => true
   }
 
@@ -129,6 +133,10 @@ pub fn Blank.fill(self, answers: Answers) -> Text? {
     :money(currency, is_in_words) => {
       money = try amounts.read_money(try answers.text_for(@question), currency)
       if is_in_words { money.in_words() } else { money.in_figures() }
+    }
+    :percent(is_in_words) => {
+      percent = try percents.read(try answers.text_for(@question))
+      if is_in_words { percents.in_words(percent) } else { percents.in_figures(percent) }
     }
     :agrees_with_number(words) => {
       words.choose(try amounts.read_number(try answers.text_for(@question)) == 1)

@@ -3,6 +3,7 @@ import scan { Scanner }
 import ./amounts { Currency }
 import ./blanks { Blank }
 import ./by_hand { Passage }
+import ./percents
 import ./questions { Condition, Mistake, Question }
 import ./spacing
 
@@ -184,10 +185,11 @@ fn parse_tag(tag: Str, names: Names) -> Content {
   :blank(questions.parse_blank(tag, names.questions))
 }
 
-// Writes out an amount that the template itself gives, such as "30" or "$50".
+// Writes out an amount that the template itself gives, such as "30", "$50" or "10%".
 fn fixed_amount(figures: Str) -> Text? {
   claim if result is some(text) {
     (amounts.value_of_figures(figures) is some(number) and amounts.states_number(text, number))
+      or (percents.read(figures) is some(percent) and text == percents.in_words(percent))
       or any currency in Currency.all {
         figures.starts_with(currency.symbol)
           and amounts.coins_in_figures(figures, currency) is some(total)
@@ -199,6 +201,7 @@ fn fixed_amount(figures: Str) -> Text? {
     return (try amounts.read_money(figures, currency)).in_words()
   }
 
+  if figures.ends_with("%") { return percents.in_words(try percents.read(figures)) }
   amounts.number_in_words(try amounts.read_number(figures))
 }
 

@@ -24,6 +24,7 @@ expect contents("Pay  the\nfee of \{fee}. See \{#fees}") == [
 
 expect contents(`{30 in words}`) == [:words("thirty (30)")]
 expect contents(`{$50 in words}`) == [:words("fifty dollars ($50.00)")]
+expect contents(`{10% in words}`) == [:words("ten percent (10%)")]
 expect contents(`\[\____`) == [:words("["), :words("____")]
 expect contents(`Section \15`) == [:words("Section"), :space, :words("1"), :words("5")]
 

@@ -4,8 +4,17 @@ import ./answers { Answers }
 import ./blanks { Blank, Form, Inflection }
 import ./dates
 import ./grammar { Capitals, Case }
+import ./percents
 
-pub type Kind = text | number | date | money(Currency) | choice(options: List<Text>) | parties
+pub type Kind =
+  | text
+  | number
+  | date
+  | money(Currency)
+  | percent
+  | choice(options: List<Text>)
+  | parties
+
 pub data Question { name: Text, kind: Kind, prompt: Text }
 
 // Holds if the subject's wording is `option`, or if it's anything else when negated.
@@ -28,6 +37,7 @@ pub spec fn suits(form: Form, kind: Kind) -> Bool {
     :date => form is :date
     :number => form is :number(_) | :agrees_with_number(_)
     :money(currency) => form is :money(written, _) and written == currency
+    :percent => form is :percent(_)
     :choice(options) => form == :choice(options)
     :parties => blanks.is_about_parties(form)
   }
@@ -72,6 +82,7 @@ fn parse_kind(word: Str) -> Kind {
   match word {
     "text" => :text
     "number" => :number
+    "percent" => :percent
     "date" => :date
     "parties" => :parties
     _ if word.has('/') => {
@@ -83,7 +94,7 @@ fn parse_kind(word: Str) -> Kind {
       :choice(options)
     }
     else => fail Mistake {
-      message: "'{word}' isn't a kind: use text, number, date, dollars, euros, pounds, parties or a choice such as yes/no",
+      message: "'{word}' isn't a kind: use text, number, percent, date, dollars, euros, pounds, parties or a choice such as yes/no",
     }
   }
 }
@@ -131,6 +142,7 @@ fn plain_form(kind: Kind, modifier: Str) -> Form? {
     (:choice(options), "") => :choice(options)
     (:number, "" | "in words") => :number(modifier == "in words")
     (:money(currency), "" | "in words") => :money(currency, modifier == "in words")
+    (:percent, "" | "in words") => :percent(modifier == "in words")
     (:parties, "") => :names
     (:parties, "signatures") => :signatures
     (:parties, _) =>
@@ -147,6 +159,7 @@ pub spec fn has_answer(question: Question, given: Answers) -> Bool {
     :number => amounts.read_number(typed) is not none
     :date => dates.read(typed) is not none
     :money(currency) => amounts.read_money(typed, currency) is not none
+    :percent => percents.read(typed) is not none
     :choice(options) => options.has(typed)
     :text | :parties => true
   }

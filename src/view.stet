@@ -233,6 +233,7 @@ fn hint(field: Field) -> Text {
     :parties => "One full name on each row."
     :number => "A whole number, such as 30."
     :money(currency) => "An amount, such as {currency.symbol}1,200.50."
+    :percent => "From 0 to 100, such as 12.5%."
     :date => "A date, such as March 1, 2027."
     :text | :choice(_) => "Type it as it should read."
   }

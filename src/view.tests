@@ -251,3 +251,30 @@ test "a pronoun lasts until any key changes its own party's name" (edits: Edits,
     expect rows[0].pronoun == expected and rows[1..] == others
   }
 }
+
+fn Desk.with_template(text: Str, pairs: Str = "") -> Desk {
+  source = template.parse(text) catch e { panic("{e.message}") }
+  var desk = Desk((200, 40))
+  desk.app.interview = Interview(source, samples.answered([], pairs))
+  desk
+}
+
+const rate_template = "? p percent Rate?\n\{p}, or \{p in words}."
+
+test "a percentage is written without trailing zeros, and with a word for each decimal" {
+  (keys, expected) = each(
+    ("12.50", "12.5%, or twelve point five percent (12.5%)."),
+    ("7.05%", "7.05%, or seven point zero five percent (7.05%)."),
+    ("100.00", "100%, or one hundred percent (100%)."),
+    ("0.5", "0.5%, or zero point five percent (0.5%)."),
+  )
+  var desk = Desk.with_template(rate_template)
+  screen = desk.press(keys)
+  expect screen.contains("│ {expected}") and screen.contains("The agreement is complete.")
+}
+
+test "a percentage that can't be used needs attention" {
+  var desk = Desk.with_template(rate_template)
+  screen = desk.press(each("100.01", "1.234", "-5", "12,5"))
+  expect screen.contains("1 field needs attention.") and screen.contains("From 0 to 100")
+}
