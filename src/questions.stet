@@ -65,15 +65,18 @@ pub fn is_name(text: Str) -> Bool {
   not text.is_empty() and text.skip(0, name_chars) == text.size
 }
 
+pub fn check_name(name: Str) {
+  if not is_name(name) {
+    fail Mistake { message: "a name has only letters, digits, - and _" }
+  }
+}
+
 // Reads a declaration such as "fee dollars What is the fee?".
 pub fn parse(declaration: Str) -> Question {
   words = declaration.words().list()
   [name, kind, _, ..] = words
     else fail Mistake { message: "write a question as: ? name kind Prompt" }
-  if not is_name(name) {
-    fail Mistake { message: "a name has only letters, digits, - and _" }
-  }
-
+  check_name(name)
   Question { name, kind: parse_kind(kind), prompt: words[2..].join(" ") }
 }
 
@@ -101,7 +104,7 @@ fn parse_kind(word: Str) -> Kind {
 
 fn is_option(word: Str) -> Bool { is_name(word) and answers.is_wording(word) }
 
-fn find(questions: Map<Text, Question>, name: Str) -> Question {
+pub fn find(questions: Map<Text, Question>, name: Str) -> Question {
   questions.get(name) else fail Mistake { message: "no question is named '{name}'" }
 }
 

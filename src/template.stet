@@ -1,10 +1,16 @@
 // Reads a whole template. README.md describes the format.
 import unicode
+import ./formulas { Formula }
 import ./markup { Names, Piece }
+import ./operands { Scope }
 import ./questions { Condition, Mistake, Question }
 import ./spacing
 
-pub type Template { pub readonly questions: Map<Text, Question>, pub readonly blocks: List<Block> }
+pub type Template {
+  pub readonly questions: Map<Text, Question>,
+  pub readonly formulas: List<Formula>,
+  pub readonly blocks: List<Block>,
+}
   // Every blank and condition suits a question that can be asked, and every reference is to a
   // numbered heading.
   claim every block in @blocks { is_declared(block, @questions) }
@@ -66,8 +72,17 @@ pub data Error { line: Int, message: Text }
 // A block whose marks haven't been read yet, since they may name what's declared further down.
 data Source { line: Int, role: Role, text: Text, label: Text? = none, condition: Text? = none }
 
+// What the lines that start with "?" declare, by name.
+data Declarations {
+  questions: Map<Text, Question> = Map(),
+  formulas: Map<Text, formulas.Source> = Map(),
+}
+
 pub fn parse(text: Str) -> Template {
-  (sources, declared) = split(spacing.with_plain_line_ends(text))
+  (sources, declarations) = split(spacing.with_plain_line_ends(text))
+  declared = declarations.questions
+  var scope = Scope { questions: declared }
+  in_order = formulas.parse_all(declarations.formulas, edit scope)
   if sources.is_empty() { fail Error { line: 1, message: "the template has no text" } }
   names = Names { questions: declared, clauses: labels(sources) }
 
@@ -108,23 +123,23 @@ pub fn parse(text: Str) -> Template {
     blocks.push(Block { role: source.role, conditions: enclosing.filter_map(each => each), pieces })
   }
 
-  Template { questions: declared, blocks }
+  Template { questions: declared, formulas: in_order, blocks }
 }
 
-fn split(text: Str) -> (List<Source>, Map<Text, Question>) {
+fn split(text: Str) -> (List<Source>, Declarations) {
   claim if succeeds {
-    questions.is_keyed_by_name(result.1) and every source in result.0 {
+    questions.is_keyed_by_name(result.1.questions) and every source in result.0 {
       if source.role is :paragraph { source.label is none }
     }
   }
 
-  var sources = List<Source>(), declared = Map<Text, Question>(), is_in_paragraph = false
+  var sources = List<Source>(), declared = Declarations {}, is_in_paragraph = false
   for index, untrimmed in text.lines() {
     // What can be seen decides the kind of line, but prose keeps a space such as a no-break one.
     (line, prose) = (index + 1, untrimmed.trim())
     content = unicode.trim_where(untrimmed, char => spacing.is_gap(char))
     if content.strip_prefix("?") is some(declaration) {
-      declare(edit declared, declaration) catch e { fail Error { line, message: e.message } }
+      declared.add(line, declaration) catch e { fail Error { line, message: e.message } }
     }
 
     if content.starts_with("?") or content.starts_with("//") {
@@ -146,11 +161,22 @@ fn split(text: Str) -> (List<Source>, Map<Text, Question>) {
   (sources, declared)
 }
 
-fn declare(edit declared: Map<Text, Question>, declaration: Str) {
+fn Declarations.add(edit self, line: Int, declaration: Str) {
+  if declaration.words().list() is [name, "=", ..] {
+    questions.check_name(name)
+    if @questions.has(name) or @formulas.has(name) { fail reused(name) }
+    text = declaration.cut('=').1 else panic("it has an =")
+    @formulas[name] = formulas.Source { line, text }
+    return
+  }
+
   question = questions.parse(declaration)
-  if declared.has(question.name) { fail Mistake { message: "'{question.name}' is asked twice" } }
-  declared[question.name] = question
+  if @questions.has(question.name) { fail Mistake { message: "'{question.name}' is asked twice" } }
+  if @formulas.has(question.name) { fail reused(question.name) }
+  @questions[question.name] = question
 }
+
+fn reused(name: Str) -> Mistake { Mistake { message: "the name '{name}' is used twice" } }
 
 // Reads a line such as "## Deposit {#deposit} [if deposit]".
 fn parse_heading(line: Int, content: Str) -> Source {

@@ -1,0 +1,146 @@
+// Reads the lines that work out an amount, such as "? balance = fee - deposit".
+import graph
+import scan { Scanner }
+import ./amounts { Currency }
+import ./operands { Amount, Count, Scope, Share, WorkedOut }
+import ./questions { Condition, Mistake, Question }
+import ./template { Error }
+
+pub data Formula { name: Text, currency: Currency, terms: List<Term> }
+
+// `conditions` are those of the optional phrases around the term, the outermost first.
+pub data Term { conditions: List<Condition>, sign: Sign, scale: Scale, amount: Amount }
+
+pub type Sign = plus | minus
+pub type Scale = whole | share(Share) | times(Count)
+
+// What follows a formula's "=". It isn't read at once, since it may name what's further down.
+pub data Source { line: Int, text: Text }
+
+// A term whose operands haven't been looked up yet.
+data RawTerm { conditions: List<Condition>, sign: Sign, scale: RawScale, amount: Text }
+type RawScale = whole | share(Text) | times(Text)
+
+const spaces = ascii_set(" \t")
+const word_ends = ascii_set(" \t[]")
+
+// Returns the formulas so that each comes after those that it uses, and adds them to the scope.
+pub fn parse_all(sources: Map<Text, Source>, edit scope: Scope) -> List<Formula> {
+  var raw = Map<Text, List<RawTerm>>()
+  for name, source in sources {
+    raw[name] = read_terms(source.text, scope.questions) catch e {
+      fail Error { line: source.line, message: e.message }
+    }
+  }
+
+  var formulas = List<Formula>()
+  for name in in_order_of_use(raw, sources) {
+    formula = look_up(name, raw[name], scope) catch e {
+      fail Error { line: sources[name].line, message: e.message }
+    }
+
+    scope.worked_out[name] = WorkedOut { at: formulas.size, currency: formula.currency }
+    formulas.push(formula)
+  }
+
+  formulas
+}
+
+fn read_terms(text: Str, declared: Map<Text, Question>) -> List<RawTerm> {
+  var input = scan.new(text), open = List<Condition>()
+  var terms: List<RawTerm> = [read_term(edit input, [], :plus)]
+  while input.skip_to_token() is not none {
+    if input.eat("[") {
+      is_phrase = input.eat_until_one_of(spaces) == "if"
+      condition: Text = input.eat_until(':')
+      if not is_phrase or not input.eat(":") {
+        fail Mistake { message: "write an optional term as [if name: - amount]" }
+      }
+
+      open.push(questions.parse_condition(condition, declared))
+    } else if input.eat("]") {
+      _ = open.pop() else fail Mistake { message: "this ] closes nothing" }
+    } else {
+      sign: Sign = match read_word(edit input) {
+        "+" => :plus
+        "-" => :minus
+        else => fail Mistake { message: "join terms by + or -, with spaces around the sign" }
+      }
+
+      terms.push(read_term(edit input, open, sign))
+    }
+  }
+
+  if not open.is_empty() {
+    fail Mistake { message: "an optional phrase has no closing ]" }
+  }
+
+  terms
+}
+
+// A word's place says what it is, so a question may be named "of" or "x".
+fn read_term(edit input: Scanner, conditions: [Condition], sign: Sign) -> RawTerm {
+  first = read_operand(edit input)
+  var ahead = input
+  scale: RawScale = match read_word(edit ahead) {
+    "of" => :share(first)
+    "x" => :times(first)
+    else => return RawTerm { conditions, sign, scale: :whole, amount: first }
+  }
+
+  input = ahead
+  RawTerm { conditions, sign, scale, amount: read_operand(edit input) }
+}
+
+fn read_operand(edit input: Scanner) -> Text {
+  word = read_word(edit input)
+  if word.is_empty() {
+    fail Mistake { message: "a term is missing, as in: ? name = fee [if extra: + 10% of fee]" }
+  }
+
+  word
+}
+
+fn read_word(edit input: Scanner) -> Text {
+  input.skip_while(spaces)
+  input.eat_until_one_of(word_ends)
+}
+
+fn in_order_of_use(raw: Map<Text, List<RawTerm>>, sources: Map<Text, Source>) -> List<Text> {
+  var edges = List<(Text, Text)>()
+  for name, terms in raw {
+    for term in terms {
+      if term.scale is :share(word) | :times(word) and raw.has(word) { edges.push((name, word)) }
+      if raw.has(term.amount) { edges.push((name, term.amount)) }
+    }
+  }
+
+  match graph.dependency_order(raw.keys(), edges) {
+    :sorted(names) => names
+    :cycle(names) => {
+      first = names.min_by(name => sources[name].line) else panic("a cycle isn't empty")
+      fail Error { line: sources[first].line, message: "'{first}' depends on itself" }
+    }
+  }
+}
+
+fn look_up(name: Str, raw: [RawTerm], scope: Scope) -> Formula {
+  var terms = List<Term>()
+  for term in raw {
+    scale: Scale = match term.scale {
+      :whole => :whole
+      :share(word) => :share(scope.share(word))
+      :times(word) => :times(scope.count(word))
+    }
+
+    amount = scope.amount(term.amount)
+    terms.push(Term { conditions: term.conditions, sign: term.sign, scale, amount })
+  }
+
+  currency = terms[0].amount.currency()
+  if terms.first_where(term => term.amount.currency() != currency) is some(other) {
+    fail Mistake { message: "'{name}' mixes {currency.name} and {other.amount.currency().name}" }
+  }
+
+  Formula { name, currency, terms }
+}
