@@ -14,6 +14,17 @@ pub fn Currency.nouns(self) -> List<Text> { [@unit, @units, @coin, @coins] }
 pub data Money { currency: Currency, units: Whole, coins: Coins }
 pub type Coins = Int where 0 <= it < 100
 
+// The most that can be typed, in hundredths.
+pub const max_coins: i128 = i128(Int.max_value()) * 100 + 99
+
+pub fn Money.in_coins(self) -> i128 { i128(@units) * 100 + @coins }
+
+pub fn Money.of_coins(currency: Currency, coins: i128) -> Money {
+  require 0 <= coins <= max_coins
+
+  Money { currency, units: Int(coins / 100), coins: Int(coins % 100) }
+}
+
 // The number that someone gets by reading figures such as "1,200".
 pub spec fn value_of_figures(text: [u8]) -> Int? {
   text.filter(byte => byte != ',').parse_digits(10)

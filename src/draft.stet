@@ -57,7 +57,7 @@ spec fn were_tried(conditions: [Condition], given: Answers) -> Bool {
   }
 }
 
-fn presence_of(conditions: [Condition], given: Answers) -> Presence {
+pub fn presence_of(conditions: [Condition], given: Answers) -> Presence {
   claim is_presence_for(result, conditions, given)
 
   for condition in conditions {

@@ -2,9 +2,11 @@
 import graph
 import scan { Scanner }
 import ./amounts { Currency }
+import ./answers { Answers }
 import ./operands { Amount, Count, Scope, Share, WorkedOut }
 import ./questions { Condition, Mistake, Question }
 import ./template { Error }
+import ./worksheet
 
 pub data Formula { name: Text, currency: Currency, terms: List<Term> }
 
@@ -41,6 +43,13 @@ pub fn parse_all(sources: Map<Text, Source>, edit scope: Scope) -> List<Formula>
 
     scope.worked_out[name] = WorkedOut { at: formulas.size, currency: formula.currency }
     formulas.push(formula)
+  }
+
+  // A formula that's faulty with no answers has no field that could say so.
+  for at, outcome in worksheet.work_out(formulas, Answers {}) {
+    if outcome is :faulty(fault) {
+      fail Error { line: sources[formulas[at].name].line, message: fault.reason() }
+    }
   }
 
   formulas

@@ -59,6 +59,7 @@ test "a faulty line is refused, even if no text uses it" {
     ("? a = 1.5 x fee", "'1.5' isn't a name"),
     ("? a = 2 x fee\n? 2 number Two?", "'2' is both"),
     ("? fee = $5", "the name 'fee' is used twice"),
+    ("? a = $5 - $10", "a would be below zero"),
     ("? a! = $5", "a name has only"),
     ("? a =", "a term is missing"),
     ("? a = [if on: fee]", "a term is missing"),
