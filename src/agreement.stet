@@ -1,15 +1,17 @@
 // The finished agreement. `finish` is the only source of its text.
 import ./answers { Answers }
+import ./arithmetic
 import ./draft { Draft, Paragraph, Span, chosen_depth, is_chosen, is_decided }
 import ./markup { Piece }
 import ./numbering { Number, printed }
 import ./template { Block, Template }
 import ./wording { Part }
+import ./worksheet { Outcome }
 
 part proofs/agreement
 
-// Nothing is left undecided, every blank in the chosen text can be filled, and every reference in
-// it is to a chosen clause.
+// Nothing is left undecided, every blank and calculation in the chosen text can be filled, and
+// every reference in it is to a chosen clause.
 pub spec fn is_ready(source: Template, given: Answers) -> Bool {
   every block in source.blocks {
     is_decided(block.conditions, given)
@@ -24,6 +26,7 @@ spec fn is_piece_ready(piece: Piece, source: Template, given: Answers) -> Bool {
     and if is_chosen(piece.conditions, given) {
       match piece.content {
         :blank(blank) => blank.fill(given) is not none
+        :calculation(calculation) => arithmetic.can_be_written(calculation, source.formulas, given)
         :reference(target) =>
           target < source.blocks.size and chosen_depth(source.blocks[target], given) > 0
         else => true
@@ -34,8 +37,11 @@ spec fn is_piece_ready(piece: Piece, source: Template, given: Answers) -> Bool {
 // Returns none if the agreement isn't ready.
 pub fn finish(source: Template, given: Answers) -> Text? {
   spec numbers = draft.clause_numbers(source.blocks, given)
+  spec outcomes = worksheet.work_out(source.formulas, given)
   claim (result is not none) == is_ready(source, given)
-  claim if result is some(text) { text == wording.agreement(source.blocks, numbers, given) }
+  claim if result is some(text) {
+    text == wording.agreement(source.blocks, numbers, outcomes, given)
+  }
 
   paragraphs = Draft(source, given).paragraphs
   if not paragraphs.all(paragraph => is_complete(paragraph)) { return none }
@@ -43,14 +49,14 @@ pub fn finish(source: Template, given: Answers) -> Text? {
   prove numbers.size == paragraphs.size
   var lines = List<Text>()
   for at, paragraph in paragraphs {
-    invariant lines == wording.lines(source.blocks[..at], numbers, given)
+    invariant lines == wording.lines(source.blocks[..at], numbers, outcomes, given)
 
     prove source.blocks[..at + 1][..at] == source.blocks[..at]
     if paragraph.presence is not :kept { continue }
     line = line_for(paragraph)
-    proof kept_spans_are_chosen(paragraph.spans, source.blocks[at].pieces, numbers, given)
+    proof kept_spans_are_chosen(paragraph.spans, source.blocks[at].pieces, numbers, outcomes, given)
     proof prefix_shows_number(numbers[at])
-    prove line == wording.line(source.blocks[at], numbers[at], numbers, given)
+    prove line == wording.line(source.blocks[at], numbers[at], numbers, outcomes, given)
     if not line.is_empty() { lines.push(line) }
   }
 
@@ -65,10 +71,11 @@ spec fn has_heading(lines: [List<u8>], number: [Int]) -> Bool {
 pub proof fn every_number_has_its_heading(source: Template, given: Answers) {
   spec blocks = source.blocks
   spec numbers = draft.clause_numbers(blocks, given)
+  spec outcomes = worksheet.work_out(source.formulas, given)
   claim every at, number in numbers {
-    number.is_empty() or has_heading(wording.lines(blocks, numbers, given), number)
+    number.is_empty() or has_heading(wording.lines(blocks, numbers, outcomes, given), number)
   } by {
-    if not number.is_empty() { heading_is_a_line(blocks, numbers, given, at) }
+    if not number.is_empty() { heading_is_a_line(blocks, numbers, outcomes, given, at) }
   }
 }
 

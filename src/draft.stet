@@ -4,14 +4,15 @@ import ./markup { Piece }
 import ./numbering { Number, printed }
 import ./questions { Condition }
 import ./template { Block, Template }
+import ./worksheet { Outcome }
 
 part proofs/draft
 
 // `question` is the outermost one that keeps the text out.
 pub type Presence = kept | dropped(question: Text) | undecided(question: Text)
 
-// `text` is none for a blank with no answer, or a reference to a clause that isn't kept. A span's
-// presence is within its paragraph, which may itself be dropped.
+// `text` is none for a blank with no answer, a calculation with no result, or a reference to a
+// clause that isn't kept. A span's presence is within its paragraph, which may itself be dropped.
 pub data Span { piece: Piece, presence: Presence, text: Text? }
 
 // `label` is the clause number as it's printed, or empty.
@@ -103,12 +104,13 @@ pub fn clause_numbers(blocks: [Block], given: Answers) -> List<Number> {
   numbers
 }
 
-fn text_of(piece: Piece, numbers: [Number], given: Answers) -> Text? {
+fn text_of(piece: Piece, numbers: [Number], outcomes: [Outcome], given: Answers) -> Text? {
   match piece.content {
     :words(words) => words
     :space => " "
     :period => "."
     :blank(blank) => blank.fill(given)
+    :calculation(calculation) => calculation.fill(outcomes, given)
     :reference(target) => if numbers[target].is_empty() {
       none
     } else {
@@ -117,11 +119,19 @@ fn text_of(piece: Piece, numbers: [Number], given: Answers) -> Text? {
   }
 }
 
-pub spec fn is_span_for(span: Span, piece: Piece, numbers: [Number], given: Answers) -> Bool {
+pub spec fn is_span_for(
+  span: Span,
+  piece: Piece,
+  numbers: [Number],
+  outcomes: [Outcome],
+  given: Answers,
+) -> Bool {
   span.piece == piece
     and is_presence_for(span.presence, piece.conditions, given)
     and match piece.content {
       :blank(blank) => blank.fill(given) returns _ and span.text == blank.fill(given)
+      :calculation(calculation) => calculation.fill(outcomes, given) returns _
+        and span.text == calculation.fill(outcomes, given)
       :reference(target) => target < numbers.size
         and if numbers[target].is_empty() {
           span.text is none
@@ -134,14 +144,14 @@ pub spec fn is_span_for(span: Span, piece: Piece, numbers: [Number], given: Answ
     }
 }
 
-fn spans_of(pieces: [Piece], numbers: [Number], given: Answers) -> List<Span> {
+fn spans_of(pieces: [Piece], numbers: [Number], outcomes: [Outcome], given: Answers) -> List<Span> {
   claim result.size == pieces.size
-  claim every at, span in result { is_span_for(span, pieces[at], numbers, given) }
+  claim every at, span in result { is_span_for(span, pieces[at], numbers, outcomes, given) }
 
   var spans = List<Span>()
   for piece in pieces {
     presence = presence_of(piece.conditions, given)
-    spans.push(Span { piece, presence, text: text_of(piece, numbers, given) })
+    spans.push(Span { piece, presence, text: text_of(piece, numbers, outcomes, given) })
   }
 
   spans
@@ -151,11 +161,14 @@ pub spec fn is_paragraph_for(
   paragraph: Paragraph,
   block: Block,
   numbers: [Number],
+  outcomes: [Outcome],
   given: Answers,
 ) -> Bool {
   is_presence_for(paragraph.presence, block.conditions, given)
     and paragraph.spans.size == block.pieces.size
-    and every at, span in paragraph.spans { is_span_for(span, block.pieces[at], numbers, given) }
+    and every at, span in paragraph.spans {
+      is_span_for(span, block.pieces[at], numbers, outcomes, given)
+    }
 }
 
 // What's kept, dropped or undecided in the draft is just what the answers make so.
@@ -178,8 +191,13 @@ pub fn Draft.new(source: Template, given: Answers) -> Draft {
   claim is_draft_of(result.paragraphs, source, given)
   claim result.paragraphs.size == source.blocks.size
   claim every at, paragraph in result.paragraphs {
-    is_paragraph_for(paragraph, source.blocks[at], clause_numbers(source.blocks, given), given)
-      and paragraph.label == printed(clause_numbers(source.blocks, given)[at])
+    is_paragraph_for(
+      paragraph,
+      source.blocks[at],
+      clause_numbers(source.blocks, given),
+      worksheet.work_out(source.formulas, given),
+      given,
+    ) and paragraph.label == printed(clause_numbers(source.blocks, given)[at])
   }
 
   // A reference is only filled in if its target is kept, and then shows the label on that heading.
@@ -192,25 +210,26 @@ pub fn Draft.new(source: Template, given: Answers) -> Draft {
   }
 
   numbers = clause_numbers(source.blocks, given)
+  outcomes = worksheet.work_out(source.formulas, given)
   var paragraphs = List<Paragraph>()
   for at, block in source.blocks {
     invariant paragraphs.size == at
     invariant every done, paragraph in paragraphs {
-      is_paragraph_for(paragraph, source.blocks[done], numbers, given)
+      is_paragraph_for(paragraph, source.blocks[done], numbers, outcomes, given)
         and paragraph.label == printed(numbers[done])
     }
 
     paragraphs.push(Paragraph {
       presence: presence_of(block.conditions, given),
       label: numbering.label(numbers[at]),
-      spans: spans_of(block.pieces, numbers, given),
+      spans: spans_of(block.pieces, numbers, outcomes, given),
     })
   }
 
   prove every at, paragraph in paragraphs {
     is_outline_of(paragraph, source.blocks[at], given)
   } by {
-    paragraph_has_outline(paragraph, source.blocks[at], numbers, given)
+    paragraph_has_outline(paragraph, source.blocks[at], numbers, outcomes, given)
   }
 
   Draft { paragraphs }

@@ -3,6 +3,8 @@ import scan { Scanner }
 import ./amounts { Currency }
 import ./blanks { Blank }
 import ./by_hand { Passage }
+import ./calculations { Calculation }
+import ./operands { Scope }
 import ./percents
 import ./questions { Condition, Mistake, Question }
 import ./spacing
@@ -13,6 +15,7 @@ pub type Content =
   | space
   | period
   | blank(Blank)
+  | calculation(Calculation)
   | reference(target: Size)
 
 // `conditions` are those of the optional phrases around the piece, the outermost first.
@@ -26,7 +29,7 @@ pub data Piece {
 }
 
 // What a paragraph can name. `clauses` gives the position of each labeled clause's heading.
-pub data Names { questions: Map<Text, Question>, clauses: Map<Text, Size> }
+pub data Names { scope: Scope, clauses: Map<Text, Size> }
 
 const marks = ascii_set(`{}[]\`)
 const spaces = ascii_set(" \t\n")
@@ -45,10 +48,10 @@ pub spec fn is_labeled(content: Content, names: Names) -> Bool {
 }
 
 pub fn parse(text: Str, names: Names) -> List<Piece> {
-  proved require questions.is_keyed_by_name(names.questions)
+  proved require questions.is_keyed_by_name(names.scope.questions)
   claim if succeeds {
     every piece in result {
-      is_declared(piece, names.questions) and is_labeled(piece.content, names)
+      is_declared(piece, names.scope.questions) and is_labeled(piece.content, names)
     }
   }
 
@@ -104,13 +107,16 @@ fn passages_in(typed: Passage, contents: [Content]) -> List<Passage> {
 }
 
 fn read_next(edit input: Scanner, edit open: List<Condition>, names: Names) -> List<Content> {
-  proved require questions.is_keyed_by_name(names.questions)
-  proved require every condition in open { questions.is_decidable(condition, names.questions) }
-  claim every condition in open { questions.is_decidable(condition, names.questions) }
+  proved require questions.is_keyed_by_name(names.scope.questions)
+  proved require every condition in open {
+    questions.is_decidable(condition, names.scope.questions)
+  }
+
+  claim every condition in open { questions.is_decidable(condition, names.scope.questions) }
   claim if succeeds {
     every content in result {
       is_labeled(content, names)
-        and if content is :blank(blank) { questions.is_askable(blank, names.questions) }
+        and if content is :blank(blank) { questions.is_askable(blank, names.scope.questions) }
     }
   }
 
@@ -128,7 +134,7 @@ fn read_next(edit input: Scanner, edit open: List<Condition>, names: Names) -> L
       fail Mistake { message: `write an optional phrase as [if name: words], or \[ for the sign` }
     }
 
-    open.push(questions.parse_condition(read_until(edit input, ':'), names.questions))
+    open.push(questions.parse_condition(read_until(edit input, ':'), names.scope.questions))
     input.skip_while(spaces)
     return []
   }
@@ -158,10 +164,10 @@ fn read_escaped(edit input: Scanner) -> Text {
 }
 
 fn parse_tag(tag: Str, names: Names) -> Content {
-  // A mark only becomes fixed words if it can't mean a question.
+  // A mark only becomes fixed words if it can't mean a name.
   claim if succeeds and result is :words(_) {
     every name: Text {
-      if tag == name + " in words" { not names.questions.has(name) }
+      if tag == name + " in words" { not names.scope.has(name) }
     }
   }
 
@@ -172,17 +178,13 @@ fn parse_tag(tag: Str, names: Names) -> Content {
   }
 
   if tag.strip_suffix(" in words") is some(figures) and fixed_amount(figures) is some(words) {
-    if names.questions.has(figures) {
-      fail Mistake {
-        message: "'{figures}' is both a number and a question, so rename the question",
-      }
-    }
-
+    if names.scope.has(figures) { fail operands.both_number_and_name(figures) }
     return :words(words)
   }
 
   if tag.find_in(marks) is not none { fail Mistake { message: "a blank can't hold another mark" } }
-  :blank(questions.parse_blank(tag, names.questions))
+  if calculations.parse(tag, names.scope) is some(calculation) { return :calculation(calculation) }
+  :blank(questions.parse_blank(tag, names.scope.questions))
 }
 
 // Writes out an amount that the template itself gives, such as "30", "$50" or "10%".

@@ -1,12 +1,7 @@
 fn known() -> Names {
   lines = ["fee dollars Fee?", "days number Days?", "rush yes/no Rush?", "pay fixed/hourly How?"]
-  Names {
-    questions: Map.of(
-      lines.map(line => questions.parse(line)),
-      question => (question.name, question),
-    ),
-    clauses: Map.of_pairs([("fees", 3)]),
-  }
+  asked = Map.of(lines.map(line => questions.parse(line)), question => (question.name, question))
+  Names { scope: Scope { questions: asked }, clauses: Map.of_pairs([("fees", 3)]) }
 }
 
 fn contents(text: Str) -> List<Content> { parse(text, known()).map(piece => piece.content) }

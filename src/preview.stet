@@ -76,7 +76,7 @@ fn span_run(span: Span, base: Style, field: Field?, state: Interview) -> Run {
     style.color = if span.piece.content is :reference(_) { :red } else { :yellow }
   }
 
-  Run { text: span.text else placeholder(span), style }
+  Run { text: span.text else placeholder(span, state), style }
 }
 
 fn faded(style: Style, presence: Presence) -> Style {
@@ -92,8 +92,12 @@ fn is_changed_by(span: Span, field: Field, state: Interview) -> Bool {
     or span.piece.conditions.any(condition => field.affects(condition.subject, state.given))
 }
 
-fn placeholder(span: Span) -> Text {
-  if span.piece.content is :blank(blank) { "[{blank_name(blank)}]" } else { "[?]" }
+fn placeholder(span: Span, state: Interview) -> Text {
+  match span.piece.content {
+    :blank(blank) => "[{blank_name(blank)}]"
+    :calculation(:amount(formula, _)) => "[{state.source.formulas[formula.at].name}]"
+    else => "[?]"
+  }
 }
 
 fn blank_name(blank: Blank) -> Text {

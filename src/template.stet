@@ -84,7 +84,7 @@ pub fn parse(text: Str) -> Template {
   var scope = Scope { questions: declared }
   in_order = formulas.parse_all(declarations.formulas, edit scope)
   if sources.is_empty() { fail Error { line: 1, message: "the template has no text" } }
-  names = Names { questions: declared, clauses: labels(sources) }
+  names = Names { scope, clauses: labels(sources) }
 
   // `enclosing` has the conditions of each heading that's open, and `depth` counts the clauses.
   var blocks = List<Block>(), enclosing = List<Condition?>(), depth: Size = 0

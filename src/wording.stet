@@ -4,24 +4,42 @@ import ./draft { is_chosen }
 import ./markup { Content, Piece }
 import ./numbering { Number, printed }
 import ./template { Block }
+import ./worksheet { Outcome }
 
-// `numbers` has each block's clause number. Paragraphs that come to nothing are left out.
-pub spec fn agreement(blocks: [Block], numbers: [Number], given: Answers) -> [u8] {
-  lines(blocks, numbers, given).join("\n\n") + "\n"
+// `numbers` has each block's clause number, and `outcomes` each formula's result.
+// Paragraphs that come to nothing are left out.
+pub spec fn agreement(
+  blocks: [Block],
+  numbers: [Number],
+  outcomes: [Outcome],
+  given: Answers,
+) -> [u8] {
+  lines(blocks, numbers, outcomes, given).join("\n\n") + "\n"
 }
 
-pub spec fn lines(blocks: [Block], numbers: [Number], given: Answers) -> List<List<u8>> {
+pub spec fn lines(
+  blocks: [Block],
+  numbers: [Number],
+  outcomes: [Outcome],
+  given: Answers,
+) -> List<List<u8>> {
   block = blocks.last() else return []
   earlier = blocks[..blocks.size - 1]
-  text = line(block, numbers.get(earlier.size) else [], numbers, given)
-  lines(earlier, numbers, given)
+  text = line(block, numbers.get(earlier.size) else [], numbers, outcomes, given)
+  lines(earlier, numbers, outcomes, given)
     + if is_chosen(block.conditions, given) and not text.is_empty() { [text] } else { [] }
 }
 
-pub spec fn line(block: Block, number: [Int], numbers: [Number], given: Answers) -> [u8] {
-  (heading_number(number) + sentence(chosen_parts(block.pieces, numbers, given))).trim_end_chars(
-    ascii_spaces
-  )
+pub spec fn line(
+  block: Block,
+  number: [Int],
+  numbers: [Number],
+  outcomes: [Outcome],
+  given: Answers,
+) -> [u8] {
+  (
+    heading_number(number) + sentence(chosen_parts(block.pieces, numbers, outcomes, given))
+  ).trim_end_chars(ascii_spaces)
 }
 
 pub const ascii_spaces = ascii_set_where(byte => byte.is_space())
@@ -37,19 +55,30 @@ pub spec fn heading_number(number: [Int]) -> [u8] {
 // A piece, and the text that stands for it.
 pub spec data Part { piece: Piece, text: List<u8> }
 
-pub spec fn chosen_parts(pieces: [Piece], numbers: [Number], given: Answers) -> List<Part> {
+pub spec fn chosen_parts(
+  pieces: [Piece],
+  numbers: [Number],
+  outcomes: [Outcome],
+  given: Answers,
+) -> List<Part> {
   piece = pieces.last() else return []
-  part = Part { piece, text: text_for(piece.content, numbers, given) }
-  chosen_parts(pieces[..pieces.size - 1], numbers, given)
+  part = Part { piece, text: text_for(piece.content, numbers, outcomes, given) }
+  chosen_parts(pieces[..pieces.size - 1], numbers, outcomes, given)
     + if is_chosen(piece.conditions, given) { [part] } else { [] }
 }
 
-pub spec fn text_for(content: Content, numbers: [Number], given: Answers) -> [u8] {
+pub spec fn text_for(
+  content: Content,
+  numbers: [Number],
+  outcomes: [Outcome],
+  given: Answers,
+) -> [u8] {
   match content {
     :words(words) => words
     :space => " "
     :period => "."
     :blank(blank) => blank.fill(given) else ""
+    :calculation(calculation) => calculation.fill(outcomes, given) else ""
     :reference(target) => printed(numbers.get(target) else [])
   }
 }

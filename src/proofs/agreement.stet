@@ -48,32 +48,47 @@ spec fn is_said(said: [Span], parts: [Part]) -> Bool {
     }
 }
 
-proof fn kept_spans_are_chosen(spans: [Span], pieces: [Piece], numbers: [Number], given: Answers) {
+proof fn kept_spans_are_chosen(
+  spans: [Span],
+  pieces: [Piece],
+  numbers: [Number],
+  outcomes: [Outcome],
+  given: Answers,
+) {
   decreases spans.size
   require spans.size == pieces.size,
-    every at, span in spans { draft.is_span_for(span, pieces[at], numbers, given) }
+    every at, span in spans {
+      draft.is_span_for(span, pieces[at], numbers, outcomes, given)
+    }
+
   claim parts_of(spans.filter(span => span.presence is :kept))
-    == wording.chosen_parts(pieces, numbers, given)
+    == wording.chosen_parts(pieces, numbers, outcomes, given)
 
   if not spans.is_empty() {
     last = spans.size - 1
-    kept_spans_are_chosen(spans[..last], pieces[..last], numbers, given)
+    kept_spans_are_chosen(spans[..last], pieces[..last], numbers, outcomes, given)
   }
 }
 
-proof fn heading_is_a_line(blocks: [Block], numbers: [Number], given: Answers, at: Int) {
+proof fn heading_is_a_line(
+  blocks: [Block],
+  numbers: [Number],
+  outcomes: [Outcome],
+  given: Answers,
+  at: Int,
+) {
   decreases blocks.size
   require 0 <= at < blocks.size <= numbers.size
   require is_chosen(blocks[at].conditions, given), not numbers[at].is_empty()
-  claim has_heading(wording.lines(blocks, numbers, given), numbers[at])
+  claim has_heading(wording.lines(blocks, numbers, outcomes, given), numbers[at])
 
   last = blocks.size - 1
   if at < last {
-    heading_is_a_line(blocks[..last], numbers, given, at)
+    heading_is_a_line(blocks[..last], numbers, outcomes, given, at)
   } else {
     number_survives_trimming(
       numbers[at],
-      wording.sentence(wording.chosen_parts(blocks[at].pieces, numbers, given)),
+      wording.sentence(wording.chosen_parts(blocks[at].pieces, numbers, outcomes, given)),
     )
   }
 }

@@ -29,8 +29,9 @@ proof fn paragraph_has_outline(
   paragraph: Paragraph,
   block: Block,
   numbers: [Number],
+  outcomes: [Outcome],
   given: Answers,
 ) {
-  require is_paragraph_for(paragraph, block, numbers, given)
+  require is_paragraph_for(paragraph, block, numbers, outcomes, given)
   claim is_outline_of(paragraph, block, given)
 }

@@ -1,0 +1,30 @@
+// The places in a template whose wording is worked out from the answers.
+import ./answers { Answers }
+import ./operands { Scope, WorkedOut }
+import ./questions { Mistake }
+import ./worksheet { Outcome }
+
+pub type Calculation = | amount(WorkedOut, is_in_words: Bool)
+
+// Reads what's between braces, such as "balance in words". Returns none if it's another mark.
+pub fn parse(tag: Str, scope: Scope) -> Calculation? {
+  (head, tail) = tag.cut(':')
+  words = head.words().list()
+  formula = try scope.worked_out.get(try words.first())
+  modifier = words[1..].join(" ")
+  if tail is not none or modifier is not "" | "in words" {
+    fail Mistake { message: "\{{tag}} doesn't suit an amount" }
+  }
+
+  :amount(formula, modifier == "in words")
+}
+
+// Returns the wording, or none if an answer is missing or something is faulty.
+pub fn Calculation.fill(self, outcomes: [Outcome], given: Answers) -> Text? {
+  match self {
+    :amount(formula, is_in_words) => {
+      money = try worksheet.money_in(:worked_out(formula), outcomes, given)
+      if is_in_words { money.in_words() } else { money.in_figures() }
+    }
+  }
+}
