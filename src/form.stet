@@ -4,9 +4,11 @@ import ./agreement
 import ./answers { Answers }
 import ./blanks { Blank }
 import ./draft { Draft, Paragraph, Presence, Span, is_chosen }
+import ./formulas { Formula }
 import ./grammar { Pronoun }
 import ./markup { Piece }
-import ./questions { Condition, Question }
+import ./needs { Need, decides, leads_to }
+import ./questions { Question }
 import ./template { Block, Template }
 
 part proofs/form
@@ -36,27 +38,31 @@ pub fn Field.value(self, given: Answers) -> Text {
   }
 }
 
-// Whether the blank is in the chosen text, or decides if some text is chosen. A condition inside
-// one that fails, or isn't decided yet, decides nothing.
 pub spec fn is_needed(blank: Blank, source: Template, given: Answers) -> Bool {
-  any block in source.blocks { is_needed_by(blank, block, given) }
+  is_reached(:answer(blank), source, given)
 }
 
-spec fn is_needed_by(blank: Blank, block: Block, given: Answers) -> Bool {
-  decides(blank, block.conditions, given)
-    or (is_chosen(block.conditions, given)
-      and any piece in block.pieces { is_needed_for(blank, piece, given) })
-}
-
-spec fn is_needed_for(blank: Blank, piece: Piece, given: Answers) -> Bool {
-  decides(blank, piece.conditions, given)
-    or (is_chosen(piece.conditions, given) and piece.content == :blank(blank))
-}
-
-spec fn decides(blank: Blank, conditions: [Condition], given: Answers) -> Bool {
-  any at, condition in conditions {
-    condition.subject == blank and is_chosen(conditions[..at], given)
+// Whether it's in the chosen text, or decides if some text is chosen, or goes into an amount that's
+// in the chosen text.
+spec fn is_reached(need: Need, source: Template, given: Answers) -> Bool {
+  any start: Need {
+    is_consulted(start, source.blocks, given) and leads_to(start, need, source.formulas, given)
   }
+}
+
+spec fn is_consulted(need: Need, blocks: [Block], given: Answers) -> Bool {
+  any block in blocks { is_consulted_by(need, block, given) }
+}
+
+spec fn is_consulted_by(need: Need, block: Block, given: Answers) -> Bool {
+  decides(need, block.conditions, given)
+    or (is_chosen(block.conditions, given)
+      and any piece in block.pieces { is_consulted_for(need, piece, given) })
+}
+
+spec fn is_consulted_for(need: Need, piece: Piece, given: Answers) -> Bool {
+  decides(need, piece.conditions, given)
+    or (is_chosen(piece.conditions, given) and needs.of_content(piece.content) == need)
 }
 
 // Whether the blank's wording hangs on the pronoun of a party who's alone.
@@ -107,26 +113,22 @@ pub fn fields(source: Template, given: Answers, drafted: Draft) -> List<Field> {
   // Whatever holds the agreement up is shown on a field, and nothing else is.
   claim result.all(field => field.is_settled()) == agreement.is_ready(source, given)
 
+  needed = all_needed(source, given)
   clashes = conflicts(drafted)
   var form = Partial {}
-  for at, block in source.blocks {
+  for done, need in needed {
     invariant every field in form.fields { has_a_use(field, source, given) }
-    invariant covers(form.fields, source.blocks[..at], given)
     invariant are_judged(form.fields, given, clashes) and are_declared(form.fields, source)
-
-    needed = consulted(block, given)
-    for done, blank in needed {
-      invariant every field in form.fields { has_a_use(field, source, given) }
-      invariant covers(form.fields, source.blocks[..at], given)
-      invariant are_judged(form.fields, given, clashes) and are_declared(form.fields, source)
-      invariant every each in needed[..done] { asks_for(form.fields, each, given) }
-
-      prove is_needed(blank, source, given)
-      proof needed_is_askable(blank, block, source.questions, given)
-      question = source.questions.get(blank.question) else panic("a blank's question is declared")
-      form.ask(question, given, clashes)
-      if blank.needs_pronoun(given) { form.ask_pronoun(question, blank.fill(given) is not none) }
+    invariant every each in needed[..done] {
+      if each is :answer(blank) { asks_for(form.fields, blank, given) }
     }
+
+    :answer(blank) = need else continue
+    prove is_needed(blank, source, given)
+    proof needed_is_askable(blank, source, given)
+    question = source.questions.get(blank.question) else panic("a blank's question is declared")
+    form.ask(question, given, clashes)
+    if blank.needs_pronoun(given) { form.ask_pronoun(question, blank.fill(given) is not none) }
   }
 
   proof clashes_are_broken_references(clashes, drafted.paragraphs, source, given)
@@ -227,40 +229,34 @@ fn question_fields(question: Question, given: Answers, clashes: [Conflict]) -> L
 
 pub fn is_unfilled(typed: Str) -> Bool { unicode.trim(typed).is_empty() }
 
-// Returns the blanks whose answers matter to this block, counting the subjects of its conditions.
-fn consulted(block: Block, given: Answers) -> List<Blank> {
-  claim every blank: Blank { result.has(blank) == is_needed_by(blank, block, given) }
+fn all_needed(source: Template, given: Answers) -> List<Need> {
+  claim every need: Need { result.has(need) == is_reached(need, source, given) }
 
-  var found = List<Blank>()
-  if not consult(block.conditions, given, edit found) { return found }
+  var starts = List<Need>()
+  for block in source.blocks { starts += consulted(block, given) }
+  needs.follow(starts, source.formulas, given)
+}
+
+// Returns what this block itself needs, counting the subjects of its conditions.
+fn consulted(block: Block, given: Answers) -> List<Need> {
+  claim every need: Need { result.has(need) == is_consulted_by(need, block, given) }
+
+  var found = List<Need>()
+  if not needs.consult(block.conditions, given, edit found) { return found }
   for at, piece in block.pieces {
-    invariant every each: Blank {
+    invariant every each: Need {
       found.has(each)
         == (decides(each, block.conditions, given)
-          or any done in block.pieces[..at] { is_needed_for(each, done, given) })
+          or any done in block.pieces[..at] { is_consulted_for(each, done, given) })
     }
 
-    if consult(piece.conditions, given, edit found) and piece.content is :blank(blank) {
-      found.push(blank)
+    if needs.consult(piece.conditions, given, edit found)
+        and needs.of_content(piece.content) is some(need) {
+      found.push(need)
     }
   }
 
   found
-}
-
-// Adds each condition's subject until one doesn't hold. Returns whether they all did.
-fn consult(conditions: [Condition], given: Answers, edit found: List<Blank>) -> Bool {
-  claim result == is_chosen(conditions, given)
-  claim every blank: Blank {
-    found.has(blank) == ((old found).has(blank) or decides(blank, conditions, given))
-  }
-
-  for condition in conditions {
-    found.push(condition.subject)
-    if condition.holds(given) != true { return false }
-  }
-
-  true
 }
 
 fn conflicts(drafted: Draft) -> List<Conflict> {
@@ -282,31 +278,55 @@ fn conflicts(drafted: Draft) -> List<Conflict> {
   found
 }
 
-// Whether this field has a say in the blank's wording.
-pub fn Field.affects(self, blank: Blank, given: Answers) -> Bool {
-  blank.question == @question.name and (@part is not :pronoun or blank.needs_pronoun(given))
+// Whether this field has a say in the need's wording. `amounts` is from `affected_amounts`.
+pub fn Field.affects(self, need: Need, amounts: [Bool], given: Answers) -> Bool {
+  match need {
+    :answer(blank) =>
+      blank.question == @question.name and (@part is not :pronoun or blank.needs_pronoun(given))
+    :amount(at) => amounts[at]
+  }
 }
 
-spec fn has_a_say(field: Field, block: Block, given: Answers) -> Bool {
+// Returns whether this field has a say in each formula's result.
+pub fn Field.affected_amounts(self, source: Template, given: Answers) -> List<Bool> {
+  var amounts = List<Bool>()
+  for at in 0..source.formulas.size {
+    parts = needs.parts(:amount(at), source.formulas, given)
+    amounts.push(parts.any(part => @affects(part, amounts, given)))
+  }
+
+  amounts
+}
+
+spec fn goes_into(field: Field, need: Need, formulas: [Formula], given: Answers) -> Bool {
   any blank: Blank {
-    is_needed_by(blank, block, given)
+    leads_to(need, :answer(blank), formulas, given)
       and blank.question == field.question.name
       and if field.part is :pronoun { wants_pronoun(blank, given) }
   }
 }
 
+spec fn has_a_say(field: Field, block: Block, formulas: [Formula], given: Answers) -> Bool {
+  any need: Need {
+    is_consulted_by(need, block, given) and goes_into(field, need, formulas, given)
+  }
+}
+
 // Returns the positions of the blocks that the field affects.
 pub fn Field.affected_blocks(self, source: Template, given: Answers) -> List<Size> {
-  claim every at, block in source.blocks { result.has(at) == has_a_say(self, block, given) }
+  claim every at, block in source.blocks {
+    result.has(at) == has_a_say(self, block, source.formulas, given)
+  }
 
+  amounts = @affected_amounts(source, given)
   var found = List<Size>()
   for at, block in source.blocks {
     invariant every earlier in found { earlier < at }
     invariant every done in 0..at {
-      found.has(done) == has_a_say(self, source.blocks[done], given)
+      found.has(done) == has_a_say(self, source.blocks[done], source.formulas, given)
     }
 
-    if consulted(block, given).any(blank => @affects(blank, given)) { found.push(at) }
+    if consulted(block, given).any(need => @affects(need, amounts, given)) { found.push(at) }
   }
 
   found

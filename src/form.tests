@@ -3,14 +3,14 @@ import ./grammar { Party }
 import ./model { Entries, Office }
 import ./samples
 
-fn form_for(given: Answers) -> List<Field> {
-  source = samples.parsed()
+fn form_for(given: Answers, text: Str = samples.text) -> List<Field> {
+  source = samples.parsed(text)
   fields(source, given, Draft(source, given))
 }
 
 // Lists each field's question, and marks those that aren't answered.
-fn summary(clients: [Str], pairs: Str) -> Text {
-  form_for(samples.answered(clients, pairs))
+fn summary(clients: [Str], pairs: Str, text: Str = samples.text) -> Text {
+  form_for(samples.answered(clients, pairs), text)
     .map(field => {
       mark = match field.status {
         :answered => ""
@@ -114,4 +114,52 @@ test "any template asks and says what a plain model does" (entries: Entries, off
     fewer.parties.retain((name, _) => asked.has(name))
     expect agreement.finish(source, fewer) == expected.text
   }
+}
+
+const sums = """
+  ? a dollars A?
+  ? b dollars B?
+  ? c dollars C?
+  ? n number N?
+  ? p percent P?
+  ? on yes/no On?
+  ? client parties Who?
+  ? outer = n x inner [if on: + p of c [if client is several: - b]] + a
+  ? inner = b - $1
+  ? unused = c
+
+  """
+
+test "an amount's conditions and chosen parts are asked for from left to right" {
+  text = sums + `{outer}`
+  expect summary([], "", text) == "n? b? on? a?"
+  expect summary([], "on=no outer=1 inner=1", text) == "n? b? on a?"
+  expect summary([], "on=yes", text) == "n? b? on p? c? client? a?"
+}
+
+test "they're asked for where the chosen text first needs the amount" {
+  text = sums + `{a} [if on: {inner}] {c} {b}`
+  expect summary([], "on=no", text) == "a? on c? b?"
+  expect summary([], "on=yes", text) == "a? on b? c?"
+  expect summary([], "on=no", sums + `[if on: {outer}]`) == "on"
+}
+
+test "a field affects the paragraphs whose amounts it goes into" {
+  source = samples.parsed(sums + "\{inner}\n\n\{outer}\n\n\{c}")
+  for (pairs, expected) in [
+    ("on=no", "b01 n1 on1 a1 c2"),
+    ("on=yes", "b01 n1 on1 p1 c12 client1 a1"),
+  ] {
+    given = samples.answered([], pairs)
+    affected = fields(source, given, Draft(source, given)).map(field => {
+      field.question.name + field.affected_blocks(source, given).map(at => "{at}").join("")
+    })
+
+    expect affected.join(" ") == expected
+  }
+}
+
+test "an amount that's used many times over is only followed once" {
+  lines = List.filled_by(200, n => "? a{n + 1} = a{n} + a{n} - a{n}\n").join("")
+  expect summary([], "a0=1", "? a0 dollars A?\n{lines}\{a200}") == "a0"
 }

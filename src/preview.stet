@@ -5,6 +5,7 @@ import ./blanks { Blank }
 import ./draft { Presence, Span }
 import ./form { Field }
 import ./interview { Interview }
+import ./needs
 
 // Returns the blocks to show beside a field, each under its heading. If the field's answer breaks a
 // reference, that comes first.
@@ -49,12 +50,17 @@ pub fn runs(state: Interview, at: Size, field: Field?) -> List<Run> {
   })
 
   var styled: List<Run> = [Run { text: agreement.number_prefix(paragraph), style: base }]
+  amounts = field.map(current => current.affected_amounts(state.source, state.given)) else []
   tidied = agreement.tidy(shown)
   for phrase in tidied.chunks_by(span => span.piece.conditions) {
     // Without these, the alternatives in an either-or would read as one sentence.
     is_set_apart = phrase[0].presence is not :kept
     if is_set_apart { styled.push(Run { text: "«", style: Style { dim: true } }) }
-    for span in phrase { styled.push(span_run(span, base, field, state)) }
+    for span in phrase {
+      is_changed = field is some(current) and is_changed_by(span, current, amounts, state)
+      styled.push(span_run(span, base, is_changed, state))
+    }
+
     if is_set_apart { styled.push(Run { text: "»", style: Style { dim: true } }) }
   }
 
@@ -66,9 +72,9 @@ pub fn runs(state: Interview, at: Size, field: Field?) -> List<Run> {
   styled
 }
 
-fn span_run(span: Span, base: Style, field: Field?, state: Interview) -> Run {
+fn span_run(span: Span, base: Style, is_changed: Bool, state: Interview) -> Run {
   var style = faded(base, span.presence)
-  if field is some(current) and is_changed_by(span, current, state) {
+  if is_changed {
     style = Style { ..style, color: :cyan, underline: not style.strike }
   }
 
@@ -87,9 +93,10 @@ fn faded(style: Style, presence: Presence) -> Style {
   }
 }
 
-fn is_changed_by(span: Span, field: Field, state: Interview) -> Bool {
-  (span.piece.content is :blank(blank) and field.affects(blank, state.given))
-    or span.piece.conditions.any(condition => field.affects(condition.subject, state.given))
+fn is_changed_by(span: Span, field: Field, amounts: [Bool], state: Interview) -> Bool {
+  given = state.given
+  (needs.of_content(span.piece.content) is some(need) and field.affects(need, amounts, given))
+    or span.piece.conditions.any(each => field.affects(:answer(each.subject), amounts, given))
 }
 
 fn placeholder(span: Span, state: Interview) -> Text {

@@ -1,8 +1,8 @@
 import ./samples
 
 // Writes what's underlined as <this>, and what's struck out as ~this~.
-fn beside(clients: [Str], pairs: Str, position: Size) -> List<Text> {
-  state = Interview(samples.parsed(), samples.answered(clients, pairs))
+fn beside(clients: [Str], pairs: Str, position: Size, text: Str = samples.text) -> List<Text> {
+  state = Interview(samples.parsed(text), samples.answered(clients, pairs))
   field = state.fields[position]
   blocks_beside(state, field).map(at => {
     marked = runs(state, at, field).filter(run => run.text != "").map(run => {
@@ -42,4 +42,19 @@ test "what an answer drops is struck out beside it, and hidden elsewhere" {
 test "a broken reference is shown first" {
   expect beside(["Ann"], "secret=no court=yes", 2)[..3]
     == ["1.1 Injunction", "A court may enforce clause [?].", "~Secrets~ (left out)"]
+}
+
+test "an amount is marked beside each field that it comes from" {
+  expect beside([], "takes_deposit=yes fee=8", 2, samples.price) == [
+    "1. Price",
+    "You owe <[balance]>.",
+    "2. Deposit",
+    "You have paid <[share]>, which is <[deposit]>.",
+  ]
+  expect beside([], "takes_deposit=yes fee=8 share=25", 0, samples.price) == [
+    "1. Price",
+    "You owe <six dollars ($6.00)>.",
+    "2. Deposit",
+    "You have paid twenty-five percent (25%), which is <$2.00>.",
+  ]
 }

@@ -1,4 +1,4 @@
-// A small template, and a short way to write answers to it.
+// Small templates, and a short way to write answers to them.
 import ./answers { Answers }
 import ./grammar { Party }
 import ./template { Template }
@@ -23,8 +23,22 @@ pub const text = """
   A court may enforce clause \{#secrets}.
   """
 
-pub fn parsed() -> Template {
-  template.parse(text) catch e { panic("{e.message}") }
+pub const price = """
+  ? fee            dollars  Fee?
+  ? takes_deposit  yes/no   Deposit?
+  ? share          percent  What share?
+  ? balance = fee [if takes_deposit: - deposit]
+  ? deposit = share of fee
+
+  # Price
+  You owe \{balance in words}.
+
+  # Deposit [if takes_deposit]
+  You have paid \{share in words}, which is \{deposit}.
+  """
+
+pub fn parsed(source: Str = text) -> Template {
+  template.parse(source) catch e { panic("{e.message}") }
 }
 
 // Takes pairs such as "secret=yes fee=5". The clients have no pronouns.

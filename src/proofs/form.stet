@@ -139,7 +139,7 @@ proof fn clear_means_fillable(
   given: Answers,
   clashes: [Conflict],
 ) {
-  require covers(form, source.blocks, given),
+  require covers(form, source, given),
     are_declared(form, source),
     are_needed(clashes, source, given)
   require every field in form { has_a_use(field, source, given) }
@@ -167,20 +167,13 @@ proof fn ready_means_fillable(source: Template, given: Answers) {
   }
 }
 
-spec fn covers(form: [Field], blocks: [Block], given: Answers) -> Bool {
-  every block in blocks {
-    every blank: Blank {
-      if is_needed_by(blank, block, given) { asks_for(form, blank, given) }
-    }
+spec fn covers(form: [Field], source: Template, given: Answers) -> Bool {
+  every blank: Blank {
+    if is_needed(blank, source, given) { asks_for(form, blank, given) }
   }
 }
 
-proof fn needed_is_askable(
-  blank: Blank,
-  block: Block,
-  declared: Map<Text, Question>,
-  given: Answers,
-) {
-  require is_needed_by(blank, block, given), template.is_declared(block, declared)
-  claim questions.is_askable(blank, declared)
+proof fn needed_is_askable(blank: Blank, source: Template, given: Answers) {
+  require is_needed(blank, source, given)
+  claim questions.is_askable(blank, source.questions)
 }
