@@ -2,16 +2,8 @@ import ./agreement
 import ./samples
 import ./template
 
-const asked = """
-  ? paid pounds Paid?
-  ? rate pounds Rate?
-  ? hours number Hours?
-  ? left = £25 - paid + hours x rate
-  ? due = left + £1,000
-  """
-
 fn written(text: Str, pairs: Str) -> Text? {
-  source = template.parse("{asked}\n{text}") catch e { return "line {e.line}: {e.message}" }
+  source = template.parse("{samples.hours}\n{text}") catch e { return "line {e.line}: {e.message}" }
   agreement.finish(source, samples.answered([], pairs)).map(whole => Text(whole.trim_end()))
 }
 

@@ -4,6 +4,7 @@ import ./agreement
 import ./answers { Answers }
 import ./blanks { Blank }
 import ./draft { Draft, Paragraph, Presence, Span, is_chosen }
+import ./faults { Fault }
 import ./formulas { Formula }
 import ./grammar { Pronoun }
 import ./markup { Piece }
@@ -17,10 +18,21 @@ pub data Field { question: Question, part: Part, status: Status }
 
 // A question about parties has a field for each name, one for adding a name, and maybe a pronoun.
 pub type Part = answer | name(row: Size) | pronoun
-pub type Status = answered | optional | missing | invalid | conflict(Conflict)
+pub type Status = answered | optional | missing | invalid | conflict(Conflict) | faulty(Fault)
 
 // The answer to `question` drops the clause at `target`, which the block at `source` refers to.
 pub data Conflict { question: Text, source: Size, target: Size }
+
+// What can hold an answer up, even though it can be read. The faults are by their questions' names.
+data Objections { clashes: List<Conflict>, faults: Map<Text, Fault> }
+
+fn Objections.status_for(self, name: Text) -> Status {
+  if @clashes.first_where(clash => clash.question == name) is some(clash) {
+    return :conflict(clash)
+  }
+
+  if @faults.get(name) is some(fault) { :faulty(fault) } else { :answered }
+}
 
 pub fn Field.is_settled(self) -> Bool { @status is :answered | :optional }
 
@@ -114,11 +126,15 @@ pub fn fields(source: Template, given: Answers, drafted: Draft) -> List<Field> {
   claim result.all(field => field.is_settled()) == agreement.is_ready(source, given)
 
   needed = all_needed(source, given)
-  clashes = conflicts(drafted)
+  objections = Objections {
+    clashes: conflicts(drafted),
+    faults: faults.by_question(needed, source.formulas, given),
+  }
+
   var form = Partial {}
   for done, need in needed {
     invariant every field in form.fields { has_a_use(field, source, given) }
-    invariant are_judged(form.fields, given, clashes) and are_declared(form.fields, source)
+    invariant are_judged(form.fields, given, objections) and are_declared(form.fields, source)
     invariant every each in needed[..done] {
       if each is :answer(blank) { asks_for(form.fields, blank, given) }
     }
@@ -127,13 +143,13 @@ pub fn fields(source: Template, given: Answers, drafted: Draft) -> List<Field> {
     prove is_needed(blank, source, given)
     proof needed_is_askable(blank, source, given)
     question = source.questions.get(blank.question) else panic("a blank's question is declared")
-    form.ask(question, given, clashes)
+    form.ask(question, given, objections)
     if blank.needs_pronoun(given) { form.ask_pronoun(question, blank.fill(given) is not none) }
   }
 
-  proof clashes_are_broken_references(clashes, drafted.paragraphs, source, given)
+  proof clashes_are_broken_references(objections.clashes, drafted.paragraphs, source, given)
   proof needed_was_tried(drafted.paragraphs, source, given)
-  proof clear_means_fillable(form.fields, source, given, clashes)
+  proof clear_means_fillable(form.fields, source, given, objections)
   proof ready_means_fillable(source, given)
   form.fields
 }
@@ -157,16 +173,16 @@ type Partial {
       }
   }
 
-fn Partial.ask(edit self, question: Question, given: Answers, clashes: [Conflict]) {
+fn Partial.ask(edit self, question: Question, given: Answers, objections: Objections) {
   claim asks(@fields, question.name, false)
-  claim if are_judged(old @fields, given, clashes) { are_judged(@fields, given, clashes) }
+  claim if are_judged(old @fields, given, objections) { are_judged(@fields, given, objections) }
   claim every field in @fields {
     (old @fields).has(field) or (field.question == question and field.part is not :pronoun)
   }
 
   if @asked.has(question.name) { return }
   @asked.add(question.name)
-  @fields += question_fields(question, given, clashes)
+  @fields += question_fields(question, given, objections)
 }
 
 fn Partial.ask_pronoun(edit self, question: Question, is_known: Bool) {
@@ -189,16 +205,12 @@ fn Partial.ask_pronoun(edit self, question: Question, is_known: Bool) {
   })
 }
 
-fn question_fields(question: Question, given: Answers, clashes: [Conflict]) -> List<Field> {
+fn question_fields(question: Question, given: Answers, objections: Objections) -> List<Field> {
   claim not result.is_empty() and has_no_repeats(result)
   claim every field in result { field.question == question and field.part is not :pronoun }
-  claim (every field in result { field.is_settled() }) == is_accepted(question, given, clashes)
+  claim (every field in result { field.is_settled() }) == is_accepted(question, given, objections)
 
-  accepted: Status = match clashes.first_where(clash => clash.question == question.name) {
-    some(clash) => :conflict(clash)
-    none => :answered
-  }
-
+  accepted = objections.status_for(question.name)
   if question.kind is not :parties {
     status: Status = if question.is_answered(given) {
       accepted

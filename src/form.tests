@@ -18,6 +18,7 @@ fn summary(clients: [Str], pairs: Str, text: Str = samples.text) -> Text {
         :missing => "?"
         :invalid => "!"
         :conflict(_) => "*"
+        :faulty(_) => "^"
       }
 
       "{if field.part is :pronoun { "pronoun" } else { field.question.name }}{mark}"
@@ -162,4 +163,18 @@ test "a field affects the paragraphs whose amounts it goes into" {
 test "an amount that's used many times over is only followed once" {
   lines = List.filled_by(200, n => "? a{n + 1} = a{n} + a{n} - a{n}\n").join("")
   expect summary([], "a0=1", "? a0 dollars A?\n{lines}\{a200}") == "a0"
+}
+
+test "each field that a faulty amount comes from needs attention, and no other" {
+  text = sums + `{outer}`
+  expect summary([], "n=1 b=0.99 on=no a=5", text) == "n b^ on a"
+  expect summary([], "b=0.99 on=no", text) == "n? b^ on a?"
+  expect summary(["Ann", "Bo"], "n=0 b=9 on=yes p=50 c=2 a=7.99", text)
+    == "n^ b^ on^ p^ c^ client^ client^ client+ a^"
+  expect summary(["Ann"], "n=0 b=9 on=yes p=50 c=2 a=7.99", text) == "n b on p c client client+ a"
+}
+
+test "a faulty amount that the chosen text doesn't need holds nothing up" {
+  expect summary([], "b=0 on=no", sums + `{b} [if on: {inner}]`) == "b on"
+  expect summary([], "b=0 on=no", sums + "? d = b [if on: + inner]\n\{d}") == "b on"
 }

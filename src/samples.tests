@@ -37,6 +37,14 @@ pub const price = """
   You have paid \{share in words}, which is \{deposit}.
   """
 
+pub const hours = """
+  ? paid pounds Paid?
+  ? rate pounds Rate?
+  ? hours number Hours?
+  ? left = £25 - paid + hours x rate
+  ? due = left + £1,000
+  """
+
 pub fn parsed(source: Str = text) -> Template {
   template.parse(source) catch e { panic("{e.message}") }
 }

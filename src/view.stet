@@ -173,6 +173,8 @@ fn field_row(state: Interview, at: Size, room: Room) -> Text? {
   if field.status is :conflict(conflict) and field.part is :answer | :name(0) {
     place = preview.place_of(state, conflict.source)
     ui.text("{place} refers to a clause that this answer leaves out.", style: alarm)
+  } else if field.status is :faulty(fault) {
+    ui.text("{fault.reason()}.", style: alarm)
   } else if is_current {
     ui.text(hint(field), style: if field.status is :invalid { alarm } else { dim })
   }
@@ -198,7 +200,7 @@ fn status_mark(field: Field) -> (Text, Style) {
     :answered => ("✓", success)
     :optional => ("+", dim)
     :missing => ("•", Style { color: :yellow })
-    :invalid | :conflict(_) => ("!", alarm)
+    :invalid | :conflict(_) | :faulty(_) => ("!", alarm)
   }
 }
 

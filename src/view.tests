@@ -278,3 +278,15 @@ test "a percentage that can't be used needs attention" {
   screen = desk.press(each("100.01", "1.234", "-5", "12,5"))
   expect screen.contains("1 field needs attention.") and screen.contains("From 0 to 100")
 }
+
+test "an amount follows each key, and its fields say when it's below zero" {
+  var desk = Desk.with_template("{samples.hours}\nPay \{due}.")
+  desk.session = ui.Session.new((80, 24))
+  expect desk.press("100\r3\r40.50").contains("Pay £1,046.50.")
+  expect desk.press("{up}{up}\x15146.5").contains("Pay £1,000.00.")
+
+  faulty = desk.press("1")
+  expect faulty.contains("3 fields need attention.") and faulty.contains("Pay [due].")
+  expect faulty.count("left would be below zero.") == 3
+  expect desk.press("\x7f").contains("The agreement is complete.")
+}

@@ -5,22 +5,23 @@ spec fn knows_pronoun(name: Text, given: Answers) -> Bool {
   given.parties_for(name) is some([party]) and party.pronoun is not none
 }
 
-spec fn is_accepted(question: Question, given: Answers, clashes: [Conflict]) -> Bool {
+spec fn is_accepted(question: Question, given: Answers, objections: Objections) -> Bool {
   questions.has_answer(question, given)
-    and every clash in clashes { clash.question != question.name }
+    and not objections.faults.has(question.name)
+    and every clash in objections.clashes { clash.question != question.name }
 }
 
-spec fn is_clear(field: Field, given: Answers, clashes: [Conflict]) -> Bool {
+spec fn is_clear(field: Field, given: Answers, objections: Objections) -> Bool {
   if field.part is :pronoun {
     knows_pronoun(field.question.name, given)
   } else {
-    is_accepted(field.question, given, clashes)
+    is_accepted(field.question, given, objections)
   }
 }
 
-spec fn are_judged(form: [Field], given: Answers, clashes: [Conflict]) -> Bool {
+spec fn are_judged(form: [Field], given: Answers, objections: Objections) -> Bool {
   (every field in form { field.is_settled() })
-    == every field in form { is_clear(field, given, clashes) }
+    == every field in form { is_clear(field, given, objections) }
 }
 
 spec fn are_declared(form: [Field], source: Template) -> Bool {
@@ -137,19 +138,22 @@ proof fn clear_means_fillable(
   form: [Field],
   source: Template,
   given: Answers,
-  clashes: [Conflict],
+  objections: Objections,
 ) {
   require covers(form, source, given),
     are_declared(form, source),
-    are_needed(clashes, source, given)
+    are_needed(objections.clashes, source, given)
+  require every name, _ in objections.faults { is_question_needed(name, source, given) }
   require every field in form { has_a_use(field, source, given) }
   require are_tried(source, given)
-  claim (every field in form { is_clear(field, given, clashes) })
-    == (is_fillable(source, given) and clashes.is_empty())
+  claim (every field in form { is_clear(field, given, objections) })
+    == (is_fillable(source, given)
+      and objections.clashes.is_empty()
+      and objections.faults.is_empty())
 
-  if every field in form { is_clear(field, given, clashes) } {
+  if every field in form { is_clear(field, given, objections) } {
     prove is_fillable(source, given)
-    prove every clash in clashes { asks(form, clash.question, false) }
+    prove every clash in objections.clashes { asks(form, clash.question, false) }
   }
 }
 
