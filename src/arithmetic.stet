@@ -1,11 +1,16 @@
-// What a worked-out amount has to come to, in exact hundredths. Only claims use this.
+// What a worked-out amount has to come to, in exact hundredths, and which schedules can be written.
+// Only claims use this.
+import time { Date }
 import ./amounts { Money }
 import ./answers { Answers }
 import ./calculations { Calculation }
+import ./dates
 import ./draft { is_chosen, is_decided }
 import ./formulas { Formula, Term }
 import ./operands { Amount, Count, Share }
+import ./payments { Interval }
 import ./percents
+import ./schedules { Schedule }
 
 pub spec fn coins_of(money: Money) -> Int { money.units * 100 + money.coins }
 
@@ -64,8 +69,37 @@ pub spec fn percent_for(share: Share, given: Answers) -> Int? {
   }
 }
 
+pub spec fn first_date(schedule: Schedule, given: Answers) -> Date? {
+  dates.read(try given.text_for(schedule.first))
+}
+
+pub spec fn has_wrong_count(schedule: Schedule, given: Answers) -> Bool {
+  number_for(schedule.count, given) is some(count) and not (1 <= count <= 360)
+}
+
+// Whether the last of that many payments would be due after 9999.
+pub spec fn overruns(first: Date, interval: Interval, count: Int) -> Bool {
+  match interval {
+    :weekly => time.epoch_day(first) + 7 * (count - 1)
+      > time.epoch_day(Date { year: 9999, month: 12, day: 31 })
+    :monthly => first.year + (first.month - 1 + (count - 1)) / 12 > 9999
+    :quarterly => first.year + (first.month - 1 + 3 * (count - 1)) / 12 > 9999
+  }
+}
+
+pub spec fn is_faulty_schedule(schedule: Schedule, formulas: [Formula], given: Answers) -> Bool {
+  count = number_for(schedule.count, given) else return false
+  has_wrong_count(schedule, given)
+    or (worth(schedule.amount, formulas, given) is some(coins) and coins < count)
+    or (first_date(schedule, given) is some(first) and overruns(first, schedule.interval, count))
+}
+
 pub spec fn can_be_written(calculation: Calculation, formulas: [Formula], given: Answers) -> Bool {
   match calculation {
     :amount(formula, _) => worth(:worked_out(formula), formulas, given) is not none
+    :schedule(schedule) => worth(schedule.amount, formulas, given) is not none
+      and number_for(schedule.count, given) is not none
+      and first_date(schedule, given) is not none
+      and not is_faulty_schedule(schedule, formulas, given)
   }
 }

@@ -2,14 +2,17 @@
 import ./answers { Answers }
 import ./operands { Scope, WorkedOut }
 import ./questions { Mistake }
+import ./schedules { Schedule }
 import ./worksheet { Outcome }
 
-pub type Calculation = | amount(WorkedOut, is_in_words: Bool)
+pub type Calculation = amount(WorkedOut, is_in_words: Bool) | schedule(Schedule)
 
 // Reads what's between braces, such as "balance in words". Returns none if it's another mark.
 pub fn parse(tag: Str, scope: Scope) -> Calculation? {
   (head, tail) = tag.cut(':')
   words = head.words().list()
+  if tail is none and schedules.parse(words, scope) is some(schedule) { return :schedule(schedule) }
+
   formula = try scope.worked_out.get(try words.first())
   modifier = words[1..].join(" ")
   if tail is not none or modifier is not "" | "in words" {
@@ -26,5 +29,6 @@ pub fn Calculation.fill(self, outcomes: [Outcome], given: Answers) -> Text? {
       money = try worksheet.money_in(:worked_out(formula), outcomes, given)
       if is_in_words { money.in_words() } else { money.in_figures() }
     }
+    :schedule(schedule) => schedule.fill(outcomes, given)
   }
 }

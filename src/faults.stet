@@ -1,15 +1,24 @@
-// What can be wrong with an amount that's worked out, even though each answer can be read.
+// What can be wrong with a worked-out amount or a schedule, even though each answer can be read.
 import ./answers { Answers }
 import ./formulas { Formula }
 import ./needs { Need }
+import ./payments
 import ./worksheet { Outcome }
 
-pub type Fault = below_zero(name: Text) | too_large(name: Text)
+pub type Fault =
+  | below_zero(name: Text)
+  | too_large(name: Text)
+  | wrong_count
+  | zero_payment
+  | too_late
 
 pub fn Fault.reason(self) -> Text {
   match self {
     :below_zero(name) => "{name} would be below zero"
     :too_large(name) => "{name} would be too large"
+    :wrong_count => "There can be 1 to {payments.max_count} payments"
+    :zero_payment => "A payment would be zero"
+    :too_late => "A payment would be after 9999"
   }
 }
 
@@ -18,8 +27,8 @@ pub fn by_question(needed: [Need], formulas: [Formula], given: Answers) -> Map<T
   outcomes = worksheet.work_out(formulas, given)
   var found = Map<Text, Fault>()
   for need in needed {
-    fault = fault_in(need, outcomes) else continue
-    for cause in needs.follow([need], formulas, given) {
+    fault = fault_in(need, outcomes, given) else continue
+    for cause in needs.follow([culprit(need, fault)], formulas, given) {
       if cause is :answer(blank) and not found.has(blank.question) { found[blank.question] = fault }
     }
   }
@@ -27,9 +36,19 @@ pub fn by_question(needed: [Need], formulas: [Formula], given: Answers) -> Map<T
   found
 }
 
-fn fault_in(need: Need, outcomes: [Outcome]) -> Fault? {
+fn fault_in(need: Need, outcomes: [Outcome], given: Answers) -> Fault? {
   match need {
     :answer(_) => none
     :amount(at) => if outcomes[at] is :faulty(fault) { fault } else { none }
+    :schedule(schedule) => schedule.fault(outcomes, given)
+  }
+}
+
+// Only the count is to blame for being out of range.
+fn culprit(need: Need, fault: Fault) -> Need {
+  if need is :schedule(schedule) and fault is :wrong_count {
+    needs.of_count(schedule.count) else panic("a count that's written out is in range")
+  } else {
+    need
   }
 }

@@ -54,8 +54,8 @@ pub spec fn is_needed(blank: Blank, source: Template, given: Answers) -> Bool {
   is_reached(:answer(blank), source, given)
 }
 
-// Whether it's in the chosen text, or decides if some text is chosen, or goes into an amount that's
-// in the chosen text.
+// Whether it's in the chosen text, or decides if some text is chosen, or goes into an amount or a
+// schedule that's in the chosen text.
 spec fn is_reached(need: Need, source: Template, given: Answers) -> Bool {
   any start: Need {
     is_consulted(start, source.blocks, given) and leads_to(start, need, source.formulas, given)
@@ -296,6 +296,7 @@ pub fn Field.affects(self, need: Need, amounts: [Bool], given: Answers) -> Bool 
     :answer(blank) =>
       blank.question == @question.name and (@part is not :pronoun or blank.needs_pronoun(given))
     :amount(at) => amounts[at]
+    :schedule(schedule) => needs.in_schedule(schedule).any(part => @affects(part, amounts, given))
   }
 }
 

@@ -178,3 +178,30 @@ test "a faulty amount that the chosen text doesn't need holds nothing up" {
   expect summary([], "b=0 on=no", sums + `{b} [if on: {inner}]`) == "b on"
   expect summary([], "b=0 on=no", sums + "? d = b [if on: + inner]\n\{d}") == "b on"
 }
+
+const price_answers =
+  "fee=4,999.99 takes_deposit=yes share=50 in_parts=yes count=3 first=2027-12-31"
+
+test "a schedule asks for its amount's parts, its count and its first date" {
+  expect summary([], "", samples.price) == "fee? takes_deposit? in_parts?"
+  expect summary([], price_answers, samples.price) == "fee takes_deposit share in_parts count first"
+  expect summary([], "", sums + "? d date D?\n\{inner in n weekly payments from d}") == "b? n? d?"
+}
+
+test "a faulty schedule marks all of its fields, unless only the count is to blame" {
+  (change, expected) = each(
+    ("count=0", "fee takes_deposit share in_parts count^ first"),
+    ("count=361 share=100 first=9999-12-31", "fee takes_deposit share in_parts count^ first"),
+    ("count=361 fee=", "fee? takes_deposit share in_parts count^ first"),
+    ("share=100", "fee^ takes_deposit^ share^ in_parts count^ first^"),
+    ("share=100 first=", "fee^ takes_deposit^ share^ in_parts count^ first?"),
+    ("first=9999-11-01", "fee^ takes_deposit^ share^ in_parts count^ first^"),
+    ("first=9999-11-01 fee=x", "fee! takes_deposit^ share^ in_parts count^ first^"),
+    ("share=100 in_parts=no", "fee takes_deposit share in_parts"),
+  )
+  expect summary([], "{price_answers} {change}", samples.price) == expected
+}
+
+test "a payment of zero in a schedule that's written out is shown on its date" {
+  expect summary([], "d=2027-01-01", "? d date D?\n\{$0.02 in 3 weekly payments from d}") == "d^"
+}

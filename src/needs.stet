@@ -6,14 +6,16 @@ import ./formulas { Formula, Term }
 import ./markup { Content }
 import ./operands { Amount, Count, Share }
 import ./questions { Condition }
+import ./schedules { Schedule }
 
 // An amount is the result of the formula at that position.
-pub type Need = answer(Blank) | amount(at: Size)
+pub type Need = answer(Blank) | amount(at: Size) | schedule(Schedule)
 
 pub fn of_content(content: Content) -> Need? {
   match content {
     :blank(blank) => :answer(blank)
     :calculation(:amount(formula, _)) => :amount(formula.at)
+    :calculation(:schedule(schedule)) => :schedule(schedule)
     :words(_) | :space | :period | :reference(_) => none
   }
 }
@@ -26,7 +28,7 @@ fn of_amount(amount: Amount) -> Need? {
   }
 }
 
-fn of_count(count: Count) -> Need? {
+pub fn of_count(count: Count) -> Need? {
   :asked(question) = count else return none
   :answer(Blank { question, form: :number(false) })
 }
@@ -43,6 +45,16 @@ fn of_scale(term: Term) -> Need? {
     :times(count) => of_count(count)
   }
 }
+
+pub fn in_schedule(schedule: Schedule) -> List<Need> {
+  var found = List<Need>()
+  if of_amount(schedule.amount) is some(need) { found.push(need) }
+  if of_count(schedule.count) is some(need) { found.push(need) }
+  found.push(of_date(schedule.first))
+  found
+}
+
+fn of_date(question: Text) -> Need { :answer(Blank { question, form: :date }) }
 
 // Whether it's the subject of one of the conditions. A condition inside one that fails, or isn't
 // decided yet, decides nothing.
@@ -78,6 +90,9 @@ pub spec fn is_part(part: Need, whole: Need, formulas: [Formula], given: Answers
     :answer(_) => false
     :amount(at) => formulas.get(at) is some(formula)
       and any term in formula.terms { is_in_term(part, term, given) }
+    :schedule(schedule) => of_amount(schedule.amount) == part
+      or of_count(schedule.count) == part
+      or of_date(schedule.first) == part
   }
 }
 
@@ -88,6 +103,7 @@ pub fn parts(whole: Need, formulas: [Formula], given: Answers) -> List<Need> {
   var found = List<Need>()
   match whole {
     :answer(_) => {}
+    :schedule(schedule) => found = in_schedule(schedule)
     :amount(at) => for term in formulas[at].terms {
       if consult(term.conditions, given, edit found) {
         if of_scale(term) is some(need) { found.push(need) }
@@ -104,6 +120,7 @@ spec fn rank(need: Need) -> Int {
   match need {
     :answer(_) => 0
     :amount(at) => at + 1
+    :schedule(schedule) => if schedule.amount is :worked_out(formula) { formula.at + 2 } else { 1 }
   }
 }
 

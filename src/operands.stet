@@ -42,6 +42,14 @@ pub fn Scope.share(self, word: Str) -> Share {
   share
 }
 
+pub fn Scope.date_question(self, word: Str) -> Text {
+  if @questions.get(word)?.kind is not some(:date) {
+    fail Mistake { message: "'{word}' isn't a date question" }
+  }
+
+  word
+}
+
 fn Scope.operand(self, word: Str) -> Operand {
   if written_out(word) is some(operand) {
     if @has(word) { fail both_number_and_name(word) }

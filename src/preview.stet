@@ -103,6 +103,7 @@ fn placeholder(span: Span, state: Interview) -> Text {
   match span.piece.content {
     :blank(blank) => "[{blank_name(blank)}]"
     :calculation(:amount(formula, _)) => "[{state.source.formulas[formula.at].name}]"
+    :calculation(:schedule(schedule)) => "[{schedule.interval.name} payments]"
     else => "[?]"
   }
 }

@@ -27,6 +27,9 @@ pub const price = """
   ? fee            dollars  Fee?
   ? takes_deposit  yes/no   Deposit?
   ? share          percent  What share?
+  ? in_parts       yes/no   Installments?
+  ? count          number   How many?
+  ? first          date     First due?
   ? balance = fee [if takes_deposit: - deposit]
   ? deposit = share of fee
 
@@ -35,6 +38,9 @@ pub const price = """
 
   # Deposit [if takes_deposit]
   You have paid \{share in words}, which is \{deposit}.
+
+  # Installments [if in_parts]
+  \{balance in count monthly payments from first}
   """
 
 pub const hours = """

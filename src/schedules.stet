@@ -1,0 +1,52 @@
+// A schedule of payments, as a template asks for one.
+import time { Date }
+import ./answers { Answers }
+import ./dates
+import ./faults { Fault }
+import ./operands { Amount, Count, Scope }
+import ./payments { Interval, PaymentCount }
+import ./questions { Mistake }
+import ./worksheet { Outcome }
+
+// `first` is the name of a date question.
+pub data Schedule { amount: Amount, count: Count, interval: Interval, first: Text }
+
+// Reads words such as "balance in count monthly payments from first". Returns none if they have
+// another shape.
+pub fn parse(words: [Str], scope: Scope) -> Schedule? {
+  [amount, "in", count, interval, "payments", "from", first] = words else return none
+  schedule = Schedule {
+    amount: scope.amount(amount),
+    count: scope.count(count),
+    interval: Interval.from_name(interval)
+      else fail Mistake { message: "payments are weekly, monthly or quarterly" },
+    first: scope.date_question(first),
+  }
+
+  // No field could say what's wrong with a count that's written out.
+  if schedule.count is :written(number) and PaymentCount.of(number) is none {
+    fail Mistake { message: "a schedule has 1 to {payments.max_count} payments" }
+  }
+
+  schedule
+}
+
+// A fault is found as soon as the answers that cause it are there.
+pub fn Schedule.fault(self, outcomes: [Outcome], given: Answers) -> Fault? {
+  count = PaymentCount.of(try worksheet.number_in(@count, given)) else return :wrong_count
+  if worksheet.money_in(@amount, outcomes, given) is some(total)
+      and payments.has_zero_payment(total, count) {
+    return :zero_payment
+  }
+
+  if payments.ends_too_late(try @first_date(given), @interval, count) { :too_late } else { none }
+}
+
+// Returns the schedule's lines, or none if an answer is missing or something is faulty.
+pub fn Schedule.fill(self, outcomes: [Outcome], given: Answers) -> Text? {
+  total = try worksheet.money_in(@amount, outcomes, given)
+  count = try PaymentCount.of(try worksheet.number_in(@count, given))
+  payments.write(try payments.split(total, count, @interval, try @first_date(given)), total)
+}
+
+fn Schedule.first_date(self, given: Answers) -> Date? { dates.read(try given.text_for(@first)) }

@@ -1,0 +1,53 @@
+import ./agreement
+import ./samples
+import ./template
+
+const asked =
+  "? fee dollars F?\n? n number N?\n? first date D?\n? on yes/no O?\n? half = 50% of fee"
+
+fn written(text: Str, pairs: Str = "fee=1 n=2 first=2027-01-31 on=yes") -> Text? {
+  source = template.parse("{asked}\n{text}") catch e { return "line {e.line}: {e.message}" }
+  agreement.finish(source, samples.answered([], pairs)).map(whole => Text(whole.trim_end()))
+}
+
+const two_payments = """
+  Payment 1 of 2: $0.50, due January 31, 2027
+  Payment 2 of 2: $0.50, due February 28, 2027
+  Total: $1.00
+  """
+
+test "the amount and the count are names, or are written out" {
+  (amount, count) = (each("fee", "$1", "whole"), each("n", "2"))
+  text = "? whole = 2 x half\n\{{amount} in {count} monthly payments from first}"
+  expect written(text) == two_payments
+}
+
+test "a schedule goes wherever a signature block can" {
+  tag = "\{fee in n monthly\npayments from first}"
+  expect written("Pay:\n\n{tag}\n\nSigned.") == "Pay:\n\n{two_payments}\n\nSigned."
+  expect written("Pay [if on: {tag}].") == "Pay {two_payments}."
+  expect written("Pay [if on: {tag}].", "on=no n=0") == "Pay."
+}
+
+test "nothing is written while a schedule is unknown or faulty" {
+  change = each("fee=", "n=", "first=", "n=0", "n=361", "fee=0.02", "first=9999-12-01")
+  tag = `{half in n monthly payments from first}`
+  expect written(tag, "fee=100 n=2 first=2027-01-31 {change}") is none
+}
+
+test "a faulty schedule is refused, with its line" {
+  (words, message) = each(
+    ("fee in 0 monthly payments from first", "a schedule has 1 to 360 payments"),
+    ("fee in 361 monthly payments from first", "a schedule has 1 to 360 payments"),
+    ("fee in n yearly payments from first", "payments are weekly, monthly or quarterly"),
+    ("5 in n monthly payments from first", "'5' isn't an amount"),
+    ("tip in n monthly payments from first", "no question is named 'tip'"),
+    ("fee in half monthly payments from first", "'half' isn't a number"),
+    ("fee in n monthly payments from n", "'n' isn't a date question"),
+    ("fee in n monthly payments from 2027-01-31", "'2027-01-31' isn't a date question"),
+  )
+  expect written("Pay\n[if on: \{{words}}]") == "line 7: {message}"
+}
+
+// These words have a schedule's shape, but they're a singular and a plural.
+expect written(`{n: in a|two monthly payments from now}`) == "two monthly payments from now"
