@@ -366,3 +366,139 @@ test "a heading that ends with a reference is told to add a label" with scenario
     }
   })
 }
+
+const price_keys = "4,999.99\ry\r50\ry\r3\r2027-12-31"
+const erase = "\x15"
+
+const price_agreement = """
+  1. Price
+
+  You owe two thousand four hundred ninety-nine dollars and ninety-nine cents ($2,499.99).
+
+  2. Deposit
+
+  You have paid fifty percent (50%), which is $2,500.00.
+
+  3. Installments
+
+  Payment 1 of 3: $833.33, due December 31, 2027
+  Payment 2 of 3: $833.33, due January 31, 2028
+  Payment 3 of 3: $833.33, due February 29, 2028
+  Total: $2,499.99
+
+  """
+
+// Answers every field, and starts again with the cursor on the first.
+fn with_price(text: Str = samples.price, saved: Str = `{}`, scene: fn(HostProcess)) {
+  with_office(() => {
+    write_file("terms.txt", text)
+    write_file("ann.json", saved)
+    expect finish_with(start(), "{price_keys}{quit}") == 0
+    scene(start())
+  })
+}
+
+fn written_after(app: HostProcess, keys: Str) -> Text {
+  press(app, "{keys}{write}", "Written to ann.txt.")
+  agreement_text()
+}
+
+fn saved_answers() -> Map<Text, Text> {
+  (json.try_decode<Answers>(read_file("ann.json") else "") else panic("they're damaged")).typed
+}
+
+test "a deposit, a balance and its payments are worked out, and not saved" with scenarios {
+  with_price(app => {
+    press(app, "\t\t", "Payment 3 of 3: $833.33")
+    expect ["1. Price", "2. Deposit", "3. Installments"].all(text => screen(app).contains(text))
+    expect written_after(app, "") == price_agreement
+    expect saved_answers().keys() == ["fee", "takes_deposit", "share", "in_parts", "count", "first"]
+  })
+}
+
+test "dropping the deposit changes the payments, and keeps the share for later" with scenarios {
+  with_price(app => {
+    text = written_after(app, "\tn")
+    expect not screen(app).contains("What share?")
+    expect text.contains("($4,999.99).\n\n2. Installments\n\nPayment 1 of 3: $1,666.67,")
+    expect text.contains("2 of 3: $1,666.66,") and text.contains("3 of 3: $1,666.66,")
+    expect finish_with(app, quit) == 0
+
+    again = start()
+    press(again, "\ty{write}y", "Written to ann.txt.")
+    expect agreement_text() == price_agreement
+  })
+}
+
+test "a saved answer with a worked-out amount's name is kept, and ignored" with scenarios {
+  with_price(saved: `{"typed":{"deposit":"9,000"}}`, app => {
+    text = written_after(app, "{erase}1,000.01")
+    expect text.contains("which is $500.01.") and text.contains("five hundred dollars ($500.00).")
+    expect ["1 of 3: $166.67,", "2 of 3: $166.67,", "3 of 3: $166.66,"].all(
+      part => text.contains(part)
+    )
+    expect finish_with(app, quit) == 0 and saved_answers()["deposit"] == "9,000"
+  })
+}
+
+test "nothing is written while a schedule is faulty, and its fields say why" with scenarios {
+  with_price(app => {
+    (tabs, typed, notice, reason) = each(
+      (4, "0", "1 field needs", "There can be 1 to 360 payments."),
+      (4, "361", "1 field needs", "There can be 1 to 360 payments."),
+      (2, "100", "5 fields need", "A payment would be zero."),
+      (5, "9999-11-01", "5 fields need", "A payment would be after 9999."),
+    )
+    press(app, "{"\t".repeat(tabs)}{erase}{typed}{write}", "Not written: {notice} attention.")
+    expect screen(app).contains(reason) and read_file("ann.txt") is none
+  })
+}
+
+test "a schedule can have 360 payments, and Page Down reaches the last" with scenarios {
+  with_price(app => {
+    text = written_after(app, "\t\t\t\t{erase}360")
+    expect text.contains("Payment 159 of 360: $6.95,")
+      and text.contains("Payment 160 of 360: $6.94,")
+    expect text.ends_with("due November 30, 2057\nTotal: $2,499.99\n")
+    for _ in 0..50 { press(app, "\x1b[6~", "Payment") }
+    press(app, "", "Total: $2,499.99")
+  })
+}
+
+test "a balance of zero is written, unless it's in installments" with scenarios {
+  with_price(app => {
+    expect written_after(app, "\t\t{erase}100\tn").contains("You owe zero dollars ($0.00).")
+  })
+}
+
+test "payments may be quarterly or weekly, and there may be just one" with scenarios {
+  (interval, keys, dates) = each(
+    ("quarterly", "\t{erase}2027-11-30", "November 30, 2027; February 29, 2028; May 30, 2028"),
+    ("weekly", "\t{erase}2027-11-30", "November 30, 2027; December 7, 2027; December 14, 2027"),
+    ("monthly", "{erase}1", "December 31, 2027"),
+  )
+  with_price(text: samples.price.replace("monthly", interval), app => {
+    text = written_after(app, "\t\t\t\t{keys}")
+    expect text.lines().filter_map(line => line.cut_text(", due ").1).join("; ") == dates
+    expect text.ends_with("\nTotal: $2,499.99\n")
+  })
+}
+
+test "a faulty worked-out line is refused, with its line" with scenarios {
+  with_office(() => {
+    line = each(
+      "? a = fee [if on: + €5]",
+      "? a = fee + a",
+      "? a = fee - tip",
+      "? a = fee of fee",
+      "? a = fee + 5",
+      "? fee = $5",
+      "? a = $5 - $10",
+      "? a = [if on: fee]",
+      "? a = b + fee\n? b = 10% of a",
+    )
+    write_file("terms.txt", "? fee dollars Fee?\n? on yes/no On?\n{line}\n")
+    result = run_command(arguments)
+    expect result.exit_code == 1 and result.stderr.starts_with("drafter: line 3 of the template:")
+  })
+}
