@@ -2,6 +2,7 @@ import ./agreement
 import ./grammar { Party }
 import ./model { Entries, Office }
 import ./samples
+import ./sums_model { Desk, Sheet }
 
 fn form_for(given: Answers, text: Str = samples.text) -> List<Field> {
   source = samples.parsed(text)
@@ -204,4 +205,29 @@ test "a faulty schedule marks all of its fields, unless only the count is to bla
 
 test "a payment of zero in a schedule that's written out is shown on its date" {
   expect summary([], "d=2027-01-01", "? d date D?\n\{$0.02 in 3 weekly payments from d}") == "d^"
+}
+
+test "any amounts and schedules ask, mark and say what a plain model does" (
+  sheet: Sheet,
+  desks: [Desk; 6],
+) {
+  parsed: Template? = some(template.parse(sheet.text())) catch _ { none }
+  expect (parsed is none) == sheet.is_refused(desks[0])
+
+  source = parsed else return
+  for desk in desks {
+    (given, expected) = (desk.answers(), sheet.expected(desk))
+    form = fields(source, given, Draft(source, given))
+    expect agreement.finish(source, given) == expected.text
+    expect form.all(field => field.is_settled()) == (expected.text is not none)
+    expect Set.of(form.map(field => field.question.name)).keys()
+      == Set.of(expected.traces.flat_map(trace => trace.asked)).keys()
+
+    for field in form {
+      (name, affected) = (field.question.name, field.affected_blocks(source, given))
+      for at, trace in expected.traces { expect affected.has(at) == trace.asked.has(name) }
+      if is_unfilled(field.value(given)) { continue }
+      expect (field.status is :faulty(_)) == expected.traces.any(trace => trace.marked.has(name))
+    }
+  }
 }

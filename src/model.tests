@@ -41,7 +41,7 @@ pub fn Office.answers(self) -> Answers {
   given
 }
 
-fn Office.passes(self, check: Check) -> Bool? {
+pub fn Office.passes(self, check: Check) -> Bool? {
   match check {
     :rush => @is_rush
     :not_rush => not (try @is_rush)
