@@ -227,3 +227,28 @@ test "a waiver that's set in capitals has its pronouns in capitals" {
   expect said_of([ann, Party { name: "Bo" }], text)
     == "THEY WAIVE THEIR RIGHTS FOR THEMSELVES. PAY THEM WHAT IS THEIRS. Their word binds them.\n"
 }
+
+const payment_sample: [u8] = embed "../examples/payments.txt"
+
+test "the second sample template works out its amounts, whatever is chosen" {
+  source = template.parse(payment_sample.utf8() else panic("it's text"))
+  (clients, choices, price, balance, late_fee) = each(
+    (1, "has_extras=no takes_deposit=no", "$5,000.00", "$5,000.00", "$100.00"),
+    (1, "has_extras=yes takes_deposit=no", "$5,241.50", "$5,241.50", "$103.62"),
+    (2, "has_extras=no takes_deposit=yes", "$5,150.00", "$4,506.25", "$92.59"),
+    (2, "has_extras=yes takes_deposit=yes", "$5,391.50", "$4,717.56", "$95.76"),
+  )
+  (plan, second) =
+    each(("weekly", "February 7"), ("monthly", "February 28"), ("quarterly", "April 30"))
+  var given = samples.answered(
+    ["Ann", "Bo"][..clients],
+    "{choices} plan={plan} fee=5,000 hours=3 rate=80.50 share=12.5 count=2 first=2027-01-31",
+  )
+  given.parties["provider"] = [Party { name: "Acme" }]
+
+  text = finish(source, given) else panic("it's ready")
+  expect not [`{`, "[", "  ", " .", " ,", ".."].any(mark => text.contains(mark))
+  expect text.contains("({price}). It covers") and text.contains("({late_fee}) is added")
+  expect text.contains("as follows:\n\nPayment 1 of 2: ")
+  expect text.contains(", due {second}, 2027\nTotal: {balance}\n\n")
+}
