@@ -83,6 +83,27 @@ fn long_paragraph() {
   if written.count("ten dollars") != 100_000 { panic("the long paragraph is wrong") }
 }
 
+// Each of these amounts uses the next one three times, and the chain is too long for a recursion.
+fn long_chain() {
+  var template = "? fee dollars Fee?\nPay \{a0}.\n? a50000 = fee - $5\n"
+  for n in 0..50_000 { template += "? a{n} = a{n + 1} + a{n + 1} - a{n + 1} + $1\n" }
+  written = draft(template, `{}`, [("1", "a50000 would be below zero."), ("0", "Pay $50,005.00.")])
+  if written != "Pay $50,005.00.\n" { panic("it wrote {written}") }
+}
+
+// Each clause has a schedule of the greatest length, for an amount that builds on the last one's.
+fn many_schedules() {
+  var template = "? a0 dollars Fee?\n? first date First?\n"
+  for n in 1..=200 {
+    template += "? a{n} = a{n - 1} + $360\n# Term {n}\n\{a{n} in 360 quarterly payments from first}\n"
+  }
+
+  written = draft(template, `{"typed":{"first":"2027-01-31"}}`, [("360", "1 of 360: $2.00")])
+  if not written.ends_with("360 of 360: $201.00, due October 31, 2116\nTotal: $72,360.00\n") {
+    panic("the last schedule is wrong")
+  }
+}
+
 // Reading this, to see what it holds, would wait for ever.
 fn terminal_as_agreement() {
   interview("Hello.", `{}`, "/dev/stdout", [("\x13", "Not written")])
@@ -93,4 +114,6 @@ fn main() {
   small_agreement()
   large_agreement()
   long_paragraph()
+  long_chain()
+  many_schedules()
 }
