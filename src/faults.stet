@@ -25,10 +25,10 @@ pub fn Fault.reason(self) -> Text {
 // Returns the first fault that each question has a part in, among the things that are needed.
 pub fn by_question(needed: [Need], formulas: [Formula], given: Answers) -> Map<Text, Fault> {
   outcomes = worksheet.work_out(formulas, given)
-  var found = Map<Text, Fault>()
+  var found = Map<Text, Fault>(), seen = Set<Need>()
   for need in needed {
     fault = fault_in(need, outcomes, given) else continue
-    for cause in needs.follow([culprit(need, fault)], formulas, given) {
+    for cause in needs.follow([culprit(need, fault)], formulas, given, edit seen) {
       if cause is :answer(blank) and not found.has(blank.question) { found[blank.question] = fault }
     }
   }

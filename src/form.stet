@@ -244,9 +244,12 @@ pub fn is_unfilled(typed: Str) -> Bool { unicode.trim(typed).is_empty() }
 fn all_needed(source: Template, given: Answers) -> List<Need> {
   claim every need: Need { result.has(need) == is_reached(need, source, given) }
 
-  var starts = List<Need>()
-  for block in source.blocks { starts += consulted(block, given) }
-  needs.follow(starts, source.formulas, given)
+  var found = List<Need>(), seen = Set<Need>()
+  for block in source.blocks {
+    found += needs.follow(consulted(block, given), source.formulas, given, edit seen)
+  }
+
+  found
 }
 
 // Returns what this block itself needs, counting the subjects of its conditions.

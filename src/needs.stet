@@ -135,19 +135,42 @@ pub spec fn leads_to(start: Need, need: Need, formulas: [Formula], given: Answer
   }
 }
 
-// Returns all that the starts lead to, once each, in the order in which a reader would come to it.
-// It doesn't recurse, since a chain of formulas can be any length.
-pub fn follow(starts: [Need], formulas: [Formula], given: Answers) -> List<Need> {
+pub spec fn is_closed(seen: Set<Need>, formulas: [Formula], given: Answers) -> Bool {
+  every whole in seen {
+    every part: Need {
+      if is_part(part, whole, formulas, given) { seen.has(part) }
+    }
+  }
+}
+
+// Returns what the starts lead to, in the order in which a reader would come to it, and leaves out
+// what has been seen. It doesn't recurse, since a chain of formulas can be any length.
+pub fn follow(
+  take starts: List<Need>,
+  formulas: [Formula],
+  given: Answers,
+  edit seen: Set<Need>,
+) -> List<Need> {
+  proved require is_closed(seen, formulas, given)
+  claim is_closed(seen, formulas, given)
   claim every need: Need {
-    result.has(need) == any start in starts { leads_to(start, need, formulas, given) }
+    result.has(need) == (seen.has(need) and not (old seen).has(need))
   }
 
-  var found = Set<Need>(), waiting = starts.reversed()
+  claim every need: Need {
+    seen.has(need)
+      == ((old seen).has(need)
+        or any start in old starts { leads_to(start, need, formulas, given) })
+  }
+
+  var found = List<Need>(), waiting = starts
+  waiting.reverse()
   while waiting.pop() is some(next) {
-    if found.has(next) { continue }
+    if seen.has(next) { continue }
+    seen.add(next)
     waiting += parts(next, formulas, given).reversed()
-    found.add(next)
+    found.push(next)
   }
 
-  found.keys()
+  found
 }
