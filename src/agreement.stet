@@ -21,7 +21,7 @@ pub spec fn is_ready(source: Template, given: Answers) -> Bool {
   }
 }
 
-spec fn is_piece_ready(piece: Piece, source: Template, given: Answers) -> Bool {
+pub spec fn is_piece_ready(piece: Piece, source: Template, given: Answers) -> Bool {
   is_decided(piece.conditions, given)
     and if is_chosen(piece.conditions, given) {
       match piece.content {
@@ -76,6 +76,30 @@ pub proof fn every_number_has_its_heading(source: Template, given: Answers) {
     number.is_empty() or has_heading(wording.lines(blocks, numbers, outcomes, given), number)
   } by {
     if not number.is_empty() { heading_is_a_line(blocks, numbers, outcomes, given, at) }
+  }
+}
+
+// In a finished agreement, each amount or schedule in the chosen text is right for these answers.
+pub proof fn every_calculation_is_right(
+  source: Template,
+  given: Answers,
+  block: Block,
+  piece: Piece,
+) {
+  spec numbers = draft.clause_numbers(source.blocks, given)
+  spec outcomes = worksheet.work_out(source.formulas, given)
+
+  require is_ready(source, given), source.blocks.has(block), block.pieces.has(piece)
+  require is_chosen(block.conditions, given), is_chosen(piece.conditions, given)
+
+  claim if piece.content is :calculation(calculation)
+      and calculation.fill(outcomes, given) returns _ {
+    arithmetic.states(
+      wording.text_for(piece.content, numbers, outcomes, given),
+      calculation,
+      source.formulas,
+      given,
+    )
   }
 }
 

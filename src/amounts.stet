@@ -89,6 +89,11 @@ pub spec fn states_money(text: [u8], currency: Currency, total: Int) -> Bool {
     and coins_in_figures(figures, currency) == total
 }
 
+pub spec fn is_wording_for(text: [u8], currency: Currency, total: Int, is_in_words: Bool) -> Bool {
+  if is_in_words { return states_money(text, currency, total) }
+  text.starts_with(currency.symbol) and coins_in_figures(text, currency) == total
+}
+
 // Commas have to be between thousands, so that a European "12,50" isn't taken for 1,250.
 pub fn read_number(typed: Str) -> Whole? {
   claim match value_of_figures(typed) {
@@ -123,6 +128,13 @@ pub fn read_decimal(typed: Str) -> (Whole, Coins)? {
   digits = after else "00"
   if digits.size is not 1..=2 { return none }
   fraction = try Coins.of(try digits.pad_end(2, '0').parse_digits(10))
+  prove if after is some(written) {
+    written.parse_digits(10) is some(value)
+      and fraction == if written.size == 1 { value * 10 } else { value }
+  } else {
+    fraction == 0
+  }
+
   (try read_number(before), fraction)
 }
 

@@ -8,7 +8,7 @@ import ./dates
 import ./draft { is_chosen, is_decided }
 import ./formulas { Formula, Term }
 import ./operands { Amount, Count, Share }
-import ./payments { Interval }
+import ./payments { Interval, Payment }
 import ./percents
 import ./schedules { Schedule }
 
@@ -18,23 +18,33 @@ pub spec fn could_be_typed(coins: Int) -> Bool { 0 <= coins and coins / 100 <= I
 
 // It's none if an answer is missing, or a result that it needs is out of range.
 pub spec fn worth(amount: Amount, formulas: [Formula], given: Answers) -> Int? {
-  decreases (formulas.size, 0, 0)
+  decreases (formulas.size, 1, 0)
 
   match amount {
     :written(money) => coins_of(money)
     :asked(question, currency) =>
       coins_of(try amounts.read_money(try given.text_for(question), currency))
     :worked_out(formula) => {
-      terms = (try formulas.get(formula.at)).terms
-      coins = try total(terms, formulas[..formula.at], given)
+      coins = try result_of(formula.at, formulas, given)
       if could_be_typed(coins) { coins } else { none }
     }
   }
 }
 
+// What the formula at this position comes to, whether or not that's in range.
+pub spec fn result_of(at: Int, formulas: [Formula], given: Answers) -> Int? {
+  decreases (formulas.size, 0, 0)
+
+  total((try formulas.get(at)).terms, formulas[..at], given)
+}
+
+pub spec fn is_faulty_amount(at: Int, formulas: [Formula], given: Answers) -> Bool {
+  result_of(at, formulas, given) is some(coins) and not could_be_typed(coins)
+}
+
 // Only the chosen terms count.
 pub spec fn total(terms: [Term], formulas: [Formula], given: Answers) -> Int? {
-  decreases (formulas.size, 1, terms.size)
+  decreases (formulas.size, 2, terms.size)
 
   term = terms.last() else return 0
   before = try total(terms[..terms.size - 1], formulas, given)
@@ -101,5 +111,74 @@ pub spec fn can_be_written(calculation: Calculation, formulas: [Formula], given:
       and number_for(schedule.count, given) is not none
       and first_date(schedule, given) is not none
       and not is_faulty_schedule(schedule, formulas, given)
+  }
+}
+
+// Whether they add up to the total, none is zero, and they're equal but for a spare coin in each of
+// the earliest.
+pub spec fn is_fair_split(plan: [Payment], sum: Money) -> Bool {
+  plan.sum(payment => coins_of(payment.amount)) == coins_of(sum) and every later, payment in plan {
+    payment.amount.currency == sum.currency
+      and coins_of(payment.amount) > 0
+      and every earlier in plan[..later] {
+        0 <= coins_of(earlier.amount) - coins_of(payment.amount) <= 1
+      }
+  }
+}
+
+pub spec fn is_due(due: Date, first: Date, interval: Interval, steps: Int) -> Bool {
+  if interval is :weekly {
+    return time.epoch_day(due) == time.epoch_day(first) + 7 * steps
+  }
+
+  months = if interval is :monthly { steps } else { 3 * steps }
+  (due.year - first.year) * 12 + due.month - first.month == months
+    and due.day == min(first.day, time.month_length(due.year, due.month))
+}
+
+pub spec fn are_due_from(plan: [Payment], first: Date, interval: Interval) -> Bool {
+  every at, payment in plan { is_due(payment.due, first, interval, at) }
+}
+
+pub spec fn is_sum_for(sum: Money, amount: Amount, formulas: [Formula], given: Answers) -> Bool {
+  worth(amount, formulas, given) == coins_of(sum)
+    and if amount is :worked_out(used) {
+      formulas.get(used.at)?.currency == sum.currency
+    } else {
+      amount.currency() == sum.currency
+    }
+}
+
+pub spec fn states_schedule(
+  text: [u8],
+  schedule: Schedule,
+  formulas: [Formula],
+  given: Answers,
+) -> Bool {
+  first = first_date(schedule, given) else return false
+  any sum: Money {
+    is_sum_for(sum, schedule.amount, formulas, given) and any plan: List<Payment> {
+      number_for(schedule.count, given) == plan.size
+        and is_fair_split(plan, sum)
+        and are_due_from(plan, first, schedule.interval)
+        and payments.write(plan, sum) returns _
+        and text == payments.write(plan, sum)
+    }
+  }
+}
+
+// Whether a reader of the text gets just what the answers come to.
+pub spec fn states(
+  text: [u8],
+  calculation: Calculation,
+  formulas: [Formula],
+  given: Answers,
+) -> Bool {
+  match calculation {
+    :schedule(schedule) => states_schedule(text, schedule, formulas, given)
+    :amount(used, is_in_words) => formulas.get(used.at) is some(formula)
+      and worth(:worked_out(used), formulas, given) is some(coins)
+      and coins >= 0
+      and amounts.is_wording_for(text, formula.currency, coins, is_in_words)
   }
 }

@@ -60,11 +60,7 @@ spec fn states_amount(typed: [u8], form: Form, text: [u8]) -> Bool {
         amounts.value_of_figures(text) == number
       }
     :money(currency, is_in_words) => amounts.coins_in_figures(typed, currency) is some(total)
-      and if is_in_words {
-        amounts.states_money(text, currency, total)
-      } else {
-        text.starts_with(currency.symbol) and amounts.coins_in_figures(text, currency) == total
-      }
+      and amounts.is_wording_for(text, currency, total, is_in_words)
     :agrees_with_number(words) => amounts.value_of_figures(typed) is some(number)
       and text == if number == 1 { words.singular } else { words.plural }
     else => true

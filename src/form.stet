@@ -2,6 +2,7 @@
 import unicode
 import ./agreement
 import ./answers { Answers }
+import ./arithmetic
 import ./blanks { Blank }
 import ./draft { Draft, Paragraph, Presence, Span, is_chosen }
 import ./faults { Fault }
@@ -67,6 +68,8 @@ spec fn is_consulted(need: Need, blocks: [Block], given: Answers) -> Bool {
 }
 
 spec fn is_consulted_by(need: Need, block: Block, given: Answers) -> Bool {
+  opaque
+
   decides(need, block.conditions, given)
     or (is_chosen(block.conditions, given)
       and any piece in block.pieces { is_consulted_for(need, piece, given) })
@@ -109,6 +112,25 @@ spec fn has_no_repeats(form: [Field]) -> Bool {
   }
 }
 
+// Whether a faulty amount or schedule in the chosen text is put down to this question.
+spec fn is_at_fault(name: Text, source: Template, given: Answers) -> Bool {
+  any blank: Blank {
+    blank.question == name and any need: Need {
+      is_reached(need, source, given)
+        and faults.blames(need, :answer(blank), source.formulas, given)
+    }
+  }
+}
+
+// A pronoun has no part in any amount.
+spec fn shows_fault(field: Field, is_to_blame: Bool) -> Bool {
+  if is_to_blame {
+    field.status is not :answered or field.part is :pronoun
+  } else {
+    field.status is not :faulty(_)
+  }
+}
+
 // The fields are in the order in which the text first needs them. So an answer only ever adds or
 // removes fields after its own, and the form doesn't shift under the cursor.
 pub fn fields(source: Template, given: Answers, drafted: Draft) -> List<Field> {
@@ -125,6 +147,11 @@ pub fn fields(source: Template, given: Answers, drafted: Draft) -> List<Field> {
   // Whatever holds the agreement up is shown on a field, and nothing else is.
   claim result.all(field => field.is_settled()) == agreement.is_ready(source, given)
 
+  // A fault is shown on each field that it comes from, and on no other.
+  claim every field in result {
+    shows_fault(field, is_at_fault(field.question.name, source, given))
+  }
+
   needed = all_needed(source, given)
   objections = Objections {
     clashes: conflicts(drafted),
@@ -135,22 +162,24 @@ pub fn fields(source: Template, given: Answers, drafted: Draft) -> List<Field> {
   for done, need in needed {
     invariant every field in form.fields { has_a_use(field, source, given) }
     invariant are_judged(form.fields, given, objections) and are_declared(form.fields, source)
+    invariant are_marked(form.fields, objections)
     invariant every each in needed[..done] {
       if each is :answer(blank) { asks_for(form.fields, blank, given) }
     }
 
     :answer(blank) = need else continue
     prove is_needed(blank, source, given)
-    proof needed_is_askable(blank, source, given)
+    proof reached_is_declared(need, source, given)
     question = source.questions.get(blank.question) else panic("a blank's question is declared")
     form.ask(question, given, objections)
     if blank.needs_pronoun(given) { form.ask_pronoun(question, blank.fill(given) is not none) }
   }
 
   proof clashes_are_broken_references(objections.clashes, drafted.paragraphs, source, given)
+  proof faults_are_needed(objections.faults, needed, source, given)
   proof needed_was_tried(drafted.paragraphs, source, given)
   proof clear_means_fillable(form.fields, source, given, objections)
-  proof ready_means_fillable(source, given)
+  proof ready_means_fillable(drafted.paragraphs, source, given)
   form.fields
 }
 
@@ -175,6 +204,7 @@ type Partial {
 
 fn Partial.ask(edit self, question: Question, given: Answers, objections: Objections) {
   claim asks(@fields, question.name, false)
+  claim if are_marked(old @fields, objections) { are_marked(@fields, objections) }
   claim if are_judged(old @fields, given, objections) { are_judged(@fields, given, objections) }
   claim every field in @fields {
     (old @fields).has(field) or (field.question == question and field.part is not :pronoun)
@@ -187,6 +217,10 @@ fn Partial.ask(edit self, question: Question, given: Answers, objections: Object
 
 fn Partial.ask_pronoun(edit self, question: Question, is_known: Bool) {
   claim asks(@fields, question.name, true)
+  claim every field in @fields {
+    (old @fields).has(field) or field.status is :answered | :missing
+  }
+
   claim @fields == old @fields
     or (@fields.size == old @fields.size + 1
       and @fields[old @fields.size].is_settled() == is_known
@@ -206,7 +240,7 @@ fn Partial.ask_pronoun(edit self, question: Question, is_known: Bool) {
 }
 
 fn question_fields(question: Question, given: Answers, objections: Objections) -> List<Field> {
-  claim not result.is_empty() and has_no_repeats(result)
+  claim not result.is_empty() and has_no_repeats(result) and are_marked(result, objections)
   claim every field in result { field.question == question and field.part is not :pronoun }
   claim (every field in result { field.is_settled() }) == is_accepted(question, given, objections)
 
@@ -245,7 +279,16 @@ fn all_needed(source: Template, given: Answers) -> List<Need> {
   claim every need: Need { result.has(need) == is_reached(need, source, given) }
 
   var found = List<Need>(), seen = Set<Need>()
-  for block in source.blocks {
+  for at, block in source.blocks {
+    invariant needs.is_closed(seen, source.formulas, given)
+    invariant every need: Need { found.has(need) == seen.has(need) }
+    invariant every need: Need {
+      seen.has(need) == any start: Need {
+        is_consulted(start, source.blocks[..at], given)
+          and leads_to(start, need, source.formulas, given)
+      }
+    }
+
     found += needs.follow(consulted(block, given), source.formulas, given, edit seen)
   }
 
@@ -295,6 +338,8 @@ fn conflicts(drafted: Draft) -> List<Conflict> {
 
 // Whether this field has a say in the need's wording. `amounts` is from `affected_amounts`.
 pub fn Field.affects(self, need: Need, amounts: [Bool], given: Answers) -> Bool {
+  claim result == is_affected(self, need, amounts, given)
+
   match need {
     :answer(blank) =>
       blank.question == @question.name and (@part is not :pronoun or blank.needs_pronoun(given))
@@ -305,8 +350,13 @@ pub fn Field.affects(self, need: Need, amounts: [Bool], given: Answers) -> Bool 
 
 // Returns whether this field has a say in each formula's result.
 pub fn Field.affected_amounts(self, source: Template, given: Answers) -> List<Bool> {
+  claim result.size == source.formulas.size and are_affected(self, result, source.formulas, given)
+
   var amounts = List<Bool>()
   for at in 0..source.formulas.size {
+    invariant amounts.size == at and are_affected(self, amounts, source.formulas, given)
+
+    proof affected_by_parts(self, at, amounts, source, given)
     parts = needs.parts(:amount(at), source.formulas, given)
     amounts.push(parts.any(part => @affects(part, amounts, given)))
   }
@@ -315,6 +365,8 @@ pub fn Field.affected_amounts(self, source: Template, given: Answers) -> List<Bo
 }
 
 spec fn goes_into(field: Field, need: Need, formulas: [Formula], given: Answers) -> Bool {
+  opaque
+
   any blank: Blank {
     leads_to(need, :answer(blank), formulas, given)
       and blank.question == field.question.name
@@ -342,6 +394,7 @@ pub fn Field.affected_blocks(self, source: Template, given: Answers) -> List<Siz
       found.has(done) == has_a_say(self, source.blocks[done], source.formulas, given)
     }
 
+    proof affected_by_needs(self, block, amounts, source, given)
     if consulted(block, given).any(need => @affects(need, amounts, given)) { found.push(at) }
   }
 

@@ -3,6 +3,7 @@ import graph
 import scan { Scanner }
 import ./amounts { Currency }
 import ./answers { Answers }
+import ./arithmetic
 import ./operands { Amount, Count, Scope, Share, WorkedOut }
 import ./questions { Condition, Mistake, Question }
 import ./template { Error }
@@ -26,10 +27,59 @@ type RawScale = whole | share(Text) | times(Text)
 const spaces = ascii_set(" \t")
 const word_ends = ascii_set(" \t[]")
 
+// Each term is in its formula's currency, and has only questions of the right kinds and earlier
+// formulas.
+pub spec fn are_declared(formulas: [Formula], declared: Map<Text, Question>) -> Bool {
+  every at, formula in formulas {
+    every term in formula.terms {
+      term.amount.currency() == formula.currency and term.is_declared(declared, formulas[..at])
+    }
+  }
+}
+
+pub spec fn Term.is_declared(self, declared: Map<Text, Question>, earlier: [Formula]) -> Bool {
+  (every condition in @conditions { questions.is_decidable(condition, declared) })
+    and @amount.is_declared(declared, earlier)
+    and match @scale {
+      :whole => true
+      :share(share) => share.is_declared(declared)
+      :times(count) => count.is_declared(declared)
+    }
+}
+
+pub spec fn are_in_order(formulas: [Formula]) -> Bool {
+  every at, formula in formulas {
+    every term in formula.terms {
+      if term.amount is :worked_out(used) { used.at < at }
+    }
+  }
+}
+
+pub spec fn start_without_faults(formulas: [Formula]) -> Bool {
+  every at in 0..formulas.size { not arithmetic.is_faulty_amount(at, formulas, Answers {}) }
+}
+
+spec fn are_decidable(terms: [RawTerm], declared: Map<Text, Question>) -> Bool {
+  every term in terms {
+    every condition in term.conditions { questions.is_decidable(condition, declared) }
+  }
+}
+
 // Returns the formulas so that each comes after those that it uses, and adds them to the scope.
 pub fn parse_all(sources: Map<Text, Source>, edit scope: Scope) -> List<Formula> {
+  proved require scope.fits([])
+  claim identical(scope.questions, old scope.questions)
+  claim if succeeds {
+    scope.fits(result)
+      and are_declared(result, scope.questions)
+      and are_in_order(result)
+      and start_without_faults(result)
+  }
+
   var raw = Map<Text, List<RawTerm>>()
   for name, source in sources {
+    invariant every _, terms in raw { are_decidable(terms, scope.questions) }
+
     raw[name] = read_terms(source.text, scope.questions) catch e {
       fail Error { line: source.line, message: e.message }
     }
@@ -37,6 +87,9 @@ pub fn parse_all(sources: Map<Text, Source>, edit scope: Scope) -> List<Formula>
 
   var formulas = List<Formula>()
   for name in in_order_of_use(raw, sources) {
+    invariant identical(scope.questions, old scope.questions)
+    invariant scope.fits(formulas) and are_declared(formulas, scope.questions)
+
     formula = look_up(name, raw[name], scope) catch e {
       fail Error { line: sources[name].line, message: e.message }
     }
@@ -56,9 +109,15 @@ pub fn parse_all(sources: Map<Text, Source>, edit scope: Scope) -> List<Formula>
 }
 
 fn read_terms(text: Str, declared: Map<Text, Question>) -> List<RawTerm> {
+  proved require questions.is_keyed_by_name(declared)
+  claim if succeeds { are_decidable(result, declared) }
+
   var input = scan.new(text), open = List<Condition>()
   var terms: List<RawTerm> = [read_term(edit input, [], :plus)]
   while input.skip_to_token() is not none {
+    invariant are_decidable(terms, declared)
+    invariant every condition in open { questions.is_decidable(condition, declared) }
+
     if input.eat("[") {
       is_phrase = input.eat_until_one_of(spaces) == "if"
       condition: Text = input.eat_until(':')
@@ -134,8 +193,25 @@ fn in_order_of_use(raw: Map<Text, List<RawTerm>>, sources: Map<Text, Source>) ->
 }
 
 fn look_up(name: Str, raw: [RawTerm], scope: Scope) -> Formula {
+  proved require are_decidable(raw, scope.questions)
+  claim if succeeds {
+    every term in result.terms { term.amount.currency() == result.currency }
+  }
+
+  claim every earlier: List<Formula> {
+    if succeeds and scope.fits(earlier) {
+      every term in result.terms { term.is_declared(scope.questions, earlier) }
+    }
+  }
+
   var terms = List<Term>()
   for term in raw {
+    invariant every earlier: List<Formula> {
+      if scope.fits(earlier) {
+        every done in terms { done.is_declared(scope.questions, earlier) }
+      }
+    }
+
     scale: Scale = match term.scale {
       :whole => :whole
       :share(word) => :share(scope.share(word))

@@ -39,11 +39,11 @@ pub spec fn is_declared(piece: Piece, declared: Map<Text, Question>) -> Bool {
     and if piece.content is :blank(blank) { questions.is_askable(blank, declared) }
 }
 
-pub spec fn is_labeled(content: Content, names: Names) -> Bool {
-  if content is :reference(target) {
-    any _, position in names.clauses { position == target }
-  } else {
-    true
+pub spec fn is_named(content: Content, names: Names) -> Bool {
+  match content {
+    :reference(target) => any _, position in names.clauses { position == target }
+    :calculation(calculation) => calculation.is_in_scope(names.scope)
+    else => true
   }
 }
 
@@ -51,7 +51,7 @@ pub fn parse(text: Str, names: Names) -> List<Piece> {
   proved require questions.is_keyed_by_name(names.scope.questions)
   claim if succeeds {
     every piece in result {
-      is_declared(piece, names.scope.questions) and is_labeled(piece.content, names)
+      is_declared(piece, names.scope.questions) and is_named(piece.content, names)
     }
   }
 
@@ -115,7 +115,7 @@ fn read_next(edit input: Scanner, edit open: List<Condition>, names: Names) -> L
   claim every condition in open { questions.is_decidable(condition, names.scope.questions) }
   claim if succeeds {
     every content in result {
-      is_labeled(content, names)
+      is_named(content, names)
         and if content is :blank(blank) { questions.is_askable(blank, names.scope.questions) }
     }
   }

@@ -1,15 +1,72 @@
 // What some text needs, and what that's worked out from in turn.
+import ./amounts
 import ./answers { Answers }
+import ./arithmetic
 import ./blanks { Blank }
-import ./draft { is_chosen }
-import ./formulas { Formula, Term }
+import ./dates
+import ./draft { is_chosen, is_decided }
+import ./formulas { Formula, Term, are_declared, are_in_order }
 import ./markup { Content }
 import ./operands { Amount, Count, Share }
-import ./questions { Condition }
+import ./percents
+import ./questions { Condition, Question }
 import ./schedules { Schedule }
+
+part proofs/needs
 
 // An amount is the result of the formula at that position.
 pub type Need = answer(Blank) | amount(at: Size) | schedule(Schedule)
+
+pub spec fn Need.is_declared(self, declared: Map<Text, Question>, formulas: [Formula]) -> Bool {
+  opaque
+
+  match self {
+    :answer(blank) => questions.is_askable(blank, declared)
+    :amount(at) => at < formulas.size
+    :schedule(schedule) => schedule.is_declared(declared, formulas)
+  }
+}
+
+pub spec fn Need.is_faulty(self, formulas: [Formula], given: Answers) -> Bool {
+  opaque
+
+  match self {
+    :answer(_) => false
+    :amount(at) => arithmetic.is_faulty_amount(at, formulas, given)
+    :schedule(schedule) => arithmetic.is_faulty_schedule(schedule, formulas, given)
+  }
+}
+
+// An answer that only goes into a calculation is read, but never worded. So for those kinds, this
+// can't rely on `fill` having returned.
+pub spec fn is_usable(blank: Blank, given: Answers) -> Bool {
+  answer = given.text_for(blank.question)
+  match blank.form {
+    :money(currency, _) => answer is some(typed) and amounts.read_money(typed, currency) is not none
+    :number(_) => answer is some(typed) and amounts.read_number(typed) is not none
+    :percent(_) => answer is some(typed) and percents.read(typed) is not none
+    :date => answer is some(typed) and dates.read(typed) is not none
+    else => blank.fill(given) is not none
+  }
+}
+
+pub spec fn Need.has_value(self, formulas: [Formula], given: Answers) -> Bool {
+  opaque
+
+  match self {
+    :answer(blank) => is_usable(blank, given)
+    :amount(at) =>
+      arithmetic.result_of(at, formulas, given) is some(coins) and arithmetic.could_be_typed(coins)
+    :schedule(schedule) => arithmetic.can_be_written(:schedule(schedule), formulas, given)
+  }
+}
+
+// Whether it has no problem of its own, whatever its parts may have.
+pub spec fn Need.is_met(self, formulas: [Formula], given: Answers) -> Bool {
+  opaque
+
+  if self is :answer(blank) { is_usable(blank, given) } else { not @is_faulty(formulas, given) }
+}
 
 pub fn of_content(content: Content) -> Need? {
   match content {
@@ -80,12 +137,16 @@ pub fn consult(conditions: [Condition], given: Answers, edit found: List<Need>) 
 }
 
 spec fn is_in_term(part: Need, term: Term, given: Answers) -> Bool {
+  opaque
+
   decides(part, term.conditions, given)
     or (is_chosen(term.conditions, given)
       and (of_scale(term) == part or of_amount(term.amount) == part))
 }
 
 pub spec fn is_part(part: Need, whole: Need, formulas: [Formula], given: Answers) -> Bool {
+  opaque
+
   match whole {
     :answer(_) => false
     :amount(at) => formulas.get(at) is some(formula)
@@ -104,7 +165,12 @@ pub fn parts(whole: Need, formulas: [Formula], given: Answers) -> List<Need> {
   match whole {
     :answer(_) => {}
     :schedule(schedule) => found = in_schedule(schedule)
-    :amount(at) => for term in formulas[at].terms {
+    :amount(at) => for done, term in formulas[at].terms {
+      invariant every each: Need {
+        found.has(each)
+          == any before in formulas[at].terms[..done] { is_in_term(each, before, given) }
+      }
+
       if consult(term.conditions, given, edit found) {
         if of_scale(term) is some(need) { found.push(need) }
         if of_amount(term.amount) is some(need) { found.push(need) }
@@ -135,6 +201,10 @@ pub spec fn leads_to(start: Need, need: Need, formulas: [Formula], given: Answer
   }
 }
 
+pub spec fn is_led_to(need: Need, starts: [Need], formulas: [Formula], given: Answers) -> Bool {
+  any start in starts { leads_to(start, need, formulas, given) }
+}
+
 pub spec fn is_closed(seen: Set<Need>, formulas: [Formula], given: Answers) -> Bool {
   every whole in seen {
     every part: Need {
@@ -151,26 +221,104 @@ pub fn follow(
   given: Answers,
   edit seen: Set<Need>,
 ) -> List<Need> {
-  proved require is_closed(seen, formulas, given)
+  proved require are_in_order(formulas) and is_closed(seen, formulas, given)
   claim is_closed(seen, formulas, given)
   claim every need: Need {
     result.has(need) == (seen.has(need) and not (old seen).has(need))
   }
 
   claim every need: Need {
-    seen.has(need)
-      == ((old seen).has(need)
-        or any start in old starts { leads_to(start, need, formulas, given) })
+    seen.has(need) == ((old seen).has(need) or is_led_to(need, old starts, formulas, given))
   }
 
   var found = List<Need>(), waiting = starts
   waiting.reverse()
   while waiting.pop() is some(next) {
+    invariant every need: Need {
+      found.has(need) == (seen.has(need) and not (old seen).has(need))
+    }
+
+    invariant every need in old seen { seen.has(need) }
+    invariant every start in old starts { seen.has(start) or waiting.has(start) }
+    invariant every need in found { is_led_to(need, old starts, formulas, given) }
+    invariant every need in waiting { is_led_to(need, old starts, formulas, given) }
+    invariant every whole in seen {
+      every part: Need {
+        if is_part(part, whole, formulas, given) { seen.has(part) or waiting.has(part) }
+      }
+    }
+
     if seen.has(next) { continue }
     seen.add(next)
-    waiting += parts(next, formulas, given).reversed()
+    proof parts_are_led_to(next, old starts, formulas, given)
+    inner = parts(next, formulas, given).reversed()
+    prove every part: Need { inner.has(part) == is_part(part, next, formulas, given) }
+    waiting += inner
     found.push(next)
   }
 
+  prove every start in old starts {
+    every need: Need {
+      if leads_to(start, need, formulas, given) { seen.has(need) }
+    }
+  } by {
+    closed_has_all(start, seen, formulas, given)
+  }
+
   found
+}
+
+// Whether the two sets of answers agree on each question that the need leads to.
+pub spec fn agree_on(start: Need, formulas: [Formula], given: Answers, other: Answers) -> Bool {
+  every blank: Blank {
+    if leads_to(start, :answer(blank), formulas, given) {
+      agree_about(blank.question, given, other)
+    }
+  }
+}
+
+pub spec fn agree_about(name: Text, given: Answers, other: Answers) -> Bool {
+  given.text_for(name) == other.text_for(name)
+    and given.parties_for(name) == other.parties_for(name)
+}
+
+// No answer makes any difference to an amount unless it's asked for. So an amount takes nothing
+// from a term that's left out, or from a saved answer with its own name.
+pub proof fn only_what_is_asked_counts(
+  at: Size,
+  formulas: [Formula],
+  declared: Map<Text, Question>,
+  given: Answers,
+  other: Answers,
+) {
+  decreases at
+  require are_declared(formulas, declared), at < formulas.size
+  require agree_on(:amount(at), formulas, given, other)
+  claim arithmetic.result_of(at, formulas, given) == arithmetic.result_of(at, formulas, other)
+
+  terms = formulas[at].terms
+  prove every term in terms { is_same_term(term, formulas[..at], given, other) } by {
+    prove every part: Need {
+      if is_in_term(part, term, given) { agree_on(part, formulas, given, other) }
+    } by {
+      part_agrees(part, at, formulas, declared, given, other)
+    }
+
+    if is_chosen(term.conditions, given) and term.amount is :worked_out(used) {
+      prove is_in_term(:amount(used.at), term, given)
+      only_what_is_asked_counts(used.at, formulas, declared, given, other)
+      earlier_is_enough(term.amount, at, formulas, given)
+      earlier_is_enough(term.amount, at, formulas, other)
+    }
+
+    prove every blank: Blank {
+      if is_in_term(:answer(blank), term, given) { agree_about(blank.question, given, other) }
+    } by {
+      prove leads_to(:answer(blank), :answer(blank), formulas, given)
+    }
+
+    term_is_the_same(term, formulas[..at], declared, given, other)
+  }
+
+  totals_are_the_same(terms, formulas[..at], given, other)
 }

@@ -1,9 +1,10 @@
 // The amounts, numbers and percentages that something is worked out from. Each one is a name, or is
 // written out.
 import ./amounts { Currency, Money }
+import ./formulas { Formula }
 import ./numerals { Whole }
 import ./percents { Percent }
-import ./questions { Mistake, Question }
+import ./questions { Kind, Mistake, Question }
 
 pub type Amount = written(Money) | asked(question: Text, currency: Currency) | worked_out(WorkedOut)
 pub type Count = written(Whole) | asked(question: Text)
@@ -17,6 +18,36 @@ pub data Scope { questions: Map<Text, Question>, worked_out: Map<Text, WorkedOut
 
 type Operand = amount(Amount) | count(Count) | share(Share) | other
 
+pub spec fn is_asked_as(name: Text, kind: Kind, declared: Map<Text, Question>) -> Bool {
+  declared.get(name) is some(question) and question.name == name and question.kind == kind
+}
+
+pub spec fn is_among(used: WorkedOut, formulas: [Formula]) -> Bool {
+  formulas.get(used.at) is some(formula) and formula.currency == used.currency
+}
+
+pub spec fn Amount.is_declared(self, declared: Map<Text, Question>, formulas: [Formula]) -> Bool {
+  match self {
+    :written(_) => true
+    :asked(question, currency) => is_asked_as(question, :money(currency), declared)
+    :worked_out(used) => is_among(used, formulas)
+  }
+}
+
+pub spec fn Count.is_declared(self, declared: Map<Text, Question>) -> Bool {
+  if self is :asked(question) { is_asked_as(question, :number, declared) } else { true }
+}
+
+pub spec fn Share.is_declared(self, declared: Map<Text, Question>) -> Bool {
+  if self is :asked(question) { is_asked_as(question, :percent, declared) } else { true }
+}
+
+// Whether its worked-out amounts are among these formulas, and its questions are under their names.
+pub spec fn Scope.fits(self, formulas: [Formula]) -> Bool {
+  questions.is_keyed_by_name(@questions)
+    and every _, used in @worked_out { is_among(used, formulas) }
+}
+
 pub fn Amount.currency(self) -> Currency {
   match self {
     :written(money) => money.currency
@@ -28,6 +59,10 @@ pub fn Amount.currency(self) -> Currency {
 pub fn Scope.has(self, name: Str) -> Bool { @questions.has(name) or @worked_out.has(name) }
 
 pub fn Scope.amount(self, word: Str) -> Amount {
+  claim every formulas: List<Formula> {
+    if succeeds and @fits(formulas) { result.is_declared(@questions, formulas) }
+  }
+
   :amount(amount) = @operand(word) else fail Mistake { message: "'{word}' isn't an amount" }
   amount
 }

@@ -21,6 +21,16 @@ pub type Template {
       }
     }
   }
+  // The same goes for what's worked out, and none of it is faulty before it has an answer.
+  claim formulas.are_declared(@formulas, @questions) and formulas.are_in_order(@formulas)
+  claim formulas.start_without_faults(@formulas)
+  claim every block in @blocks {
+    every piece in block.pieces {
+      if piece.content is :calculation(calculation) {
+        calculation.is_declared(@questions, @formulas)
+      }
+    }
+  }
   // A paragraph is under a heading's conditions, and a subclause is under its clause's.
   claim is_nested(@blocks)
 
@@ -93,7 +103,7 @@ pub fn parse(text: Str) -> Template {
       and every before, block in blocks { block.role == sources[before].role }
     invariant every block in blocks { is_declared(block, declared) }
     invariant every block in blocks {
-      every piece in block.pieces { markup.is_labeled(piece.content, names) }
+      every piece in block.pieces { markup.is_named(piece.content, names) }
     }
 
     invariant every each in enclosing {

@@ -1,4 +1,5 @@
-// Why the form's fields are all settled exactly when the agreement is ready.
+// Why the form's fields are all settled exactly when the agreement is ready, and why each affects
+// just the paragraphs that use it.
 part of form
 
 spec fn knows_pronoun(name: Text, given: Answers) -> Bool {
@@ -24,13 +25,19 @@ spec fn are_judged(form: [Field], given: Answers, objections: Objections) -> Boo
     == every field in form { is_clear(field, given, objections) }
 }
 
+spec fn are_marked(form: [Field], objections: Objections) -> Bool {
+  every field in form {
+    shows_fault(field, objections.faults.has(field.question.name))
+  }
+}
+
 spec fn are_declared(form: [Field], source: Template) -> Bool {
   every field in form { source.questions.get(field.question.name) == field.question }
 }
 
 spec fn is_fillable(source: Template, given: Answers) -> Bool {
   every blank: Blank {
-    if is_needed(blank, source, given) { blank.fill(given) is not none }
+    if is_needed(blank, source, given) { needs.is_usable(blank, given) }
   }
 }
 
@@ -120,18 +127,62 @@ proof fn dropping_question_is_needed(
   conditions = source.blocks[target].conditions
   prove every at, condition in conditions {
     if is_chosen(conditions[..at], given) { is_needed(condition.subject, source, given) }
+  } by {
+    prove is_consulted_by(:answer(condition.subject), source.blocks[target], given)
+    prove leads_to(:answer(condition.subject), :answer(condition.subject), source.formulas, given)
+    prove is_consulted(:answer(condition.subject), source.blocks, given)
   }
 }
 
 spec fn are_tried(source: Template, given: Answers) -> Bool {
   every blank: Blank {
-    if is_needed(blank, source, given) { blank.fill(given) returns _ }
+    if is_needed(blank, source, given) { is_tried(blank, source, given) }
+  }
+}
+
+spec fn is_tried(blank: Blank, source: Template, given: Answers) -> Bool {
+  opaque
+
+  source.questions.get(blank.question) is some(question)
+    and questions.is_askable(blank, source.questions)
+    and needs.is_usable(blank, given)
+      == (questions.has_answer(question, given)
+        and if wants_pronoun(blank, given) { knows_pronoun(blank.question, given) })
+}
+
+proof fn consulted_was_tried(
+  blank: Blank,
+  paragraphs: [Paragraph],
+  source: Template,
+  given: Answers,
+) {
+  require draft.is_draft_of(paragraphs, source, given),
+    is_consulted(:answer(blank), source.blocks, given)
+  claim blank.fill(given) returns _
+  claim fills_when_usable(blank, given)
+}
+
+proof fn filled_means_answered(blank: Blank, source: Template, given: Answers) {
+  require questions.is_askable(blank, source.questions)
+  require needs.is_plain(blank) or blank.fill(given) returns _
+  claim is_tried(blank, source, given)
+
+  if needs.is_plain(blank) {
+    needs.plain_is_usable(blank, source.questions[blank.question], given)
   }
 }
 
 proof fn needed_was_tried(paragraphs: [Paragraph], source: Template, given: Answers) {
   require draft.is_draft_of(paragraphs, source, given)
   claim are_tried(source, given)
+
+  prove every blank: Blank {
+    if is_needed(blank, source, given) { is_tried(blank, source, given) }
+  } by {
+    reached_is_declared(:answer(blank), source, given)
+    if not needs.is_plain(blank) { consulted_was_tried(blank, paragraphs, source, given) }
+    filled_means_answered(blank, source, given)
+  }
 }
 
 proof fn clear_means_fillable(
@@ -157,17 +208,270 @@ proof fn clear_means_fillable(
   }
 }
 
-proof fn ready_means_fillable(source: Template, given: Answers) {
+spec fn has_fault(source: Template, given: Answers) -> Bool {
+  any need: Need {
+    is_reached(need, source, given) and need.is_faulty(source.formulas, given)
+  }
+}
+
+proof fn reached_leads_on(need: Need, cause: Need, source: Template, given: Answers) {
+  require is_reached(need, source, given), leads_to(need, cause, source.formulas, given)
+  claim is_reached(cause, source, given)
+
+  prove every start: Need {
+    if leads_to(start, need, source.formulas, given) {
+      leads_to(start, cause, source.formulas, given)
+    }
+  } by {
+    needs.leads_further(start, need, cause, source.formulas, given)
+  }
+}
+
+proof fn faults_are_needed(
+  found: Map<Text, Fault>,
+  needed: [Need],
+  source: Template,
+  given: Answers,
+) {
+  require every need: Need { needed.has(need) == is_reached(need, source, given) }
+  require every name: Text {
+    found.has(name) == faults.is_blamed(name, needed, source.formulas, given)
+  }
+
+  claim every name, _ in found { is_question_needed(name, source, given) }
+  claim found.is_empty() != has_fault(source, given)
+  claim every name: Text { found.has(name) == is_at_fault(name, source, given) }
+
+  prove every need in needed {
+    every blank: Blank {
+      if faults.blames(need, :answer(blank), source.formulas, given) {
+        is_needed(blank, source, given) and has_fault(source, given)
+      }
+    }
+  } by {
+    blamed_is_needed(need, source, given)
+  }
+
+  prove every need in needed {
+    if need.is_faulty(source.formulas, given) { not found.is_empty() }
+  } by {
+    reached_is_declared(need, source, given)
+    faults.some_answer_is_blamed(need, source.formulas, source.questions, given)
+    prove every blank: Blank {
+      if faults.blames(need, :answer(blank), source.formulas, given) { found.has(blank.question) }
+    }
+  }
+}
+
+proof fn blamed_is_needed(need: Need, source: Template, given: Answers) {
+  require is_reached(need, source, given)
+  claim every blank: Blank {
+    if faults.blames(need, :answer(blank), source.formulas, given) {
+      is_needed(blank, source, given) and has_fault(source, given)
+    }
+  } by {
+    faults.blame_is_for_a_cause(need, :answer(blank), source.formulas, given)
+    reached_leads_on(need, :answer(blank), source, given)
+  }
+}
+
+spec fn have_values(source: Template, given: Answers) -> Bool {
+  every need: Need {
+    if is_consulted(need, source.blocks, given) { need.has_value(source.formulas, given) }
+  }
+}
+
+spec fn fills_when_usable(blank: Blank, given: Answers) -> Bool {
+  opaque
+
+  blank.fill(given) returns _ and (blank.fill(given) is not none) == needs.is_usable(blank, given)
+}
+
+proof fn ready_means_values(paragraphs: [Paragraph], source: Template, given: Answers) {
+  require draft.is_draft_of(paragraphs, source, given)
   claim agreement.is_ready(source, given)
-    == (is_fillable(source, given) and not has_broken_reference(source, given))
+    == (have_values(source, given) and not has_broken_reference(source, given))
+
+  prove every blank: Blank {
+    if is_consulted(:answer(blank), source.blocks, given) { fills_when_usable(blank, given) }
+  } by {
+    consulted_was_tried(blank, paragraphs, source, given)
+  }
 
   if agreement.is_ready(source, given) {
-    prove is_fillable(source, given)
+    prove have_values(source, given)
     prove not has_broken_reference(source, given)
   }
 
+  if have_values(source, given) {
+    prove every block in source.blocks { block_has_values(block, source.formulas, given) } by {
+      prove every need: Need {
+        if is_consulted_by(need, block, given) { is_consulted(need, source.blocks, given) }
+      }
+
+      consulted_values_suffice(block, source, given)
+    }
+
+    if not has_broken_reference(source, given) { blocks_make_ready(source, given) }
+  }
+}
+
+proof fn blocks_make_ready(source: Template, given: Answers) {
+  require every block in source.blocks { block_has_values(block, source.formulas, given) }
+  require every blank: Blank {
+    if is_consulted(:answer(blank), source.blocks, given) { fills_when_usable(blank, given) }
+  }
+
+  require not has_broken_reference(source, given)
+  claim agreement.is_ready(source, given)
+
+  prove every block in source.blocks {
+    every piece in block.pieces {
+      if is_chosen(block.conditions, given) {
+        agreement.is_piece_ready(piece, source, given)
+          and if is_chosen(piece.conditions, given) and piece.content is :blank(blank) {
+            blank.fill(given) returns _
+          }
+      }
+    }
+  } by {
+    if is_chosen(block.conditions, given) {
+      prove has_values(piece, source.formulas, given) and not is_broken(piece, source.blocks, given)
+      if piece.content is :reference(target) {
+        prove target < source.blocks.size
+          and block_has_values(source.blocks[target], source.formulas, given)
+      }
+
+      if is_chosen(piece.conditions, given) and piece.content is :blank(blank) {
+        blank_is_consulted(blank, piece, block, source, given)
+      }
+
+      values_make_ready(piece, source, given)
+    }
+  }
+}
+
+proof fn blank_is_consulted(
+  blank: Blank,
+  piece: Piece,
+  block: Block,
+  source: Template,
+  given: Answers,
+) {
+  require source.blocks.has(block), block.pieces.has(piece), piece.content == :blank(blank)
+  require is_chosen(block.conditions, given), is_chosen(piece.conditions, given)
+  claim is_consulted(:answer(blank), source.blocks, given)
+
+  prove is_consulted_for(:answer(blank), piece, given)
+  prove is_consulted_by(:answer(blank), block, given)
+}
+
+proof fn values_make_ready(piece: Piece, source: Template, given: Answers) {
+  require has_values(piece, source.formulas, given)
+  require if is_chosen(piece.conditions, given) and piece.content is :blank(blank) {
+    fills_when_usable(blank, given)
+  }
+
+  require if piece.content is :reference(target) {
+    source.blocks.get(target) is some(heading)
+      and heading.role is :clause(_)
+      and draft.is_decided(heading.conditions, given)
+  }
+
+  claim agreement.is_piece_ready(piece, source, given)
+      or is_broken(piece, source.blocks, given) by {
+    cases piece.content
+  }
+
+  if piece.content is :calculation(:amount(used, _)) {
+    prove Need.amount(used.at).has_value(source.formulas, given)
+      == (arithmetic.worth(:worked_out(used), source.formulas, given) is not none)
+  }
+}
+
+spec fn block_has_values(block: Block, formulas: [Formula], given: Answers) -> Bool {
+  draft.is_decided(block.conditions, given)
+    and if is_chosen(block.conditions, given) {
+      every piece in block.pieces { has_values(piece, formulas, given) }
+    }
+}
+
+proof fn consulted_values_suffice(block: Block, source: Template, given: Answers) {
+  require template.is_declared(block, source.questions)
+  require every need: Need {
+    if is_consulted_by(need, block, given) { need.has_value(source.formulas, given) }
+  }
+
+  claim block_has_values(block, source.formulas, given)
+
+  needs.deciders_have_values(block.conditions, source.formulas, source.questions, given)
+  prove every need: Need {
+    if decides(need, block.conditions, given) { is_consulted_by(need, block, given) }
+  }
+
+  if is_chosen(block.conditions, given) {
+    prove every piece in block.pieces { has_values(piece, source.formulas, given) } by {
+      prove every need: Need {
+        if is_consulted_for(need, piece, given) { is_consulted_by(need, block, given) }
+      }
+
+      needs.deciders_have_values(piece.conditions, source.formulas, source.questions, given)
+      prove every need: Need {
+        if decides(need, piece.conditions, given) { is_consulted_for(need, piece, given) }
+      }
+
+      if is_chosen(piece.conditions, given) and needs.of_content(piece.content) is some(need) {
+        prove is_consulted_for(need, piece, given)
+      }
+    }
+  }
+}
+
+spec fn has_values(piece: Piece, formulas: [Formula], given: Answers) -> Bool {
+  opaque
+
+  draft.is_decided(piece.conditions, given)
+    and if is_chosen(piece.conditions, given) and needs.of_content(piece.content) is some(need) {
+      need.has_value(formulas, given)
+    }
+}
+
+proof fn ready_means_fillable(paragraphs: [Paragraph], source: Template, given: Answers) {
+  require draft.is_draft_of(paragraphs, source, given)
+  claim agreement.is_ready(source, given)
+    == (is_fillable(source, given)
+      and not has_fault(source, given)
+      and not has_broken_reference(source, given))
+
+  ready_means_values(paragraphs, source, given)
+  prove every start: Need {
+    if is_consulted(start, source.blocks, given) {
+      start.has_value(source.formulas, given) == needs.is_all_met(start, source.formulas, given)
+    }
+  } by {
+    consulted_is_declared(start, source, given)
+    needs.value_needs_all(start, source.formulas, source.questions, given)
+  }
+
+  prove have_values(source, given) == are_met(source, given)
+  met_means_fillable(source, given)
+}
+
+spec fn are_met(source: Template, given: Answers) -> Bool {
+  every need: Need {
+    if is_reached(need, source, given) { need.is_met(source.formulas, given) }
+  }
+}
+
+proof fn met_means_fillable(source: Template, given: Answers) {
+  claim are_met(source, given) == (is_fillable(source, given) and not has_fault(source, given))
+
   if is_fillable(source, given) {
-    prove every block in source.blocks { draft.is_decided(block.conditions, given) }
+    prove every need: Need {
+      if is_reached(need, source, given) and need is :answer(blank) {
+        is_needed(blank, source, given) and need.is_met(source.formulas, given)
+      }
+    }
   }
 }
 
@@ -177,7 +481,131 @@ spec fn covers(form: [Field], source: Template, given: Answers) -> Bool {
   }
 }
 
-proof fn needed_is_askable(blank: Blank, source: Template, given: Answers) {
-  require is_needed(blank, source, given)
-  claim questions.is_askable(blank, source.questions)
+proof fn consulted_is_declared(need: Need, source: Template, given: Answers) {
+  require is_consulted(need, source.blocks, given)
+  claim need.is_declared(source.questions, source.formulas)
+}
+
+proof fn reached_is_declared(need: Need, source: Template, given: Answers) {
+  require is_reached(need, source, given)
+  claim need.is_declared(source.questions, source.formulas)
+  claim is_consulted(need, source.blocks, given)
+    or if need is :answer(blank) { needs.is_plain(blank) }
+
+  prove every start: Need {
+    if is_consulted(start, source.blocks, given) and leads_to(start, need, source.formulas, given) {
+      need.is_declared(source.questions, source.formulas)
+        and (need == start or if need is :answer(blank) { needs.is_plain(blank) })
+    }
+  } by {
+    consulted_is_declared(start, source, given)
+    needs.reached_is_declared(start, need, source.formulas, source.questions, given)
+  }
+}
+
+spec fn is_affected(field: Field, need: Need, amounts: [Bool], given: Answers) -> Bool {
+  opaque
+
+  if need is :schedule(_) {
+    any part: Need {
+      needs.is_part(part, need, [], given) and is_directly_affected(field, part, amounts, given)
+    }
+  } else {
+    is_directly_affected(field, need, amounts, given)
+  }
+}
+
+spec fn is_directly_affected(field: Field, need: Need, amounts: [Bool], given: Answers) -> Bool {
+  match need {
+    :answer(blank) => blank.question == field.question.name
+      and if field.part is :pronoun { wants_pronoun(blank, given) }
+    :amount(at) => amounts.get(at) == true
+    :schedule(_) => false
+  }
+}
+
+spec fn are_affected(field: Field, amounts: [Bool], formulas: [Formula], given: Answers) -> Bool {
+  every at, is_so in amounts { is_so == goes_into(field, :amount(at), formulas, given) }
+}
+
+proof fn goes_in_directly(
+  field: Field,
+  need: Need,
+  amounts: [Bool],
+  formulas: [Formula],
+  given: Answers,
+) {
+  require are_affected(field, amounts, formulas, given)
+  require need is not :schedule(_), if need is :amount(at) { at < amounts.size }
+  claim is_directly_affected(field, need, amounts, given) == goes_into(field, need, formulas, given)
+
+  if need is :answer(blank) { prove leads_to(need, :answer(blank), formulas, given) }
+}
+
+proof fn goes_in_by_parts(field: Field, whole: Need, source: Template, given: Answers) {
+  require whole is not :answer(_)
+  claim goes_into(field, whole, source.formulas, given) == any part: Need {
+    needs.is_part(part, whole, source.formulas, given)
+      and goes_into(field, part, source.formulas, given)
+  }
+
+  needs.leads_through_parts(whole, source.formulas, given)
+}
+
+proof fn affected_by_parts(
+  field: Field,
+  at: Size,
+  amounts: [Bool],
+  source: Template,
+  given: Answers,
+) {
+  require amounts.size == at, are_affected(field, amounts, source.formulas, given)
+  claim goes_into(field, :amount(at), source.formulas, given) == any part: Need {
+    needs.is_part(part, :amount(at), source.formulas, given)
+      and is_affected(field, part, amounts, given)
+  }
+
+  goes_in_by_parts(field, :amount(at), source, given)
+  prove every part: Need {
+    if needs.is_part(part, :amount(at), source.formulas, given) {
+      is_affected(field, part, amounts, given) == goes_into(field, part, source.formulas, given)
+    }
+  } by {
+    goes_in_directly(field, part, amounts, source.formulas, given)
+  }
+}
+
+proof fn affected_by_needs(
+  field: Field,
+  block: Block,
+  amounts: [Bool],
+  source: Template,
+  given: Answers,
+) {
+  require source.blocks.has(block), amounts.size == source.formulas.size
+  require are_affected(field, amounts, source.formulas, given)
+  claim every need: Need {
+    if is_consulted_by(need, block, given) {
+      is_affected(field, need, amounts, given) == goes_into(field, need, source.formulas, given)
+    }
+  } by {
+    consulted_is_declared(need, source, given)
+    if need is :schedule(_) {
+      goes_in_by_parts(field, need, source, given)
+      prove every part: Need {
+        needs.is_part(part, need, [], given) == needs.is_part(part, need, source.formulas, given)
+      }
+
+      prove every part: Need {
+        if needs.is_part(part, need, source.formulas, given) {
+          is_directly_affected(field, part, amounts, given)
+            == goes_into(field, part, source.formulas, given)
+        }
+      } by {
+        goes_in_directly(field, part, amounts, source.formulas, given)
+      }
+    } else {
+      goes_in_directly(field, need, amounts, source.formulas, given)
+    }
+  }
 }
