@@ -113,24 +113,10 @@ pub proof fn some_answer_is_blamed(
     needs.only_what_is_asked_counts(at, formulas, declared, given, Answers {})
   }
 
-  if need is :schedule(schedule) {
-    needs.schedule_leads_to_its_date(schedule, formulas, given)
-    if arithmetic.has_wrong_count(schedule, given) {
-      prove needs.of_count(schedule.count) is some(:answer(blank))
-        and blames(need, :answer(blank), formulas, given)
-    } else {
-      prove blames(need, :answer(Blank { question: schedule.first, form: :date }), formulas, given)
-    }
-  }
+  if need is :schedule(schedule) { needs.schedule_leads_to_its_date(schedule, formulas, given) }
 }
 
 pub proof fn blame_is_for_a_cause(need: Need, cause: Need, formulas: [Formula], given: Answers) {
   require are_in_order(formulas), blames(need, cause, formulas, given)
   claim need.is_faulty(formulas, given) and needs.leads_to(need, cause, formulas, given)
-
-  needs.leads_through_parts(need, formulas, given)
-  prove needs.leads_to(cause, cause, formulas, given)
-  if need is :schedule(schedule) and arithmetic.has_wrong_count(schedule, given) {
-    prove needs.is_part(cause, need, formulas, given)
-  }
 }

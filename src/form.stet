@@ -280,7 +280,6 @@ fn all_needed(source: Template, given: Answers) -> List<Need> {
 
   var found = List<Need>(), seen = Set<Need>()
   for at, block in source.blocks {
-    invariant needs.is_closed(seen, source.formulas, given)
     invariant every need: Need { found.has(need) == seen.has(need) }
     invariant every need: Need {
       seen.has(need) == any start: Need {
@@ -354,8 +353,6 @@ pub fn Field.affected_amounts(self, source: Template, given: Answers) -> List<Bo
 
   var amounts = List<Bool>()
   for at in 0..source.formulas.size {
-    invariant amounts.size == at and are_affected(self, amounts, source.formulas, given)
-
     proof affected_by_parts(self, at, amounts, source, given)
     parts = needs.parts(:amount(at), source.formulas, given)
     amounts.push(parts.any(part => @affects(part, amounts, given)))

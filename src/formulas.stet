@@ -87,7 +87,6 @@ pub fn parse_all(sources: Map<Text, Source>, edit scope: Scope) -> List<Formula>
 
   var formulas = List<Formula>()
   for name in in_order_of_use(raw, sources) {
-    invariant identical(scope.questions, old scope.questions)
     invariant scope.fits(formulas) and are_declared(formulas, scope.questions)
 
     formula = look_up(name, raw[name], scope) catch e {
@@ -115,7 +114,6 @@ fn read_terms(text: Str, declared: Map<Text, Question>) -> List<RawTerm> {
   var input = scan.new(text), open = List<Condition>()
   var terms: List<RawTerm> = [read_term(edit input, [], :plus)]
   while input.skip_to_token() is not none {
-    invariant are_decidable(terms, declared)
     invariant every condition in open { questions.is_decidable(condition, declared) }
 
     if input.eat("[") {
@@ -206,12 +204,6 @@ fn look_up(name: Str, raw: [RawTerm], scope: Scope) -> Formula {
 
   var terms = List<Term>()
   for term in raw {
-    invariant every earlier: List<Formula> {
-      if scope.fits(earlier) {
-        every done in terms { done.is_declared(scope.questions, earlier) }
-      }
-    }
-
     scale: Scale = match term.scale {
       :whole => :whole
       :share(word) => :share(scope.share(word))

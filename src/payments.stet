@@ -38,8 +38,6 @@ pub fn split(total: Money, count: PaymentCount, interval: Interval, first: Date)
         and coins_of(payment.amount) == if done < spare { least + 1 } else { least }
     }
 
-    invariant not overruns(first, interval, at)
-
     amount = Money.of_coins(total.currency, if at < spare { least + 1 } else { least })
     payments.push(Payment { amount, due: try due_date(first, interval, at) })
   }

@@ -36,8 +36,6 @@ pub fn work_out(formulas: [Formula], given: Answers) -> List<Outcome> {
 
   var outcomes = List<Outcome>()
   for at, formula in formulas {
-    invariant are_outcomes(outcomes, formulas[..at], given)
-
     total = total_of(formula.terms, outcomes, given, proof_only(formulas[..at]))
     outcomes.push(judge(formula, total))
   }
@@ -71,7 +69,6 @@ fn total_of(
   for at, term in terms {
     invariant arithmetic.total(terms[..at], earlier, given) == total.value()
 
-    prove terms[..at + 1][..at] == terms[..at]
     match draft.presence_of(term.conditions, given) {
       :undecided(_) => return none
       :dropped(_) => {}

@@ -129,8 +129,6 @@ proof fn dropping_question_is_needed(
     if is_chosen(conditions[..at], given) { is_needed(condition.subject, source, given) }
   } by {
     prove is_consulted_by(:answer(condition.subject), source.blocks[target], given)
-    prove leads_to(:answer(condition.subject), :answer(condition.subject), source.formulas, given)
-    prove is_consulted(:answer(condition.subject), source.blocks, given)
   }
 }
 
@@ -162,16 +160,6 @@ proof fn consulted_was_tried(
   claim fills_when_usable(blank, given)
 }
 
-proof fn filled_means_answered(blank: Blank, source: Template, given: Answers) {
-  require questions.is_askable(blank, source.questions)
-  require needs.is_plain(blank) or blank.fill(given) returns _
-  claim is_tried(blank, source, given)
-
-  if needs.is_plain(blank) {
-    needs.plain_is_usable(blank, source.questions[blank.question], given)
-  }
-}
-
 proof fn needed_was_tried(paragraphs: [Paragraph], source: Template, given: Answers) {
   require draft.is_draft_of(paragraphs, source, given)
   claim are_tried(source, given)
@@ -180,8 +168,6 @@ proof fn needed_was_tried(paragraphs: [Paragraph], source: Template, given: Answ
     if is_needed(blank, source, given) { is_tried(blank, source, given) }
   } by {
     reached_is_declared(:answer(blank), source, given)
-    if not needs.is_plain(blank) { consulted_was_tried(blank, paragraphs, source, given) }
-    filled_means_answered(blank, source, given)
   }
 }
 
@@ -270,7 +256,6 @@ proof fn blamed_is_needed(need: Need, source: Template, given: Answers) {
       is_needed(blank, source, given) and has_fault(source, given)
     }
   } by {
-    faults.blame_is_for_a_cause(need, :answer(blank), source.formulas, given)
     reached_leads_on(need, :answer(blank), source, given)
   }
 }
@@ -361,9 +346,6 @@ proof fn blank_is_consulted(
   require source.blocks.has(block), block.pieces.has(piece), piece.content == :blank(blank)
   require is_chosen(block.conditions, given), is_chosen(piece.conditions, given)
   claim is_consulted(:answer(blank), source.blocks, given)
-
-  prove is_consulted_for(:answer(blank), piece, given)
-  prove is_consulted_by(:answer(blank), block, given)
 }
 
 proof fn values_make_ready(piece: Piece, source: Template, given: Answers) {
@@ -378,15 +360,7 @@ proof fn values_make_ready(piece: Piece, source: Template, given: Answers) {
       and draft.is_decided(heading.conditions, given)
   }
 
-  claim agreement.is_piece_ready(piece, source, given)
-      or is_broken(piece, source.blocks, given) by {
-    cases piece.content
-  }
-
-  if piece.content is :calculation(:amount(used, _)) {
-    prove Need.amount(used.at).has_value(source.formulas, given)
-      == (arithmetic.worth(:worked_out(used), source.formulas, given) is not none)
-  }
+  claim agreement.is_piece_ready(piece, source, given) or is_broken(piece, source.blocks, given)
 }
 
 spec fn block_has_values(block: Block, formulas: [Formula], given: Answers) -> Bool {
@@ -449,7 +423,6 @@ proof fn ready_means_fillable(paragraphs: [Paragraph], source: Template, given: 
       start.has_value(source.formulas, given) == needs.is_all_met(start, source.formulas, given)
     }
   } by {
-    consulted_is_declared(start, source, given)
     needs.value_needs_all(start, source.formulas, source.questions, given)
   }
 
@@ -465,25 +438,12 @@ spec fn are_met(source: Template, given: Answers) -> Bool {
 
 proof fn met_means_fillable(source: Template, given: Answers) {
   claim are_met(source, given) == (is_fillable(source, given) and not has_fault(source, given))
-
-  if is_fillable(source, given) {
-    prove every need: Need {
-      if is_reached(need, source, given) and need is :answer(blank) {
-        is_needed(blank, source, given) and need.is_met(source.formulas, given)
-      }
-    }
-  }
 }
 
 spec fn covers(form: [Field], source: Template, given: Answers) -> Bool {
   every blank: Blank {
     if is_needed(blank, source, given) { asks_for(form, blank, given) }
   }
-}
-
-proof fn consulted_is_declared(need: Need, source: Template, given: Answers) {
-  require is_consulted(need, source.blocks, given)
-  claim need.is_declared(source.questions, source.formulas)
 }
 
 proof fn reached_is_declared(need: Need, source: Template, given: Answers) {
@@ -498,7 +458,6 @@ proof fn reached_is_declared(need: Need, source: Template, given: Answers) {
         and (need == start or if need is :answer(blank) { needs.is_plain(blank) })
     }
   } by {
-    consulted_is_declared(start, source, given)
     needs.reached_is_declared(start, need, source.formulas, source.questions, given)
   }
 }
@@ -528,28 +487,12 @@ spec fn are_affected(field: Field, amounts: [Bool], formulas: [Formula], given: 
   every at, is_so in amounts { is_so == goes_into(field, :amount(at), formulas, given) }
 }
 
-proof fn goes_in_directly(
-  field: Field,
-  need: Need,
-  amounts: [Bool],
-  formulas: [Formula],
-  given: Answers,
-) {
-  require are_affected(field, amounts, formulas, given)
-  require need is not :schedule(_), if need is :amount(at) { at < amounts.size }
-  claim is_directly_affected(field, need, amounts, given) == goes_into(field, need, formulas, given)
-
-  if need is :answer(blank) { prove leads_to(need, :answer(blank), formulas, given) }
-}
-
 proof fn goes_in_by_parts(field: Field, whole: Need, source: Template, given: Answers) {
   require whole is not :answer(_)
   claim goes_into(field, whole, source.formulas, given) == any part: Need {
     needs.is_part(part, whole, source.formulas, given)
       and goes_into(field, part, source.formulas, given)
   }
-
-  needs.leads_through_parts(whole, source.formulas, given)
 }
 
 proof fn affected_by_parts(
@@ -565,13 +508,10 @@ proof fn affected_by_parts(
       and is_affected(field, part, amounts, given)
   }
 
-  goes_in_by_parts(field, :amount(at), source, given)
   prove every part: Need {
     if needs.is_part(part, :amount(at), source.formulas, given) {
       is_affected(field, part, amounts, given) == goes_into(field, part, source.formulas, given)
     }
-  } by {
-    goes_in_directly(field, part, amounts, source.formulas, given)
   }
 }
 
@@ -589,23 +529,15 @@ proof fn affected_by_needs(
       is_affected(field, need, amounts, given) == goes_into(field, need, source.formulas, given)
     }
   } by {
-    consulted_is_declared(need, source, given)
     if need is :schedule(_) {
       goes_in_by_parts(field, need, source, given)
-      prove every part: Need {
-        needs.is_part(part, need, [], given) == needs.is_part(part, need, source.formulas, given)
-      }
 
       prove every part: Need {
         if needs.is_part(part, need, source.formulas, given) {
           is_directly_affected(field, part, amounts, given)
             == goes_into(field, part, source.formulas, given)
         }
-      } by {
-        goes_in_directly(field, part, amounts, source.formulas, given)
       }
-    } else {
-      goes_in_directly(field, need, amounts, source.formulas, given)
     }
   }
 }

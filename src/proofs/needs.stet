@@ -1,11 +1,6 @@
 // Lemmas about what a need leads to, and when it has a value.
 part of needs
 
-proof fn parts_rank_lower(part: Need, whole: Need, formulas: [Formula], given: Answers) {
-  require are_in_order(formulas), is_part(part, whole, formulas, given)
-  claim rank(part) < rank(whole)
-}
-
 proof fn parts_are_led_to(whole: Need, starts: [Need], formulas: [Formula], given: Answers) {
   require are_in_order(formulas), is_led_to(whole, starts, formulas, given)
   claim every part: Need {
@@ -14,8 +9,6 @@ proof fn parts_are_led_to(whole: Need, starts: [Need], formulas: [Formula], give
     prove every start in starts {
       if leads_to(start, whole, formulas, given) { leads_to(start, part, formulas, given) }
     } by {
-      parts_rank_lower(part, whole, formulas, given)
-      prove leads_to(part, part, formulas, given)
       leads_further(start, whole, part, formulas, given)
     }
   }
@@ -63,24 +56,7 @@ pub proof fn plain_is_usable(blank: Blank, question: Question, given: Answers) {
     blank.question == question.name,
     questions.suits(blank.form, question.kind)
   claim not blanks.is_about_pronoun(blank.form)
-  claim is_usable(blank, given) == questions.has_answer(question, given) by { cases question.kind }
-}
-
-proof fn declared_are_in_order(formulas: [Formula], declared: Map<Text, Question>) {
-  require are_declared(formulas, declared)
-  claim are_in_order(formulas)
-}
-
-proof fn part_is_declared(
-  part: Need,
-  whole: Need,
-  formulas: [Formula],
-  declared: Map<Text, Question>,
-  given: Answers,
-) {
-  require are_declared(formulas, declared), whole.is_declared(declared, formulas)
-  require is_part(part, whole, formulas, given)
-  claim part.is_declared(declared, formulas) and if part is :answer(blank) { is_plain(blank) }
+  claim is_usable(blank, given) == questions.has_answer(question, given)
 }
 
 pub proof fn reached_is_declared(
@@ -103,7 +79,6 @@ pub proof fn reached_is_declared(
       need.is_declared(declared, formulas) and if need is :answer(blank) { is_plain(blank) }
     }
   } by {
-    part_is_declared(part, start, formulas, declared, given)
     reached_is_declared(part, need, formulas, declared, given)
   }
 }
@@ -111,8 +86,6 @@ pub proof fn reached_is_declared(
 proof fn earlier_is_enough(amount: Amount, at: Size, formulas: [Formula], given: Answers) {
   require at <= formulas.size, if amount is :worked_out(used) { used.at < at }
   claim arithmetic.worth(amount, formulas[..at], given) == arithmetic.worth(amount, formulas, given)
-
-  if amount is :worked_out(used) { prove formulas[..at][..used.at] == formulas[..used.at] }
 }
 
 spec fn lacks_nothing(need: Need?, formulas: [Formula], given: Answers) -> Bool {
@@ -279,13 +252,8 @@ proof fn value_needs_parts(
 
   if whole is :amount(at) { result_needs_parts(at, formulas, declared, given) }
   if whole is :schedule(schedule) {
-    amount_has_value(schedule.amount, formulas, given)
-    count_has_value(schedule.count, formulas, given)
     prove of_date(schedule.first).has_value(formulas, given)
       == (arithmetic.first_date(schedule, given) is not none)
-    prove is_part(of_date(schedule.first), whole, formulas, given)
-    if of_amount(schedule.amount) is some(part) { prove is_part(part, whole, formulas, given) }
-    if of_count(schedule.count) is some(part) { prove is_part(part, whole, formulas, given) }
   }
 }
 
@@ -306,21 +274,15 @@ pub proof fn value_needs_all(
   require are_declared(formulas, declared), start.is_declared(declared, formulas)
   claim start.has_value(formulas, given) == is_all_met(start, formulas, given)
 
-  declared_are_in_order(formulas, declared)
   value_needs_parts(start, formulas, declared, given)
-  prove leads_to(start, start, formulas, given)
   prove every part: Need {
     if is_part(part, start, formulas, given) {
       rank(part) < rank(start)
         and part.has_value(formulas, given) == is_all_met(part, formulas, given)
     }
   } by {
-    parts_rank_lower(part, start, formulas, given)
-    part_is_declared(part, start, formulas, declared, given)
     value_needs_all(part, formulas, declared, given)
   }
-
-  all_met_by_parts(start, formulas, given)
 }
 
 // It's one step of `leads_to`, without the ranks.
@@ -332,23 +294,6 @@ pub proof fn leads_through_parts(start: Need, formulas: [Formula], given: Answer
         is_part(part, start, formulas, given) and leads_to(part, need, formulas, given)
       })
   }
-
-  prove every part: Need {
-    if is_part(part, start, formulas, given) { rank(part) < rank(start) }
-  } by {
-    parts_rank_lower(part, start, formulas, given)
-  }
-}
-
-proof fn all_met_by_parts(start: Need, formulas: [Formula], given: Answers) {
-  require are_in_order(formulas)
-  claim is_all_met(start, formulas, given)
-    == (start.is_met(formulas, given) and every part: Need {
-      if is_part(part, start, formulas, given) { is_all_met(part, formulas, given) }
-    })
-
-  leads_through_parts(start, formulas, given)
-  prove leads_to(start, start, formulas, given)
 }
 
 proof fn part_agrees(
@@ -362,9 +307,6 @@ proof fn part_agrees(
   require are_declared(formulas, declared), is_part(part, :amount(at), formulas, given)
   require agree_on(:amount(at), formulas, given, other)
   claim agree_on(part, formulas, given, other)
-
-  declared_are_in_order(formulas, declared)
-  leads_through_parts(:amount(at), formulas, given)
 }
 
 spec fn is_same_term(term: Term, earlier: [Formula], given: Answers, other: Answers) -> Bool {
@@ -380,17 +322,6 @@ spec fn is_same_term(term: Term, earlier: [Formula], given: Answers, other: Answ
 
 spec fn holds_alike(condition: Condition, given: Answers, other: Answers) -> Bool {
   condition.holds(given) == condition.holds(other)
-}
-
-proof fn condition_is_the_same(
-  condition: Condition,
-  declared: Map<Text, Question>,
-  given: Answers,
-  other: Answers,
-) {
-  require questions.is_decidable(condition, declared),
-    agree_about(condition.subject.question, given, other)
-  claim holds_alike(condition, given, other)
 }
 
 proof fn conditions_are_the_same(conditions: [Condition], given: Answers, other: Answers) {
@@ -429,7 +360,6 @@ proof fn term_is_the_same(
     if is_chosen(term.conditions[..at], given) { holds_alike(condition, given, other) }
   } by {
     prove is_in_term(:answer(condition.subject), term, given)
-    condition_is_the_same(condition, declared, given, other)
   }
 
   conditions_are_the_same(term.conditions, given, other)
@@ -458,9 +388,6 @@ pub proof fn schedule_leads_to_its_date(schedule: Schedule, formulas: [Formula],
     formulas,
     given,
   )
-
-  prove leads_to(of_date(schedule.first), of_date(schedule.first), formulas, given)
-  prove is_part(of_date(schedule.first), :schedule(schedule), formulas, given)
 }
 
 pub proof fn leads_further(
