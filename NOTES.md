@@ -1,7 +1,7 @@
 # Notes
 
 ## Open questions about the spec
-- Should `{$0.02 in 3 monthly payments from first}` be refused? No answer can save it, but it does come from a field, the date. So as the ticket is worded, the template is accepted, and that field says that a payment would be zero.
+- Where should the cents go when a round schedule's amount has some? Whole dollars can't add up to $1,000.50, and rule 12 says that the payments must. So the cents go on the first payment, and the rest are round: $334.50, $333.00 and $333.00. They could go on the last instead, or such an amount could stop the agreement.
 
 ## Rules that must always hold
 1. No finished agreement has an unfilled blank or an undecided clause.
@@ -15,8 +15,10 @@
 9. A template that types a clause number or an amount in one of the forms that README.md lists, with no backslash to allow it, never becomes an agreement.
 10. Once I've changed a party's name, no agreement uses the pronoun that was picked before the change, unless I pick it again.
 11. A party whose name I haven't changed keeps the pronoun that I picked.
-12. A schedule's payments add up exactly to its amount.
+12. A schedule's payments add up exactly to its amount, even if they're round.
 13. Every worked-out amount in a finished agreement is right for the answers now in the form, is never negative, and takes nothing from a term that's left out.
+14. `round` never changes a due date, or what I'm asked.
+15. Old templates and answers give the same agreements.
 
 ## Other rules
 - If a clause that's kept refers to one that's dropped, nothing is reworded. The question that dropped it is marked, and the agreement isn't written until one of the two choices changes. A template avoids this by putting the reference in an optional phrase.
@@ -29,6 +31,8 @@
 - Every worked-out line is checked when the template is read, even if no text uses it. Of two lines with one name, the later is refused. Of lines that depend on each other, the first is.
 - A term's sign goes inside its optional phrase, and a phrase holds whole terms or other phrases.
 - A fault is shown as soon as the answers that cause it are there, even while others are missing. A field that's empty or can't be read says that instead, and one with several faults gives the first.
+- A schedule such as `{$0.02 in 3 monthly payments from first}` or `{$2 in 3 round monthly payments from first}` is accepted, though no answer can save it. The date's field says that a payment would be zero.
+- A round schedule of two or more payments needs a whole dollar for each, so $2.50 in 3 has a payment of zero. A single payment is the whole amount, even if that's $0.50.
 - An amount that's worked out from a faulty one has no value, and isn't itself faulty. So its other fields aren't marked.
 - Fields come in the order in which the chosen text first needs them. No choice has a default.
 - On a choice or a pronoun, characters are read together for as long as they spell the start of an option, however slowly they're typed. Any other key ends the spelling, and so does leaving the field.
