@@ -8,7 +8,7 @@ import ./dates
 import ./draft { is_chosen, is_decided }
 import ./formulas { Formula, Term }
 import ./operands { Amount, Count, Share }
-import ./payments { Interval, Payment }
+import ./payments { Figures, Interval, Payment }
 import ./percents
 import ./schedules { Schedule }
 
@@ -97,6 +97,12 @@ pub spec fn overruns(first: Date, interval: Interval, count: Int) -> Bool {
   }
 }
 
+// Whether there's too little for the last of that many payments to get anything.
+pub spec fn is_too_small(coins: Int, count: Int, figures: Figures) -> Bool {
+  if count == 1 { return coins <= 0 }
+  coins < if figures is :round { 100 * count } else { count }
+}
+
 pub spec fn is_faulty_schedule(schedule: Schedule, formulas: [Formula], given: Answers) -> Bool {
   count = number_for(schedule.count, given) else return false
   has_wrong_count(schedule, given)
@@ -124,6 +130,21 @@ pub spec fn is_fair_split(plan: [Payment], sum: Money) -> Bool {
         0 <= coins_of(earlier.amount) - coins_of(payment.amount) <= 1
       }
   }
+}
+
+// Whether they add up to the total, none is zero, and they're equal but for a spare dollar in each
+// of the earliest. Only the first has cents, which are the total's.
+pub spec fn is_round_split(plan: [Payment], sum: Money) -> Bool {
+  plan.sum(payment => coins_of(payment.amount)) == coins_of(sum) and every later, payment in plan {
+    payment.amount.currency == sum.currency
+      and coins_of(payment.amount) > 0
+      and payment.amount.coins == (if later == 0 { sum.coins } else { 0 })
+      and every earlier in plan[..later] { 0 <= earlier.amount.units - payment.amount.units <= 1 }
+  }
+}
+
+pub spec fn is_split(plan: [Payment], sum: Money, figures: Figures) -> Bool {
+  if figures is :round { is_round_split(plan, sum) } else { is_fair_split(plan, sum) }
 }
 
 pub spec fn is_due(due: Date, first: Date, interval: Interval, steps: Int) -> Bool {

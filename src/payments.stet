@@ -1,16 +1,25 @@
 // Splits an amount into dated payments, and writes them out.
 import time { Date }
 import ./amounts { Money }
-import ./arithmetic { are_due_from, coins_of, is_fair_split, overruns }
+import ./arithmetic { are_due_from, coins_of, is_split, is_too_small, overruns }
 import ./dates
 
 pub const max_count = 360
 
 pub type PaymentCount = Int where 1 <= it <= max_count
 pub type Interval = weekly | monthly | quarterly
+
+// Whether an amount is shared out in cents or pence, or in whole dollars, euros or pounds.
+pub type Figures = exact | round
+
 pub data Payment { amount: Money, due: Date }
 
-pub fn has_zero_payment(total: Money, count: PaymentCount) -> Bool { total.in_coins() < count }
+// A single payment is the whole amount, even if that's only cents.
+pub fn has_zero_payment(total: Money, count: PaymentCount, figures: Figures) -> Bool {
+  claim result == is_too_small(coins_of(total), count, figures)
+
+  if figures is :round and count > 1 { total.units < count } else { total.in_coins() < count }
+}
 
 pub fn ends_too_late(first: Date, interval: Interval, count: PaymentCount) -> Bool {
   claim result == overruns(first, interval, count)
@@ -19,30 +28,50 @@ pub fn ends_too_late(first: Date, interval: Interval, count: PaymentCount) -> Bo
 }
 
 // Returns none if a payment would be zero, or due after 9999.
-pub fn split(total: Money, count: PaymentCount, interval: Interval, first: Date) -> List<Payment>? {
-  claim (result is none) == (coins_of(total) < count or overruns(first, interval, count))
+pub fn split(
+  total: Money,
+  count: PaymentCount,
+  figures: Figures,
+  interval: Interval,
+  first: Date,
+) -> List<Payment>? {
+  claim (result is none)
+    == (is_too_small(coins_of(total), count, figures) or overruns(first, interval, count))
   claim if result is some(payments) {
     payments.size == count
-      and is_fair_split(payments, total)
+      and is_split(payments, total, figures)
       and are_due_from(payments, first, interval)
   }
 
-  if has_zero_payment(total, count) { return none }
-  (least, spare) = (total.in_coins() / count, total.in_coins() % count)
+  if has_zero_payment(total, count, figures) { return none }
+  to_share = if figures is :round { i128(total.units) } else { total.in_coins() }
+  (least, spare) = (to_share / count, to_share % count)
   var payments = List<Payment>()
   for at in 0..count {
     invariant payments.size == at and are_due_from(payments, first, interval)
-    invariant payments.sum(payment => coins_of(payment.amount)) == least * at + min(at, spare)
-    invariant every done, payment in payments {
-      payment.amount.currency == total.currency
-        and coins_of(payment.amount) == if done < spare { least + 1 } else { least }
+    invariant payments.sum(payment => coins_of(payment.amount)) == match figures {
+      :exact => least * at + min(at, spare)
+      :round => (least * at + min(at, spare)) * 100 + if at > 0 { total.coins } else { 0 }
     }
 
-    amount = Money.of_coins(total.currency, if at < spare { least + 1 } else { least })
+    invariant every done, payment in payments {
+      payment.amount
+        == amount_for(if done < spare { least + 1 } else { least }, done, total, figures)
+    }
+
+    amount = amount_for(if at < spare { least + 1 } else { least }, at, total, figures)
     payments.push(Payment { amount, due: try due_date(first, interval, at) })
   }
 
   payments
+}
+
+// Round payments have to add up too, so the first takes any cents that the total has.
+fn amount_for(share: i128, at: Int, total: Money, figures: Figures) -> Money {
+  match figures {
+    :exact => Money.of_coins(total.currency, share)
+    :round => Money { ..total, units: Int(share), coins: if at == 0 { total.coins } else { 0 } }
+  }
 }
 
 // Each date counts from the first, so that a short month doesn't shorten those after it.

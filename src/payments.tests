@@ -1,6 +1,15 @@
-fn written(typed: Str, count: PaymentCount, interval: Interval, first: Str) -> Text? {
+fn written(
+  typed: Str,
+  count: PaymentCount,
+  interval: Interval,
+  first: Str,
+  figures: Figures = :exact,
+) -> Text? {
   total = amounts.read_money(typed, :dollars) else panic("it's an amount")
-  write(try split(total, count, interval, dates.read(first) else panic("it's a date")), total)
+  write(
+    try split(total, count, figures, interval, dates.read(first) else panic("it's a date")),
+    total,
+  )
 }
 
 fn due_dates(count: PaymentCount, interval: Interval, first: Str) -> List<Text>? {
@@ -31,6 +40,32 @@ test "no payment is zero" {
   expect written(each("0.02", "0"), 3, :weekly, "2027-01-01") is none
 }
 
+fn round_amounts(typed: Str, count: PaymentCount) -> Text? {
+  text = try written(typed, count, :monthly, "2027-01-31", :round)
+  text.lines()[..count].map(line => line.cut('$').1?.cut_text(", due ").0 else "").join(" ")
+}
+
+test "round payments are whole, and spare dollars go to the earliest" {
+  expect round_amounts("1,000", 3) == "334.00 333.00 333.00"
+  expect round_amounts("1,001", 3) == "334.00 334.00 333.00"
+  expect round_amounts("3", 3) == "1.00 1.00 1.00"
+}
+
+test "the first round payment takes the amount's cents" {
+  expect round_amounts("1,000.50", 3) == "334.50 333.00 333.00"
+  expect round_amounts("1,001.99", 3) == "334.99 334.00 333.00"
+  expect round_amounts("3.01", 3) == "1.01 1.00 1.00"
+  expect round_amounts("0.50", 1) == "0.50"
+  expect round_amounts("9,223,372,036,854,775,807.99", 1) == "9,223,372,036,854,775,807.99"
+  expect round_amounts("9,223,372,036,854,775,807.99", 2)
+    == "4,611,686,018,427,387,904.99 4,611,686,018,427,387,903.00"
+}
+
+test "no round payment is zero" {
+  expect round_amounts(each("2.99", "2", "0.03", "0"), 3) is none
+  expect round_amounts("1.99", 2) is none and round_amounts("0", 1) is none
+}
+
 test "the last payment can be due on the last day of 9999, and no later" {
   cases: List<(Interval, Text, Text)> = [
     (:weekly, "9999-12-17", "9999-12-18"),
@@ -48,10 +83,15 @@ fn coins_in(figures: Str) -> i128 {
   }
 }
 
-test "the printed payments add up to the printed total" (total: Money, count: PaymentCount) {
+test "the printed payments add up to the printed total" (
+  total: Money,
+  count: PaymentCount,
+  figures: Figures,
+) {
   first = dates.read("2027-01-31") else panic("it's a date")
-  payments = split(total, count, :monthly, first)
-  expect (payments is none) == (coins_in(total.in_figures()) < count)
+  payments = split(total, count, figures, :monthly, first)
+  least = if figures is :round and count > 1 { 100 } else { 1 }
+  expect (payments is none) == (coins_in(total.in_figures()) < least * count)
 
   text = write(payments else return, total)
   lines = text.lines()

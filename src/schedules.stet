@@ -57,7 +57,7 @@ pub fn Schedule.fault(self, outcomes: [Outcome], given: Answers) -> Fault? {
 
   count = PaymentCount.of(try worksheet.number_in(@count, given)) else return :wrong_count
   if worksheet.money_in(@amount, outcomes, given) is some(total)
-      and payments.has_zero_payment(total, count) {
+      and payments.has_zero_payment(total, count, :exact) {
     return :zero_payment
   }
 
@@ -75,7 +75,7 @@ pub fn Schedule.fill(self, outcomes: [Outcome], given: Answers) -> Text? {
 
   total = try worksheet.money_in(@amount, outcomes, given)
   count = try PaymentCount.of(try worksheet.number_in(@count, given))
-  payments.write(try payments.split(total, count, @interval, try @first_date(given)), total)
+  payments.write(try payments.split(total, count, :exact, @interval, try @first_date(given)), total)
 }
 
 fn Schedule.first_date(self, given: Answers) -> Date? { dates.read(try given.text_for(@first)) }
