@@ -106,7 +106,8 @@ pub spec fn is_too_small(coins: Int, count: Int, figures: Figures) -> Bool {
 pub spec fn is_faulty_schedule(schedule: Schedule, formulas: [Formula], given: Answers) -> Bool {
   count = number_for(schedule.count, given) else return false
   has_wrong_count(schedule, given)
-    or (worth(schedule.amount, formulas, given) is some(coins) and coins < count)
+    or (worth(schedule.amount, formulas, given) is some(coins)
+      and is_too_small(coins, count, schedule.figures))
     or (first_date(schedule, given) is some(first) and overruns(first, schedule.interval, count))
 }
 
@@ -180,7 +181,7 @@ pub spec fn states_schedule(
   any sum: Money {
     is_sum_for(sum, schedule.amount, formulas, given) and any plan: List<Payment> {
       number_for(schedule.count, given) == plan.size
-        and is_fair_split(plan, sum)
+        and is_split(plan, sum, schedule.figures)
         and are_due_from(plan, first, schedule.interval)
         and payments.write(plan, sum) returns _
         and text == payments.write(plan, sum)

@@ -200,11 +200,13 @@ test "a faulty schedule marks all of its fields, unless only the count is to bla
     ("first=9999-11-01 fee=x", "fee! takes_deposit^ share^ in_parts count^ first^"),
     ("share=100 in_parts=no", "fee takes_deposit share in_parts"),
   )
-  expect summary([], "{price_answers} {change}", samples.price) == expected
+  text = samples.price.replace("monthly", each("monthly", "round monthly"))
+  expect summary([], "{price_answers} {change}", text) == expected
 }
 
 test "a payment of zero in a schedule that's written out is shown on its date" {
   expect summary([], "d=2027-01-01", "? d date D?\n\{$0.02 in 3 weekly payments from d}") == "d^"
+  expect summary([], "d=2027-01-01", "? d date D?\n\{$2 in 3 round weekly payments from d}") == "d^"
 }
 
 test "any amounts and schedules ask, mark and say what a plain model does" (

@@ -6,12 +6,18 @@ import ./dates
 import ./faults { Fault }
 import ./formulas { Formula }
 import ./operands { Amount, Count, Scope }
-import ./payments { Interval, PaymentCount }
+import ./payments { Figures, Interval, PaymentCount }
 import ./questions { Mistake, Question }
 import ./worksheet { Outcome }
 
 // `first` is the name of a date question.
-pub data Schedule { amount: Amount, count: Count, interval: Interval, first: Text }
+pub data Schedule {
+  amount: Amount,
+  count: Count,
+  figures: Figures,
+  interval: Interval,
+  first: Text,
+}
 
 pub spec fn Schedule.is_declared(self, declared: Map<Text, Question>, formulas: [Formula]) -> Bool {
   @amount.is_declared(declared, formulas)
@@ -20,8 +26,8 @@ pub spec fn Schedule.is_declared(self, declared: Map<Text, Question>, formulas: 
     and if @count is :written(number) { 1 <= number <= 360 }
 }
 
-// Reads words such as "balance in count monthly payments from first". Returns none if they have
-// another shape.
+// Reads words such as "balance in count round monthly payments from first", where "round" is
+// optional. Returns none if they have another shape.
 pub fn parse(words: [Str], scope: Scope) -> Schedule? {
   claim every formulas: List<Formula> {
     if succeeds and result is some(found) and scope.fits(formulas) {
@@ -29,10 +35,14 @@ pub fn parse(words: [Str], scope: Scope) -> Schedule? {
     }
   }
 
-  [amount, "in", count, interval, "payments", "from", first] = words else return none
+  // The word after "in" is always the count, even if that's named "round".
+  [amount, "in", count, ..] = words else return none
+  is_round = words.get(3) == "round" and words.size == 8
+  [interval, "payments", "from", first] = words[if is_round { 4 } else { 3 }..] else return none
   schedule = Schedule {
     amount: scope.amount(amount),
     count: scope.count(count),
+    figures: if is_round { :round } else { :exact },
     interval: Interval.from_name(interval)
       else fail Mistake { message: "payments are weekly, monthly or quarterly" },
     first: scope.date_question(first),
@@ -57,7 +67,7 @@ pub fn Schedule.fault(self, outcomes: [Outcome], given: Answers) -> Fault? {
 
   count = PaymentCount.of(try worksheet.number_in(@count, given)) else return :wrong_count
   if worksheet.money_in(@amount, outcomes, given) is some(total)
-      and payments.has_zero_payment(total, count, :exact) {
+      and payments.has_zero_payment(total, count, @figures) {
     return :zero_payment
   }
 
@@ -75,7 +85,10 @@ pub fn Schedule.fill(self, outcomes: [Outcome], given: Answers) -> Text? {
 
   total = try worksheet.money_in(@amount, outcomes, given)
   count = try PaymentCount.of(try worksheet.number_in(@count, given))
-  payments.write(try payments.split(total, count, :exact, @interval, try @first_date(given)), total)
+  payments.write(
+    try payments.split(total, count, @figures, @interval, try @first_date(given)),
+    total,
+  )
 }
 
 fn Schedule.first_date(self, given: Answers) -> Date? { dates.read(try given.text_for(@first)) }

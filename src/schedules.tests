@@ -40,6 +40,10 @@ test "a faulty schedule is refused, with its line" {
     ("fee in 0 monthly payments from first", "a schedule has 1 to 360 payments"),
     ("fee in 361 monthly payments from first", "a schedule has 1 to 360 payments"),
     ("fee in n yearly payments from first", "payments are weekly, monthly or quarterly"),
+    ("fee in 361 round monthly payments from first", "a schedule has 1 to 360 payments"),
+    ("fee in n round yearly payments from first", "payments are weekly, monthly or quarterly"),
+    ("fee in n round payments from first", "payments are weekly, monthly or quarterly"),
+    ("fee in round monthly payments from first", "no question is named 'round'"),
     ("5 in n monthly payments from first", "'5' isn't an amount"),
     ("tip in n monthly payments from first", "no question is named 'tip'"),
     ("fee in half monthly payments from first", "'half' isn't a number"),
@@ -47,6 +51,34 @@ test "a faulty schedule is refused, with its line" {
     ("fee in n monthly payments from 2027-01-31", "'2027-01-31' isn't a date question"),
   )
   expect written("Pay\n[if on: \{{words}}]") == "line 7: {message}"
+}
+
+test "a round schedule's amount and count are names, or are written out" {
+  (amount, count) = (each("fee", "$5", "whole"), each("n", "2"))
+  text = "? whole = 2 x half\n\{{amount} in {count} round monthly payments from first}"
+  expect written(text, "fee=5 n=2 first=2027-01-31") == """
+    Payment 1 of 2: $3.00, due January 31, 2027
+    Payment 2 of 2: $2.00, due February 28, 2027
+    Total: $5.00
+    """
+}
+
+test "round goes just before the interval, and nowhere else" {
+  tag = each(
+    `{fee in n monthly round payments from first}`,
+    `{fee in round n monthly payments from first}`,
+    `{fee in n round round monthly payments from first}`,
+    `{fee in n exact monthly payments from first}`,
+  )
+  expect written(tag) == "line 6: {tag} doesn't suit that kind of question"
+}
+
+test "a count can still be named round" {
+  (question, pairs) = ("? round number R?", "fee=1 round=2 first=2027-01-31")
+  expect written("{question}\n\{fee in round monthly payments from first}", pairs) == two_payments
+  expect written("{question}\n\{$5 in round round monthly payments from first}", pairs)
+      is some(text)
+    and text.starts_with("Payment 1 of 2: $3.00,")
 }
 
 // These words have a schedule's shape, but they're a singular and a plural.

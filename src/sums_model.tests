@@ -16,7 +16,7 @@ pub type Base = fee | tip | five_cents | line(u8)
 // Each is a paragraph. It shows a line's amount, or a schedule for it.
 pub type Marks = List<Mark> where 1 <= it.size <= 3
 pub data Mark { check: Check?, line: u8, schedule: Schedule? }
-pub data Schedule { interval: Interval, is_count_asked: Bool }
+pub data Schedule { interval: Interval, is_count_asked: Bool, is_round: Bool }
 pub type Interval = weekly | monthly | quarterly
 
 // What has been answered. A question is left empty if its position is `skipped`.
@@ -112,7 +112,7 @@ pub fn Sheet.text(self) -> Text {
   paragraphs = @marks.map(mark => {
     plan = mark.schedule.map(schedule => {
       count = if schedule.is_count_asked { "count" } else { "4" }
-      " in {count} {schedule.interval.name} payments from first"
+      " in {count}{if schedule.is_round { " round" } else { "" }} {schedule.interval.name} payments from first"
     })
 
     within(mark.check, "\{a{Int(mark.line) % @lines.size}{plan else ""}}")
@@ -222,8 +222,11 @@ fn Sheet.says(self, mark: Mark, desk: Desk, edit trace: Trace) -> Text? {
     return none
   }
 
-  var shares = List.filled(count, (amount else 0) / count)
-  for at in 0..(amount else 0) - shares.sum() { shares[at] += 1 }
+  // Spare cents or dollars go one each to the earliest, and what's still left goes to the first.
+  step = if schedule.is_round { 100 } else { 1 }
+  var shares = List.filled(count, (amount else 0) / (step * count) * step)
+  for at in 0..((amount else 0) - shares.sum()) / step { shares[at] += step }
+  shares[0] += (amount else 0) - shares.sum()
   if (amount is not none and shares.has(0))
       or (first is some(day) and due(day, schedule.interval, count - 1) is none) {
     trace.marked += trace.asked
