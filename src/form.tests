@@ -204,6 +204,18 @@ test "a faulty schedule marks all of its fields, unless only the count is to bla
   expect summary([], "{price_answers} {change}", text) == expected
 }
 
+test "a round schedule needs a whole dollar for each payment" {
+  (change, expected) = each(
+    ("fee=3", "fee takes_deposit in_parts count first"),
+    ("fee=2", "fee^ takes_deposit^ in_parts count^ first^"),
+    ("fee=2.99 first=", "fee^ takes_deposit^ in_parts count^ first?"),
+    ("fee=0.50 count=1", "fee takes_deposit in_parts count first"),
+    ("fee=1,000 count=361", "fee takes_deposit in_parts count^ first"),
+  )
+  text = samples.price.replace("monthly", "round monthly")
+  expect summary([], "{price_answers} takes_deposit=no {change}", text) == expected
+}
+
 test "a payment of zero in a schedule that's written out is shown on its date" {
   expect summary([], "d=2027-01-01", "? d date D?\n\{$0.02 in 3 weekly payments from d}") == "d^"
   expect summary([], "d=2027-01-01", "? d date D?\n\{$2 in 3 round weekly payments from d}") == "d^"

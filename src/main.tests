@@ -502,3 +502,118 @@ test "a faulty worked-out line is refused, with its line" with scenarios {
     expect result.exit_code == 1 and result.stderr.starts_with("drafter: line 3 of the template:")
   })
 }
+
+const round_schedule = `{fee in count round monthly payments from first}`
+
+// Fills in a fee of 1,000, a count of 3 and a first date, and leaves the cursor on that date.
+fn with_payments(clause: Str = round_schedule, keys: Str = "1,000\r3\r", scene: fn(HostProcess)) {
+  with_office(() => {
+    asked = "? fee dollars Fee?\n? count number How many?\n? first date First due?"
+    write_file("terms.txt", "{asked}\n\n# Payments\n{clause}\n")
+    app = start()
+    press(app, "{keys}2027-01-31", "2027-01-31")
+    scene(app)
+  })
+}
+
+// Returns the amounts and the dates of the agreement's payments.
+fn payments_in(text: Str) -> (List<Text>, List<Text>) {
+  found = text.lines().filter_map(line => line.cut_text(", due ").1.map(due => (line, due)))
+  (
+    found.map(((line, _)) => Text(line.words().get(4)?.trim_suffix(",") else "")),
+    found.map(((_, due)) => Text(due)),
+  )
+}
+
+test "round payments are in whole dollars, and ask what any schedule does" with scenarios {
+  with_payments(app => {
+    expect ["Fee?", "How many?", "First due?"].all(prompt => screen(app).contains(prompt))
+    expect written_after(app, "") == """
+      1. Payments
+
+      Payment 1 of 3: $334.00, due January 31, 2027
+      Payment 2 of 3: $333.00, due February 28, 2027
+      Payment 3 of 3: $333.00, due March 31, 2027
+      Total: $1,000.00
+
+      """
+  })
+}
+
+test "round payments are equal if they can be" with scenarios {
+  (fee, share) = each(("1,200.00", "$400.00"), ("3", "$1.00"))
+  with_payments(keys: "{fee}\r3\r", app => {
+    expect payments_in(written_after(app, "")).0 == [share, share, share]
+  })
+}
+
+test "there may be just one round payment" with scenarios {
+  with_payments(keys: "1,000\r1\r", app => {
+    expect written_after(app, "")
+      == "1. Payments\n\nPayment 1 of 1: $1,000.00, due January 31, 2027\nTotal: $1,000.00\n"
+  })
+}
+
+test "spare dollars go one each to the earliest payments" with scenarios {
+  with_payments(keys: "5,000\r12\r", app => {
+    text = written_after(app, "")
+    expect payments_in(text).0.join(" ") == ("$417.00 ".repeat(8) + "$416.00 ".repeat(4)).trim()
+    expect text.ends_with("due December 31, 2027\nTotal: $5,000.00\n")
+  })
+}
+
+test "round payments may be in pounds or euros, and quarterly or weekly" with scenarios {
+  (clause, shares, days) = each(
+    (
+      `{£250 in 4 round quarterly payments from first}`,
+      "£63.00 £63.00 £62.00 £62.00",
+      "January 31, 2027; April 30, 2027; July 31, 2027; October 31, 2027",
+    ),
+    (
+      `{€100 in 3 round weekly payments from first}`,
+      "€34.00 €33.00 €33.00",
+      "January 31, 2027; February 7, 2027; February 14, 2027",
+    ),
+  )
+  with_payments(clause, keys: "", app => {
+    (paid, due) = payments_in(written_after(app, ""))
+    expect paid.join(" ") == shares and due.join("; ") == days
+  })
+}
+
+test "round payments add up to a worked-out amount, even one with cents" with scenarios {
+  (fee, shares, total) = each(
+    ("8,000", "$934.00 $934.00 $933.00 $933.00 $933.00 $933.00", "$5,600.00"),
+    ("8,001", "$934.70 $934.00 $933.00 $933.00 $933.00 $933.00", "$5,600.70"),
+  )
+  clause = "{round_schedule.replace("fee", "balance")}\n\n? balance = fee - 30% of fee"
+  with_payments(clause, keys: "{fee}\r6\r", app => {
+    text = written_after(app, "")
+    expect payments_in(text).0.join(" ") == shares and text.ends_with("\nTotal: {total}\n")
+  })
+}
+
+test "each field says that a round payment would be zero, and nothing is written" with scenarios {
+  with_payments(keys: "2\r3\r", app => {
+    press(app, write, "Not written: 3 fields need attention.")
+    expect screen(app).count("A payment would be zero.") == 3 and read_file("ann.txt") is none
+  })
+}
+
+test "only the count is marked for too many round payments" with scenarios {
+  with_payments(keys: "1,000\r361\r", app => {
+    press(app, write, "Not written: 1 field needs attention.")
+    expect screen(app).count("There can be 1 to 360 payments.") == 1
+    expect read_file("ann.txt") is none
+  })
+}
+
+test "a schedule that isn't round is as it was, even with a count named round" with scenarios {
+  (clause, count, shares) = each(
+    (`{fee in count monthly payments from first}`, 3, "$333.34 $333.33 $333.33"),
+    ("\{fee in round monthly payments from first}\n\n? round number Rounds?", 2, "$500.00 $500.00"),
+  )
+  with_payments(clause, keys: "1,000\r{count}\r", app => {
+    expect payments_in(written_after(app, "")).0.join(" ") == shares
+  })
+}

@@ -104,6 +104,19 @@ fn many_schedules() {
   }
 }
 
+// Each clause shares out the largest amount that can be typed, in as many round payments as it can.
+fn many_round_schedules() {
+  clause = "# Term\n\{fee in 360 round weekly payments from first}\n"
+  template = "? fee dollars Fee?\n? first date First?\n{clause.repeat(200)}"
+  steps = [("9223372036854775807.99", "$25,620,477,880,152,156.99")]
+  written = draft(template, `{"typed":{"first":"2027-01-31"}}`, steps)
+  if written.count("$25,620,477,880,152,156.99") != 200
+      or written.count("$25,620,477,880,152,156.00") != 200 * 6
+      or written.count("$25,620,477,880,152,155.00") != 200 * 353 {
+    panic("the round schedules are wrong")
+  }
+}
+
 // Reading this, to see what it holds, would wait for ever.
 fn terminal_as_agreement() {
   interview("Hello.", `{}`, "/dev/stdout", [("\x13", "Not written")])
@@ -116,4 +129,5 @@ fn main() {
   long_paragraph()
   long_chain()
   many_schedules()
+  many_round_schedules()
 }
