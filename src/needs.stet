@@ -322,3 +322,14 @@ pub proof fn only_what_is_asked_counts(
 
   totals_are_the_same(terms, formulas[..at], given, other)
 }
+
+// `round` never changes what a schedule asks for, or the order in which it asks.
+pub proof fn round_keeps_the_questions(schedule: Schedule, formulas: [Formula], given: Answers) {
+  spec rounded = Schedule { ..schedule, figures: :round }
+
+  claim in_schedule(rounded) == in_schedule(schedule)
+  claim every blank: Blank {
+    leads_to(:schedule(rounded), :answer(blank), formulas, given)
+      == leads_to(:schedule(schedule), :answer(blank), formulas, given)
+  }
+}

@@ -66,6 +66,20 @@ pub fn split(
   payments
 }
 
+// `round` never changes a due date.
+pub proof fn round_keeps_the_dates(
+  total: Money,
+  count: PaymentCount,
+  interval: Interval,
+  first: Date,
+) {
+  claim if split(total, count, :round, interval, first) is some(rounded) {
+    split(total, count, :exact, interval, first) is some(plain)
+      and plain.size == rounded.size
+      and every at, payment in rounded { payment.due == plain[at].due }
+  }
+}
+
 // Round payments have to add up too, so the first takes any cents that the total has.
 fn amount_for(share: i128, at: Int, total: Money, figures: Figures) -> Money {
   match figures {
