@@ -51,7 +51,6 @@ pub fn by_question(needed: [Need], formulas: [Formula], given: Answers) -> Map<T
   outcomes = worksheet.work_out(formulas, given)
   var found = Map<Text, Fault>(), seen = Set<Need>()
   for at, need in needed {
-    invariant needs.is_closed(seen, formulas, given)
     invariant every blank: Blank {
       seen.has(:answer(blank))
         == any done in needed[..at] { blames(done, :answer(blank), formulas, given) }

@@ -529,15 +529,6 @@ proof fn affected_by_needs(
       is_affected(field, need, amounts, given) == goes_into(field, need, source.formulas, given)
     }
   } by {
-    if need is :schedule(_) {
-      goes_in_by_parts(field, need, source, given)
-
-      prove every part: Need {
-        if needs.is_part(part, need, source.formulas, given) {
-          is_directly_affected(field, part, amounts, given)
-            == goes_into(field, part, source.formulas, given)
-        }
-      }
-    }
+    if need is :schedule(_) { goes_in_by_parts(field, need, source, given) }
   }
 }
