@@ -35,3 +35,56 @@ These may be deliberate, but each can put something into an agreement that you d
 5. **Should a round schedule have cents?** This is the open question in NOTES.md, and a whole fee can raise it. $1,001 less 30%, in 3 round payments, gives $234.70, $233.00 and $233.00.
 
 "item 4" and "clause four" in a template, and "[TBD]" in an answer, go into the agreement unchecked. README.md says so, and you've already settled that.
+
+## 2027-01-07, second review, of 70114c2
+I looked where the review above didn't, and found three more small bugs. The code hasn't changed since, so its two bugs and five questions still stand.
+
+What I tried:
+- 300 generated templates with nested clauses, references and parties, against a model of my own. Each run started from another client's answers, and replaced them by typing. None differed, and the 28 with a reference to a dropped clause weren't written.
+- 20,000 damaged copies of the two samples, which I only had the program read. Nothing panicked.
+- Punctuation beside dropped phrases, wrapped lines other than prose, other encodings, names in other scripts, pastes of several lines, and answers files edited by hand.
+- Long prompts and long choices, paging through a schedule, undo after removing a party, keys behind the replace dialog, saving during steady typing, and an answers file that's removed and put back.
+- 3,000 optional clauses, 3,000 broken references, a paragraph of 500 KB and an answer of 100 KB. Each opened in under a second. Two extremes were slow, and I don't count them, since no office would write them. "section" followed by 1,000 alternative phrases took 73 s to open (250 took 1 s), and 500 nested phrases took over 40 s.
+
+### Bugs
+**1. A page break doesn't end a line, so the heading after it is lost without warning.** Here `<FF>` is a form feed, U+000C.
+
+    # One
+    Text.<FF># Two
+    Text.
+
+    # Three {#t}
+    See clause {#t}.
+
+- Right answer: three clauses, and "See clause 3." NOTES.md says that a line may end with "Unicode's other line breaks", and a form feed is one of them. A vertical tab in its place works, and so does a form feed after a line's end.
+- What it did: it wrote "Text. # Two Text." under clause 1, and then "2. Three" and "See clause 2."
+- If an optional clause ends with `Text.<FF>= SIGNATURES`, dropping the clause also drops the title and all that's under it.
+
+**2. A dropped phrase leaves a space inside straight quotes, if a dash, another quote or an optional phrase touches them.** With `x` answered no:
+
+| Template | Right answer | What it did |
+|-|-|-|
+| `The "Services [if x: and Goods]"—as listed` | `The "Services"—as listed` | `The "Services "—as listed` |
+| `The work—"[if x: all] repairs"` | `The work—"repairs"` | `The work—" repairs"` |
+| `"the 'Work [if x: and Goods]'"` | `"the 'Work'"` | `"the 'Work '"` |
+| `the "Work [if x: and more]"[if y: , as defined,]`, with `y` yes | `the "Work", as defined,` | `the "Work ", as defined,` |
+
+NOTES.md says that a dropped phrase leaves no extra space inside quotes. The first row is right with curly quotes.
+
+**3. Under a long prompt, a choice's pick can be off the screen.**
+- Input: on a screen of 80 by 24, a choice of 20 options with names like `Erie-County-Court`, and a prompt of about 150 characters, which takes five rows. Type the start of the 16th option.
+- Right answer: the pick can be seen, since NOTES.md says that a long choice "shows the page of them that has the pick".
+- What it did: it showed the first 15 options, with none of them picked, though the field was ticked. The hint and "1 to 16 of 20 options" were cut off too. The affected text did have the right option.
+
+### For the owner to decide
+1. **Should typing "New York" pick Kansas?** An option can't hold a space, so a list of the states has `New-York`. Space goes round the options, and the letters after it start afresh. "New York" gave "The law of Kansas applies", "West Virginia" gave Virginia, and "North Dakota" gave Alabama. On a yes/no, "no" and then a space gives yes. Each time the field is ticked. This follows README.md, and is like question 1 above.
+2. **Should a worked-out line that's wrapped be refused?** Its second line is taken for a paragraph, and the sum goes without it. With a fee of 1,000, a deposit of 300 and `paid` yes, this wrote "- deposit" at the top, and then "Pay $1,000.00." The second line of a wrapped prompt also goes into the agreement.
+
+       ? balance = fee
+           [if paid: - deposit]
+
+       # Pay
+       Pay {balance}.
+
+3. **Should a heading or a note be allowed in the middle of a paragraph?** Wrapping can put `#`, `=` or `//` at the start of a line, and nothing warns of it. "Send to Suite" and then "# 400, Boston." made a new clause, "2. 400, Boston." "The balance" and then "= fee less deposit." ended an optional clause early, so the rest of it stayed in when I dropped it. "https:" and then "//example.com/terms before you sign." lost that whole line.
+4. **Should names that are pasted on separate lines be separate parties?** Two lines, "Ann Lee" and "Bo Chan", became one party: "Ann Lee Bo Chan is", with one signature line.
