@@ -617,3 +617,46 @@ test "a schedule that isn't round is as it was, even with a count named round" w
     expect payments_in(written_after(app, "")).0.join(" ") == shares
   })
 }
+
+test "a state that isn't on the list leaves nothing picked, even in the next run" with scenarios {
+  with_office(() => {
+    write_file("terms.txt", "? state Kansas/Texas/Virginia Where?\n\nThe law of \{state} applies.")
+    write_file("ann.json", `{"typed":{"state":"Kansas"}}`)
+    first = start()
+    press(first, "Vermont", "Vermont")
+    press(first, write, "Not written: 1 field needs attention.")
+    expect not screen(first).contains("●") and finish_with(first, quit) == 0
+
+    second = start()
+    press(second, write, "Not written: 1 field needs attention.")
+    expect not screen(second).contains("●") and read_file("ann.txt") is none
+  })
+}
+
+// Starts at the pronoun, from answers that were saved for Ann, who goes by "they".
+fn with_ann_signing(scene: fn(HostProcess)) {
+  with_office(() => {
+    write_file("terms.txt", "? c parties Who?\n\n\{c} signs for \{c themselves}.")
+    write_file("ann.json", `{"parties":{"c":[{"name":"Ann","pronoun":"they"}]}}`)
+    app = start()
+    press(app, "\t\t", "Type an option")
+    scene(app)
+  })
+}
+
+test "a word that starts no pronoun leaves none picked" with scenarios {
+  with_ann_signing(app => {
+    app.type_text(each("her", "she/her", "him", "his"))
+    expect_pronoun_needed(app, "Ann")
+  })
+}
+
+test "a space or a mended slip doesn't change a pronoun" with scenarios {
+  (keys, word) = each(
+    ("she ", "herself"),
+    ("sg{backspace}he", "herself"),
+    ("x{backspace}", "themselves"),
+    ("{backspace}", "themselves"),
+  )
+  with_ann_signing(app => { expect written_after(app, keys) == "Ann signs for {word}.\n" })
+}

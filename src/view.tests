@@ -130,6 +130,44 @@ test "characters are read together while they spell the start of an option" {
   expect desk.pick(keys) == expected
 }
 
+const states = "Kansas/New-Jersey/New-York/Texas/Virginia/West-Virginia"
+const backspace = "\x7f"
+
+test "a state is picked by its name, with spaces or hyphens" {
+  (keys, expected) = each(
+    ("New York", "New-York"),
+    ("new-york", "New-York"),
+    ("west virginia", "West-Virginia"),
+    ("Texas ", "Texas"),
+    ("n", "New-Jersey"),
+    ("nn", "New-York"),
+    (" ", "New-Jersey"),
+    ("Vermont", ""),
+    ("Vermont{backspace.repeat(6)}", "Virginia"),
+    ("Vermont{backspace.repeat(7)}", "Kansas"),
+  )
+  var desk = Desk.choosing(states, picked: "Kansas")
+  expect desk.pick(keys) == expected
+}
+
+test "a slip picks nothing, and can be taken back" {
+  (options, keys, expected) = each(
+    ("yes/no", "no ", "no"),
+    ("yes/no", "yn", "no"),
+    ("yes/no", "ny", "yes"),
+    ("yes/no", "not yet", ""),
+    ("weekly/monthly/yearly", "montj{backspace}hly", "monthly"),
+    ("weekly/monthly/yearly", "wm", ""),
+    ("weekly/monthly/yearly", "wx", ""),
+    ("10/14/30", "14", "14"),
+    ("10/14/30", "3", "30"),
+    ("10/14/30", "11", ""),
+    ("10/14/30", "13", ""),
+  )
+  var desk = Desk.choosing(options)
+  expect desk.pick(keys) == expected
+}
+
 test "a pause doesn't end the spelling" {
   var desk = Desk.choosing("weekly/monthly/yearly")
   _ = desk.press("mon")
