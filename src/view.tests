@@ -4,6 +4,7 @@ import ./answers { Answers }
 import ./grammar { Party, Pronoun }
 import ./samples
 import ./template
+import ./typing_model { Choice, State }
 
 // Runs the view with no terminal.
 type Desk { app: App, session: ui.Session }
@@ -206,6 +207,69 @@ test "typing an option's whole name picks it, whatever came before" (words: Word
 
   // Capitals only matter between options that have no other difference.
   expect desk.pick("\t{up}{wanted.upper_ascii()}").lower_ascii() == wanted.lower_ascii()
+}
+
+// `follow` types the next character of an option, so that spellings often get far.
+type Stroke = follow | stray(Letter) | again | space | hyphen | erase | arrow | leave
+type Strokes = List<Stroke> where it.size <= 12
+
+// Takes the stroke in the model, and returns its keys.
+fn Choice.take_stroke(edit self, stroke: Stroke) -> Text {
+  spelling = @now.spelling
+  typed: Text = match stroke {
+    :follow => {
+      fitting = @options.filter(option => typing_model.starts(spelling, option))
+      option = sim.one_of(if fitting.is_empty() { @options } else { fitting })
+      "{Char(option.get(spelling.size) else option[0])}".replace("-", sim.one_of([" ", "-"]))
+    }
+    :stray(letter) => spelled([letter])
+    :again => if spelling.is_empty() { "y" } else { spelling.last_bytes(1) }
+    :space => " "
+    :hyphen => "-"
+    :erase => {
+      @take_back()
+      return backspace
+    }
+    :arrow => {
+      @go_round()
+      return "\x1b[C"
+    }
+    :leave => {
+      @end_spelling()
+      return "\t{up}"
+    }
+  }
+
+  @type_char(Char(typed[0]))
+  typed
+}
+
+// The desk has to be on a field with these options.
+fn Desk.check_typing(edit self, options: [Text], strokes: Strokes) {
+  var model = Choice { options, now: State { pick: @pick("") } }
+  for stroke in strokes {
+    keys = model.take_stroke(stroke)
+    (pick, spelling) = (@pick(keys), model.now.spelling)
+    expect pick == "" or typing_model.starts(spelling, pick)
+    expect pick == model.now.pick
+    expect @app.interview.current()?.is_settled() == (pick != "")
+    if pick == "" and spelling != "" { expect @press("").contains("“{spelling}”") }
+  }
+}
+
+test "any keys on a choice pick what a plain model does" (words: Words, strokes: Strokes) {
+  names = words.map(word => spelled(word))
+  hyphenated = names.map(name => "{name}-{sim.one_of(names)}")
+  for options in [Set.of(names + hyphenated).keys(), ["yes", "no"]] {
+    var desk = Desk.choosing(options.join("/"), picked: sim.one_of(options + [""]))
+    desk.check_typing(options, strokes)
+  }
+}
+
+test "any keys on a pronoun pick what a plain model does" (strokes: Strokes) {
+  var desk = Desk()
+  _ = desk.press("Ann\r\ry\r{sim.one_of(["", "she", "they"])}\t{up}")
+  desk.check_typing(["he", "she", "they", "it"], strokes)
 }
 
 test "a click on another field ends the spelling" {
