@@ -14,11 +14,12 @@
 8. When I come to a choice and type an option's whole name, that option is picked, whatever was picked before.
 9. A template that types a clause number or an amount in one of the forms that README.md lists, with no backslash to allow it, never becomes an agreement.
 10. Once I've changed a party's name, no agreement uses the pronoun that was picked before the change, unless I pick it again.
-11. A party whose name I haven't changed keeps the pronoun that I picked.
+11. A party whose name I haven't changed keeps the pronoun that I picked, until I type or pick in that pronoun's field.
 12. A schedule's payments add up exactly to its amount, even if they're round.
 13. Every worked-out amount in a finished agreement is right for the answers now in the form, is never negative, and takes nothing from a term that's left out.
 14. `round` never changes a due date, or what I'm asked.
 15. Old templates and answers give the same agreements.
+16. While I'm typing on a choice, any option that's picked starts with my spelling.
 
 ## Other rules
 - If a clause that's kept refers to one that's dropped, nothing is reworded. The question that dropped it is marked, and the agreement isn't written until one of the two choices changes. A template avoids this by putting the reference in an optional phrase.
@@ -35,9 +36,11 @@
 - A round schedule of two or more payments needs a whole dollar for each, so $2.50 in 3 has a payment of zero. A single payment is the whole amount, even if that's $0.50.
 - An amount that's worked out from a faulty one has no value, and isn't itself faulty. So its other fields aren't marked.
 - Fields come in the order in which the chosen text first needs them. No choice has a default.
-- On a choice or a pronoun, characters are read together for as long as they spell the start of an option, however slowly they're typed. Any other key ends the spelling, and so does leaving the field.
-- A spelling that's a whole option picks it, even if it's one character, so "1" stays on 1 among 1/10/14. Capitals count only between options that differ in nothing else. A longer spelling that isn't whole keeps the pick if that fits, and otherwise picks the next option that does.
-- A character that doesn't continue the spelling starts afresh, and picks the next option that starts with it. If none does, the pick stays.
+- A pause doesn't end a spelling. A paste does, and picks nothing new.
+- A spelling that's a whole option picks it, even if it's one character, so "1" picks 1 among 1/10/14. Capitals count only between options that differ in nothing else. A longer spelling that isn't whole keeps the pick if that fits, and otherwise picks the next option that does.
+- A first letter is repeated if the spelling has no other character. So among Lloyd/Lee, "ll" picks Lloyd and "lll" goes on to Lee. Going round passes an option that's just that letter, as any other.
+- For "y" then "n", a yes/no is a choice of just those two options, in either order and any capitals.
+- A spelling that starts no option is shown until that question's answer is next edited, even after I leave the field. It isn't saved.
 - A choice with more options than fit on the screen shows the page of them that has the pick. Any of them can still be typed.
 - A party's pronoun is asked only if that party is alone and the chosen text uses it.
 - A change to a name forgets its pronoun even while that isn't being asked. A no-break space at either end isn't a change, since the agreement leaves it out. A character with no width is one.

@@ -5,6 +5,7 @@ import ./answers { Answers, is_named }
 import ./draft { Draft }
 import ./form { Field }
 import ./grammar { Party, Pronoun }
+import ./spelling { Typing }
 import ./template { Template }
 
 // The large parts are Frozen, since the screen copies its state for every key.
@@ -14,8 +15,10 @@ pub type Interview {
   pub readonly drafted: Frozen<Draft>,
   pub readonly fields: Frozen<List<Field>>,
   pub readonly position: Size = 0,
-  // The characters that have just been typed on a choice, and are being read together.
-  spelling: Text = "",
+  // What has just been typed on a choice. If it's there, it has at least one key.
+  typing: Typing? = none,
+  // What was last typed on a question's choice or pronoun, if that picked nothing.
+  pub readonly unmatched: Map<Text, Text> = Map(),
 }
   // The text and the fields on the screen are never out of date.
   claim @drafted == Draft(@source, @given)
@@ -111,6 +114,7 @@ pub fn Interview.answer(edit self, value: Str) {
 
   field = @current() else return
   name = field.question.name
+  @unmatched.swap_remove(name)
   match field.part {
     :answer => @given.typed[name] = value
     :name(row) => {
@@ -129,39 +133,41 @@ pub fn Interview.answer(edit self, value: Str) {
   (@drafted, @fields) = derive(@source, @given)
 }
 
-// Picks the next option that `accepts` likes, going round from the current one.
-pub fn Interview.choose(edit self, is_backward: Bool = false, accepts: fn(Str) -> Bool) {
+// Picks the next option, going round from the current one.
+pub fn Interview.choose(edit self, is_backward: Bool = false) {
   field = @current() else return
   options = if is_backward { field.options().reversed() } else { field.options() }
-  start = if options.find(field.value(@given)) is some(at) { at + 1 } else { 0 }
-  in_turn = options[start..] + options[..start]
-  if in_turn.first_where(option => accepts(option)) is some(option) { @answer(option) }
+  if spelling.next_option(options, field.value(@given), _ => true) is some(option) {
+    @answer(option)
+  }
 }
 
-// Takes a character that's typed on a choice. If it doesn't continue the spelling, it starts
-// afresh.
+// Takes a character that's typed on a choice. With nothing typed, a space goes round the options.
 pub fn Interview.spell(edit self, char: Char) {
   field = @current() else return
-  options = field.options()
-  longer = "{@spelling}{char}"
-  is_continued = not @spelling.is_empty() and options.any(option => is_start(longer, option))
-  typed = if is_continued { longer } else { "{char}" }
-  @spelling = typed
-
-  // Two options may differ only in their capitals, so an exact match comes first.
-  whole = options.find(typed) else options.find_where(option => option.equals_no_case_ascii(typed))
-  if whole is some(at) { return @answer(options[at]) }
-
-  // A first letter goes round the options, but a later one keeps a pick that still fits.
-  if is_continued and is_start(typed, field.value(@given)) { return }
-  @choose(option => is_start(typed, option))
+  if char == ' ' and @typing is none { return @choose() }
+  var typing = @typing else Typing { earlier_pick: field.value(@given) }
+  typing.keys.push(char)
+  @pick_by(typing, field)
 }
 
-pub fn Interview.end_spelling(edit self) { @spelling = "" }
-
-fn is_start(typed: Str, option: Str) -> Bool {
-  option.lower_ascii().starts_with(typed.lower_ascii())
+// Takes back the spelling's last character.
+pub fn Interview.unspell(edit self) {
+  field = @current() else return
+  var typing = @typing else return
+  typing.keys.pop()
+  @pick_by(typing, field)
 }
+
+fn Interview.pick_by(edit self, take typing: Typing, field: Field) {
+  reading = typing.read(field.options())
+  @answer(reading.pick)
+  if typing.keys.is_empty() { return @end_spelling() }
+  if reading.pick.is_empty() { @unmatched[field.question.name] = reading.spelling }
+  @typing = typing
+}
+
+pub fn Interview.end_spelling(edit self) { @typing = none }
 
 // Leaving a name empty removes that party.
 pub fn Interview.move_to(edit self, target: Size) {

@@ -46,9 +46,9 @@ test "a dropped clause's answers are there when it's chosen again" {
 
 test "options go round in both directions" {
   var interview = started(["Ann"], "secret=yes")
-  interview.choose(is_backward: true, _ => true)
+  interview.choose(is_backward: true)
   expect interview.given.rows_for("client")[0].pronoun == :it
-  interview.choose(_ => true)
+  interview.choose()
   expect interview.given.rows_for("client")[0].pronoun == :he
 }
 
@@ -77,7 +77,7 @@ fn check_cursor(start: Interview, steps: [Step]) {
         interview.move_to(target)
         expect interview.fields[interview.position].value(interview.given) == value
       }
-      :next_option => interview.choose(_ => true)
+      :next_option => interview.choose()
       :erase => interview.answer("")
       :name => interview.answer("Ann")
       :junk => interview.answer("?")

@@ -115,8 +115,14 @@ fn questions(edit state: Interview, room: Room) {
 fn form_shortcuts(edit state: Interview, page: Int) {
   is_choice = state.current() is some(field) and not field.options().is_empty()
   ui.intercept_keys(event => {
-    if is_choice and event is :key(:char(char), :plain) and char != ' ' {
+    if is_choice and event is :key(:char(char), :plain) {
       state.spell(char)
+      return true
+    }
+
+    // Some terminals send Ctrl-H for Backspace.
+    if is_choice and event is :key(:backspace, :plain) | :key(:char('h'), :ctrl) {
+      state.unspell()
       return true
     }
 
@@ -128,8 +134,8 @@ fn form_shortcuts(edit state: Interview, page: Int) {
       :key(:char('n'), :ctrl) => state.move_to_open()
       :key(:page_down, _) => ui.scroll_by(text_name(state), page)
       :key(:page_up, _) => ui.scroll_by(text_name(state), -page)
-      :key(:left, _) if is_choice => state.choose(is_backward: true, _ => true)
-      :key(:right | :char(' '), _) if is_choice => state.choose(_ => true)
+      :key(:left, _) if is_choice => state.choose(is_backward: true)
+      :key(:right | :char(' '), _) if is_choice => state.choose()
       else => return false
     }
 
@@ -154,6 +160,12 @@ fn field_row(state: Interview, at: Size, room: Room) -> Text? {
   before = field.value(state.given)
   var value = copy before
   if prompt(field, state) is some(words) { ui.text(words, style: Style { bold: true }) }
+
+  // This is above the options, since a long list of them may fill the panel.
+  if not field.options().is_empty() and state.unmatched.get(field.question.name) is some(typed) {
+    ui.text("“{typed}” starts no option.", style: alarm)
+  }
+
   ui.row(() => {
     (mark, style) = status_mark(field)
     ui.label("{if is_current { "›" } else { " " }}{mark} ", style: style, width: :fixed(3))

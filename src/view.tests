@@ -113,19 +113,17 @@ fn Desk.pick(edit self, keys: Str) -> Text {
   @app.interview.current()?.value(@app.interview.given) else panic("there's a field")
 }
 
-test "characters are read together while they spell the start of an option" {
+test "characters are read together, as one spelling" {
   (options, keys, expected) = each(
     ("weekly/monthly/yearly", "monthly", "monthly"),
     ("weekly/monthly/yearly", "week", "weekly"),
-    ("weekly/monthly/yearly", "wm", "monthly"),
-    ("weekly/monthly/yearly", "wx", "weekly"),
-    ("10/14/30", "14", "14"),
-    ("yes/no", "yn", "no"),
     ("March/Marble", "ma", "March"),
     ("1/11/14", "11", "11"),
-    ("10/1/2", "21", "1"),
-    ("she/he", "sxh", "he"),
-    ("she/he/it", "s h", "he"),
+    ("10/1/2", "21", ""),
+    ("she/he", "sxh", ""),
+    ("she/he/it", "s h", ""),
+    ("New-York/New", "new ", "New"),
+    ("New-York/New", "New  York", ""),
   )
   var desk = Desk.choosing(options)
   expect desk.pick(keys) == expected
@@ -169,6 +167,35 @@ test "a slip picks nothing, and can be taken back" {
   expect desk.pick(keys) == expected
 }
 
+test "only a repeated first letter, or y and n on a yes/no, starts afresh" {
+  (options, keys, expected) = each(
+    ("Lloyd/Lee", "ll", "Lloyd"),
+    ("Lloyd/Lee", "lll", "Lee"),
+    ("A/A-plus", "aa", "A-plus"),
+    ("Ohio/Oregon", "ohh", ""),
+    ("Ohio/Oregon", "o o", ""),
+    ("Ohio/Oregon", "ooo{backspace}", "Oregon"),
+    ("No/Yes", "Yno", "No"),
+    ("yes/no", "yn{backspace}", "yes"),
+    ("yes/no", "yesn", ""),
+    ("yes/no/maybe", "yn", ""),
+  )
+  var desk = Desk.choosing(options)
+  expect desk.pick(keys) == expected
+}
+
+test "a spelling that starts no option is shown until there's a pick" {
+  var desk = Desk.choosing(each(states, List.filled_by(50, n => "North-Carolina{n}").join("/")))
+  for keys in ["New Mexico", "\x13", "\t{up}"] { expect desk.press(keys).contains("“New Mexico”") }
+  expect not desk.press(each("n", " ")).contains("New Mexico")
+}
+
+test "Backspace works whichever code the terminal sends for it" {
+  var desk = Desk.choosing(states, picked: "Kansas")
+  key = each(backspace, "\x08")
+  expect desk.pick("\tab{key}") == "a" and desk.pick("{up}t{key}") == "Kansas"
+}
+
 test "a pause doesn't end the spelling" {
   var desk = Desk.choosing("weekly/monthly/yearly")
   _ = desk.press("mon")
@@ -185,7 +212,7 @@ test "repeating a letter goes round the options that start with it" {
 test "a pronoun's spelling starts afresh after a move or an arrow" {
   var desk = Desk()
   expect desk.pick("Ann\r\ry\rs") == "she"
-  for (keys, expected) in [("\t{up}h", "he"), ("t", "they"), ("\x1b[C", "it"), ("h", "he")] {
+  for (keys, expected) in [("\t{up}h", "he"), ("\t{up}t", "they"), ("\x1b[C", "it"), ("h", "he")] {
     expect desk.pick(keys) == expected
   }
 }
@@ -282,14 +309,13 @@ test "a click on another field ends the spelling" {
 fn click(row: Int) -> Text { "\x1b[<0;5;{row}M\x1b[<0;5;{row}m" }
 
 test "any other key ends the spelling" {
-  // These are Up, Home, Page Down, Delete, Backspace, Esc, Shift-Tab, Alt-X, F1 and a paste, and
+  // These are Up, Home, Page Down, Delete, Esc, Shift-Tab, Alt-X, F1 and a paste, and
   // then Ctrl-S, Ctrl-L, and Ctrl-P twice. None of them leaves the field.
   key = each(
     up,
     "\x1b[H",
     "\x1b[6~",
     "\x1b[3~",
-    "\x7f",
     "\x1b",
     "\x1b[Z",
     "\x1bx",

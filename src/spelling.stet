@@ -1,0 +1,78 @@
+// What the characters that are typed on a choice or a pronoun pick. README.md gives the rules.
+
+// The keys that are being read together, and what was picked before the first of them.
+pub data Typing { earlier_pick: Text, keys: List<Char> = [] }
+
+// `spelling` is what has been typed since the last fresh start. `pick` is empty if there's none.
+pub data Reading { spelling: Text, pick: Text }
+
+// Capitals don't count, a space stands for a hyphen, and spaces at the end are ignored.
+spec fn starts(spelling: [u8], option: [u8]) -> Bool {
+  every at, byte in spelling {
+    (every later in at..spelling.size { spelling[later] == ' ' })
+      or (at < option.size
+        and option[at].lower_ascii() == if byte == ' ' { '-' } else { byte.lower_ascii() })
+  }
+}
+
+// It goes through the keys from the start, so taking one back restores the pick from before it.
+pub fn Typing.read(self, options: [Text]) -> Reading {
+  claim result.pick.is_empty() or starts(result.spelling, result.pick)
+
+  var spelling = "", pick = copy @earlier_pick
+  for key in @keys {
+    invariant pick.is_empty() or starts(spelling, pick)
+
+    // No key can mend a spelling that starts no option.
+    if key == ' ' or (pick.is_empty() and not spelling.is_empty()) {
+      spelling.push_char(key)
+    } else if starts_afresh(spelling, key, options) {
+      spelling = "{key}"
+      pick = next_option(options, pick, option => is_start(spelling, option)) else ""
+    } else {
+      spelling.push_char(key)
+      pick = pick_for(spelling, pick, options) else ""
+    }
+  }
+
+  Reading { spelling, pick }
+}
+
+// Whether the key repeats a first letter, or changes a "y" or an "n" on a yes/no.
+fn starts_afresh(spelling: Str, key: Char, options: [Text]) -> Bool {
+  longer = "{spelling}{key}".lower_ascii()
+  if longer is "yn" | "ny"
+      and options.map(option => option.lower_ascii()).sorted() == ["no", "yes"] {
+    return true
+  }
+
+  longer.size > 1
+    and longer.bytes.all(byte => byte.is_letter() and byte == longer[0])
+    and not options.any(option => is_start(longer, option))
+}
+
+fn pick_for(spelling: Str, pick: Str, options: [Text]) -> Text? {
+  // Two options may differ only in their capitals, so an exact match comes first.
+  name = as_name(spelling)
+  whole = options.find_where(option => option.bytes == name)
+    else options.find_where(option => option.equals_no_case_ascii(name))
+  if whole is some(at) { return options[at] }
+
+  // A first letter goes round the options, but a later one keeps a pick that still fits.
+  if spelling.size > 1 and is_start(spelling, pick) { return pick }
+  next_option(options, pick, option => is_start(spelling, option))
+}
+
+// Returns the next option that `accepts` likes, going round from the pick.
+pub fn next_option(options: [Text], pick: Str, accepts: fn(Str) -> Bool) -> Text? {
+  start = if options.find(pick) is some(at) { at + 1 } else { 0 }
+  (options[start..] + options[..start]).first_where(option => accepts(option))
+}
+
+fn is_start(spelling: Str, option: Str) -> Bool {
+  option.bytes.lower_ascii().starts_with(as_name(spelling).lower_ascii())
+}
+
+fn as_name(spelling: Str) -> List<u8> {
+  spelling.bytes.map(byte => if byte == ' ' { '-' } else { byte })
+}
