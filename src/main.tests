@@ -660,3 +660,34 @@ test "a space or a mended slip doesn't change a pronoun" with scenarios {
   )
   with_ann_signing(app => { expect written_after(app, keys) == "Ann signs for {word}.\n" })
 }
+
+const sum_start = """
+  ? fee      dollars  Fee?
+  ? deposit  dollars  Deposit?
+  ? paid     yes/no   Paid?
+  ? balance = fee
+  """
+
+test "a wrapped sum or prompt is refused, at the line that was meant to go on" with scenarios {
+  with_office(() => {
+    (text, line) = each(
+      ("{sum_start}\n    [if paid: - deposit]", 5),
+      ("{sum_start}\n- deposit", 5),
+      ("{sum_start}\n// A note\n    [if paid: - deposit]", 6),
+      ("? balance dollars What is the fee, before\nany tax?", 2),
+    )
+    write_file("terms.txt", "{text}\n\n# Pay\nPay \{balance}.")
+    expect run_command(arguments) == CommandResult {
+      exit_code: 1,
+      stderr: "drafter: line {line} of the template: text can't directly follow a question or a worked-out line, so keep the question on one line, or leave a blank line after it\n",
+    }
+  })
+}
+
+test "a sum on one line has all its terms, even with a heading straight after it" with scenarios {
+  with_office(() => {
+    gap = each("\n\n", "\n")
+    write_file("terms.txt", "{sum_start} [if paid: - deposit]{gap}# Pay\nPay \{balance}.")
+    expect written_after(start(), "1,000\ry\r300") == "1. Pay\n\nPay $700.00.\n"
+  })
+}
