@@ -281,6 +281,29 @@ test "a question or a note changes no text, wherever it's put" (entries: model.E
   expect parse(mixed).blocks == parse(text).blocks
 }
 
+type Line = question | sum | note | blank | clause | title | prose
+
+test "a template is refused just where text directly follows a question" (lines: List<Line>) {
+  var text = "= Terms\n", expected: Int? = none
+  for at, line in lines {
+    text += sim.one_of(["", "    ", "\t"]) + match line {
+      :question => "? q{at} yes/no Is it"
+      :sum => "? a{at} = $5"
+      :note => "// A note"
+      :blank => sim.one_of(["", "\u{a0}"])
+      :clause => "# Clause"
+      :title => "= Title"
+      :prose => sim.one_of(["so?", "- $2", "[if on: + $2]", `{on}`, `\# 4`, "\u{a0}and"])
+    }
+
+    text += sim.one_of(["\n", "\r\n", "\u{2028}"])
+    above = lines[..at].filter(each => each is not :note).last()
+    if line is :prose and above is some(:question | :sum) { expected = expected else at + 2 }
+  }
+
+  expect refused_at("{text}? on yes/no On?") == expected
+}
+
 test "a heading may end with brackets that have backslashes" {
   expect agreement.finish(parse(`# Notices \[if any\]`), Answers {}) == "1. Notices [if any]\n"
 }
