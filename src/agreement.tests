@@ -63,13 +63,13 @@ test "spaces and periods are right with or without a phrase" {
 }
 
 fn sentence_from(text: Str) -> Text? {
-  source = template.parse("? on yes/no On?\n? off yes/no Off?\n? client parties Who?\n{text}")
+  source = template.parse("? on yes/no On?\n? off yes/no Off?\n? client parties Who?\n\n{text}")
   finish(source, samples.answered(["Inc."], "on=yes off=no n=5"))
 }
 
 test "a decimal point isn't taken for the end of a sentence" {
   expect sentence_from("It accrues. [if on: .5% is added.]") == "It accrues. .5% is added.\n"
-  expect sentence_from("? n number N?\nAdd [if on: .\{n}%]") == "Add .5%\n"
+  expect sentence_from("? n number N?\n\nAdd [if on: .\{n}%]") == "Add .5%\n"
 }
 
 test "a phrase that's kept reads as if it had no marks" (picks: List<(u8, Bool)>) {
@@ -214,7 +214,7 @@ test "the sample template's references lead to the right clauses, whatever is ch
 
 fn said_of(clients: List<Party>, text: Str) -> Text? {
   given = Answers { parties: Map.of_pairs([("client", clients)]) }
-  finish(template.parse("? client parties Who?\n{text}"), given)
+  finish(template.parse("? client parties Who?\n\n{text}"), given)
 }
 
 test "a waiver that's set in capitals has its pronouns in capitals" {

@@ -3,7 +3,10 @@ import ./samples
 import ./template
 
 fn written(text: Str, pairs: Str) -> Text? {
-  source = template.parse("{samples.hours}\n{text}") catch e { return "line {e.line}: {e.message}" }
+  source = template.parse("{samples.hours}\n\n{text}") catch e {
+    return "line {e.line}: {e.message}"
+  }
+
   agreement.finish(source, samples.answered([], pairs)).map(whole => Text(whole.trim_end()))
 }
 
@@ -22,8 +25,8 @@ test "nothing is written while an amount that the text needs is unknown or fault
 
 test "a mark that doesn't suit an amount is refused" {
   tag = each(`{due their}`, `{due: is|are}`, `{due in words: a|b}`)
-  expect written(tag, "") == "line 6: {tag} doesn't suit an amount"
+  expect written(tag, "") == "line 7: {tag} doesn't suit an amount"
 }
 
-expect written("? 5 = due\n\{5 in words}", "") is some(text) and text.contains("'5' is both")
-expect written("[if due: Pay.]", "") == "line 6: no question is named 'due'"
+expect written("? 5 = due\n\n\{5 in words}", "") is some(text) and text.contains("'5' is both")
+expect written("[if due: Pay.]", "") == "line 7: no question is named 'due'"

@@ -130,6 +130,7 @@ const sums = """
   ? inner = b - $1
   ? unused = c
 
+
   """
 
 test "an amount's conditions and chosen parts are asked for from left to right" {
@@ -163,7 +164,7 @@ test "a field affects the paragraphs whose amounts it goes into" {
 
 test "an amount that's used many times over is only followed once" {
   lines = List.filled_by(200, n => "? a{n + 1} = a{n} + a{n} - a{n}\n").join("")
-  expect summary([], "a0=1", "? a0 dollars A?\n{lines}\{a200}") == "a0"
+  expect summary([], "a0=1", "? a0 dollars A?\n{lines}\n\{a200}") == "a0"
 }
 
 test "each field that a faulty amount comes from needs attention, and no other" {
@@ -177,7 +178,7 @@ test "each field that a faulty amount comes from needs attention, and no other" 
 
 test "a faulty amount that the chosen text doesn't need holds nothing up" {
   expect summary([], "b=0 on=no", sums + `{b} [if on: {inner}]`) == "b on"
-  expect summary([], "b=0 on=no", sums + "? d = b [if on: + inner]\n\{d}") == "b on"
+  expect summary([], "b=0 on=no", sums + "? d = b [if on: + inner]\n\n\{d}") == "b on"
 }
 
 const price_answers =
@@ -186,7 +187,7 @@ const price_answers =
 test "a schedule asks for its amount's parts, its count and its first date" {
   expect summary([], "", samples.price) == "fee? takes_deposit? in_parts?"
   expect summary([], price_answers, samples.price) == "fee takes_deposit share in_parts count first"
-  expect summary([], "", sums + "? d date D?\n\{inner in n weekly payments from d}") == "b? n? d?"
+  expect summary([], "", sums + "? d date D?\n\n\{inner in n weekly payments from d}") == "b? n? d?"
 }
 
 test "a faulty schedule marks all of its fields, unless only the count is to blame" {
@@ -217,8 +218,9 @@ test "a round schedule needs a whole dollar for each payment" {
 }
 
 test "a payment of zero in a schedule that's written out is shown on its date" {
-  expect summary([], "d=2027-01-01", "? d date D?\n\{$0.02 in 3 weekly payments from d}") == "d^"
-  expect summary([], "d=2027-01-01", "? d date D?\n\{$2 in 3 round weekly payments from d}") == "d^"
+  expect summary([], "d=2027-01-01", "? d date D?\n\n\{$0.02 in 3 weekly payments from d}") == "d^"
+  expect summary([], "d=2027-01-01", "? d date D?\n\n\{$2 in 3 round weekly payments from d}")
+    == "d^"
 }
 
 test "any amounts and schedules ask, mark and say what a plain model does" (

@@ -3,7 +3,7 @@ import ./amounts { Money }
 const asked = "? fee dollars Fee?\n? on yes/no On?\n"
 
 fn parsed(lines: Str) -> List<Formula> {
-  (template.parse("{asked}{lines}\nText.") catch e { panic("{e.message}") }).formulas
+  (template.parse("{asked}{lines}\n\nText.") catch e { panic("{e.message}") }).formulas
 }
 
 // Returns the refusal, as its line and its message.
@@ -29,7 +29,7 @@ test "a term has the conditions of every phrase around it" {
 }
 
 test "a formula comes after those that it uses, wherever its line is" {
-  formulas = parsed("? c = b + a\nText.\n? a = fee\n? b = late + a\n? late dollars Late?")
+  formulas = parsed("? c = b + a\n\nText.\n? a = fee\n? b = late + a\n? late dollars Late?")
   expect formulas.map(formula => formula.name) == ["a", "b", "c"]
   expect formulas[2].terms[0].amount == :worked_out(WorkedOut { at: 1, currency: :dollars })
 }
@@ -72,7 +72,7 @@ test "a faulty line is refused, even if no text uses it" {
     ("? a = fee [if on: + fee", "an optional phrase has no closing ]"),
     ("? a = fee]", "this ] closes nothing"),
   )
-  expect refusal(asked + line + each("", "\nText.")).starts_with("3: {message}")
+  expect refusal(asked + line + each("", "\n\nText.")).starts_with("3: {message}")
 }
 
 test "of two lines with one name, the later is refused" {

@@ -225,7 +225,7 @@ test "a pronoun that's typed in full is the one in the agreement" with scenarios
   with_office(() => {
     (typed, word) =
       each(("she", "her"), ("SHE", "her"), ("they", "their"), ("it", "its"), ("he", "his"))
-    write_file("terms.txt", "? client parties Who?\n\{client} gives \{client their} consent.")
+    write_file("terms.txt", "? client parties Who?\n\n\{client} gives \{client their} consent.")
     expect finish_with(start(), "Ann Lee\r\r{typed}{write}{quit}") == 0
     expect agreement_text() == "Ann Lee gives {word} consent.\n"
   })
@@ -233,7 +233,7 @@ test "a pronoun that's typed in full is the one in the agreement" with scenarios
 
 test "an option that's typed in full replaces the one from the last run" with scenarios {
   with_office(() => {
-    write_file("terms.txt", "? days 1/10/14 How long?\n\{days}")
+    write_file("terms.txt", "? days 1/10/14 How long?\n\n\{days}")
     for typed in ["14", "1", "1", "10"] {
       app = start()
       press(app, typed, "(●)\u{a0}{typed} ")
@@ -279,7 +279,7 @@ const backspace = "\x7f"
 // Starts from answers that were saved for Ann Lee, who goes by "she".
 fn with_ann_lee(scene: fn()) {
   with_office(() => {
-    write_file("terms.txt", "? client parties Who?\n\{client} gives \{client their} consent.")
+    write_file("terms.txt", "? client parties Who?\n\n\{client} gives \{client their} consent.")
     write_file("ann.json", `{"parties":{"client":[{"name":"Ann Lee","pronoun":"she"}]}}`)
     scene()
   })
@@ -330,7 +330,7 @@ test "a pronoun outlasts the cursor's moves, outer spaces and other parties" wit
   })
 }
 
-const dated = "? start date When?\nOn \{start}."
+const dated = "? start date When?\n\nOn \{start}."
 
 test "a year before 1000 is refused as February 30 is, and stays as it was typed" with scenarios {
   with_office(() => {

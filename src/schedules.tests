@@ -6,7 +6,7 @@ const asked =
   "? fee dollars F?\n? n number N?\n? first date D?\n? on yes/no O?\n? half = 50% of fee"
 
 fn written(text: Str, pairs: Str = "fee=1 n=2 first=2027-01-31 on=yes") -> Text? {
-  source = template.parse("{asked}\n{text}") catch e { return "line {e.line}: {e.message}" }
+  source = template.parse("{asked}\n\n{text}") catch e { return "line {e.line}: {e.message}" }
   agreement.finish(source, samples.answered([], pairs)).map(whole => Text(whole.trim_end()))
 }
 
@@ -18,7 +18,7 @@ const two_payments = """
 
 test "the amount and the count are names, or are written out" {
   (amount, count) = (each("fee", "$1", "whole"), each("n", "2"))
-  text = "? whole = 2 x half\n\{{amount} in {count} monthly payments from first}"
+  text = "? whole = 2 x half\n\n\{{amount} in {count} monthly payments from first}"
   expect written(text) == two_payments
 }
 
@@ -50,12 +50,12 @@ test "a faulty schedule is refused, with its line" {
     ("fee in n monthly payments from n", "'n' isn't a date question"),
     ("fee in n monthly payments from 2027-01-31", "'2027-01-31' isn't a date question"),
   )
-  expect written("Pay\n[if on: \{{words}}]") == "line 7: {message}"
+  expect written("Pay\n[if on: \{{words}}]") == "line 8: {message}"
 }
 
 test "a round schedule's amount and count are names, or are written out" {
   (amount, count) = (each("fee", "$5", "whole"), each("n", "2"))
-  text = "? whole = 2 x half\n\{{amount} in {count} round monthly payments from first}"
+  text = "? whole = 2 x half\n\n\{{amount} in {count} round monthly payments from first}"
   expect written(text, "fee=5 n=2 first=2027-01-31") == """
     Payment 1 of 2: $3.00, due January 31, 2027
     Payment 2 of 2: $2.00, due February 28, 2027
@@ -70,13 +70,13 @@ test "round goes just before the interval, and nowhere else" {
     `{fee in n round round monthly payments from first}`,
     `{fee in n exact monthly payments from first}`,
   )
-  expect written(tag) == "line 6: {tag} doesn't suit that kind of question"
+  expect written(tag) == "line 7: {tag} doesn't suit that kind of question"
 }
 
 test "a count can still be named round" {
   (question, pairs) = ("? round number R?", "fee=1 round=2 first=2027-01-31")
-  expect written("{question}\n\{fee in round monthly payments from first}", pairs) == two_payments
-  expect written("{question}\n\{$5 in round round monthly payments from first}", pairs)
+  expect written("{question}\n\n\{fee in round monthly payments from first}", pairs) == two_payments
+  expect written("{question}\n\n\{$5 in round round monthly payments from first}", pairs)
       is some(text)
     and text.starts_with("Payment 1 of 2: $3.00,")
 }

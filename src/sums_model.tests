@@ -128,6 +128,7 @@ pub fn Sheet.text(self) -> Text {
     ? hours number H?
     ? count number N?
     ? first date D?
+
     {paragraphs.join("\n\n")}
     {declared.join("\n")}
     """

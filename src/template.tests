@@ -51,7 +51,7 @@ test "a reference may come before its target, and a paragraph may have several l
 test "a mistake is reported with its line" {
   (text, line, words) = each(
     ("// Nothing", 1, "no text"),
-    ("? a text A?\n? a text B?\nx", 2, "asked twice"),
+    ("? a text A?\n? a text B?\n\nx", 2, "asked twice"),
     ("x\n? a", 2, "write a question"),
     ("# A\n### B", 2, "subclause"),
     ("# A\n= End\n## B", 3, "subclause"),
@@ -119,9 +119,9 @@ test "a typed form is refused however it's set, unless it has a backslash" (capi
       ("# A", "= ", ""),
       ("? on yes/no On?", "[if on: ", "]"),
     ])
-    expect refused_at("{above}\n{opening}{lead}{gap}{figures}{closing}") == 2
-    expect refused_at("{above}\n{opening}{lead}{gap}\\{figures}{closing}") is none
-    expect refused_at("? n number N?\n\{n: x|{lead}{gap}{figures}}") == 2
+    expect refused_at("{above}\n\n{opening}{lead}{gap}{figures}{closing}") == 3
+    expect refused_at("{above}\n\n{opening}{lead}{gap}\\{figures}{closing}") is none
+    expect refused_at("? n number N?\n\n\{n: x|{lead}{gap}{figures}}") == 3
   }
 }
 
@@ -144,7 +144,7 @@ test "text that only resembles a typed form is accepted" {
     "section\n\n2 copies",
     `\§ 1`,
     "// clause 4\nx",
-    "? on yes/no Keep clause 4?\nx",
+    "? on yes/no Keep clause 4?\n\nx",
   )
   expect refused_at(text) is none
 }
@@ -154,7 +154,7 @@ expect refused_at("# Fees\nThe fee is due\nas clause 1 says.") == 3
 test "a mistake is reported at its own line, wherever that is in a paragraph" (above: List<u8>) {
   fillers = ["Plain “words”", "// A note", `{on}`, "[if on: two\nlines]", `\[`, "\{n: a|\nb}"]
   lines = above.map(choice => fillers[Int(choice) % fillers.size] + "\n")
-  start = "? on yes/no On?\n? n number N?\nFirst\n{lines.join("")}"
+  start = "? on yes/no On?\n? n number N?\n\nFirst\n{lines.join("")}"
   mistake = sim.one_of(["clause 4", "clause\n4", "§4", "ten (15)", "___", `{gone}`, "]"])
   expect refused_at("{start}see {mistake}\nLast") == start.count("\n") + 1
   expect refused_at("{start}\{n: a|\nclause 4}") == start.count("\n") + 2
@@ -193,7 +193,7 @@ fn paragraph_of(bits: Bits, word: Str) -> Text {
     if when is :always { text } else { "[if {condition}: {text}]" }
   })
 
-  "? on yes/no O\n? pay fixed/hourly P\n? a number A\n? b number B\n? c number C\nSee {parts.join(" ")}"
+  "? on yes/no O\n? pay fixed/hourly P\n? a number A\n? b number B\n? c number C\n\nSee {parts.join(" ")}"
 }
 
 // Finishes the paragraph under every set of answers, with a harmless word in place of "clause".
@@ -320,14 +320,14 @@ test "a backslash gives the next sign as it is, in any kind of block" (picks: Li
     ("# ", `{#a}`, "1. "),
     ("# ", "[if on]", "1. "),
   ] {
-    source = parse("? on yes/no On?\n{marker}{escaped}{ending}")
+    source = parse("? on yes/no On?\n\n{marker}{escaped}{ending}")
     expect agreement.finish(source, samples.answered([], "on=yes")) == "{number}{wanted}\n"
   }
 }
 
 test "a question's name isn't taken for an amount" {
-  expect refused_at("? 1 dollars What is the fee?\nThe fee is \{1 in words}.") == 2
-  expect refused_at("? 1 dollars What is the fee?\nPay \{1} in \{30 in words} days.") is none
+  expect refused_at("? 1 dollars What is the fee?\n\nThe fee is \{1 in words}.") == 3
+  expect refused_at("? 1 dollars What is the fee?\n\nPay \{1} in \{30 in words} days.") is none
 }
 
 test "a mark inside a word doesn't hide a typed form" {
@@ -337,7 +337,7 @@ test "a mark inside a word doesn't hide a typed form" {
     `Add a penn{n: y|ies} (£2).`,
     "Name: __[if on: __]",
   )
-  expect refused_at("? on yes/no On?\n? n number N?\n{text}") == 3
+  expect refused_at("? on yes/no On?\n? n number N?\n\n{text}") == 4
 }
 
 // Sets the text in marks, with a cut before each character whose bit is set. Some answers join it
@@ -358,9 +358,9 @@ fn cut_by_marks(text: Str, cuts: u16) -> Text {
 }
 
 test "a typed form is refused wherever marks cut it" (cuts: u16, more_cuts: u16) {
-  start = "? on yes/no On?\n? n number N?\nSee\n"
+  start = "? on yes/no On?\n? n number N?\n\nSee\n"
   for (word, figures) in typed_forms() + [("___", "")] {
-    expect refused_at("{start}{cut_by_marks(word, cuts)} {cut_by_marks(figures, more_cuts)}") == 4
+    expect refused_at("{start}{cut_by_marks(word, cuts)} {cut_by_marks(figures, more_cuts)}") == 5
   }
 
   for word in ["claim", "sectors", "__"] {

@@ -97,7 +97,7 @@ test "no keys crash the screen, at any size" (choices: List<u8>, columns: u8, ro
 
 // Starts on a choice such as "yes/no", which has a text field below it.
 fn Desk.choosing(options: Str, picked: Str = "") -> Desk {
-  source = template.parse("? pick {options} Which?\n? note text Note?\n\{pick} \{note}") catch e {
+  source = template.parse("? pick {options} Which?\n? note text Note?\n\n\{pick} \{note}") catch e {
     panic("{e.message}")
   }
 
@@ -387,7 +387,7 @@ fn Desk.with_template(text: Str, pairs: Str = "") -> Desk {
   desk
 }
 
-const rate_template = "? p percent Rate?\n\{p}, or \{p in words}."
+const rate_template = "? p percent Rate?\n\n\{p}, or \{p in words}."
 
 test "a percentage is written without trailing zeros, and with a word for each decimal" {
   (keys, expected) = each(
@@ -408,7 +408,7 @@ test "a percentage that can't be used needs attention" {
 }
 
 test "an amount follows each key, and its fields say when it's below zero" {
-  var desk = Desk.with_template("{samples.hours}\nPay \{due}.")
+  var desk = Desk.with_template("{samples.hours}\n\nPay \{due}.")
   desk.session = ui.Session.new((80, 24))
   expect desk.press("100\r3\r40.50").contains("Pay £1,046.50.")
   expect desk.press("{up}{up}\x15146.5").contains("Pay £1,000.00.")

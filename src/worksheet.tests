@@ -8,7 +8,7 @@ const most = "9,223,372,036,854,775,807"
 
 // Returns the last formula's figures, or else why it has none.
 fn worked(lines: Str, pairs: Str) -> Text {
-  source = template.parse("{asked}{lines}\nText.") catch e { return "line {e.line}: {e.message}" }
+  source = template.parse("{asked}{lines}\n\nText.") catch e { return "line {e.line}: {e.message}" }
   match work_out(source.formulas, samples.answered([], pairs)).last() else panic("there's one") {
     :known(money) => money.in_figures()
     :unknown => "unknown"

@@ -52,7 +52,7 @@ fn draft(template: Str, answers: Str, steps: [(Str, Str)]) -> Text {
 }
 
 fn small_agreement() {
-  template = "? client parties Who?\n\{client} \{client: agrees|agree}."
+  template = "? client parties Who?\n\n\{client} \{client: agrees|agree}."
   written = draft(template, `{}`, [("Ann\rBo", "Ann and Bo agree.")])
   if written != "Ann and Bo agree.\n" { panic("it wrote {written}") }
 }
@@ -78,14 +78,14 @@ fn large_agreement() {
 // Every line of this one paragraph has words that the check on typed numbers looks past.
 fn long_paragraph() {
   line = "Under this section, pay ten dollars for each thing that is done.\n"
-  template = "? client parties Who?\n\{client} agrees.\n\n{line.repeat(100_000)}"
+  template = "? client parties Who?\n\n\{client} agrees.\n\n{line.repeat(100_000)}"
   written = draft(template, `{}`, [("Ann", "Ann agrees.")])
   if written.count("ten dollars") != 100_000 { panic("the long paragraph is wrong") }
 }
 
 // Each of these amounts uses the next one three times, and the chain is too long for a recursion.
 fn long_chain() {
-  var template = "? fee dollars Fee?\nPay \{a0}.\n? a50000 = fee - $5\n"
+  var template = "? fee dollars Fee?\n\nPay \{a0}.\n? a50000 = fee - $5\n"
   for n in 0..50_000 { template += "? a{n} = a{n + 1} + a{n + 1} - a{n + 1} + $1\n" }
   written = draft(template, `{}`, [("1", "a50000 would be below zero."), ("0", "Pay $50,005.00.")])
   if written != "Pay $50,005.00.\n" { panic("it wrote {written}") }
