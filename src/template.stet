@@ -88,6 +88,9 @@ data Declarations {
   formulas: Map<Text, formulas.Source> = Map(),
 }
 
+// What the last line was, not counting notes. A worked-out line counts as a question.
+type Above = question | text | other
+
 pub fn parse(text: Str) -> Template {
   (sources, declarations) = split(spacing.with_plain_line_ends(text))
   declared = declarations.questions
@@ -143,28 +146,35 @@ fn split(text: Str) -> (List<Source>, Declarations) {
     }
   }
 
-  var sources = List<Source>(), declared = Declarations {}, is_in_paragraph = false
+  var sources = List<Source>(), declared = Declarations {}, above: Above = :other
   for index, untrimmed in text.lines() {
     // What can be seen decides the kind of line, but prose keeps a space such as a no-break one.
     (line, prose) = (index + 1, untrimmed.trim())
     content = unicode.trim_where(untrimmed, char => spacing.is_gap(char))
-    if content.strip_prefix("?") is some(declaration) {
-      declared.add(line, declaration) catch e { fail Error { line, message: e.message } }
+    if content.starts_with("//") {
+      // It leaves its line break, so that a mistake after it gets the right line number.
+      if above is :text { sources[sources.size - 1].text.add("\n") }
+      continue
     }
 
-    if content.starts_with("?") or content.starts_with("//") {
-      // It leaves its line break, so that a mistake after it gets the right line number.
-      if is_in_paragraph { sources[sources.size - 1].text.add("\n") }
+    if content.strip_prefix("?") is some(declaration) {
+      declared.add(line, declaration) catch e { fail Error { line, message: e.message } }
+      above = :question
     } else if content.is_empty() {
-      is_in_paragraph = false
+      above = :other
     } else if content[0] is '#' | '=' {
       sources.push(parse_heading(line, content))
-      is_in_paragraph = false
-    } else if is_in_paragraph {
+      above = :other
+    } else if above is :question {
+      fail Error {
+        line,
+        message: "text can't directly follow a question or a worked-out line, so keep the question on one line, or leave a blank line after it",
+      }
+    } else if above is :text {
       sources[sources.size - 1].text.add("\n{prose}")
     } else {
       sources.push(Source { line, role: :paragraph, text: prose })
-      is_in_paragraph = true
+      above = :text
     }
   }
 

@@ -266,16 +266,19 @@ test "templates that look the same are read the same" (entries: model.Entries) {
   expect refused_at("{dressed}]") == plain.count("\n") + 1
 }
 
-test "a question in the middle of a sentence doesn't break it" {
-  source = parse("The fee is\n? fee dollars Fee?\n\{fee} a month.")
-  expect agreement.finish(source, samples.answered([], "fee=5")) == "The fee is $5.00 a month.\n"
+test "a question in the middle of a sentence is refused, at the text after it" {
+  expect refused_at("The fee is\n? fee dollars Fee?\n\{fee} a month.") == 3
 }
 
-test "a question or a note changes no text, wherever it's put" (entries: model.Entries) {
+test "a question or a note changes no text, wherever it may be put" (entries: model.Entries) {
   text = "{model.template_text(entries)}\n{nested}"
   var mixed = ""
-  for at, line in text.lines() {
-    mixed += sim.one_of(["{line}\n", "// A note\n{line}\n", "? q{at} text Q?\n{line}\n"])
+  lines = text.lines()
+  for at, line in lines {
+    next = lines[at..].first_where(each => not each.starts_with("//")) else ""
+    is_prose = next.get(0) is some(first) and first is not '?' | '#' | '='
+    mixed += sim.one_of(["", "// A note\n", if is_prose { "" } else { "? q{at} text Q?\n" }])
+    mixed += "{line}\n"
   }
 
   expect parse(mixed).blocks == parse(text).blocks
