@@ -250,6 +250,19 @@ test "a heading or a note is one, whatever unseen character comes before it" {
   expect agreement.finish(source, samples.answered([], "on=no")) == "1. Fee\n\nPay.\n\n2. End\n"
 }
 
+fn written(text: Str, pairs: Str = "") -> Text? {
+  agreement.finish(parse(text), samples.answered([], pairs))
+}
+
+test "a page break in the middle of a line doesn't hide a heading" {
+  expect written("# One\nText.\x0c# Two\nText.\n# Three \{#t}\nSee clause \{#t}.")
+    == "1. One\n\nText.\n\n2. Two\n\nText.\n\n3. Three\n\nSee clause 3.\n"
+  expect written("? on yes/no On?\n# Extra [if on]\nText.\x0c= SIGNATURES\nSigned.", "on=no")
+    == "SIGNATURES\n\nSigned.\n"
+}
+
+expect written("One\x0c\ntwo\n\x0cthree\x0cfour.") == "One two three four.\n"
+
 test "templates that look the same are read the same" (entries: model.Entries) {
   plain = "// A note\n{model.template_text(entries)}One\n// Another\nparagraph.\n"
   var dressed = ""
