@@ -279,6 +279,30 @@ test "templates that look the same are read the same" (entries: model.Entries) {
   expect refused_at("{dressed}]") == plain.count("\n") + 1
 }
 
+// All that Unicode's line breaking algorithm has to break at (UAX #14: BK, CR, LF and NL).
+const line_breaks = "\n\x0b\x0c\r\u{85}\u{2028}\u{2029}"
+
+test "any line break between two texts ends one line, and a page break ends no other" (
+  entries: model.Entries,
+) {
+  plain = "{model.template_text(entries)}\n{nested}\n\nLast\n]"
+  lines = plain.lines()
+  var broken: Text = sim.one_of(["", "\x0c", "\u{feff}\x0c"])
+  for at, line in lines {
+    broken += line
+    next = lines.get(at + 1) else break
+    ending = "{sim.one_of(line_breaks.char_list())}"
+    is_between_texts = not line.is_blank() and not next.is_blank()
+    padding = ["", " ", "\x0c", " \x0c "]
+    broken += sim.one_of(padding)
+    broken += if is_between_texts { ending } else { "\r\n" }
+    broken += sim.one_of(padding)
+  }
+
+  expect parse(broken.trim_suffix("]")) == parse(plain.trim_suffix("]"))
+  expect refused_at(broken) == lines.size
+}
+
 test "a question in the middle of a sentence is refused, at the text after it" {
   expect refused_at("The fee is\n? fee dollars Fee?\n\{fee} a month.") == 3
 }
