@@ -14,7 +14,25 @@ pub fn with_plain_line_ends(text: Str) -> Text {
     plain = plain.replace(ending, "\n")
   }
 
-  plain
+  if not plain.has('\x0c') { return plain }
+  plain.split('\n').map(line => with_page_breaks_as_line_ends(line)).join("\n")
+}
+
+// A form feed only ends a line if it has text on both sides, and several together end it once. So
+// a page break never makes a blank line, which would end its paragraph.
+fn with_page_breaks_as_line_ends(line: Str) -> Text {
+  var ended = "", has_text = false
+  for at, part in line.split('\x0c').list() {
+    is_text = not unicode.trim_where(part, char => is_gap(char)).is_empty()
+    if at > 0 {
+      ended.push(if has_text and is_text { '\n' } else { '\x0c' })
+    }
+
+    ended.add(part)
+    has_text = has_text or is_text
+  }
+
+  ended
 }
 
 // Whether a point that comes before this character is part of a word, as in ".5%" or ".{rate}%".
