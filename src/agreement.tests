@@ -228,6 +228,18 @@ test "a waiver that's set in capitals has its pronouns in capitals" {
     == "THEY WAIVE THEIR RIGHTS FOR THEMSELVES. PAY THEM WHAT IS THEIRS. Their word binds them.\n"
 }
 
+const pen_line = "______________________________"
+
+test "signature blocks in one paragraph have lines of their own, with no blank one" {
+  source =
+    template.parse("? p parties P?\n? c parties C?\n\nSigned:\n\{p signatures}\n\{c signatures}")
+  given = Answers {
+    parties: Map.of_pairs([("p", [Party { name: "Ann" }]), ("c", [Party { name: "Bo" }])]),
+  }
+
+  expect finish(source, given) == "Signed:\n{pen_line}\nAnn\n{pen_line}\nBo\n"
+}
+
 const payment_sample: [u8] = embed "../examples/payments.txt"
 
 test "the second sample template works out its amounts, whatever is chosen" {

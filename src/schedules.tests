@@ -29,6 +29,28 @@ test "a schedule goes wherever a signature block can" {
   expect written("Pay [if on: {tag}].", "on=no n=0") == "Pay."
 }
 
+test "a schedule has lines of its own" {
+  gap = each("\n", " ")
+  expect written(
+    "Pay as follows:{gap}\{$100 in 2 monthly payments from first}{gap}10 days of grace apply."
+  ) == """
+    Pay as follows:
+    Payment 1 of 2: $50.00, due January 31, 2027
+    Payment 2 of 2: $50.00, due February 28, 2027
+    Total: $100.00
+    10 days of grace apply.
+    """
+}
+
+test "a schedule that's dropped breaks no line, and a period that touches one stays" {
+  tag = `{$100 in 1 monthly payments from first}`
+  lines = "Payment 1 of 1: $100.00, due January 31, 2027\nTotal: $100.00"
+  optional = "Pay now [if on: or thus: {tag}] by check."
+  expect written(optional, "on=no") == "Pay now by check."
+  expect written(optional) == "Pay now or thus:\n{lines}\nby check."
+  expect written("Pay thus: {tag}.") == "Pay thus:\n{lines}."
+}
+
 test "nothing is written while a schedule is unknown or faulty" {
   change = each("fee=", "n=", "first=", "n=0", "n=361", "fee=0.02", "first=9999-12-01")
   tag = `{half in n monthly payments from first}`
