@@ -240,6 +240,40 @@ test "signature blocks in one paragraph have lines of their own, with no blank o
   expect finish(source, given) == "Signed:\n{pen_line}\nAnn\n{pen_line}\nBo\n"
 }
 
+table Item   | mark: Str                              | text: Str {
+  word       | "x"                                    | "x"
+  names      | `{client}`                             | "Ann"
+  nothing    | `{client: |s}`                         | ""
+  signatures | `{client signatures}`                  | "______________________________\nAnn"
+  schedule   | `{$1 in 1 weekly payments from first}` | "Payment 1 of 1: $1.00, due March 1, 2027\nTotal: $1.00"
+}
+
+type Gap = touching | space | wrapped
+type Phrase = plain | kept | dropped
+
+test "a gap is a line break just beside a schedule or signatures" (
+  items: List<(Gap, Item, Phrase)>,
+  is_heading: Bool,
+) {
+  var marked: Text = if is_heading { "= x" } else { "x" }
+  var expected = "x", last = Item.word, has_gap = false
+  for (gap, item, phrase) in items {
+    marked += ["", " ", if is_heading { "  " } else { "\n" }][Int(gap)]
+    marked += ["{item.mark}", "[if on: {item.mark}]", "[if not on: y {item.mark} ]"][Int(phrase)]
+    has_gap = has_gap or gap is not :touching
+    if phrase is :dropped or item is :nothing { continue }
+    if has_gap {
+      expected += if item.text.has('\n') or last.text.has('\n') { "\n" } else { " " }
+    }
+
+    expected += item.text
+    (last, has_gap) = (item, false)
+  }
+
+  source = template.parse("? on yes/no O?\n? client parties C?\n? first date D?\n\n{marked}")
+  expect finish(source, samples.answered(["Ann"], "on=yes first=2027-03-01")) == "{expected}\n"
+}
+
 const payment_sample: [u8] = embed "../examples/payments.txt"
 
 test "the second sample template works out its amounts, whatever is chosen" {

@@ -84,7 +84,8 @@ pub spec fn text_for(
 }
 
 // The parts' texts in order. Any spaces between two of them become one, or none after opening
-// punctuation or before closing punctuation, and a period isn't doubled.
+// punctuation or before closing punctuation, and a period isn't doubled. Beside a schedule or a
+// signature block, that one space is a line break.
 pub spec fn sentence(parts: [Part]) -> [u8] {
   part = parts.last() else return ""
   earlier = parts[..parts.size - 1]
@@ -92,10 +93,28 @@ pub spec fn sentence(parts: [Part]) -> [u8] {
     + if is_left_out(part, earlier) {
       ""
     } else if is_space_due(earlier) and not is_closing(part.piece) {
-      " " + part.text
+      (if has_own_lines(part.piece) or follows_own_lines(earlier) { "\n" } else { " " }) + part.text
     } else {
       part.text
     }
+}
+
+pub spec fn has_own_lines(piece: Piece) -> Bool {
+  match piece.content {
+    :calculation(calculation) => calculation is :schedule(_)
+    :blank(blank) => blank.form is :signatures
+    else => false
+  }
+}
+
+// Whether there has been nothing but spaces since a schedule or a signature block.
+pub spec fn follows_own_lines(parts: [Part]) -> Bool {
+  part = parts.last() else return false
+  if is_silent(part) {
+    follows_own_lines(parts[..parts.size - 1])
+  } else {
+    has_own_lines(part.piece)
+  }
 }
 
 pub spec fn is_left_out(part: Part, earlier: [Part]) -> Bool {
