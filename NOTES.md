@@ -18,14 +18,15 @@
 12. A schedule's payments add up exactly to its amount, even if they're round.
 13. Every worked-out amount in a finished agreement is right for the answers now in the form, is never negative, and takes nothing from a term that's left out.
 14. `round` never changes a due date, or what I'm asked.
-15. Old templates and answers give the same agreements, except where that clashes with rule 17, or with a form feed that ends a line.
+15. Old templates and answers give the same agreements, except where that clashes with rule 17, with a form feed that ends a line, or with the line break beside a schedule or a signature block.
 16. While I'm typing on a choice, any option that's picked starts with my spelling.
 17. A template with text directly after a question or a worked-out line never becomes an agreement.
 
 ## Other rules
 - If a clause that's kept refers to one that's dropped, nothing is reworded. The question that dropped it is marked, and the agreement isn't written until one of the two choices changes. A template avoids this by putting the reference in an optional phrase.
 - A signature line isn't an unfilled blank, since it's filled in with a pen.
-- The agreement is plain UTF-8 text in American English, with a line for each paragraph.
+- The agreement is plain UTF-8 text in American English, with a line for each paragraph, apart from schedules and signature blocks.
+- Beside a schedule or a signature block, only a space that would have been written becomes a line break. So a comma, or a period after a dropped phrase, still closes up to the block. A no-break space isn't changed, and nor is the space after a clause's number.
 - A template's lines may end with CR, LF or Unicode's other line breaks. A form feed ends a line only if it has text on both sides, and several together end it once. A line that ends so is counted in a mistake's line number. Any other form feed is a space.
 - Spaces of any kind, even those with no width, don't count around a heading, a question or a note, or on a blank line.
 - A template is refused if it has `{1 in words}` and also a question or a worked-out amount named 1, since that could mean either. The same goes for a 1 in a term or a schedule.

@@ -1,6 +1,7 @@
 // The finished agreement. `finish` is the only source of its text.
 import ./answers { Answers }
 import ./arithmetic
+import ./blanks { Blank }
 import ./draft { Draft, Paragraph, Span, chosen_depth, is_chosen, is_decided }
 import ./markup { Piece }
 import ./numbering { Number, printed }
@@ -148,21 +149,28 @@ spec fn says_something(span: Span) -> Bool {
 }
 
 // Removes the spaces that a dropped phrase leaves behind, and the second period in "Acme Inc..".
+// A space that's left beside a schedule or a signature block becomes a line break.
 pub fn tidy(spans: [Span]) -> List<Span> {
   claim result.filter(span => says_something(span)) == spans.filter(span => says_something(span))
   claim if every span in spans { has_own_text(span) } {
     text_of(result) == wording.sentence(parts_of(spans))
   }
 
-  var tidied = List<Span>()
+  var tidied = List<Span>(), is_after_lines = false
   for at, span in spans {
     invariant if every each in spans { has_own_text(each) } {
       is_tidied(tidied, parts_of(spans[..at]))
+        and is_after_lines == wording.follows_own_lines(parts_of(spans[..at]))
     }
 
     prove parts_of(spans[..at + 1])[..at] == parts_of(spans[..at])
     if span.text == "" { continue }
     if span.piece.content is :space or is_closing(span) { drop_last_space(edit tidied) }
+    if span.piece.content is not :space {
+      if is_after_lines or takes_own_lines(span) { break_at_last_space(edit tidied) }
+      is_after_lines = takes_own_lines(span)
+    }
+
     is_redundant = match span.piece.content {
       :space => tidied.last()?.piece.is_opening else true
       :period => tidied.last()?.text is some(before) and before.ends_with(".")
@@ -180,6 +188,20 @@ fn is_closing(span: Span) -> Bool {
   span.piece.is_closing
     or span.piece.content is :period
     or span.piece.content is :words(words) and words.get(0) is some(',' | ';' | ':' | ')')
+}
+
+fn takes_own_lines(span: Span) -> Bool {
+  span.piece.content is :calculation(:schedule(_)) | :blank(Blank { form: :signatures, .. })
+}
+
+fn break_at_last_space(edit spans: List<Span>) {
+  claim spans.filter(span => says_something(span))
+    == (old spans).filter(span => says_something(span))
+  claim if (old spans).last()?.piece.content is some(:space) {
+    text_of(spans) == text_of((old spans)[..spans.size - 1]) + "\n"
+  }
+
+  if spans.last()?.piece.content is some(:space) { spans[spans.size - 1].text = "\n" }
 }
 
 fn drop_last_space(edit spans: List<Span>) {

@@ -240,6 +240,15 @@ test "signature blocks in one paragraph have lines of their own, with no blank o
   expect finish(source, given) == "Signed:\n{pen_line}\nAnn\n{pen_line}\nBo\n"
 }
 
+test "punctuation that closes up to a signature block stays on its last line" {
+  (text, ending) = each(
+    (`{client signatures} [if off: and others]. Next`, "Inc. Next"),
+    (`{client signatures}. Next`, "Inc. Next"),
+    (`{client signatures} [if on: , by its agent]`, "Inc., by its agent"),
+  )
+  expect sentence_from(text) == "{pen_line}\n{ending}\n"
+}
+
 table Item   | mark: Str                              | text: Str {
   word       | "x"                                    | "x"
   names      | `{client}`                             | "Ann"

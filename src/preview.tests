@@ -44,6 +44,11 @@ test "a broken reference is shown first" {
     == ["1.1 Injunction", "A court may enforce clause [?].", "~Secrets~ (left out)"]
 }
 
+test "a signature block has lines of its own on the screen too" {
+  text = "? client parties Who?\n\nSigned: \{client signatures} in ink."
+  expect beside(["Ann"], "", 0, text) == ["Signed:\n<{"_".repeat(30)}\nAnn>\nin ink."]
+}
+
 test "an amount is marked beside each field that it comes from" {
   expect beside([], "takes_deposit=yes fee=8", 2, samples.price) == [
     "1. Price",

@@ -25,7 +25,7 @@ test "the amount and the count are names, or are written out" {
 test "a schedule goes wherever a signature block can" {
   tag = "\{fee in n monthly\npayments from first}"
   expect written("Pay:\n\n{tag}\n\nSigned.") == "Pay:\n\n{two_payments}\n\nSigned."
-  expect written("Pay [if on: {tag}].") == "Pay {two_payments}."
+  expect written("Pay [if on: {tag}].") == "Pay\n{two_payments}."
   expect written("Pay [if on: {tag}].", "on=no n=0") == "Pay."
 }
 
