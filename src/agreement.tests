@@ -307,3 +307,27 @@ test "the second sample template works out its amounts, whatever is chosen" {
   expect text.contains("as follows:\n\nPayment 1 of 2: ")
   expect text.contains(", due {second}, 2027\nTotal: {balance}\n\n")
 }
+
+// Fills each paragraph's lines up to this many columns.
+fn rewrapped(text: Str, columns: Int) -> Text {
+  paragraphs = text.split_text("\n\n").map(paragraph => {
+    if paragraph[0] is '#' | '=' | '?' | '/' { return Text(paragraph) }
+    var lines = List<Text>()
+    for word in paragraph.words() {
+      if edit lines.last() is some(line) and line.size + 1 + word.size <= columns {
+        line += " {word}"
+      } else {
+        lines.push(word)
+      }
+    }
+
+    lines.join("\n")
+  })
+
+  paragraphs.join("\n\n")
+}
+
+test "the sample templates are the same once they're rewrapped" {
+  text = [services, payment_sample][each(0, 1)].utf8() else panic("it's text")
+  expect template.parse(rewrapped(text, each(1, 60, 65, 70, 72))) == template.parse(text)
+}

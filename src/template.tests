@@ -370,6 +370,16 @@ test "a question's name isn't taken for an amount" {
   expect refused_at("? 1 dollars What is the fee?\n\nPay \{1} in \{30 in words} days.") is none
 }
 
+test "an amount in words may be wrapped, or have extra spaces" {
+  text = "A charge of \{$25 in\nwords} applies after \{30\nin words} days, at \{10%  in words}."
+  expect written(text)
+    == "A charge of twenty-five dollars ($25.00) applies after thirty (30) days, at ten percent (10%).\n"
+}
+
+test "a question's name isn't taken for an amount that's wrapped" {
+  expect refused_at("? 1 dollars Fee?\n\n{each("\{1 in\nwords}", "\{1\nin words}")}") == 3
+}
+
 test "a mark inside a word doesn't hide a typed form" {
   text = each(
     "[if on: C][if not on: Otherwise, c]lause 4 applies.",
