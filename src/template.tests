@@ -380,6 +380,66 @@ test "a question's name isn't taken for an amount that's wrapped" {
   expect refused_at("? 1 dollars Fee?\n\n{each("\{1 in\nwords}", "\{1\nin words}")}") == 3
 }
 
+const every_kind = """
+  ? on yes/no On?
+  ? n number N?
+  ? 1 dollars Fee?
+  ? fee dollars Fee?
+  ? share percent Share?
+  ? first date First?
+  ? c parties Who?
+  ? half = 50% of fee
+  # A \{#a}
+  """
+
+// Each mark that can hold a space, the signs that look at one, and some mistakes.
+const phrases = [
+  `{30 in words}`,
+  `{ $1,025.50 in words }`,
+  `{12.5% in words}`,
+  `{1 in words}`,
+  `{fee in words} {share in words} {n in words}`,
+  `{half in words}`,
+  `{half in n round weekly payments from first}`,
+  `{ c signatures }`,
+  `{c Their} {c after they: has got | have got}`,
+  `{#a }`,
+  `[if not on: , or {fee} ].`,
+  `[if c is not several : a [if on: b] ] c`,
+  `the " [if on: x] " and "[if on: y ]" {c}'s {c}' s`,
+  `a —[if on: b ]— c ( {n} ) {n}. .5 {n} .`,
+  `clause \4 \[ \___ \# x`,
+  "a\u{a0} b \u{a0}c",
+  "clause [if on: 4]",
+  "thirty (30)",
+  `{30 in figures}`,
+  `\ x`,
+]
+
+fn read_or_refused(paragraph: Str) -> Template? {
+  some(parse("{every_kind}\n{paragraph}")) catch _ { none }
+}
+
+expect phrases.count(phrase => read_or_refused(phrase) is none) == 5
+
+type Picks = List<u8> where it.size <= 4
+
+test "wrapping a paragraph, or adding spaces, doesn't change how it's read" (picks: Picks) {
+  for phrase in phrases {
+    paragraph = "{phrase} {picks.map(pick => phrases[Int(pick) % phrases.size]).join(" ")}"
+    var wrapped = ""
+    for at, word in paragraph.split(' ').list() {
+      if at > 0 {
+        wrapped += sim.one_of([" ", "\n", "   ", "\t", " \r\n  ", "\n// A note\n"])
+      }
+
+      wrapped += word
+    }
+
+    expect read_or_refused(wrapped) == read_or_refused(paragraph)
+  }
+}
+
 test "a mark inside a word doesn't hide a typed form" {
   text = each(
     "[if on: C][if not on: Otherwise, c]lause 4 applies.",
