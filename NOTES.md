@@ -18,9 +18,10 @@
 12. A schedule's payments add up exactly to its amount, even if they're round.
 13. Every worked-out amount in a finished agreement is right for the answers now in the form, is never negative, and takes nothing from a term that's left out.
 14. `round` never changes a due date, or what I'm asked.
-15. Old templates and answers give the same agreements, except where that clashes with rule 17, with a form feed that ends a line, or with the line break beside a schedule or a signature block.
+15. Old templates and answers give the same agreements, except where that clashes with rule 17 or 18, with a form feed that ends a line, or with the line break beside a schedule or a signature block.
 16. While I'm typing on a choice, any option that's picked starts with my spelling.
 17. A template with text directly after a question or a worked-out line never becomes an agreement.
+18. Wrapping a paragraph at ordinary spaces never changes the agreement, unless a line then starts like a heading, question or note.
 
 ## Other rules
 - If a clause that's kept refers to one that's dropped, nothing is reworded. The question that dropped it is marked, and the agreement isn't written until one of the two choices changes. A template avoids this by putting the reference in an optional phrase.

@@ -167,7 +167,7 @@ fn parse_tag(tag: Str, names: Names) -> Content {
   // A mark only becomes fixed words if it can't mean a name.
   claim if succeeds and result is :words(_) {
     every name: Text {
-      if tag == name + " in words" { not names.scope.has(name) }
+      if tag.word_list() == [name, "in", "words"] { not names.scope.has(name) }
     }
   }
 
@@ -177,7 +177,7 @@ fn parse_tag(tag: Str, names: Names) -> Content {
     return :reference(target)
   }
 
-  if tag.strip_suffix(" in words") is some(figures) and fixed_amount(figures) is some(words) {
+  if tag.words().list() is [figures, "in", "words"] and fixed_amount(figures) is some(words) {
     if names.scope.has(figures) { fail operands.both_number_and_name(figures) }
     return :words(words)
   }
