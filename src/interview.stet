@@ -137,9 +137,7 @@ pub fn Interview.answer(edit self, value: Str) {
 pub fn Interview.choose(edit self, is_backward: Bool = false) {
   field = @current() else return
   options = if is_backward { field.options().reversed() } else { field.options() }
-  if spelling.next_option(options, field.value(@given), _ => true) is some(option) {
-    @answer(option)
-  }
+  if spelling.next_option(options, field.value(@given)) is some(option) { @answer(option) }
 }
 
 // Takes a character that's typed on a choice. With nothing typed, a space goes round the options.

@@ -28,7 +28,7 @@ pub fn Typing.read(self, options: [Text]) -> Reading {
       spelling.push_char(key)
     } else if starts_afresh(spelling, key, options) {
       spelling = "{key}"
-      pick = next_option(options, pick, option => is_start(spelling, option)) else ""
+      pick = next_option(options, pick, spelling) else ""
     } else {
       spelling.push_char(key)
       pick = pick_for(spelling, pick, options) else ""
@@ -59,18 +59,19 @@ fn pick_for(spelling: Str, pick: Str, options: [Text]) -> Text? {
   if whole is some(at) { return options[at] }
 
   // A first letter goes round the options, but a later one keeps a pick that still fits.
-  if spelling.size > 1 and is_start(spelling, pick) { return pick }
-  next_option(options, pick, option => is_start(spelling, option))
+  if spelling.size > 1 and is_start(name, pick) { return pick }
+  next_option(options, pick, name)
 }
 
-// Returns the next option that `accepts` likes, going round from the pick.
-pub fn next_option(options: [Text], pick: Str, accepts: fn(Str) -> Bool) -> Text? {
-  start = if options.find(pick) is some(at) { at + 1 } else { 0 }
-  (options[start..] + options[..start]).first_where(option => accepts(option))
+// Returns the next option that starts so, going round from the pick.
+pub fn next_option(options: [Text], pick: Str, start: [u8] = "") -> Text? {
+  after = if options.find(pick) is some(at) { at + 1 } else { 0 }
+  options[after..].first_where(option => is_start(start, option))
+    else options[..after].first_where(option => is_start(start, option))
 }
 
-fn is_start(spelling: Str, option: Str) -> Bool {
-  option.bytes.lower_ascii().starts_with(as_name(spelling).lower_ascii())
+fn is_start(start: [u8], option: Str) -> Bool {
+  option.bytes.first_items(start.size).equals_no_case_ascii(start)
 }
 
 fn as_name(spelling: Str) -> List<u8> {

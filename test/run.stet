@@ -117,6 +117,21 @@ fn many_round_schedules() {
   }
 }
 
+// Each line of this template ends with a form feed, and every second one is a heading.
+fn many_page_breaks() {
+  written = draft("# Term\x0cText.\x0c".repeat(20_000), `{}`, [])
+  if not written.ends_with("\n20000. Term\n\nText.\n") { panic("a heading was lost") }
+}
+
+// A key is held down, and then a long spelling that starts no option is taken back.
+fn long_spellings() {
+  options = List.filled_by(50, n => "State-{n}").join("/")
+  (held, stray, mended) = ("s".repeat(1000), "x".repeat(1000), "\x7f".repeat(1000) + "tate 7")
+  steps: [(Str, Str)] = [(held, "State-49 applies"), (stray, "sxxx"), (mended, "State-7 applies")]
+  written = draft("? state {options} Which?\n\n\{state} applies.", `{}`, steps)
+  if written != "State-7 applies.\n" { panic("it wrote {written}") }
+}
+
 // Reading this, to see what it holds, would wait for ever.
 fn terminal_as_agreement() {
   interview("Hello.", `{}`, "/dev/stdout", [("\x13", "Not written")])
@@ -130,4 +145,6 @@ fn main() {
   long_chain()
   many_schedules()
   many_round_schedules()
+  many_page_breaks()
+  long_spellings()
 }
