@@ -1,7 +1,8 @@
 # Notes
 
 ## Open questions about the spec
-- Where should the cents go when a round schedule's amount has some? Whole dollars can't add up to $1,000.50, and rule 12 says that the payments must. So the cents go on the first payment, and the rest are round: $334.50, $333.00 and $333.00. They could go on the last instead, or such an amount could stop the agreement.
+- Should a no-break space that's alone between two marks be kept? Today `{first}`, a no-break space and `{last}` give "AnnLee". Keeping it would change old agreements, which rule 15 forbids, so it's still lost.
+- Should a line that holds only a no-break space count as blank? It does, so wrapping on both sides of such a space ends the paragraph, in spite of rule 18. Otherwise a line that looks blank would join two paragraphs.
 
 ## Rules that must always hold
 1. No finished agreement has an unfilled blank or an undecided clause.
@@ -51,7 +52,7 @@
 - A text answer or a name needs a letter or a digit, and can't hold `___` or a control character.
 - Numbers, amounts and percentages that are typed can't be negative, and are never rounded. Commas have to be between thousands, so "12,50" is refused. A point needs a digit on each side.
 - A date is typed as 2027-03-01, March 1, 2027 or 1 Mar 2027. The form 3/1/27 is refused as unclear.
-- If an answer ends with a period, as "Acme Inc." does, the sentence doesn't add another. A dropped phrase leaves no extra space between words, inside quotes or brackets, or before the end of a sentence. A no-break space always stays.
+- If an answer ends with a period, as "Acme Inc." does, the sentence doesn't add another. A dropped phrase leaves no extra space between words, inside quotes or brackets, or before the end of a sentence. A no-break space stays, unless it's alone between marks.
 - Beside a field, text that's dropped or undecided is dimmed, and such a phrase is in «guillemets». Numbers there count only the clauses chosen so far.
 - Answers are saved within a second, and again on leaving. Those that the template doesn't ask for are kept.
 - If someone else changes or removes the answers file meanwhile, it's left as it is. Answers that can't be saved are printed on leaving, with exit code 1, even if I've typed nothing since the file changed.

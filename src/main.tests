@@ -691,3 +691,12 @@ test "a sum on one line has all its terms, even with a heading straight after it
     expect written_after(start(), "1,000\ry\r300") == "1. Pay\n\nPay $700.00.\n"
   })
 }
+
+test "the template is read once, at the start" with scenarios {
+  with_office(() => {
+    write_file("terms.txt", "Before.")
+    app = start()
+    write_file("terms.txt", "After.")
+    expect written_after(app, "") == "Before.\n"
+  })
+}

@@ -344,6 +344,22 @@ test "a template is refused just where text directly follows a question" (lines:
   expect refused_at("{text}? on yes/no On?") == expected
 }
 
+test "a title's condition drops its own paragraphs, but no clauses" {
+  text = "? on yes/no On?\n= HOURLY [if on]\nAs follows.\n# Rates\nTheirs."
+  expect written(text, "on=no") == "1. Rates\n\nTheirs.\n"
+}
+
+test "a line that starts like a heading, a question or a note is one, unless it has a backslash" {
+  (line, expected) = each(
+    ("# 400", "See\n\n1. 400\n"),
+    ("= fee", "See\n\nfee\n"),
+    ("? a text A", "See\n"),
+    ("//example.com", "See\n"),
+  )
+  expect written("See\n{line}") == expected
+  expect written("See\n\\{line}") == "See {line}\n"
+}
+
 test "a heading may end with brackets that have backslashes" {
   expect agreement.finish(parse(`# Notices \[if any\]`), Answers {}) == "1. Notices [if any]\n"
 }
