@@ -43,7 +43,7 @@
 - Fields come in the order in which the chosen text first needs them. No choice has a default.
 - A pause doesn't end a spelling. A paste does, and picks nothing new.
 - A spelling that's a whole option picks it, even if it's one character, so "1" picks 1 among 1/10/14. Capitals count only between options that differ in nothing else. A longer spelling that isn't whole keeps the pick if that fits, and otherwise picks the next option that does.
-- A first letter is repeated if the spelling has no other character. So among Lloyd/Lee, "ll" picks Lloyd and "lll" goes on to Lee. Going round passes an option that's just that letter, as any other.
+- A first letter counts as repeated while the spelling has no other character. So among Lloyd/Lee, "ll" picks Lloyd and "lll" goes on to Lee. Among A/A-plus, "aa" goes on to A-plus.
 - For "y" then "n", a yes/no is a choice of just those two options, in either order and any capitals.
 - A spelling that starts no option is shown until that question's answer is next edited, even after I leave the field. It isn't saved.
 - A choice with more options than fit on the screen shows the page of them that has the pick. Any of them can still be typed.
