@@ -1,12 +1,12 @@
 import ./grammar { Party }
-import ./samples
+import ./samples { finished }
 
-fn finished(clients: [Str], pairs: Str) -> Text? {
-  finish(samples.parsed(), samples.answered(clients, pairs))
-}
+// Neither has a pronoun.
+const ann = Party { name: "Ann" }
+const bo = Party { name: "Bo" }
 
 test "every clause is chosen, for two clients" {
-  expect finished(["Ann", "Bo"], "secret=yes years=1 fee=20 court=yes") == """
+  expect finished(samples.text, "secret=yes years=1 fee=20 court=yes", [ann, bo]) == """
     Agreement
 
     Ann and Bo hire us, at the fee in clause 2.
@@ -27,7 +27,7 @@ test "every clause is chosen, for two clients" {
 }
 
 test "a dropped clause needs no answers, and leaves no trace" {
-  expect finished(["Ann"], "secret=no years=junk fee=20 court=no") == """
+  expect finished(samples.text, "secret=no years=junk fee=20 court=no", [ann]) == """
     Agreement
 
     Ann hires us, at the fee in clause 1.
@@ -40,12 +40,20 @@ test "a dropped clause needs no answers, and leaves no trace" {
 }
 
 test "a blank, an undecided clause or a reference to a dropped one stops the agreement" {
-  expect finished([], "secret=no fee=20 court=no") is none
-  expect finished(["Ann"], "secret=no court=no") is none
-  expect finished(["Ann"], "secret=no fee=twenty court=no") is none
-  expect finished(["Ann"], "secret=no fee=20") is none
-  expect finished(["Ann"], "secret=no fee=20 court=yes") is none
-  expect finished(["Ann"], "secret=yes years=1 fee=20 court=no") is none  // Ann has no pronoun.
+  expect finished(samples.text, "secret=no fee=20 court=no") is none
+  expect finished(samples.text, "secret=no court=no", [ann]) is none
+  expect finished(samples.text, "secret=no fee=twenty court=no", [ann]) is none
+  expect finished(samples.text, "secret=no fee=20", [ann]) is none
+  expect finished(samples.text, "secret=no fee=20 court=yes", [ann]) is none
+
+  // Ann has no pronoun.
+  expect finished(samples.text, "secret=yes years=1 fee=20 court=no", [ann]) is none
+}
+
+// Finishes a text in which `on` holds, `off` doesn't, and the client's name ends with a period.
+fn with_phrases(text: Str) -> Text? {
+  asked = "? on yes/no On?\n? off yes/no Off?\n? client parties Who?\n\n"
+  finished(asked + text, "on=yes off=no n=5", [Party { name: "Inc." }])
 }
 
 test "spaces and periods are right with or without a phrase" {
@@ -59,17 +67,12 @@ test "spaces and periods are right with or without a phrase" {
     (`For {client}. {client}, a`, "For Inc. Inc., a"),
     ("a\n\n[if off: b]\n\nc", "a\n\nc"),
   )
-  expect sentence_from(text) == "{expected}\n"
-}
-
-fn sentence_from(text: Str) -> Text? {
-  source = template.parse("? on yes/no On?\n? off yes/no Off?\n? client parties Who?\n\n{text}")
-  finish(source, samples.answered(["Inc."], "on=yes off=no n=5"))
+  expect with_phrases(text) == "{expected}\n"
 }
 
 test "a decimal point isn't taken for the end of a sentence" {
-  expect sentence_from("It accrues. [if on: .5% is added.]") == "It accrues. .5% is added.\n"
-  expect sentence_from("? n number N?\n\nAdd [if on: .\{n}%]") == "Add .5%\n"
+  expect with_phrases("It accrues. [if on: .5% is added.]") == "It accrues. .5% is added.\n"
+  expect with_phrases("? n number N?\n\nAdd [if on: .\{n}%]") == "Add .5%\n"
 }
 
 test "a phrase that's kept reads as if it had no marks" (picks: List<(u8, Bool)>) {
@@ -81,11 +84,11 @@ test "a phrase that's kept reads as if it had no marks" (picks: List<(u8, Bool)>
     marked += if is_optional { " [if on: {word}]" } else { " {word}" }
   }
 
-  expect sentence_from(marked) == "{plain}\n"
+  expect with_phrases(marked) == "{plain}\n"
 }
 
 test "a dropped phrase leaves no space inside quotes or brackets" {
-  expect sentence_from(`the "Services [if off: and Goods]" ([if off: all] work)`)
+  expect with_phrases(`the "Services [if off: and Goods]" ([if off: all] work)`)
     == "the \"Services\" (work)\n"
 }
 
@@ -111,8 +114,8 @@ test "a phrase that's dropped reads as if it had never been there" (first: u8, l
   (before, after) = ("[if off: b] ".repeat(first % 3), " [if off: d]".repeat(last % 3))
   for (opening, closing) in signs {
     for word in ["c", "[if on: c]", `{client: c|cs}`] {
-      expect sentence_from("a {opening}{before}{word}{after}{closing} e")
-        == sentence_from("a {opening}c{closing} e")
+      expect with_phrases("a {opening}{before}{word}{after}{closing} e")
+        == with_phrases("a {opening}c{closing} e")
     }
   }
 }
@@ -174,10 +177,7 @@ test "numbers and references match a plain model" (clauses: List<Clause>, on: Li
   }
 
   pairs = Switch.all.map(switch => "{switch.name}={if on.has(switch) { "yes" } else { "no" }}")
-  expect finish(
-    template.parse(template_text(clauses, depths)),
-    samples.answered([], pairs.join(" ")),
-  ) == model(clauses, depths, on)
+  expect finished(template_text(clauses, depths), pairs.join(" ")) == model(clauses, depths, on)
 }
 
 const services: [u8] = embed "../examples/services.txt"
@@ -194,9 +194,9 @@ test "the sample template's references lead to the right clauses, whatever is ch
   given.parties["provider"] = [Party { name: "Acme" }]
   given.parties["client"][0].pronoun = :she
 
-  finished = finish(source, given)
-  expect (finished is none) == chosen.contains("confidential=no injunction=yes")
-  text = finished else return
+  agreed = finish(source, given)
+  expect (agreed is none) == chosen.contains("confidential=no injunction=yes")
+  text = agreed else return
   expect not [`{`, "[", "  ", " .", " ,", ".."].any(mark => text.contains(mark))
   for (lead, heading) in [
     ("services in clause ", "Services"),
@@ -212,19 +212,15 @@ test "the sample template's references lead to the right clauses, whatever is ch
   }
 }
 
-fn said_of(clients: List<Party>, text: Str) -> Text? {
-  given = Answers { parties: Map.of_pairs([("client", clients)]) }
-  finish(template.parse("? client parties Who?\n\n{text}"), given)
-}
-
 test "a waiver that's set in capitals has its pronouns in capitals" {
-  text = `{client THEY} {client after they: WAIVES|WAIVE} {client THEIR} RIGHTS FOR {client THEMSELVES}. PAY {client THEM} WHAT IS {client THEIRS}. {client Their} word binds {client them}.`
-  ann = Party { name: "Ann", pronoun: :she }
-  expect said_of([ann], text)
+  waiver = `{client THEY} {client after they: WAIVES|WAIVE} {client THEIR} RIGHTS FOR {client THEMSELVES}. PAY {client THEM} WHAT IS {client THEIRS}. {client Their} word binds {client them}.`
+  text = "? client parties Who?\n\n{waiver}"
+  she = Party { ..ann, pronoun: :she }
+  expect finished(text, clients: [she])
     == "SHE WAIVES HER RIGHTS FOR HERSELF. PAY HER WHAT IS HERS. Her word binds her.\n"
-  expect said_of([Party { name: "Acme", pronoun: :it }], text)
+  expect finished(text, clients: [Party { name: "Acme", pronoun: :it }])
     == "IT WAIVES ITS RIGHTS FOR ITSELF. PAY IT WHAT IS ITS. Its word binds it.\n"
-  expect said_of([ann, Party { name: "Bo" }], text)
+  expect finished(text, clients: [she, bo])
     == "THEY WAIVE THEIR RIGHTS FOR THEMSELVES. PAY THEM WHAT IS THEIRS. Their word binds them.\n"
 }
 
@@ -233,9 +229,7 @@ const pen_line = "______________________________"
 test "signature blocks in one paragraph have lines of their own, with no blank one" {
   source =
     template.parse("? p parties P?\n? c parties C?\n\nSigned:\n\{p signatures}\n\{c signatures}")
-  given = Answers {
-    parties: Map.of_pairs([("p", [Party { name: "Ann" }]), ("c", [Party { name: "Bo" }])]),
-  }
+  given = Answers { parties: Map.of_pairs([("p", [ann]), ("c", [bo])]) }
 
   expect finish(source, given) == "Signed:\n{pen_line}\nAnn\n{pen_line}\nBo\n"
 }
@@ -246,7 +240,7 @@ test "punctuation that closes up to a signature block stays on its last line" {
     (`{client signatures}. Next`, "Inc. Next"),
     (`{client signatures} [if on: , by its agent]`, "Inc., by its agent"),
   )
-  expect sentence_from(text) == "{pen_line}\n{ending}\n"
+  expect with_phrases(text) == "{pen_line}\n{ending}\n"
 }
 
 table Item   | mark: Str                              | text: Str {
@@ -279,8 +273,8 @@ test "a gap is a line break just beside a schedule or signatures" (
     (last, has_gap) = (item, false)
   }
 
-  source = template.parse("? on yes/no O?\n? client parties C?\n? first date D?\n\n{marked}")
-  expect finish(source, samples.answered(["Ann"], "on=yes first=2027-03-01")) == "{expected}\n"
+  text = "? on yes/no O?\n? client parties C?\n? first date D?\n\n{marked}"
+  expect finished(text, "on=yes first=2027-03-01", [ann]) == "{expected}\n"
 }
 
 const payment_sample: [u8] = embed "../examples/payments.txt"

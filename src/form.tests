@@ -227,7 +227,7 @@ test "any amounts and schedules ask, mark and say what a plain model does" (
   sheet: Sheet,
   desks: [Desk; 6],
 ) {
-  parsed: Template? = some(template.parse(sheet.text())) catch _ { none }
+  parsed = samples.accepted(sheet.text())
   expect (parsed is none) == sheet.is_refused(desks[0])
 
   source = parsed else return

@@ -1,19 +1,12 @@
 import ./amounts { Money }
+import ./samples { refusal }
 
 const asked = "? fee dollars Fee?\n? on yes/no On?\n"
 
-fn parsed(lines: Str) -> List<Formula> {
-  (template.parse("{asked}{lines}\n\nText.") catch e { panic("{e.message}") }).formulas
-}
-
-// Returns the refusal, as its line and its message.
-fn refusal(text: Str) -> Text {
-  _ = template.parse(text) catch e { return "{e.line}: {e.message}" }
-  "accepted"
-}
+fn formulas_in(lines: Str) -> List<Formula> { samples.parsed("{asked}{lines}\n\nText.").formulas }
 
 test "a term is an amount, a percentage of one, or a number of them" {
-  terms = parsed("? a = $1,000.5 - 30% of fee + 12 x fee")[0].terms
+  terms = formulas_in("? a = $1,000.5 - 30% of fee + 12 x fee")[0].terms
   expect terms.map(term => (term.sign, term.scale, term.amount)) == [
     (:plus, :whole, :written(Money { currency: :dollars, units: 1000, coins: 50 })),
     (:minus, :share(:written(3000)), :asked("fee", :dollars)),
@@ -23,19 +16,19 @@ test "a term is an amount, a percentage of one, or a number of them" {
 
 test "a term has the conditions of every phrase around it" {
   lines = "? who parties Who?\n? a = fee[if on: + $1 [if who is one:- $2] + $3] - $4"
-  expect parsed(lines)[0].terms
+  expect formulas_in(lines)[0].terms
       .map(term => term.conditions.map(condition => condition.subject.question).join(" "))
     == ["", "on", "on who", "on", ""]
 }
 
 test "a formula comes after those that it uses, wherever its line is" {
-  formulas = parsed("? c = b + a\n\nText.\n? a = fee\n? b = late + a\n? late dollars Late?")
+  formulas = formulas_in("? c = b + a\n\nText.\n? a = fee\n? b = late + a\n? late dollars Late?")
   expect formulas.map(formula => formula.name) == ["a", "b", "c"]
   expect formulas[2].terms[0].amount == :worked_out(WorkedOut { at: 1, currency: :dollars })
 }
 
 test "a name may be a word that joins operands, or have a hyphen" {
-  terms = parsed("? x number X?\n? of dollars Of?\n? a-b = x x of\n? c = of - a-b")[1].terms
+  terms = formulas_in("? x number X?\n? of dollars Of?\n? a-b = x x of\n? c = of - a-b")[1].terms
   expect terms.map(term => term.sign) == [:plus, :minus]
 }
 
@@ -72,14 +65,17 @@ test "a faulty line is refused, even if no text uses it" {
     ("? a = fee [if on: + fee", "an optional phrase has no closing ]"),
     ("? a = fee]", "this ] closes nothing"),
   )
-  expect refusal(asked + line + each("", "\n\nText.")).starts_with("3: {message}")
+  expect refusal(asked + line + each("", "\n\nText.")) is some(e)
+    and e.line == 3
+    and e.message.starts_with(message)
 }
 
 test "of two lines with one name, the later is refused" {
-  expect refusal("? a = $1\n? a {each("= $2", "dollars A?")}") == "2: the name 'a' is used twice"
+  expect refusal("? a = $1\n? a {each("= $2", "dollars A?")}")
+    == Error { line: 2, message: "the name 'a' is used twice" }
 }
 
-expect refusal("? c = a\n? a = b\n? b = a") == "2: 'a' depends on itself"
+expect refusal("? c = a\n? a = b\n? b = a") == Error { line: 2, message: "'a' depends on itself" }
 
 test "a damaged line is read or refused, and never crashes" (position: u8, put: Text, cut: u8) {
   line = "? a = 2 x fee [if on: - 10% of $5 [if not on: + fee]] + $1,000.50"

@@ -1,4 +1,4 @@
-fn written(
+fn schedule_for(
   typed: Str,
   count: PaymentCount,
   interval: Interval,
@@ -13,18 +13,18 @@ fn written(
 }
 
 fn due_dates(count: PaymentCount, interval: Interval, first: Str) -> List<Text>? {
-  lines = try written("1,000", count, interval, first)
+  lines = try schedule_for("1,000", count, interval, first)
   lines.lines().filter_map(line => line.cut_text(", due ").1.map(due => Text(due)))
 }
 
-expect written("1,000", 3, :monthly, "2027-01-31") == """
+expect schedule_for("1,000", 3, :monthly, "2027-01-31") == """
   Payment 1 of 3: $333.34, due January 31, 2027
   Payment 2 of 3: $333.33, due February 28, 2027
   Payment 3 of 3: $333.33, due March 31, 2027
   Total: $1,000.00
   """
 
-expect written("2,499.99", 1, :monthly, "2027-12-31")
+expect schedule_for("2,499.99", 1, :monthly, "2027-12-31")
   == "Payment 1 of 1: $2,499.99, due December 31, 2027\nTotal: $2,499.99"
 
 expect due_dates(3, :quarterly, "2027-11-30")
@@ -36,12 +36,12 @@ expect due_dates(3, :weekly, "2027-11-30")
 expect due_dates(2, :monthly, "2100-01-29") == ["January 29, 2100", "February 28, 2100"]
 
 test "no payment is zero" {
-  expect written("0.03", 3, :weekly, "2027-01-01") is not none
-  expect written(each("0.02", "0"), 3, :weekly, "2027-01-01") is none
+  expect schedule_for("0.03", 3, :weekly, "2027-01-01") is not none
+  expect schedule_for(each("0.02", "0"), 3, :weekly, "2027-01-01") is none
 }
 
 fn round_amounts(typed: Str, count: PaymentCount) -> Text? {
-  text = try written(typed, count, :monthly, "2027-01-31", :round)
+  text = try schedule_for(typed, count, :monthly, "2027-01-31", :round)
   text.lines()[..count].map(line => line.cut('$').1?.cut_text(", due ").0 else "").join(" ")
 }
 

@@ -1,7 +1,8 @@
-// Small templates, and a short way to write answers to them.
+// Small templates, and the helpers that read, answer and finish a template in any test.
+import ./agreement
 import ./answers { Answers }
 import ./grammar { Party }
-import ./template { Template }
+import ./template { Error, Template }
 
 pub const text = """
   ? client parties Who is the client?
@@ -51,9 +52,23 @@ pub const hours = """
   ? due = left + £1,000
   """
 
-pub fn parsed(source: Str = text) -> Template {
-  template.parse(source) catch e { panic("{e.message}") }
+// The template has to be accepted.
+pub fn parsed(template_text: Str = text) -> Template {
+  template.parse(template_text) catch e { panic("line {e.line}: {e.message}") }
 }
+
+// Returns none if the template is refused.
+pub fn accepted(template_text: Str) -> Template? {
+  some(template.parse(template_text)) catch _ { none }
+}
+
+// Returns none if the template is accepted.
+pub fn refusal(template_text: Str) -> Error? {
+  _ = template.parse(template_text) catch e { return e }
+  none
+}
+
+pub fn refused_at(template_text: Str) -> Int? { refusal(template_text)?.line }
 
 // Takes pairs such as "secret=yes fee=5". The clients have no pronouns.
 pub fn answered(clients: [Str], pairs: Str) -> Answers {
@@ -61,4 +76,11 @@ pub fn answered(clients: [Str], pairs: Str) -> Answers {
   given.parties["client"] = clients.map(name => Party { name })
   for pair in pairs.words() { given.typed[pair.cut('=').0] = pair.cut('=').1 else "" }
   given
+}
+
+// Returns the whole agreement, or none if it isn't ready. The template has to be accepted.
+pub fn finished(template_text: Str, pairs: Str = "", clients: [Party] = []) -> Text? {
+  var given = answered([], pairs)
+  given.parties["client"] = clients
+  agreement.finish(parsed(template_text), given)
 }

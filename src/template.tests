@@ -3,7 +3,7 @@ import unicode
 import ./agreement
 import ./answers { Answers }
 import ./model
-import ./samples
+import ./samples { finished, refusal, refused_at }
 
 const nested = """
   = Terms
@@ -62,12 +62,7 @@ test "a mistake is reported with its line" {
     ("\n# A [if gone]", 2, "no question"),
     ("# A\none\n// two\n\{gone}", 4, "no question"),
   )
-  _ = parse(text) catch e {
-    expect e.line == line and e.message.contains(words)
-    return
-  }
-
-  expect false
+  expect refusal(text) is some(e) and e.line == line and e.message.contains(words)
 }
 
 test "a damaged template is read or refused, and never crashes" (
@@ -76,13 +71,7 @@ test "a damaged template is read or refused, and never crashes" (
   cut: u8,
 ) {
   at = Int(position) % nested.size
-  _ = parse(nested[..at] + put + nested[min(at + Int(cut) % 8, nested.size)..]) catch _ {}
-}
-
-// Returns the line at which the template is refused, or none if it's accepted.
-fn refused_at(text: Str) -> Int? {
-  _ = parse(text) catch e { return e.line }
-  none
+  _ = refusal(nested[..at] + put + nested[min(at + Int(cut) % 8, nested.size)..])
 }
 
 // Each form as its word and its figures.
@@ -198,7 +187,7 @@ fn paragraph_of(bits: Bits, word: Str) -> Text {
 
 // Finishes the paragraph under every set of answers, with a harmless word in place of "clause".
 fn could_say_clause_4(bits: Bits) -> Bool {
-  source = parse(paragraph_of(bits, "item")) catch e { panic("{e.message}") }
+  source = samples.parsed(paragraph_of(bits, "item"))
   for n in 0..32 {
     pairs = [
       ("on", "yes", "no"),
@@ -246,22 +235,18 @@ test "a word and a digit that never meet are accepted" {
 
 test "a heading or a note is one, whatever unseen character comes before it" {
   (above, start) = ("? on yes/no On?\n# Extra [if on]\nMore.", each("\n\u{a0}", "\n\u{feff}", "\r"))
-  source = parse("{above}{start}# Fee\nPay.{start}// Never go lower.\n# End")
-  expect agreement.finish(source, samples.answered([], "on=no")) == "1. Fee\n\nPay.\n\n2. End\n"
-}
-
-fn written(text: Str, pairs: Str = "") -> Text? {
-  agreement.finish(parse(text), samples.answered([], pairs))
+  text = "{above}{start}# Fee\nPay.{start}// Never go lower.\n# End"
+  expect finished(text, "on=no") == "1. Fee\n\nPay.\n\n2. End\n"
 }
 
 test "a page break in the middle of a line doesn't hide a heading" {
-  expect written("# One\nText.\x0c# Two\nText.\n# Three \{#t}\nSee clause \{#t}.")
+  expect finished("# One\nText.\x0c# Two\nText.\n# Three \{#t}\nSee clause \{#t}.")
     == "1. One\n\nText.\n\n2. Two\n\nText.\n\n3. Three\n\nSee clause 3.\n"
-  expect written("? on yes/no On?\n# Extra [if on]\nText.\x0c= SIGNATURES\nSigned.", "on=no")
+  expect finished("? on yes/no On?\n# Extra [if on]\nText.\x0c= SIGNATURES\nSigned.", "on=no")
     == "SIGNATURES\n\nSigned.\n"
 }
 
-expect written("One\x0c\ntwo\n\x0cthree\x0cfour.") == "One two three four.\n"
+expect finished("One\x0c\ntwo\n\x0cthree\x0cfour.") == "One two three four.\n"
 
 test "templates that look the same are read the same" (entries: model.Entries) {
   plain = "// A note\n{model.template_text(entries)}One\n// Another\nparagraph.\n"
@@ -346,7 +331,7 @@ test "a template is refused just where text directly follows a question" (lines:
 
 test "a title's condition drops its own paragraphs, but no clauses" {
   text = "? on yes/no On?\n= HOURLY [if on]\nAs follows.\n# Rates\nTheirs."
-  expect written(text, "on=no") == "1. Rates\n\nTheirs.\n"
+  expect finished(text, "on=no") == "1. Rates\n\nTheirs.\n"
 }
 
 test "a line that starts like a heading, a question or a note is one, unless it has a backslash" {
@@ -356,12 +341,12 @@ test "a line that starts like a heading, a question or a note is one, unless it 
     ("? a text A", "See\n"),
     ("//example.com", "See\n"),
   )
-  expect written("See\n{line}") == expected
-  expect written("See\n\\{line}") == "See {line}\n"
+  expect finished("See\n{line}") == expected
+  expect finished("See\n\\{line}") == "See {line}\n"
 }
 
 test "a heading may end with brackets that have backslashes" {
-  expect agreement.finish(parse(`# Notices \[if any\]`), Answers {}) == "1. Notices [if any]\n"
+  expect finished(`# Notices \[if any\]`) == "1. Notices [if any]\n"
 }
 
 test "a backslash gives the next sign as it is, in any kind of block" (picks: List<u8>) {
@@ -376,8 +361,8 @@ test "a backslash gives the next sign as it is, in any kind of block" (picks: Li
     ("# ", `{#a}`, "1. "),
     ("# ", "[if on]", "1. "),
   ] {
-    source = parse("? on yes/no On?\n\n{marker}{escaped}{ending}")
-    expect agreement.finish(source, samples.answered([], "on=yes")) == "{number}{wanted}\n"
+    text = "? on yes/no On?\n\n{marker}{escaped}{ending}"
+    expect finished(text, "on=yes") == "{number}{wanted}\n"
   }
 }
 
@@ -388,7 +373,7 @@ test "a question's name isn't taken for an amount" {
 
 test "an amount in words may be wrapped, or have extra spaces" {
   text = "A charge of \{$25 in\nwords} applies after \{30\nin words} days, at \{10%  in words}."
-  expect written(text)
+  expect finished(text)
     == "A charge of twenty-five dollars ($25.00) applies after thirty (30) days, at ten percent (10%).\n"
 }
 
@@ -432,11 +417,7 @@ const phrases = [
   `\ x`,
 ]
 
-fn read_or_refused(paragraph: Str) -> Template? {
-  some(parse("{every_kind}\n{paragraph}")) catch _ { none }
-}
-
-expect phrases.count(phrase => read_or_refused(phrase) is none) == 5
+expect phrases.count(phrase => refusal("{every_kind}\n{phrase}") is not none) == 5
 
 type Picks = List<u8> where it.size <= 4
 
@@ -452,7 +433,8 @@ test "wrapping a paragraph, or adding spaces, doesn't change how it's read" (pic
       wrapped += word
     }
 
-    expect read_or_refused(wrapped) == read_or_refused(paragraph)
+    expect samples.accepted("{every_kind}\n{wrapped}")
+      == samples.accepted("{every_kind}\n{paragraph}")
   }
 }
 
@@ -499,5 +481,5 @@ test "a heading's last label is its own, and one before that is a reference" {
     (`# Exceptions to clause {#fee} {#exceptions}`, "2. Exceptions to clause 1"),
     (`# Arbitration clause {#arbitration}`, "2. Arbitration clause"),
   )
-  expect agreement.finish(parse("# Fee \{#fee}\n{heading}"), Answers {}) == "1. Fee\n\n{expected}\n"
+  expect finished("# Fee \{#fee}\n{heading}") == "1. Fee\n\n{expected}\n"
 }

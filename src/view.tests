@@ -3,15 +3,18 @@ import unicode
 import ./answers { Answers }
 import ./grammar { Party, Pronoun }
 import ./samples
-import ./template
 import ./typing_model { Choice, State }
 
 // Runs the view with no terminal.
 type Desk { app: App, session: ui.Session }
 
-fn Desk.new(size: (Int, Int) = (80, 24)) -> Desk {
+fn Desk.new(
+  text: Str = samples.text,
+  given: Answers = Answers {},
+  size: (Int, Int) = (80, 24),
+) -> Desk {
   Desk {
-    app: App { interview: Interview(samples.parsed(), Answers {}) },
+    app: App { interview: Interview(samples.parsed(text), given) },
     session: ui.Session.new(size),
   }
 }
@@ -68,7 +71,7 @@ test "a pasted line break becomes a space" {
 }
 
 test "Page Down scrolls the affected text" {
-  var desk = Desk((80, 10))
+  var desk = Desk(size: (80, 10))
   expect not desk.press("Ann\r\ry").contains("despite clause")
   expect desk.press("\x1b[6~").contains("despite clause")
 }
@@ -83,26 +86,21 @@ test "Ctrl-P shows the whole draft, and Esc goes back to the same field" {
 }
 
 test "a template with no questions is complete" {
-  var desk = Desk()
-  desk.app.interview = Interview(template.parse("Hello."), Answers {})
+  var desk = Desk("Hello.")
   expect desk.press("x\r\t{up}\x0e").contains("The agreement is complete.")
 }
 
 test "no keys crash the screen, at any size" (choices: List<u8>, columns: u8, rows: u8) {
   keys = ["\r", "\t", up, "\x1b[B", "\x1b[D", "y", "n", "2", " ", "\x7f", "\x0e", "\x10", "\x15"]
-  var desk = Desk((Int(columns) % 100, Int(rows) % 40))
+  var desk = Desk(size: (Int(columns) % 100, Int(rows) % 40))
   for choice in choices.first_items(40) { _ = desk.press(keys[Int(choice) % keys.size]) }
   expect desk.app.interview.current() is not none
 }
 
 // Starts on a choice such as "yes/no", which has a text field below it.
-fn Desk.choosing(options: Str, picked: Str = "") -> Desk {
-  source = template.parse("? pick {options} Which?\n? note text Note?\n\n\{pick} \{note}") catch e {
-    panic("{e.message}")
-  }
-
-  var desk = Desk()
-  desk.app.interview = Interview(source, samples.answered([], "pick={picked}"))
+fn Desk.choosing(options: Str, picked: Str = "", size: (Int, Int) = (80, 24)) -> Desk {
+  text = "? pick {options} Which?\n? note text Note?\n\n\{pick} \{note}"
+  var desk = Desk(text, samples.answered([], "pick={picked}"), size)
   desk.app.interview.move_to(0)
   desk
 }
@@ -338,8 +336,7 @@ test "the pick is on the screen in a list of fifty states" {
 test "the pick is on the screen, however many options there are" (count: u8, size: u8, pick: u8) {
   options = List.filled_by(2 + Int(count), n => "{"x".repeat(size % 16)}{n}z")
   picked = options[Int(pick) % options.size]
-  var desk = Desk.choosing(options.join("/"), picked)
-  desk.session = ui.Session.new(sim.one_of([(80, 24), (70, 12), (150, 40)]))
+  var desk = Desk.choosing(options.join("/"), picked, sim.one_of([(80, 24), (70, 12), (150, 40)]))
 
   // That's so at the start, and on coming back from the next field.
   for keys in ["", "\t{up}"] { expect desk.press(keys).contains("(●)\u{a0}{picked}") }
@@ -368,8 +365,7 @@ test "a pronoun lasts until any key changes its own party's name" (edits: Edits,
   others: List<Party> = if is_alone { [] } else { [Party { name: "Bo", pronoun: :he }] }
   var given = samples.answered([], "secret=yes")
   given.parties["client"] = [Party { name: "Ann Lee", pronoun: :she }] + others
-  var desk = Desk()
-  desk.app.interview = Interview(samples.parsed(), given)
+  var desk = Desk(given: given)
   desk.app.interview.move_to(0)
 
   var expected: Pronoun? = :she
@@ -378,13 +374,6 @@ test "a pronoun lasts until any key changes its own party's name" (edits: Edits,
     rows = desk.app.interview.given.rows_for("client")
     expect rows[0].pronoun == expected and rows[1..] == others
   }
-}
-
-fn Desk.with_template(text: Str, pairs: Str = "") -> Desk {
-  source = template.parse(text) catch e { panic("{e.message}") }
-  var desk = Desk((200, 40))
-  desk.app.interview = Interview(source, samples.answered([], pairs))
-  desk
 }
 
 const rate_template = "? p percent Rate?\n\n\{p}, or \{p in words}."
@@ -396,20 +385,19 @@ test "a percentage is written without trailing zeros, and with a word for each d
     ("100.00", "100%, or one hundred percent (100%)."),
     ("0.5", "0.5%, or zero point five percent (0.5%)."),
   )
-  var desk = Desk.with_template(rate_template)
+  var desk = Desk(rate_template, size: (200, 40))
   screen = desk.press(keys)
   expect screen.contains("│ {expected}") and screen.contains("The agreement is complete.")
 }
 
 test "a percentage that can't be used needs attention" {
-  var desk = Desk.with_template(rate_template)
+  var desk = Desk(rate_template, size: (200, 40))
   screen = desk.press(each("100.01", "1.234", "-5", "12,5"))
   expect screen.contains("1 field needs attention.") and screen.contains("From 0 to 100")
 }
 
 test "an amount follows each key, and its fields say when it's below zero" {
-  var desk = Desk.with_template("{samples.hours}\n\nPay \{due}.")
-  desk.session = ui.Session.new((80, 24))
+  var desk = Desk("{samples.hours}\n\nPay \{due}.")
   expect desk.press("100\r3\r40.50").contains("Pay £1,046.50.")
   expect desk.press("{up}{up}\x15146.5").contains("Pay £1,000.00.")
 

@@ -1,5 +1,5 @@
-import ./samples
-import ./template
+import ./samples { refusal }
+import ./template { Error }
 
 const asked =
   "? fee dollars F?\n? tip dollars T?\n? share percent S?\n? n number N?\n? on yes/no O?\n"
@@ -8,7 +8,7 @@ const most = "9,223,372,036,854,775,807"
 
 // Returns the last formula's figures, or else why it has none.
 fn worked(lines: Str, pairs: Str) -> Text {
-  source = template.parse("{asked}{lines}\n\nText.") catch e { return "line {e.line}: {e.message}" }
+  source = samples.parsed("{asked}{lines}\n\nText.")
   match work_out(source.formulas, samples.answered([], pairs)).last() else panic("there's one") {
     :known(money) => money.in_figures()
     :unknown => "unknown"
@@ -56,8 +56,11 @@ test "an amount on the way to another can't be below zero" {
 }
 
 test "a fault that no answer has a part in refuses the template" {
-  expect worked("? a = $5 - $10", "") == "line 6: a would be below zero"
-  expect worked("? b = a - $10\n? a = $5", "") == "line 6: b would be below zero"
-  expect worked("? a = {most} x $2", "") == "line 6: a would be too large"
+  (lines, message) = each(
+    ("? a = $5 - $10", "a would be below zero"),
+    ("? b = a - $10\n? a = $5", "b would be below zero"),
+    ("? a = {most} x $2", "a would be too large"),
+  )
+  expect refusal("{asked}{lines}\n\nText.") == Error { line: 6, message }
   expect worked("? a = $5 [if on: - $10]", "on=yes") == "a would be below zero"
 }
