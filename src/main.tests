@@ -6,11 +6,10 @@ import server/scenarios {
   write_file,
 }
 import ./answers { Answers }
+import ./keyboard { backspace, ctrl_c, ctrl_q, ctrl_s, erase, left, page_down, right, up }
 import ./samples
 
 const arguments = "terms.txt ann.json ann.txt"
-const write = "\x13"
-const quit = "\x11"
 
 fn with_office(scene: fn()) {
   scenarios.run(main, autostart: false, files: [("terms.txt", samples.text)], scene)
@@ -41,8 +40,8 @@ fn finish_with(app: HostProcess, keys: Str) -> Int? {
 
 test "Ctrl-Q quits, and Ctrl-C isn't a success" with scenarios {
   with_office(() => {
-    expect finish_with(start(), quit) == 0
-    expect finish_with(start(), "\x03") == 130
+    expect finish_with(start(), ctrl_q) == 0
+    expect finish_with(start(), ctrl_c) == 130
   })
 }
 
@@ -73,8 +72,8 @@ test "however the program ends, the next run has the answers" with scenarios {
     first = start()
     press(first, "Ann\r\rn\r1,2", "1,2")
     match each("quit", "interrupt", "hang up", "kill") {
-      "quit" => first.type_text(quit)
-      "interrupt" => first.type_text("\x03")
+      "quit" => first.type_text(ctrl_q)
+      "interrupt" => first.type_text(ctrl_c)
       "hang up" => first.signal(:hup)
       else => {
         scenarios.wait(1s)
@@ -90,7 +89,7 @@ test "however the program ends, the next run has the answers" with scenarios {
 test "answers that this template doesn't ask for are kept" with scenarios {
   with_office(() => {
     write_file("ann.json", `{"typed":{"older":"kept"}}`)
-    expect finish_with(start(), "Ann{quit}") == 0
+    expect finish_with(start(), "Ann{ctrl_q}") == 0
     expect saved_client() == "Ann" and (read_file("ann.json") else "").contains("kept")
   })
 }
@@ -113,7 +112,7 @@ test "of two people revising at once, the second is told and overwrites nothing"
     scenarios.wait(2s)
     (winner, loser) = if saved_client() == "Ann" { ("Ann", second) } else { ("Bo", first) }
     press(loser, "", "changed by someone else")
-    expect finish_with(loser, quit) == 1 and loser.terminal_output().contains(`"parties"`)
+    expect finish_with(loser, ctrl_q) == 1 and loser.terminal_output().contains(`"parties"`)
     expect saved_client() == winner
   })
 }
@@ -136,22 +135,22 @@ fn agreement_text() -> Text { read_file("ann.txt") else "" }
 test "the agreement is written, and a later revision replaces it after asking" with scenarios {
   with_office(() => {
     // Typing ahead doesn't lose the write.
-    expect finish_with(start(), "{all_answers}{write}{quit}") == 0
+    expect finish_with(start(), "{all_answers}{ctrl_s}{ctrl_q}") == 0
     expect agreement_text()
       == "Agreement\n\nAnn hires us, at the fee in clause 1.\n\n1. Fee\n\nThe fee is twenty dollars ($20.00).\n"
 
     app = start()
-    press(app, "\rBo{write}", "Replace the agreement?")
+    press(app, "\rBo{ctrl_s}", "Replace the agreement?")
     press(app, "\rn", "The agreement is complete.")
     expect agreement_text().contains("Ann hires")
-    press(app, "{write}y", "Written to ann.txt.")
+    press(app, "{ctrl_s}y", "Written to ann.txt.")
     expect agreement_text().contains("Ann and Bo hire us")
 
     // It needn't ask about its own text.
     press(app, "b", "The agreement is complete.")
-    press(app, write, "Written to ann.txt.")
+    press(app, ctrl_s, "Written to ann.txt.")
     expect agreement_text().contains("Ann and Bob hire us")
-    expect finish_with(app, quit) == 0
+    expect finish_with(app, ctrl_q) == 0
   })
 }
 
@@ -160,7 +159,7 @@ test "nothing is written while a blank is empty or a reference is broken" with s
     app = start()
     (keys, field) =
       each(("Ann\r\rn\r\rn", "An amount"), ("Ann\r\rn\r20\ry", "›! (\u{a0})\u{a0}yes"))
-    press(app, "{keys}{write}", "Not written: 1 field needs attention.")
+    press(app, "{keys}{ctrl_s}", "Not written: 1 field needs attention.")
     expect screen(app).contains(field) and read_file("ann.txt") is none
   })
 }
@@ -169,7 +168,7 @@ test "it says so if the agreement is behind the answers" with scenarios {
   with_office(() => {
     app = start()
     is_behind = each(false, true)
-    expect finish_with(app, "{all_answers}{write}{if is_behind { "y" } else { "" }}{quit}") == 0
+    expect finish_with(app, "{all_answers}{ctrl_s}{if is_behind { "y" } else { "" }}{ctrl_q}") == 0
     expect app.terminal_output().contains("hasn't been written") == is_behind
   })
 }
@@ -192,8 +191,8 @@ test "no agreement is written from answers that their file has lost" with scenar
     press(app, all_answers, "The agreement is complete.")
     scenarios.wait(2s)
     theirs = lose_answers()
-    press(app, write, "changed by someone else")
-    expect finish_with(app, quit) == 1 and app.terminal_output().contains(`"parties"`)
+    press(app, ctrl_s, "changed by someone else")
+    expect finish_with(app, ctrl_q) == 1 and app.terminal_output().contains(`"parties"`)
     expect read_file("ann.txt") is none and read_file("ann.json") == theirs
   })
 }
@@ -204,7 +203,7 @@ test "answers that their file has lost are printed on leaving" with scenarios {
     press(app, "Ann", "Ann hires")
     scenarios.wait(2s)
     theirs = lose_answers()
-    expect finish_with(app, each(quit, "\x03")) == 1
+    expect finish_with(app, each(ctrl_q, ctrl_c)) == 1
     expect app.terminal_output().contains(`"name": "Ann"`) and read_file("ann.json") == theirs
   })
 }
@@ -216,7 +215,7 @@ test "the agreement never overwrites the template or the answers" with scenarios
 
     app = start_command("terms.txt ann.json ./ann.json", has_terminal: true)
     press(app, "", "Questions")
-    press(app, "{all_answers}{write}", "Not written: the agreement needs a file of its own")
+    press(app, "{all_answers}{ctrl_s}", "Not written: the agreement needs a file of its own")
     expect saved_client() == "Ann"
   })
 }
@@ -226,7 +225,7 @@ test "a pronoun that's typed in full is the one in the agreement" with scenarios
     (typed, word) =
       each(("she", "her"), ("SHE", "her"), ("they", "their"), ("it", "its"), ("he", "his"))
     write_file("terms.txt", "? client parties Who?\n\n\{client} gives \{client their} consent.")
-    expect finish_with(start(), "Ann Lee\r\r{typed}{write}{quit}") == 0
+    expect finish_with(start(), "Ann Lee\r\r{typed}{ctrl_s}{ctrl_q}") == 0
     expect agreement_text() == "Ann Lee gives {word} consent.\n"
   })
 }
@@ -237,7 +236,7 @@ test "an option that's typed in full replaces the one from the last run" with sc
     for typed in ["14", "1", "1", "10"] {
       app = start()
       press(app, typed, "(●)\u{a0}{typed} ")
-      expect finish_with(app, quit) == 0
+      expect finish_with(app, ctrl_q) == 0
       expect (read_file("ann.json") else "").contains("\"{typed}\"")
     }
   })
@@ -265,16 +264,11 @@ test "a backslash lets a typed number through, and other text needs none" with s
   with_office(() => {
     line = `Article \4 and § \1542 apply to paragraph {#fees}, at ten percent \(10%). Read this section. 2 copies list particle 3.`
     write_file("terms.txt", "# Fees \{#fees}\n{line}")
-    expect finish_with(start(), "{write}{quit}") == 0
+    expect finish_with(start(), "{ctrl_s}{ctrl_q}") == 0
     expect agreement_text()
       == "1. Fees\n\nArticle 4 and § 1542 apply to paragraph 1, at ten percent (10%). Read this section. 2 copies list particle 3.\n"
   })
 }
-
-const left = "\x1b[D"
-const right = "\x1b[C"
-const up = "\x1b[A"
-const backspace = "\x7f"
 
 // Starts from answers that were saved for Ann Lee, who goes by "she".
 fn with_ann_lee(scene: fn()) {
@@ -286,7 +280,7 @@ fn with_ann_lee(scene: fn()) {
 }
 
 fn expect_pronoun_needed(app: HostProcess, name: Str) {
-  press(app, write, "Not written: 1 field needs attention.")
+  press(app, ctrl_s, "Not written: 1 field needs attention.")
   expect screen(app).contains("Which pronoun for {name}?") and not screen(app).contains("●")
   expect read_file("ann.txt") is none
 }
@@ -296,11 +290,11 @@ test "a changed name has no pronoun until one is picked, even in the next run" w
     first = start()
     first.type_text("{left.repeat(4)}{backspace.repeat(3)}Bob")
     expect_pronoun_needed(first, "Bob Lee")
-    expect finish_with(first, quit) == 0
+    expect finish_with(first, ctrl_q) == 0
 
     second = start()
     expect_pronoun_needed(second, "Bob Lee")
-    expect finish_with(second, "he{write}{quit}") == 0
+    expect finish_with(second, "he{ctrl_s}{ctrl_q}") == 0
     expect agreement_text() == "Bob Lee gives his consent.\n"
   })
 }
@@ -325,7 +319,7 @@ test "a changed name loses its pronoun while that isn't being asked" with scenar
 test "a pronoun outlasts the cursor's moves, outer spaces and other parties" with scenarios {
   with_ann_lee(() => {
     keys = each("{left}{right} \t{up}", "\tBo\t{up}b{backspace.repeat(3)}")
-    expect finish_with(start(), "{keys}{write}{quit}") == 0
+    expect finish_with(start(), "{keys}{ctrl_s}{ctrl_q}") == 0
     expect agreement_text() == "Ann Lee gives her consent.\n"
   })
 }
@@ -337,8 +331,8 @@ test "a year before 1000 is refused as February 30 is, and stays as it was typed
     typed = each("2027-02-30", "0027-03-01", "March 1, 0027", "31 Dec 0999", "0000-01-01")
     write_file("terms.txt", dated)
     app = start()
-    press(app, "{typed}{write}", "Not written: 1 field needs attention.")
-    expect finish_with(app, quit) == 0 and read_file("ann.txt") is none
+    press(app, "{typed}{ctrl_s}", "Not written: 1 field needs attention.")
+    expect finish_with(app, ctrl_q) == 0 and read_file("ann.txt") is none
     press(start(), "", "›! {typed}")
   })
 }
@@ -351,7 +345,7 @@ test "any later year is written, however unlikely" with scenarios {
       ("9999-12-31", "December 31, 9999"),
     )
     write_file("terms.txt", dated)
-    expect finish_with(start(), "{typed}{write}{quit}") == 0
+    expect finish_with(start(), "{typed}{ctrl_s}{ctrl_q}") == 0
     expect agreement_text() == "On {written}.\n"
   })
 }
@@ -368,7 +362,6 @@ test "a heading that ends with a reference is told to add a label" with scenario
 }
 
 const price_keys = "4,999.99\ry\r50\ry\r3\r2027-12-31"
-const erase = "\x15"
 
 const price_agreement = """
   1. Price
@@ -393,13 +386,13 @@ fn with_price(text: Str = samples.price, saved: Str = `{}`, scene: fn(HostProces
   with_office(() => {
     write_file("terms.txt", text)
     write_file("ann.json", saved)
-    expect finish_with(start(), "{price_keys}{quit}") == 0
+    expect finish_with(start(), "{price_keys}{ctrl_q}") == 0
     scene(start())
   })
 }
 
 fn written_after(app: HostProcess, keys: Str) -> Text {
-  press(app, "{keys}{write}", "Written to ann.txt.")
+  press(app, "{keys}{ctrl_s}", "Written to ann.txt.")
   agreement_text()
 }
 
@@ -422,10 +415,10 @@ test "dropping the deposit changes the payments, and keeps the share for later" 
     expect not screen(app).contains("What share?")
     expect text.contains("($4,999.99).\n\n2. Installments\n\nPayment 1 of 3: $1,666.67,")
     expect text.contains("2 of 3: $1,666.66,") and text.contains("3 of 3: $1,666.66,")
-    expect finish_with(app, quit) == 0
+    expect finish_with(app, ctrl_q) == 0
 
     again = start()
-    press(again, "\ty{write}y", "Written to ann.txt.")
+    press(again, "\ty{ctrl_s}y", "Written to ann.txt.")
     expect agreement_text() == price_agreement
   })
 }
@@ -437,7 +430,7 @@ test "a saved answer with a worked-out amount's name is kept, and ignored" with 
     expect ["1 of 3: $166.67,", "2 of 3: $166.67,", "3 of 3: $166.66,"].all(
       part => text.contains(part)
     )
-    expect finish_with(app, quit) == 0 and saved_answers()["deposit"] == "9,000"
+    expect finish_with(app, ctrl_q) == 0 and saved_answers()["deposit"] == "9,000"
   })
 }
 
@@ -449,7 +442,7 @@ test "nothing is written while a schedule is faulty, and its fields say why" wit
       (2, "100", "5 fields need", "A payment would be zero."),
       (5, "9999-11-01", "5 fields need", "A payment would be after 9999."),
     )
-    press(app, "{"\t".repeat(tabs)}{erase}{typed}{write}", "Not written: {notice} attention.")
+    press(app, "{"\t".repeat(tabs)}{erase}{typed}{ctrl_s}", "Not written: {notice} attention.")
     expect screen(app).contains(reason) and read_file("ann.txt") is none
   })
 }
@@ -460,7 +453,7 @@ test "a schedule can have 360 payments, and Page Down reaches the last" with sce
     expect text.contains("Payment 159 of 360: $6.95,")
       and text.contains("Payment 160 of 360: $6.94,")
     expect text.ends_with("due November 30, 2057\nTotal: $2,499.99\n")
-    for _ in 0..50 { press(app, "\x1b[6~", "Payment") }
+    for _ in 0..50 { press(app, page_down, "Payment") }
     press(app, "", "Total: $2,499.99")
   })
 }
@@ -595,14 +588,14 @@ test "round payments add up to a worked-out amount, even one with cents" with sc
 
 test "each field says that a round payment would be zero, and nothing is written" with scenarios {
   with_payments(keys: "2\r3\r", app => {
-    press(app, write, "Not written: 3 fields need attention.")
+    press(app, ctrl_s, "Not written: 3 fields need attention.")
     expect screen(app).count("A payment would be zero.") == 3 and read_file("ann.txt") is none
   })
 }
 
 test "only the count is marked for too many round payments" with scenarios {
   with_payments(keys: "1,000\r361\r", app => {
-    press(app, write, "Not written: 1 field needs attention.")
+    press(app, ctrl_s, "Not written: 1 field needs attention.")
     expect screen(app).count("There can be 1 to 360 payments.") == 1
     expect read_file("ann.txt") is none
   })
@@ -624,11 +617,11 @@ test "a state that isn't on the list leaves nothing picked, even in the next run
     write_file("ann.json", `{"typed":{"state":"Kansas"}}`)
     first = start()
     press(first, "Vermont", "Vermont")
-    press(first, write, "Not written: 1 field needs attention.")
-    expect not screen(first).contains("●") and finish_with(first, quit) == 0
+    press(first, ctrl_s, "Not written: 1 field needs attention.")
+    expect not screen(first).contains("●") and finish_with(first, ctrl_q) == 0
 
     second = start()
-    press(second, write, "Not written: 1 field needs attention.")
+    press(second, ctrl_s, "Not written: 1 field needs attention.")
     expect not screen(second).contains("●") and read_file("ann.txt") is none
   })
 }

@@ -2,6 +2,10 @@ import sim
 import unicode
 import ./answers { Answers }
 import ./grammar { Party, Pronoun }
+import ./keyboard {
+  alt, backspace, click, ctrl_h, ctrl_l, ctrl_n, ctrl_p, ctrl_s, cut_word, delete, down, erase,
+  escape, f1, home, left, page_down, paste, put_back, right, shift_tab, undo, up,
+}
 import ./samples
 import ./typing_model { Choice, State }
 
@@ -26,14 +30,12 @@ fn Desk.press(edit self, keys: Str) -> Text {
   frame.text()
 }
 
-const up = "\x1b[A"
-
 test "the paragraph beside a field follows each key" {
   var desk = Desk()
   expect desk.press("").lines()[3].contains("││ [client] [hires/hire] us")
   expect desk.press("Ann").contains("Ann hires us")
   expect desk.press("\rB").contains("Ann and B hire us")
-  expect desk.press("\x7f").contains("Ann hires us")
+  expect desk.press(backspace).contains("Ann hires us")
 }
 
 test "one key chooses a clause, which brings its questions and renumbers the rest" {
@@ -59,7 +61,7 @@ test "a broken reference is explained, and Enter on the last field goes to it" {
 
 test "Tab, Shift-Tab, the arrows and Ctrl-N move between fields" {
   var desk = Desk()
-  for (keys, position) in [("\t\t", 2), ("5\x1b[Z", 1), ("\x0e", 3), (up, 2), ("\x1b[B", 3)] {
+  for (keys, position) in [("\t\t", 2), ("5{shift_tab}", 1), (ctrl_n, 3), (up, 2), (down, 3)] {
     _ = desk.press(keys)
     expect desk.app.interview.position == position
   }
@@ -67,31 +69,31 @@ test "Tab, Shift-Tab, the arrows and Ctrl-N move between fields" {
 
 test "a pasted line break becomes a space" {
   var desk = Desk()
-  expect desk.press("\x1b[200~Ann\nLee\x1b[201~").contains("Ann Lee hires us")
+  expect desk.press(paste("Ann\nLee")).contains("Ann Lee hires us")
 }
 
 test "Page Down scrolls the affected text" {
   var desk = Desk(size: (80, 10))
   expect not desk.press("Ann\r\ry").contains("despite clause")
-  expect desk.press("\x1b[6~").contains("despite clause")
+  expect desk.press(page_down).contains("despite clause")
 }
 
 test "Ctrl-P shows the whole draft, and Esc goes back to the same field" {
   var desk = Desk()
-  whole = desk.press("Ann\r\rn\r2\x10")
+  whole = desk.press("Ann\r\rn\r2{ctrl_p}")
   expect whole.contains("Ann hires us") and whole.contains("two dollars")
   expect not whole.contains("Secrets")
-  _ = desk.press("9\x1b")
+  _ = desk.press("9{escape}")
   expect desk.press("0").contains("twenty dollars")
 }
 
 test "a template with no questions is complete" {
   var desk = Desk("Hello.")
-  expect desk.press("x\r\t{up}\x0e").contains("The agreement is complete.")
+  expect desk.press("x\r\t{up}{ctrl_n}").contains("The agreement is complete.")
 }
 
 test "no keys crash the screen, at any size" (choices: List<u8>, columns: u8, rows: u8) {
-  keys = ["\r", "\t", up, "\x1b[B", "\x1b[D", "y", "n", "2", " ", "\x7f", "\x0e", "\x10", "\x15"]
+  keys = ["\r", "\t", up, down, left, "y", "n", "2", " ", backspace, ctrl_n, ctrl_p, erase]
   var desk = Desk(size: (Int(columns) % 100, Int(rows) % 40))
   for choice in choices.first_items(40) { _ = desk.press(keys[Int(choice) % keys.size]) }
   expect desk.app.interview.current() is not none
@@ -128,7 +130,6 @@ test "characters are read together, as one spelling" {
 }
 
 const states = "Kansas/New-Jersey/New-York/Texas/Virginia/West-Virginia"
-const backspace = "\x7f"
 
 test "a state is picked by its name, with spaces or hyphens" {
   (keys, expected) = each(
@@ -184,13 +185,13 @@ test "only a repeated first letter, or y and n on a yes/no, starts afresh" {
 
 test "a spelling that starts no option is shown until there's a pick" {
   var desk = Desk.choosing(each(states, List.filled_by(50, n => "North-Carolina{n}").join("/")))
-  for keys in ["New Mexico", "\x13", "\t{up}"] { expect desk.press(keys).contains("“New Mexico”") }
+  for keys in ["New Mexico", ctrl_s, "\t{up}"] { expect desk.press(keys).contains("“New Mexico”") }
   expect not desk.press(each("n", " ")).contains("New Mexico")
 }
 
 test "Backspace works whichever code the terminal sends for it" {
   var desk = Desk.choosing(states, picked: "Kansas")
-  key = each(backspace, "\x08")
+  key = each(backspace, ctrl_h)
   expect desk.pick("\tab{key}") == "a" and desk.pick("{up}t{key}") == "Kansas"
 }
 
@@ -210,7 +211,7 @@ test "repeating a letter goes round the options that start with it" {
 test "a pronoun's spelling starts afresh after a move or an arrow" {
   var desk = Desk()
   expect desk.pick("Ann\r\ry\rs") == "she"
-  for (keys, expected) in [("\t{up}h", "he"), ("\t{up}t", "they"), ("\x1b[C", "it"), ("h", "he")] {
+  for (keys, expected) in [("\t{up}h", "he"), ("\t{up}t", "they"), (right, "it"), ("h", "he")] {
     expect desk.pick(keys) == expected
   }
 }
@@ -257,7 +258,7 @@ fn Choice.take_stroke(edit self, stroke: Stroke) -> Text {
     }
     :arrow => {
       @go_round()
-      return "\x1b[C"
+      return right
     }
     :leave => {
       @end_spelling()
@@ -304,24 +305,21 @@ test "a click on another field ends the spelling" {
   expect desk.pick("{click(row: 2)}h") == "he"
 }
 
-fn click(row: Int) -> Text { "\x1b[<0;5;{row}M\x1b[<0;5;{row}m" }
-
 test "any other key ends the spelling" {
-  // These are Up, Home, Page Down, Delete, Esc, Shift-Tab, Alt-X, F1 and a paste, and
-  // then Ctrl-S, Ctrl-L, and Ctrl-P twice. None of them leaves the field.
+  // None of these leaves the field.
   key = each(
     up,
-    "\x1b[H",
-    "\x1b[6~",
-    "\x1b[3~",
-    "\x1b",
-    "\x1b[Z",
-    "\x1bx",
-    "\x1bOP",
-    "\x1b[200~x\x1b[201~",
-    "\x13",
-    "\x0c",
-    "\x10\x10",
+    home,
+    page_down,
+    delete,
+    escape,
+    shift_tab,
+    alt("x"),
+    f1,
+    paste("x"),
+    ctrl_s,
+    ctrl_l,
+    "{ctrl_p}{ctrl_p}",
   )
   var desk = Desk.choosing("she/he")
   expect desk.pick("s{key}") == "she"
@@ -330,7 +328,7 @@ test "any other key ends the spelling" {
 
 test "the pick is on the screen in a list of fifty states" {
   var desk = Desk.choosing(List.filled_by(50, n => "North-Carolina{n}").join("/"))
-  expect desk.press("\x1b[D").contains("(●)\u{a0}North-Carolina49")
+  expect desk.press(left).contains("(●)\u{a0}North-Carolina49")
 }
 
 test "the pick is on the screen, however many options there are" (count: u8, size: u8, pick: u8) {
@@ -342,21 +340,21 @@ test "the pick is on the screen, however many options there are" (count: u8, siz
   for keys in ["", "\t{up}"] { expect desk.press(keys).contains("(●)\u{a0}{picked}") }
 }
 
-table Edit    | keys: Str {
+table Edit    | keys: Text {
   letter      | "n"
   capital     | "N"
   space       | " "
   no_break    | "\u{a0}"
-  backspace   | "\x7f"
-  delete      | "\x1b[3~"
-  left        | "\x1b[D"
-  right       | "\x1b[C"
-  home        | "\x1b[H"
-  cut_word    | "\x17"
-  put_back    | "\x19"
-  undo        | "\x1f"
-  paste_word  | "\x1b[200~Inc.\x1b[201~"
-  paste_break | "\x1b[200~\n\x1b[201~"
+  backspace   | backspace
+  delete      | delete
+  left        | left
+  right       | right
+  home        | home
+  cut_word    | cut_word
+  put_back    | put_back
+  undo        | undo
+  paste_word  | paste("Inc.")
+  paste_break | paste("\n")
 }
 
 type Edits = List<Edit> where it.size <= 8
@@ -399,10 +397,10 @@ test "a percentage that can't be used needs attention" {
 test "an amount follows each key, and its fields say when it's below zero" {
   var desk = Desk("{samples.hours}\n\nPay \{due}.")
   expect desk.press("100\r3\r40.50").contains("Pay £1,046.50.")
-  expect desk.press("{up}{up}\x15146.5").contains("Pay £1,000.00.")
+  expect desk.press("{up}{up}{erase}146.5").contains("Pay £1,000.00.")
 
   faulty = desk.press("1")
   expect faulty.contains("3 fields need attention.") and faulty.contains("Pay [due].")
   expect faulty.count("left would be below zero.") == 3
-  expect desk.press("\x7f").contains("The agreement is complete.")
+  expect desk.press(backspace).contains("The agreement is complete.")
 }
