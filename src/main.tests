@@ -11,6 +11,9 @@ import ./samples
 
 const arguments = "terms.txt ann.json ann.txt"
 
+// The keys that answer all of the sample template.
+const all_answers = "Ann\r\rn\r20\rn"
+
 fn with_office(scene: fn()) {
   scenarios.run(main, autostart: false, files: [("terms.txt", samples.text)], scene)
 }
@@ -38,12 +41,64 @@ fn finish_with(app: HostProcess, keys: Str) -> Int? {
   app.wait_for_exit(5s)
 }
 
+fn agreement_text() -> Text { read_file("ann.txt") else "" }
+
+fn written_after(app: HostProcess, keys: Str) -> Text {
+  press(app, "{keys}{ctrl_s}", "Written to ann.txt.")
+  agreement_text()
+}
+
+fn saved_answers() -> Answers? {
+  json.try_decode<Answers>(try read_file("ann.json")) else panic("the answers are damaged")
+}
+
+fn saved_client() -> Text? { (try saved_answers()).rows_for("client").first()?.name }
+
+// Replaces the answers' file or removes it, as someone else might. Returns what it then holds.
+fn lose_answers() -> Text? {
+  theirs: Text? = each(some(`{"typed":{"fee":"99"}}`), none)
+  if theirs is some(text) {
+    write_file("ann.json", text)
+  } else {
+    main_host().edit_disk(disk => disk.files.retain((name, _) => not name.ends_with("ann.json")))
+  }
+
+  theirs
+}
+
+// ---- Starting and leaving ----
+
 test "Ctrl-Q quits, and Ctrl-C isn't a success" with scenarios {
   with_office(() => {
     expect finish_with(start(), ctrl_q) == 0
     expect finish_with(start(), ctrl_c) == 130
   })
 }
+
+test "it says so if there's no terminal" with scenarios {
+  with_office(() => {
+    result = run_command(arguments)
+    expect result.exit_code == 1 and result.stderr.contains("can't use the terminal")
+  })
+}
+
+test "the template is read once, at the start" with scenarios {
+  with_office(() => {
+    write_file("terms.txt", "Before.")
+    app = start()
+    write_file("terms.txt", "After.")
+    expect written_after(app, "") == "Before.\n"
+  })
+}
+
+// ---- Templates that are refused ----
+
+const sum_start = """
+  ? fee      dollars  Fee?
+  ? deposit  dollars  Deposit?
+  ? paid     yes/no   Paid?
+  ? balance = fee
+  """
 
 test "a mistake in the template is reported with its line" with scenarios {
   with_office(() => {
@@ -55,17 +110,89 @@ test "a mistake in the template is reported with its line" with scenarios {
   })
 }
 
-test "it says so if there's no terminal" with scenarios {
+test "a heading that ends with a reference is told to add a label" with scenarios {
   with_office(() => {
-    result = run_command(arguments)
-    expect result.exit_code == 1 and result.stderr.contains("can't use the terminal")
+    (fee, exceptions) = (`# Fee {#fee}`, `# Exceptions to clause {#fee}`)
+    write_file("terms.txt", each("{fee}\n{exceptions}", "{exceptions}\n{fee}"))
+    expect run_command(arguments) == CommandResult {
+      exit_code: 1,
+      stderr: "drafter: line 2 of the template: two clauses are labeled 'fee' (a heading that ends with a reference needs a label of its own after it, as in \{#fee} \{#new-label})\n",
+    }
   })
 }
 
-fn saved_client() -> Text? {
-  given = json.try_decode<Answers>(try read_file("ann.json")) else panic("the answers are damaged")
-  given.rows_for("client").first()?.name
+test "a clause number or a percentage that's typed by hand is refused at its line" with scenarios {
+  with_office(() => {
+    line = each(
+      "See clause\u{a0}1.",
+      "See “clause 1”.",
+      "See paragraph 1.",
+      "See ARTICLES 1 and 2.",
+      "See subsection 1.1.",
+      "See §1.",
+      "Add ten percent (15%).",
+      "Wait thirty\u{a0}(30) days.",
+    )
+    write_file("terms.txt", "# Fees\n{line}")
+    result = run_command(arguments)
+    expect result.exit_code == 1 and result.stderr.starts_with("drafter: line 2 of the template: ")
+  })
 }
+
+test "a backslash lets a typed number through, and other text needs none" with scenarios {
+  with_office(() => {
+    line = `Article \4 and § \1542 apply to paragraph {#fees}, at ten percent \(10%). Read this section. 2 copies list particle 3.`
+    write_file("terms.txt", "# Fees \{#fees}\n{line}")
+    expect finish_with(start(), "{ctrl_s}{ctrl_q}") == 0
+    expect agreement_text()
+      == "1. Fees\n\nArticle 4 and § 1542 apply to paragraph 1, at ten percent (10%). Read this section. 2 copies list particle 3.\n"
+  })
+}
+
+test "a faulty worked-out line is refused, with its line" with scenarios {
+  with_office(() => {
+    line = each(
+      "? a = fee [if on: + €5]",
+      "? a = fee + a",
+      "? a = fee - tip",
+      "? a = fee of fee",
+      "? a = fee + 5",
+      "? fee = $5",
+      "? a = $5 - $10",
+      "? a = [if on: fee]",
+      "? a = b + fee\n? b = 10% of a",
+    )
+    write_file("terms.txt", "? fee dollars Fee?\n? on yes/no On?\n{line}\n")
+    result = run_command(arguments)
+    expect result.exit_code == 1 and result.stderr.starts_with("drafter: line 3 of the template:")
+  })
+}
+
+test "a wrapped sum or prompt is refused, at the line that was meant to go on" with scenarios {
+  with_office(() => {
+    (text, line) = each(
+      ("{sum_start}\n    [if paid: - deposit]", 5),
+      ("{sum_start}\n- deposit", 5),
+      ("{sum_start}\n// A note\n    [if paid: - deposit]", 6),
+      ("? balance dollars What is the fee, before\nany tax?", 2),
+    )
+    write_file("terms.txt", "{text}\n\n# Pay\nPay \{balance}.")
+    expect run_command(arguments) == CommandResult {
+      exit_code: 1,
+      stderr: "drafter: line {line} of the template: text can't directly follow a question or a worked-out line, so keep the question on one line, or leave a blank line after it\n",
+    }
+  })
+}
+
+test "a sum on one line has all its terms, even with a heading straight after it" with scenarios {
+  with_office(() => {
+    gap = each("\n\n", "\n")
+    write_file("terms.txt", "{sum_start} [if paid: - deposit]{gap}# Pay\nPay \{balance}.")
+    expect written_after(start(), "1,000\ry\r300") == "1. Pay\n\nPay $700.00.\n"
+  })
+}
+
+// ---- Keeping the answers ----
 
 test "however the program ends, the next run has the answers" with scenarios {
   with_office(() => {
@@ -128,9 +255,18 @@ test "a full disk is shown, and the answers are saved once there's room" with sc
   })
 }
 
-const all_answers = "Ann\r\rn\r20\rn"
+test "answers that their file has lost are printed on leaving" with scenarios {
+  with_office(() => {
+    app = start()
+    press(app, "Ann", "Ann hires")
+    scenarios.wait(2s)
+    theirs = lose_answers()
+    expect finish_with(app, each(ctrl_q, ctrl_c)) == 1
+    expect app.terminal_output().contains(`"name": "Ann"`) and read_file("ann.json") == theirs
+  })
+}
 
-fn agreement_text() -> Text { read_file("ann.txt") else "" }
+// ---- Writing the agreement ----
 
 test "the agreement is written, and a later revision replaces it after asking" with scenarios {
   with_office(() => {
@@ -173,18 +309,6 @@ test "it says so if the agreement is behind the answers" with scenarios {
   })
 }
 
-// Replaces the answers' file or removes it, as someone else might. Returns what it then holds.
-fn lose_answers() -> Text? {
-  theirs: Text? = each(some(`{"typed":{"fee":"99"}}`), none)
-  if theirs is some(text) {
-    write_file("ann.json", text)
-  } else {
-    main_host().edit_disk(disk => disk.files.retain((name, _) => not name.ends_with("ann.json")))
-  }
-
-  theirs
-}
-
 test "no agreement is written from answers that their file has lost" with scenarios {
   with_office(() => {
     app = start()
@@ -194,17 +318,6 @@ test "no agreement is written from answers that their file has lost" with scenar
     press(app, ctrl_s, "changed by someone else")
     expect finish_with(app, ctrl_q) == 1 and app.terminal_output().contains(`"parties"`)
     expect read_file("ann.txt") is none and read_file("ann.json") == theirs
-  })
-}
-
-test "answers that their file has lost are printed on leaving" with scenarios {
-  with_office(() => {
-    app = start()
-    press(app, "Ann", "Ann hires")
-    scenarios.wait(2s)
-    theirs = lose_answers()
-    expect finish_with(app, each(ctrl_q, ctrl_c)) == 1
-    expect app.terminal_output().contains(`"name": "Ann"`) and read_file("ann.json") == theirs
   })
 }
 
@@ -220,15 +333,7 @@ test "the agreement never overwrites the template or the answers" with scenarios
   })
 }
 
-test "a pronoun that's typed in full is the one in the agreement" with scenarios {
-  with_office(() => {
-    (typed, word) =
-      each(("she", "her"), ("SHE", "her"), ("they", "their"), ("it", "its"), ("he", "his"))
-    write_file("terms.txt", "? client parties Who?\n\n\{client} gives \{client their} consent.")
-    expect finish_with(start(), "Ann Lee\r\r{typed}{ctrl_s}{ctrl_q}") == 0
-    expect agreement_text() == "Ann Lee gives {word} consent.\n"
-  })
-}
+// ---- Choices ----
 
 test "an option that's typed in full replaces the one from the last run" with scenarios {
   with_office(() => {
@@ -242,40 +347,35 @@ test "an option that's typed in full replaces the one from the last run" with sc
   })
 }
 
-test "a clause number or a percentage that's typed by hand is refused at its line" with scenarios {
+test "a state that isn't on the list leaves nothing picked, even in the next run" with scenarios {
   with_office(() => {
-    line = each(
-      "See clause\u{a0}1.",
-      "See “clause 1”.",
-      "See paragraph 1.",
-      "See ARTICLES 1 and 2.",
-      "See subsection 1.1.",
-      "See §1.",
-      "Add ten percent (15%).",
-      "Wait thirty\u{a0}(30) days.",
+    write_file("terms.txt", "? state Kansas/Texas/Virginia Where?\n\nThe law of \{state} applies.")
+    write_file("ann.json", `{"typed":{"state":"Kansas"}}`)
+    first = start()
+    press(first, "Vermont", "Vermont")
+    press(first, ctrl_s, "Not written: 1 field needs attention.")
+    expect not screen(first).contains("●") and finish_with(first, ctrl_q) == 0
+
+    second = start()
+    press(second, ctrl_s, "Not written: 1 field needs attention.")
+    expect not screen(second).contains("●") and read_file("ann.txt") is none
+  })
+}
+
+// ---- Pronouns ----
+
+const consent = "? client parties Who?\n\n\{client} gives \{client their} consent."
+const signing = "? client parties Who?\n\n\{client} signs for \{client themselves}."
+
+// Starts from answers that were saved for Ann Lee, with the cursor on her name.
+fn with_ann_lee(text: Str = consent, pronoun: Str = "she", scene: fn(HostProcess)) {
+  with_office(() => {
+    write_file("terms.txt", text)
+    write_file(
+      "ann.json",
+      `{"parties":{"client":[{"name":"Ann Lee","pronoun":"` + pronoun + `"}]}}`,
     )
-    write_file("terms.txt", "# Fees\n{line}")
-    result = run_command(arguments)
-    expect result.exit_code == 1 and result.stderr.starts_with("drafter: line 2 of the template: ")
-  })
-}
-
-test "a backslash lets a typed number through, and other text needs none" with scenarios {
-  with_office(() => {
-    line = `Article \4 and § \1542 apply to paragraph {#fees}, at ten percent \(10%). Read this section. 2 copies list particle 3.`
-    write_file("terms.txt", "# Fees \{#fees}\n{line}")
-    expect finish_with(start(), "{ctrl_s}{ctrl_q}") == 0
-    expect agreement_text()
-      == "1. Fees\n\nArticle 4 and § 1542 apply to paragraph 1, at ten percent (10%). Read this section. 2 copies list particle 3.\n"
-  })
-}
-
-// Starts from answers that were saved for Ann Lee, who goes by "she".
-fn with_ann_lee(scene: fn()) {
-  with_office(() => {
-    write_file("terms.txt", "? client parties Who?\n\n\{client} gives \{client their} consent.")
-    write_file("ann.json", `{"parties":{"client":[{"name":"Ann Lee","pronoun":"she"}]}}`)
-    scene()
+    scene(start())
   })
 }
 
@@ -285,9 +385,39 @@ fn expect_pronoun_needed(app: HostProcess, name: Str) {
   expect read_file("ann.txt") is none
 }
 
+test "a pronoun that's typed in full is the one in the agreement" with scenarios {
+  with_office(() => {
+    (typed, word) =
+      each(("she", "her"), ("SHE", "her"), ("they", "their"), ("it", "its"), ("he", "his"))
+    write_file("terms.txt", consent)
+    expect finish_with(start(), "Ann Lee\r\r{typed}{ctrl_s}{ctrl_q}") == 0
+    expect agreement_text() == "Ann Lee gives {word} consent.\n"
+  })
+}
+
+test "a word that starts no pronoun leaves none picked" with scenarios {
+  with_ann_lee(signing, "they", app => {
+    press(app, "\t\t", "Type an option")
+    app.type_text(each("her", "she/her", "him", "his"))
+    expect_pronoun_needed(app, "Ann Lee")
+  })
+}
+
+test "a space or a mended slip doesn't change a pronoun" with scenarios {
+  (keys, word) = each(
+    ("she ", "herself"),
+    ("sg{backspace}he", "herself"),
+    ("x{backspace}", "themselves"),
+    ("{backspace}", "themselves"),
+  )
+  with_ann_lee(signing, "they", app => {
+    press(app, "\t\t", "Type an option")
+    expect written_after(app, keys) == "Ann Lee signs for {word}.\n"
+  })
+}
+
 test "a changed name has no pronoun until one is picked, even in the next run" with scenarios {
-  with_ann_lee(() => {
-    first = start()
+  with_ann_lee(first => {
     first.type_text("{left.repeat(4)}{backspace.repeat(3)}Bob")
     expect_pronoun_needed(first, "Bob Lee")
     expect finish_with(first, ctrl_q) == 0
@@ -300,16 +430,14 @@ test "a changed name has no pronoun until one is picked, even in the next run" w
 }
 
 test "changing a name back doesn't bring its pronoun back" with scenarios {
-  with_ann_lee(() => {
-    app = start()
+  with_ann_lee(app => {
     app.type_text("s{backspace}")
     expect_pronoun_needed(app, "Ann Lee")
   })
 }
 
 test "a changed name loses its pronoun while that isn't being asked" with scenarios {
-  with_ann_lee(() => {
-    app = start()
+  with_ann_lee(app => {
     press(app, "\tBo{up}ds", "Ann Leeds and Bo gives their")
     app.type_text("\t{backspace.repeat(2)}")
     expect_pronoun_needed(app, "Ann Leeds")
@@ -317,12 +445,14 @@ test "a changed name loses its pronoun while that isn't being asked" with scenar
 }
 
 test "a pronoun outlasts the cursor's moves, outer spaces and other parties" with scenarios {
-  with_ann_lee(() => {
+  with_ann_lee(app => {
     keys = each("{left}{right} \t{up}", "\tBo\t{up}b{backspace.repeat(3)}")
-    expect finish_with(start(), "{keys}{ctrl_s}{ctrl_q}") == 0
+    expect finish_with(app, "{keys}{ctrl_s}{ctrl_q}") == 0
     expect agreement_text() == "Ann Lee gives her consent.\n"
   })
 }
+
+// ---- Dates ----
 
 const dated = "? start date When?\n\nOn \{start}."
 
@@ -337,7 +467,7 @@ test "a year before 1000 is refused as February 30 is, and stays as it was typed
   })
 }
 
-test "any later year is written, however unlikely" with scenarios {
+test "any year from 1000 to 9999 is written, however unlikely" with scenarios {
   with_office(() => {
     (typed, written) = each(
       ("1000-01-01", "January 1, 1000"),
@@ -350,16 +480,7 @@ test "any later year is written, however unlikely" with scenarios {
   })
 }
 
-test "a heading that ends with a reference is told to add a label" with scenarios {
-  with_office(() => {
-    (fee, exceptions) = (`# Fee {#fee}`, `# Exceptions to clause {#fee}`)
-    write_file("terms.txt", each("{fee}\n{exceptions}", "{exceptions}\n{fee}"))
-    expect run_command(arguments) == CommandResult {
-      exit_code: 1,
-      stderr: "drafter: line 2 of the template: two clauses are labeled 'fee' (a heading that ends with a reference needs a label of its own after it, as in \{#fee} \{#new-label})\n",
-    }
-  })
-}
+// ---- Worked-out amounts and schedules ----
 
 const price_keys = "4,999.99\ry\r50\ry\r3\r2027-12-31"
 
@@ -391,21 +512,13 @@ fn with_price(text: Str = samples.price, saved: Str = `{}`, scene: fn(HostProces
   })
 }
 
-fn written_after(app: HostProcess, keys: Str) -> Text {
-  press(app, "{keys}{ctrl_s}", "Written to ann.txt.")
-  agreement_text()
-}
-
-fn saved_answers() -> Map<Text, Text> {
-  (json.try_decode<Answers>(read_file("ann.json") else "") else panic("they're damaged")).typed
-}
-
 test "a deposit, a balance and its payments are worked out, and not saved" with scenarios {
   with_price(app => {
     press(app, "\t\t", "Payment 3 of 3: $833.33")
     expect ["1. Price", "2. Deposit", "3. Installments"].all(text => screen(app).contains(text))
     expect written_after(app, "") == price_agreement
-    expect saved_answers().keys() == ["fee", "takes_deposit", "share", "in_parts", "count", "first"]
+    expect saved_answers()?.typed.keys()
+      == ["fee", "takes_deposit", "share", "in_parts", "count", "first"]
   })
 }
 
@@ -430,31 +543,7 @@ test "a saved answer with a worked-out amount's name is kept, and ignored" with 
     expect ["1 of 3: $166.67,", "2 of 3: $166.67,", "3 of 3: $166.66,"].all(
       part => text.contains(part)
     )
-    expect finish_with(app, ctrl_q) == 0 and saved_answers()["deposit"] == "9,000"
-  })
-}
-
-test "nothing is written while a schedule is faulty, and its fields say why" with scenarios {
-  with_price(app => {
-    (tabs, typed, notice, reason) = each(
-      (4, "0", "1 field needs", "There can be 1 to 360 payments."),
-      (4, "361", "1 field needs", "There can be 1 to 360 payments."),
-      (2, "100", "5 fields need", "A payment would be zero."),
-      (5, "9999-11-01", "5 fields need", "A payment would be after 9999."),
-    )
-    press(app, "{"\t".repeat(tabs)}{erase}{typed}{ctrl_s}", "Not written: {notice} attention.")
-    expect screen(app).contains(reason) and read_file("ann.txt") is none
-  })
-}
-
-test "a schedule can have 360 payments, and Page Down reaches the last" with scenarios {
-  with_price(app => {
-    text = written_after(app, "\t\t\t\t{erase}360")
-    expect text.contains("Payment 159 of 360: $6.95,")
-      and text.contains("Payment 160 of 360: $6.94,")
-    expect text.ends_with("due November 30, 2057\nTotal: $2,499.99\n")
-    for _ in 0..50 { press(app, page_down, "Payment") }
-    press(app, "", "Total: $2,499.99")
+    expect finish_with(app, ctrl_q) == 0 and saved_answers()?.typed.get("deposit") == "9,000"
   })
 }
 
@@ -477,24 +566,31 @@ test "payments may be quarterly or weekly, and there may be just one" with scena
   })
 }
 
-test "a faulty worked-out line is refused, with its line" with scenarios {
-  with_office(() => {
-    line = each(
-      "? a = fee [if on: + €5]",
-      "? a = fee + a",
-      "? a = fee - tip",
-      "? a = fee of fee",
-      "? a = fee + 5",
-      "? fee = $5",
-      "? a = $5 - $10",
-      "? a = [if on: fee]",
-      "? a = b + fee\n? b = 10% of a",
-    )
-    write_file("terms.txt", "? fee dollars Fee?\n? on yes/no On?\n{line}\n")
-    result = run_command(arguments)
-    expect result.exit_code == 1 and result.stderr.starts_with("drafter: line 3 of the template:")
+test "a schedule can have 360 payments, and Page Down reaches the last" with scenarios {
+  with_price(app => {
+    text = written_after(app, "\t\t\t\t{erase}360")
+    expect text.contains("Payment 159 of 360: $6.95,")
+      and text.contains("Payment 160 of 360: $6.94,")
+    expect text.ends_with("due November 30, 2057\nTotal: $2,499.99\n")
+    for _ in 0..50 { press(app, page_down, "Payment") }
+    press(app, "", "Total: $2,499.99")
   })
 }
+
+test "nothing is written while a schedule is faulty, and its fields say why" with scenarios {
+  with_price(app => {
+    (tabs, typed, notice, reason) = each(
+      (4, "0", "1 field needs", "There can be 1 to 360 payments."),
+      (4, "361", "1 field needs", "There can be 1 to 360 payments."),
+      (2, "100", "5 fields need", "A payment would be zero."),
+      (5, "9999-11-01", "5 fields need", "A payment would be after 9999."),
+    )
+    press(app, "{"\t".repeat(tabs)}{erase}{typed}{ctrl_s}", "Not written: {notice} attention.")
+    expect screen(app).contains(reason) and read_file("ann.txt") is none
+  })
+}
+
+// ---- Round payments ----
 
 const round_schedule = `{fee in count round monthly payments from first}`
 
@@ -601,95 +697,12 @@ test "only the count is marked for too many round payments" with scenarios {
   })
 }
 
-test "a schedule that isn't round is as it was, even with a count named round" with scenarios {
+test "a schedule without round shares out cents, even with a count named round" with scenarios {
   (clause, count, shares) = each(
     (`{fee in count monthly payments from first}`, 3, "$333.34 $333.33 $333.33"),
     ("\{fee in round monthly payments from first}\n\n? round number Rounds?", 2, "$500.00 $500.00"),
   )
   with_payments(clause, keys: "1,000\r{count}\r", app => {
     expect payments_in(written_after(app, "")).0.join(" ") == shares
-  })
-}
-
-test "a state that isn't on the list leaves nothing picked, even in the next run" with scenarios {
-  with_office(() => {
-    write_file("terms.txt", "? state Kansas/Texas/Virginia Where?\n\nThe law of \{state} applies.")
-    write_file("ann.json", `{"typed":{"state":"Kansas"}}`)
-    first = start()
-    press(first, "Vermont", "Vermont")
-    press(first, ctrl_s, "Not written: 1 field needs attention.")
-    expect not screen(first).contains("●") and finish_with(first, ctrl_q) == 0
-
-    second = start()
-    press(second, ctrl_s, "Not written: 1 field needs attention.")
-    expect not screen(second).contains("●") and read_file("ann.txt") is none
-  })
-}
-
-// Starts at the pronoun, from answers that were saved for Ann, who goes by "they".
-fn with_ann_signing(scene: fn(HostProcess)) {
-  with_office(() => {
-    write_file("terms.txt", "? c parties Who?\n\n\{c} signs for \{c themselves}.")
-    write_file("ann.json", `{"parties":{"c":[{"name":"Ann","pronoun":"they"}]}}`)
-    app = start()
-    press(app, "\t\t", "Type an option")
-    scene(app)
-  })
-}
-
-test "a word that starts no pronoun leaves none picked" with scenarios {
-  with_ann_signing(app => {
-    app.type_text(each("her", "she/her", "him", "his"))
-    expect_pronoun_needed(app, "Ann")
-  })
-}
-
-test "a space or a mended slip doesn't change a pronoun" with scenarios {
-  (keys, word) = each(
-    ("she ", "herself"),
-    ("sg{backspace}he", "herself"),
-    ("x{backspace}", "themselves"),
-    ("{backspace}", "themselves"),
-  )
-  with_ann_signing(app => { expect written_after(app, keys) == "Ann signs for {word}.\n" })
-}
-
-const sum_start = """
-  ? fee      dollars  Fee?
-  ? deposit  dollars  Deposit?
-  ? paid     yes/no   Paid?
-  ? balance = fee
-  """
-
-test "a wrapped sum or prompt is refused, at the line that was meant to go on" with scenarios {
-  with_office(() => {
-    (text, line) = each(
-      ("{sum_start}\n    [if paid: - deposit]", 5),
-      ("{sum_start}\n- deposit", 5),
-      ("{sum_start}\n// A note\n    [if paid: - deposit]", 6),
-      ("? balance dollars What is the fee, before\nany tax?", 2),
-    )
-    write_file("terms.txt", "{text}\n\n# Pay\nPay \{balance}.")
-    expect run_command(arguments) == CommandResult {
-      exit_code: 1,
-      stderr: "drafter: line {line} of the template: text can't directly follow a question or a worked-out line, so keep the question on one line, or leave a blank line after it\n",
-    }
-  })
-}
-
-test "a sum on one line has all its terms, even with a heading straight after it" with scenarios {
-  with_office(() => {
-    gap = each("\n\n", "\n")
-    write_file("terms.txt", "{sum_start} [if paid: - deposit]{gap}# Pay\nPay \{balance}.")
-    expect written_after(start(), "1,000\ry\r300") == "1. Pay\n\nPay $700.00.\n"
-  })
-}
-
-test "the template is read once, at the start" with scenarios {
-  with_office(() => {
-    write_file("terms.txt", "Before.")
-    app = start()
-    write_file("terms.txt", "After.")
-    expect written_after(app, "") == "Before.\n"
   })
 }

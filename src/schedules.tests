@@ -93,7 +93,7 @@ test "round goes just before the interval, and nowhere else" {
     == Error { line: 7, message: "{tag} doesn't suit that kind of question" }
 }
 
-test "a count can still be named round" {
+test "a count may be named round" {
   (start, pairs) = ("{asked}? round number R?\n\n", "fee=1 round=2 first=2027-01-31")
   expect finished(start + `{fee in round monthly payments from first}`, pairs) == "{two_payments}\n"
   expect finished(start + `{$5 in round round monthly payments from first}`, pairs) is some(text)
