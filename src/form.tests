@@ -2,7 +2,7 @@ import ./agreement
 import ./grammar { Party }
 import ./model { Entries, Office }
 import ./samples
-import ./sums_model { Desk, Sheet }
+import ./sums_model { Replies, Sheet }
 
 fn form_for(given: Answers, text: Str = samples.text) -> List<Field> {
   source = samples.parsed(text)
@@ -225,14 +225,14 @@ test "a payment of zero in a schedule that's written out is shown on its date" {
 
 test "any amounts and schedules ask, mark and say what a plain model does" (
   sheet: Sheet,
-  desks: [Desk; 6],
+  sets_of_replies: [Replies; 6],
 ) {
   parsed = samples.accepted(sheet.text())
-  expect (parsed is none) == sheet.is_refused(desks[0])
+  expect (parsed is none) == sheet.is_refused(sets_of_replies[0])
 
   source = parsed else return
-  for desk in desks {
-    (given, expected) = (desk.answers(), sheet.expected(desk))
+  for replies in sets_of_replies {
+    (given, expected) = (replies.answers(), sheet.expected(replies))
     form = fields(source, given, Draft(source, given))
     expect agreement.finish(source, given) == expected.text
     expect form.all(field => field.is_settled()) == (expected.text is not none)

@@ -20,7 +20,7 @@ pub data Schedule { interval: Interval, is_count_asked: Bool, is_round: Bool }
 pub type Interval = weekly | monthly | quarterly
 
 // What has been answered. A question is left empty if its position is `skipped`.
-pub data Desk {
+pub data Replies {
   office: Office,
   fee: u16,
   tip: u8,
@@ -37,7 +37,7 @@ const months =
   "January February March April May June July August September October November December"
 
 // Amounts and percentages are in hundredths, and a date is its position in `first_days`.
-fn Desk.number(self, name: Str) -> Int? {
+fn Replies.number(self, name: Str) -> Int? {
   if ["fee", "tip", "share", "hours", "count", "first"].find(name) == Int(@skipped) % 16 {
     return none
   }
@@ -56,7 +56,7 @@ fn two_places(hundredths: Int) -> Text {
   "{(hundredths / 100).with_commas()}.{(hundredths % 100).zero_pad(2)}"
 }
 
-pub fn Desk.answers(self) -> Answers {
+pub fn Replies.answers(self) -> Answers {
   var given = @office.answers()
   for name in ["fee", "tip", "share"] {
     given.typed[name] = @number(name).map(n => two_places(n)) else ""
@@ -142,39 +142,39 @@ fn Trace.add(edit self, other: Trace) {
   @marked += other.marked
 }
 
-fn Trace.ask(edit self, name: Str, desk: Desk) -> Int? {
+fn Trace.ask(edit self, name: Str, replies: Replies) -> Int? {
   @asked.push(name)
-  desk.number(name)
+  replies.number(name)
 }
 
-fn Trace.passes(edit self, check: Check?, desk: Desk) -> Bool? {
+fn Trace.passes(edit self, check: Check?, replies: Replies) -> Bool? {
   condition = check else return true
   @asked.push(condition.question)
-  desk.office.passes(condition)
+  replies.office.passes(condition)
 }
 
-fn Sheet.amount(self, at: Int, desk: Desk, edit outer: Trace) -> Int? {
+fn Sheet.amount(self, at: Int, replies: Replies, edit outer: Trace) -> Int? {
   var trace = Trace {}, sum = 0, is_known = true
   for entry in @lines[at].entries() {
-    var is_in = trace.passes(entry.outer, desk)
-    if is_in == true { is_in = trace.passes(entry.inner, desk) }
+    var is_in = trace.passes(entry.outer, replies)
+    if is_in == true { is_in = trace.passes(entry.inner, replies) }
     if is_in is none { is_known = false }
     if is_in != true { continue }
 
     factor: Int? = match entry.term.scale {
       :whole => 10_000
-      :share => trace.ask("share", desk)
+      :share => trace.ask("share", replies)
       :an_eighth => 1250
-      :hours => trace.ask("hours", desk).map(hours => hours * 10_000)
+      :hours => trace.ask("hours", replies).map(hours => hours * 10_000)
       :twice => 20_000
     }
 
     base: Int? = if @target(entry.term.base, at) is some(used) {
-      @amount(used, desk, edit trace)
+      @amount(used, replies, edit trace)
     } else if entry.term.base is :five_cents {
       5
     } else {
-      trace.ask(@base_name(entry.term.base, at), desk)
+      trace.ask(@base_name(entry.term.base, at), replies)
     }
 
     if (factor, base) is (some(times), some(coins)) {
@@ -212,11 +212,11 @@ fn due(first: Int, interval: Interval, steps: Int) -> Text? {
   "{months.words().list()[month - 1]} {min(day, last_day(year, month))}, {year}"
 }
 
-fn Sheet.says(self, mark: Mark, desk: Desk, edit trace: Trace) -> Text? {
-  amount = @amount(Int(mark.line) % @lines.size, desk, edit trace)
+fn Sheet.says(self, mark: Mark, replies: Replies, edit trace: Trace) -> Text? {
+  amount = @amount(Int(mark.line) % @lines.size, replies, edit trace)
   schedule = mark.schedule else return "${two_places(try amount)}"
-  wanted: Int? = if schedule.is_count_asked { trace.ask("count", desk) } else { 4 }
-  first = trace.ask("first", desk)
+  wanted: Int? = if schedule.is_count_asked { trace.ask("count", replies) } else { 4 }
+  first = trace.ask("first", replies)
   count = try wanted
   if count < 1 or count > 360 {
     trace.marked.push("count")
@@ -246,14 +246,14 @@ fn Sheet.says(self, mark: Mark, desk: Desk, edit trace: Trace) -> Text? {
 // There's a trace for each paragraph. `text` is none if the agreement isn't ready.
 pub data Expected { traces: List<Trace>, text: Text? }
 
-pub fn Sheet.expected(self, desk: Desk) -> Expected {
+pub fn Sheet.expected(self, replies: Replies) -> Expected {
   var traces = List<Trace>(), paragraphs = List<Text>(), is_ready = true
   for mark in @marks {
     var trace = Trace {}, inner = Trace {}
-    is_in = trace.passes(mark.check, desk)
+    is_in = trace.passes(mark.check, replies)
     if is_in is none { is_ready = false }
     if is_in == true {
-      if @says(mark, desk, edit inner) is some(text) {
+      if @says(mark, replies, edit inner) is some(text) {
         paragraphs.push(text)
       } else {
         is_ready = false
@@ -268,9 +268,9 @@ pub fn Sheet.expected(self, desk: Desk) -> Expected {
 }
 
 // Whether some line is below zero with no question to blame.
-pub fn Sheet.is_refused(self, desk: Desk) -> Bool {
+pub fn Sheet.is_refused(self, replies: Replies) -> Bool {
   List.filled_by(@lines.size, at => at).any(at => {
     var trace = Trace {}
-    @amount(at, desk, edit trace) is none and trace.asked.is_empty()
+    @amount(at, replies, edit trace) is none and trace.asked.is_empty()
   })
 }
