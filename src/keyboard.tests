@@ -11,6 +11,7 @@ pub const delete = "\x1b[3~"
 pub const escape = "\x1b"
 pub const f1 = "\x1bOP"
 
+pub const ctrl_space = "\x00"
 pub const ctrl_c = "\x03"
 pub const ctrl_h = "\x08"
 pub const ctrl_l = "\x0c"

@@ -6,7 +6,7 @@ import server/scenarios {
   write_file,
 }
 import ./answers { Answers }
-import ./keyboard { backspace, ctrl_c, ctrl_q, ctrl_s, erase, left, page_down, right, up }
+import ./keyboard { backspace, ctrl_c, ctrl_q, ctrl_s, erase, left, page_down, paste, right, up }
 import ./samples
 
 const arguments = "terms.txt ann.json ann.txt"
@@ -22,6 +22,17 @@ fn screen(app: HostProcess) -> Text {
   var pane = tui.Pane.new(80, 24, 0)
   _ = pane.push(app.terminal_output().bytes)
   pane.frame(0).text()
+}
+
+// Returns the words in the left panel, whatever lines they're on.
+fn questions_panel(app: HostProcess) -> Text {
+  screen(app)
+    .lines()
+    .filter_map(line => line.split_text("│").get(1))
+    .join(" ")
+    .words()
+    .list()
+    .join(" ")
 }
 
 // Types the keys, and waits for the screen to show the text.
@@ -107,6 +118,26 @@ test "a mistake in the template is reported with its line" with scenarios {
       exit_code: 1,
       stderr: "drafter: line 2 of the template: no clause is labeled 'gone'\n",
     }
+  })
+}
+
+test "a faulty optional phrase is refused, in words that suit a paragraph or a sum" with scenarios {
+  with_office(() => {
+    (text, line, message) = each(
+      ("\nPay [if on - $1].", 3, "a : is missing"),
+      (
+        "\nPay [when on: $1].",
+        3,
+        `write an optional phrase as [if name: words], or \[ for the sign`,
+      ),
+      ("\nPay [if on: $1.", 3, "an optional phrase has no closing ]"),
+      ("\nPay $1].", 3, `this ] closes nothing (for the sign, write \])`),
+      ("? a = $5 [when on: - $1]", 2, "write an optional term as [if name: - amount]"),
+      ("? a = $5]", 2, "this ] closes nothing"),
+    )
+    write_file("terms.txt", "? on yes/no On?\n{text}")
+    expect run_command(arguments)
+      == CommandResult { exit_code: 1, stderr: "drafter: line {line} of the template: {message}\n" }
   })
 }
 
@@ -362,6 +393,33 @@ test "a state that isn't on the list leaves nothing picked, even in the next run
   })
 }
 
+// ---- Names ----
+
+const signers = "? c parties Who?\n\n\{c} \{c: signs|sign}."
+
+test "a paste makes one name, with spaces for its tabs and line breaks" with scenarios {
+  with_office(() => {
+    write_file("terms.txt", signers)
+    expect written_after(start(), paste("Ann\tLee\nJr")) == "Ann Lee Jr signs.\n"
+    expect saved_answers()?.rows_for("c").map(party => party.name) == ["Ann Lee Jr"]
+  })
+}
+
+test "a name that's only a no-break space is a spare row, and not a party" with scenarios {
+  with_office(() => {
+    write_file("terms.txt", signers)
+    write_file("ann.json", `{"parties":{"c":[{"name":"Ann"},{"name":"\u00a0"},{"name":"Bo"}]}}`)
+    app = start()
+    press(app, "", "The agreement is complete.")
+    expect screen(app)
+        .lines()
+        .filter_map(line => line.char_list().get(2))
+        .filter(mark => mark is '✓' | '+')
+      == ['✓', '+', '✓', '+']
+    expect written_after(app, "") == "Ann and Bo sign.\n"
+  })
+}
+
 // ---- Pronouns ----
 
 const consent = "? client parties Who?\n\n\{client} gives \{client their} consent."
@@ -544,6 +602,31 @@ test "a saved answer with a worked-out amount's name is kept, and ignored" with 
       part => text.contains(part)
     )
     expect finish_with(app, ctrl_q) == 0 and saved_answers()?.typed.get("deposit") == "9,000"
+  })
+}
+
+test "a field that breaks a reference and a sum only speaks of the reference" with scenarios {
+  with_office(() => {
+    write_file(
+      "terms.txt",
+      """
+        ? on yes/no Keep fee?
+        ? fee dollars Fee?
+        ? rest = fee [if not on: - $10]
+
+        # Fee \{#fee} [if on]
+        Text.
+        # Rest
+        Pay \{rest}. See clause \{#fee}.
+        """,
+    )
+    app = start()
+    press(app, "n\t5{ctrl_s}", "Not written: 2 fields need attention.")
+    expect questions_panel(app).ends_with(
+      "no Clause 1 refers to a clause that this answer leaves out. Fee? ›! 5 rest would be below zero."
+    )
+    expect read_file("ann.txt") is none
+    expect written_after(app, "{up}y").ends_with("\n\nPay $5.00. See clause 1.\n")
   })
 }
 

@@ -2,8 +2,8 @@
 import sim
 import ./desks { Desk }
 import ./keyboard {
-  alt, backspace, click, ctrl_h, ctrl_l, ctrl_p, ctrl_s, delete, escape, f1, home, page_down, paste,
-  right, shift_tab, up,
+  alt, backspace, click, ctrl_h, ctrl_l, ctrl_p, ctrl_s, ctrl_space, delete, escape, f1, home,
+  page_down, paste, right, shift_tab, up,
 }
 import ./typing_model { Choice, State }
 
@@ -142,6 +142,34 @@ test "a spelling that starts no option is shown until there's a pick" {
   var desk = Desk.choosing(each(states, List.filled_by(50, n => "North-Carolina{n}").join("/")))
   for keys in ["New Mexico", ctrl_s, "\t{up}"] { expect desk.press(keys).contains("“New Mexico”") }
   expect not desk.press(each("n", " ")).contains("New Mexico")
+}
+
+test "each choice keeps its own warning, even while it's hidden, until it's edited" {
+  asked = "? on yes/no On?\n? state Kansas/Texas State?\n? plan weekly/monthly Plan?"
+  var desk = Desk("{asked}\n\n[if on: \{state} law.] Pay \{plan}.")
+  expect desk.press("y\tOhio\tdaily").contains("2 fields need attention.")
+  for (keys, warns_of_state) in [
+    ("", true),
+    ("{shift_tab}{backspace}", true),
+    ("{shift_tab}n", false),
+    ("y", true),
+  ] {
+    screen = desk.press(keys)
+    expect screen.contains("“daily” starts no option.")
+    expect screen.contains("“Ohio” starts no option.") == warns_of_state
+    expect screen.contains("State?") == warns_of_state
+  }
+
+  expect desk.pick("\tt") == "Texas"
+  expect desk.press("").contains("“daily” starts no option.")
+  expect desk.press("").count("starts no option.") == 1
+}
+
+test "Space with Ctrl or Alt goes round the options, even during a spelling" {
+  var desk = Desk.choosing("weekly/monthly/yearly")
+  expect desk.press("x").contains("“x” starts no option.")
+  expect desk.pick(ctrl_space) == "weekly" and not desk.press("").contains("starts no option.")
+  expect desk.pick(alt(" ")) == "monthly"
 }
 
 // ---- Generated options and keys ----

@@ -176,6 +176,21 @@ test "a template is refused just where text directly follows a question" (lines:
 
 // ---- Amounts in words ----
 
+test "money, a percentage or a number that's written out can be put in words" {
+  expect finished(`Pay {€1 in words}, {£0.01 in words}, {0% in words} and {1,000 in words}.`)
+    == "Pay one euro (€1.00), one penny (£0.01), zero percent (0%) and one thousand (1,000).\n"
+}
+
+test "figures that can't be read are refused, in a mark or in a sum" {
+  figures = each("$1.234", "101%", "1,00")
+  expect refusal("Pay \{{figures} in words}.")
+    == Error { line: 1, message: "no question is named '{figures}'" }
+  expect refusal("? a = {figures}")
+    == Error { line: 1, message: "'{figures}' isn't a name, or written out as $25, 30% or 12 is" }
+}
+
+expect refusal(`Pay {$25}.`) == Error { line: 1, message: "no question is named '$25'" }
+
 test "a question's name isn't taken for an amount" {
   expect refused_at("? 1 dollars What is the fee?\n\nThe fee is \{1 in words}.") == 3
   expect refused_at("? 1 dollars What is the fee?\n\nPay \{1} in \{30 in words} days.") is none
