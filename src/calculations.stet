@@ -2,8 +2,9 @@
 import ./answers { Answers }
 import ./arithmetic
 import ./formulas { Formula }
+import ./mistakes { Mistake }
 import ./operands { Scope, WorkedOut }
-import ./questions { Mistake, Question }
+import ./questions { Question }
 import ./schedules { Schedule }
 import ./worksheet { Outcome }
 

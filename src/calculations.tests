@@ -1,5 +1,5 @@
+import ./mistakes { Error }
 import ./samples { finished, refusal }
-import ./template { Error }
 
 const asked = "{samples.hours}\n\n"
 

@@ -4,9 +4,9 @@ import scan { Scanner }
 import ./amounts { Currency }
 import ./answers { Answers }
 import ./arithmetic
+import ./mistakes { Error, Mistake }
 import ./operands { Amount, Count, Scope, Share, WorkedOut }
-import ./questions { Condition, Mistake, Question }
-import ./template { Error }
+import ./questions { Condition, Question }
 import ./worksheet
 
 pub data Formula { name: Text, currency: Currency, terms: List<Term> }

@@ -4,9 +4,10 @@ import ./amounts { Currency }
 import ./blanks { Blank }
 import ./by_hand { Passage }
 import ./calculations { Calculation }
+import ./mistakes { Mistake }
 import ./operands { Scope }
 import ./percents
-import ./questions { Condition, Mistake, Question }
+import ./questions { Condition, Question }
 import ./spacing
 
 pub type Content =

@@ -2,9 +2,10 @@
 // written out.
 import ./amounts { Currency, Money }
 import ./formulas { Formula }
+import ./mistakes { Mistake }
 import ./numerals { Whole }
 import ./percents { Percent }
-import ./questions { Kind, Mistake, Question }
+import ./questions { Kind, Question }
 
 pub type Amount = written(Money) | asked(question: Text, currency: Currency) | worked_out(WorkedOut)
 pub type Count = written(Whole) | asked(question: Text)

@@ -4,6 +4,7 @@ import ./answers { Answers }
 import ./blanks { Blank, Form, Inflection }
 import ./dates
 import ./grammar { Capitals, Case }
+import ./mistakes { Mistake }
 import ./percents
 
 pub type Kind =
@@ -22,9 +23,6 @@ pub data Condition { subject: Blank, option: Text, is_negated: Bool }
 
 // What a condition on parties compares with its option.
 const party_count: Form = :agrees_with_names(Inflection { singular: "one", plural: "several" })
-
-// Something wrong in a template, in words for its author.
-pub data Mistake { message: Text }
 
 pub spec fn is_keyed_by_name(questions: Map<Text, Question>) -> Bool {
   every name, question in questions { question.name == name }

@@ -2,7 +2,8 @@
 import ./agreement
 import ./answers { Answers }
 import ./grammar { Party }
-import ./template { Error, Template }
+import ./mistakes { Error }
+import ./template { Template }
 
 pub const text = """
   ? client parties Who is the client?

@@ -5,9 +5,10 @@ import ./arithmetic
 import ./dates
 import ./faults { Fault }
 import ./formulas { Formula }
+import ./mistakes { Mistake }
 import ./operands { Amount, Count, Scope }
 import ./payments { Figures, Interval, PaymentCount }
-import ./questions { Mistake, Question }
+import ./questions { Question }
 import ./worksheet { Outcome }
 
 // `first` is the name of a date question.

@@ -1,5 +1,5 @@
+import ./mistakes { Error }
 import ./samples { finished, refusal }
-import ./template { Error }
 
 const asked =
   "? fee dollars F?\n? n number N?\n? first date D?\n? on yes/no O?\n? half = 50% of fee\n\n"

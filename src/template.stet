@@ -2,8 +2,9 @@
 import unicode
 import ./formulas { Formula }
 import ./markup { Names, Piece }
+import ./mistakes { Error, Mistake }
 import ./operands { Scope }
-import ./questions { Condition, Mistake, Question }
+import ./questions { Condition, Question }
 import ./spacing
 
 pub type Template {
@@ -76,8 +77,6 @@ pub data Block { role: Role, conditions: List<Condition>, pieces: List<Piece> }
 
 pub type Role = title | clause(depth: Depth) | paragraph
 pub type Depth = Size where it >= 1
-
-pub data Error { line: Int, message: Text }
 
 // A block whose marks haven't been read yet, since they may name what's declared further down.
 data Source { line: Int, role: Role, text: Text, label: Text? = none, condition: Text? = none }

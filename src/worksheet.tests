@@ -1,5 +1,5 @@
+import ./mistakes { Error }
 import ./samples { refusal }
-import ./template { Error }
 
 const asked =
   "? fee dollars F?\n? tip dollars T?\n? share percent S?\n? n number N?\n? on yes/no O?\n"
