@@ -178,8 +178,8 @@ fn parse_tag(tag: Str, names: Names) -> Content {
     return :reference(target)
   }
 
-  if tag.words().list() is [figures, "in", "words"] and fixed_amount(figures) is some(words) {
-    if names.scope.has(figures) { fail operands.both_number_and_name(figures) }
+  if tag.words().list() is [figures, "in", "words"]
+      and fixed_amount(figures, names.scope) is some(words) {
     return :words(words)
   }
 
@@ -189,8 +189,8 @@ fn parse_tag(tag: Str, names: Names) -> Content {
 }
 
 // Writes out an amount that the template itself gives, such as "30", "$50" or "10%".
-fn fixed_amount(figures: Str) -> Text? {
-  claim if result is some(text) {
+fn fixed_amount(figures: Str, scope: Scope) -> Text? {
+  claim if succeeds and result is some(text) {
     (amounts.value_of_figures(figures) is some(number) and amounts.states_number(text, number))
       or (percents.read(figures) is some(percent) and text == percents.in_words(percent))
       or any currency in Currency.all {
@@ -200,12 +200,11 @@ fn fixed_amount(figures: Str) -> Text? {
       }
   }
 
-  if Currency.all.first_where(currency => figures.starts_with(currency.symbol)) is some(currency) {
-    return (try amounts.read_money(figures, currency)).in_words()
+  match try scope.written_out(figures) {
+    :money(money) => money.in_words()
+    :number(number) => amounts.number_in_words(number)
+    :percent(percent) => percents.in_words(percent)
   }
-
-  if figures.ends_with("%") { return percents.in_words(try percents.read(figures)) }
-  amounts.number_in_words(try amounts.read_number(figures))
 }
 
 fn parse_prose(prose: Str, next_mark: Char?) -> List<Content> {

@@ -17,6 +17,9 @@ pub data WorkedOut { at: Size, currency: Currency }
 // All that an operand can name.
 pub data Scope { questions: Map<Text, Question>, worked_out: Map<Text, WorkedOut> = Map() }
 
+// A word that's written out, as $25, 12 or 30% is.
+pub type Literal = money(Money) | number(Whole) | percent(Percent)
+
 type Operand = amount(Amount) | count(Count) | share(Share) | other
 
 pub spec fn is_asked_as(name: Text, kind: Kind, declared: Map<Text, Question>) -> Bool {
@@ -87,9 +90,12 @@ pub fn Scope.date_question(self, word: Str) -> Text {
 }
 
 fn Scope.operand(self, word: Str) -> Operand {
-  if written_out(word) is some(operand) {
-    if @has(word) { fail both_number_and_name(word) }
-    return operand
+  if @written_out(word) is some(literal) {
+    return match literal {
+      :money(money) => :amount(:written(money))
+      :number(number) => :count(:written(number))
+      :percent(percent) => :share(:written(percent))
+    }
   }
 
   if not questions.is_name(word) {
@@ -105,15 +111,21 @@ fn Scope.operand(self, word: Str) -> Operand {
   }
 }
 
-pub fn both_number_and_name(word: Str) -> Mistake {
-  Mistake { message: "'{word}' is both a number and a question, so rename the question" }
-}
-
-fn written_out(word: Str) -> Operand? {
-  if Currency.all.first_where(currency => word.starts_with(currency.symbol)) is some(currency) {
-    return :amount(:written(try amounts.read_money(word, currency)))
+// Returns none if the word isn't written out, and refuses one that could also mean a name.
+pub fn Scope.written_out(self, word: Str) -> Literal? {
+  literal = try read_literal(word)
+  if @has(word) {
+    fail Mistake { message: "'{word}' is both a number and a question, so rename the question" }
   }
 
-  if word.ends_with("%") { return :share(:written(try percents.read(word))) }
-  :count(:written(try amounts.read_number(word)))
+  literal
+}
+
+fn read_literal(word: Str) -> Literal? {
+  if Currency.all.first_where(currency => word.starts_with(currency.symbol)) is some(currency) {
+    return :money(try amounts.read_money(word, currency))
+  }
+
+  if word.ends_with("%") { return :percent(try percents.read(word)) }
+  :number(try amounts.read_number(word))
 }
