@@ -6,6 +6,7 @@ import ./mistakes { Mistake }
 import ./operands { Scope, WorkedOut }
 import ./questions { Question }
 import ./schedules { Schedule }
+import ./tags { Tag }
 import ./worksheet { Outcome }
 
 pub type Calculation = amount(WorkedOut, is_in_words: Bool) | schedule(Schedule)
@@ -27,21 +28,20 @@ pub spec fn Calculation.is_in_scope(self, scope: Scope) -> Bool {
   }
 }
 
-// Reads what's between braces, such as "balance in words". Returns none if it's another mark.
-pub fn parse(tag: Str, scope: Scope) -> Calculation? {
+// Reads a mark such as "balance in words". Returns none if it's another mark.
+pub fn parse(tag: Tag, scope: Scope) -> Calculation? {
   claim if succeeds and result is some(found) { found.is_in_scope(scope) }
 
-  (head, tail) = tag.cut(':')
-  words = head.words().list()
-  if tail is none and schedules.parse(words, scope) is some(schedule) { return :schedule(schedule) }
-
-  formula = try scope.worked_out.get(try words.first())
-  modifier = words[1..].join(" ")
-  if tail is not none or modifier is not "" | "in words" {
-    fail Mistake { message: "\{{tag}} doesn't suit an amount" }
+  if tag.wordings is none and schedules.parse(tag.words, scope) is some(schedule) {
+    return :schedule(schedule)
   }
 
-  :amount(formula, modifier == "in words")
+  formula = try scope.worked_out.get(tag.subject())
+  if tag.wordings is not none or tag.modifier is :other(_) {
+    fail Mistake { message: "\{{tag.text}} doesn't suit an amount" }
+  }
+
+  :amount(formula, tag.modifier is :in_words)
 }
 
 // Returns the wording, or none if an answer is missing or something is faulty.

@@ -9,6 +9,7 @@ import ./operands { Scope }
 import ./percents
 import ./questions { Condition, Question }
 import ./spacing
+import ./tags
 
 pub type Content =
   | words(Text)
@@ -164,26 +165,28 @@ fn read_escaped(edit input: Scanner) -> Text {
   }
 }
 
-fn parse_tag(tag: Str, names: Names) -> Content {
+fn parse_tag(text: Str, names: Names) -> Content {
   // A mark only becomes fixed words if it can't mean a name.
   claim if succeeds and result is :words(_) {
     every name: Text {
-      if tag.word_list() == [name, "in", "words"] { not names.scope.has(name) }
+      if text.word_list() == [name, "in", "words"] { not names.scope.has(name) }
     }
   }
 
-  if tag.strip_prefix("#") is some(label) {
+  if text.strip_prefix("#") is some(label) {
     target = names.clauses.get(label)
       else fail Mistake { message: "no clause is labeled '{label}'" }
     return :reference(target)
   }
 
-  if tag.words().list() is [figures, "in", "words"]
-      and fixed_amount(figures, names.scope) is some(words) {
+  if text.find_in(marks) is not none { fail Mistake { message: "a blank can't hold another mark" } }
+  tag = tags.split(text)
+  if tag.modifier is :in_words
+      and tag.wordings is none
+      and fixed_amount(tag.subject(), names.scope) is some(words) {
     return :words(words)
   }
 
-  if tag.find_in(marks) is not none { fail Mistake { message: "a blank can't hold another mark" } }
   if calculations.parse(tag, names.scope) is some(calculation) { return :calculation(calculation) }
   :blank(questions.parse_blank(tag, names.scope.questions))
 }

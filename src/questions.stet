@@ -6,6 +6,7 @@ import ./dates
 import ./grammar { Capitals, Case }
 import ./mistakes { Mistake }
 import ./percents
+import ./tags { Modifier, Tag }
 
 pub type Kind =
   | text
@@ -106,23 +107,20 @@ pub fn find(questions: Map<Text, Question>, name: Str) -> Question {
   questions.get(name) else fail Mistake { message: "no question is named '{name}'" }
 }
 
-// Reads what's between a blank's braces, such as "fee in words" or "client: is|are".
-pub fn parse_blank(tag: Str, questions: Map<Text, Question>) -> Blank {
+// Reads a mark such as "fee in words" or "client: is|are".
+pub fn parse_blank(tag: Tag, questions: Map<Text, Question>) -> Blank {
   claim if succeeds and is_keyed_by_name(questions) { is_askable(result, questions) }
 
-  (head, tail) = tag.cut(':')
-  words = head.words().list()
-  question = find(questions, words.first() else "")
-  modifier = words[1..].join(" ")
-  form = if tail is some(forms) {
-    inflected_form(question.kind, modifier, parse_inflection(forms))
+  question = find(questions, tag.subject())
+  form = if tag.wordings is some(forms) {
+    inflected_form(question.kind, tag.modifier, parse_inflection(forms))
   } else {
-    plain_form(question.kind, modifier)
+    plain_form(question.kind, tag.modifier)
   }
 
   Blank {
     question: question.name,
-    form: form else fail Mistake { message: "\{{tag}} doesn't suit that kind of question" },
+    form: form else fail Mistake { message: "\{{tag.text}} doesn't suit that kind of question" },
   }
 }
 
@@ -136,18 +134,18 @@ fn parse_inflection(forms: Str) -> Inflection {
   }
 }
 
-fn plain_form(kind: Kind, modifier: Str) -> Form? {
+fn plain_form(kind: Kind, modifier: Modifier) -> Form? {
   match (kind, modifier) {
-    (:text, "") => :text
-    (:date, "") => :date
-    (:choice(options), "") => :choice(options)
-    (:number, "" | "in words") => :number(modifier == "in words")
-    (:money(currency), "" | "in words") => :money(currency, modifier == "in words")
-    (:percent, "" | "in words") => :percent(modifier == "in words")
-    (:parties, "") => :names
-    (:parties, "signatures") => :signatures
-    (:parties, _) =>
-      :pronoun(try Case.from_name(modifier.lower_ascii()), Capitals.of_word(modifier))
+    (:text, :plain) => :text
+    (:date, :plain) => :date
+    (:choice(options), :plain) => :choice(options)
+    (:number, :plain | :in_words) => :number(modifier is :in_words)
+    (:money(currency), :plain | :in_words) => :money(currency, modifier is :in_words)
+    (:percent, :plain | :in_words) => :percent(modifier is :in_words)
+    (:parties, :plain) => :names
+    (:parties, :other("signatures")) => :signatures
+    (:parties, :other(word)) =>
+      :pronoun(try Case.from_name(word.lower_ascii()), Capitals.of_word(word))
     else => none
   }
 }
@@ -169,15 +167,15 @@ pub spec fn has_answer(question: Question, given: Answers) -> Bool {
 pub fn Question.is_answered(self, given: Answers) -> Bool {
   claim result == has_answer(self, given)
 
-  form = plain_form(@kind, "") else panic("every kind has a plain form")
+  form = plain_form(@kind, :plain) else panic("every kind has a plain form")
   Blank { question: @name, form }.fill(given) is not none
 }
 
-fn inflected_form(kind: Kind, modifier: Str, words: Inflection) -> Form? {
+fn inflected_form(kind: Kind, modifier: Modifier, words: Inflection) -> Form? {
   match (kind, modifier) {
-    (:number, "") => :agrees_with_number(words)
-    (:parties, "") => :agrees_with_names(words)
-    (:parties, "after they") => :agrees_with_pronoun(words)
+    (:number, :plain) => :agrees_with_number(words)
+    (:parties, :plain) => :agrees_with_names(words)
+    (:parties, :other("after they")) => :agrees_with_pronoun(words)
     else => none
   }
 }

@@ -5,6 +5,8 @@ fn known() -> Map<Text, Question> {
   Map.of(lines.map(line => parse(line)), question => (question.name, question))
 }
 
+fn blank_for(tag: Str) -> Blank { parse_blank(tags.split(tag), known()) }
+
 expect parse(" fee   euros  What is the fee?")
   == Question { name: "fee", kind: :money(:euros), prompt: "What is the fee?" }
 
@@ -13,13 +15,12 @@ test "a faulty declaration is refused" {
   expect parse(line) fails Mistake { .. }
 }
 
-expect parse_blank("fee in words", known()).form == :money(:dollars, true)
-expect parse_blank("client Their", known()).form == :pronoun(:their, :initial)
+expect blank_for("fee in words").form == :money(:dollars, true)
+expect blank_for("client Their").form == :pronoun(:their, :initial)
 
-expect parse_blank("client: |s", known()).form
-  == :agrees_with_names(Inflection { singular: "", plural: "s" })
+expect blank_for("client: |s").form == :agrees_with_names(Inflection { singular: "", plural: "s" })
 
-expect parse_blank("client after they: is | are", known()).form
+expect blank_for("client after they: is | are").form
   == :agrees_with_pronoun(Inflection { singular: "is", plural: "are" })
 
 test "a blank that doesn't suit its question is refused" {
@@ -32,7 +33,7 @@ test "a blank that doesn't suit its question is refused" {
     "client: is",
     "client: a|b|c",
   )
-  expect parse_blank(tag, known()) fails Mistake { .. }
+  expect blank_for(tag) fails Mistake { .. }
 }
 
 test "a condition is decided only once its question is answered" {
@@ -88,7 +89,7 @@ test "every spelling of a pronoun agrees with the parties, and has the right cap
         with_capitals(word, bits & 1)
       }
 
-      expect parse_blank("client {with_capitals(mark, bits)}", known()).fill(given) == expected
+      expect blank_for("client {with_capitals(mark, bits)}").fill(given) == expected
     }
   }
 }
