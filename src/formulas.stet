@@ -6,6 +6,7 @@ import ./answers { Answers }
 import ./arithmetic
 import ./mistakes { Error, Mistake }
 import ./operands { Amount, Count, Scope, Share, WorkedOut }
+import ./phrases { Phrases }
 import ./questions { Condition, Question }
 import ./worksheet
 
@@ -111,36 +112,22 @@ fn read_terms(text: Str, declared: Map<Text, Question>) -> List<RawTerm> {
   proved require questions.is_keyed_by_name(declared)
   claim if succeeds { are_decidable(result, declared) }
 
-  var input = scan.new(text), open = List<Condition>()
+  var input = scan.new(text), around = Phrases(:sum)
   var terms: List<RawTerm> = [read_term(edit input, [], :plus)]
   while input.skip_to_token() is not none {
-    invariant every condition in open { questions.is_decidable(condition, declared) }
+    invariant around.are_decidable(declared)
 
-    if input.eat("[") {
-      is_phrase = input.eat_until_one_of(spaces) == "if"
-      condition: Text = input.eat_until(':')
-      if not is_phrase or not input.eat(":") {
-        fail Mistake { message: "write an optional term as [if name: - amount]" }
-      }
-
-      open.push(questions.parse_condition(condition, declared))
-    } else if input.eat("]") {
-      _ = open.pop() else fail Mistake { message: "this ] closes nothing" }
-    } else {
-      sign: Sign = match read_word(edit input) {
-        "+" => :plus
-        "-" => :minus
-        else => fail Mistake { message: "join terms by + or -, with spaces around the sign" }
-      }
-
-      terms.push(read_term(edit input, open, sign))
+    if around.eat_bracket(edit input, declared) { continue }
+    sign: Sign = match read_word(edit input) {
+      "+" => :plus
+      "-" => :minus
+      else => fail Mistake { message: "join terms by + or -, with spaces around the sign" }
     }
+
+    terms.push(read_term(edit input, around.open, sign))
   }
 
-  if not open.is_empty() {
-    fail Mistake { message: "an optional phrase has no closing ]" }
-  }
-
+  around.check_closed()
   terms
 }
 

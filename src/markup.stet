@@ -7,6 +7,7 @@ import ./calculations { Calculation }
 import ./mistakes { Mistake }
 import ./operands { Scope }
 import ./percents
+import ./phrases { Phrases }
 import ./questions { Condition, Question }
 import ./spacing
 import ./tags
@@ -34,7 +35,6 @@ pub data Piece {
 pub data Names { scope: Scope, clauses: Map<Text, Size> }
 
 const marks = ascii_set(`{}[]\`)
-const spaces = ascii_set(" \t\n")
 
 pub spec fn is_declared(piece: Piece, declared: Map<Text, Question>) -> Bool {
   (every condition in piece.conditions { questions.is_decidable(condition, declared) })
@@ -57,11 +57,11 @@ pub fn parse(text: Str, names: Names) -> List<Piece> {
     }
   }
 
-  var input = scan.new(text), pieces = List<Piece>(), open = List<Condition>()
+  var input = scan.new(text), pieces = List<Piece>(), around = Phrases(:paragraph)
   var passages = List<Passage>()
   while not input.is_at_end() {
     start = input.offset()
-    contents = read_next(edit input, edit open, names) catch mistake {
+    contents = read_next(edit input, edit around, names) catch mistake {
       fail input.error_at(start, mistake.message)
     }
 
@@ -69,18 +69,18 @@ pub fn parse(text: Str, names: Names) -> List<Piece> {
     for at, content in contents {
       pieces.push(Piece {
         content,
-        conditions: open,
+        conditions: around.open,
         is_closing: at == 0 and spacing.closes_after_mark(text[..start], text[start..]),
         is_opening: at == contents.size - 1 and spacing.opens_before_mark(text[..end], text[end..]),
       })
     }
 
-    typed = Passage { offset: start, text: input.text_since(start), conditions: copy open }
+    typed = Passage { offset: start, text: input.text_since(start), conditions: copy around.open }
     passages += passages_in(typed, contents)
   }
 
   by_hand.check(passages) catch e { fail input.error_at(e.offset, e.message) }
-  if not open.is_empty() { fail input.error("an optional phrase has no closing ]") }
+  around.check_closed() catch mistake { fail input.error(mistake.message) }
   pieces
 }
 
@@ -108,13 +108,10 @@ fn passages_in(typed: Passage, contents: [Content]) -> List<Passage> {
   [Passage { ..typed, text: "…" }]
 }
 
-fn read_next(edit input: Scanner, edit open: List<Condition>, names: Names) -> List<Content> {
+fn read_next(edit input: Scanner, edit around: Phrases, names: Names) -> List<Content> {
   proved require questions.is_keyed_by_name(names.scope.questions)
-  proved require every condition in open {
-    questions.is_decidable(condition, names.scope.questions)
-  }
-
-  claim every condition in open { questions.is_decidable(condition, names.scope.questions) }
+  proved require around.are_decidable(names.scope.questions)
+  claim around.are_decidable(names.scope.questions)
   claim if succeeds {
     every content in result {
       is_named(content, names)
@@ -123,7 +120,9 @@ fn read_next(edit input: Scanner, edit open: List<Condition>, names: Names) -> L
   }
 
   if input.eat(`{`) {
-    return [parse_tag(read_until(edit input, '}').trim(), names)]
+    inside: Text = input.eat_until('}')
+    if not input.eat(`}`) { fail Mistake { message: `a } is missing` } }
+    return [parse_tag(inside.trim(), names)]
   }
 
   if input.eat(`}`) {
@@ -131,29 +130,10 @@ fn read_next(edit input: Scanner, edit open: List<Condition>, names: Names) -> L
   }
 
   if input.eat(`\`) { return [:words(read_escaped(edit input))] }
-  if input.eat("[") {
-    if input.eat_until_one_of(spaces) != "if" {
-      fail Mistake { message: `write an optional phrase as [if name: words], or \[ for the sign` }
-    }
-
-    open.push(questions.parse_condition(read_until(edit input, ':'), names.scope.questions))
-    input.skip_while(spaces)
-    return []
-  }
-
-  if input.eat("]") {
-    _ = open.pop() else fail Mistake { message: `this ] closes nothing (for the sign, write \])` }
-    return []
-  }
+  if around.eat_bracket(edit input, names.scope.questions) { return [] }
 
   prose = input.eat_until_one_of(marks)
   parse_prose(prose, input.peek())
-}
-
-fn read_until(edit input: Scanner, end: Ascii) -> Text {
-  inside: Text = input.eat_until(end)
-  if input.next() is none { fail Mistake { message: "a {Char(end)} is missing" } }
-  inside
 }
 
 // One backslash covers a whole line of underscores.
