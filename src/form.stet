@@ -37,6 +37,9 @@ fn Objections.status_for(self, name: Text) -> Status {
 
 pub fn Field.is_settled(self) -> Bool { @status is :answered | :optional }
 
+// Whether its answer is picked from options, as a pronoun is, and not typed freely.
+pub fn Field.is_choice(self) -> Bool { @part is :pronoun or @question.kind is :choice(_) }
+
 // Returns what there is to choose from, which is nothing for a field that's typed.
 pub fn Field.options(self) -> List<Text> {
   if @part is :pronoun { return Pronoun.all.map(pronoun => Text(pronoun.name)) }

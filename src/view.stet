@@ -107,13 +107,16 @@ fn questions(edit state: Interview, room: Room) {
       if field_row(state, at, room) is some(value) { typed = value }
     })
 
-    if typed is some(value) { state.answer(value) }
+    if typed is some(value) { state.answer(as_one_line(value)) }
     state.move_to(selected)
   })
 }
 
+// An answer is one line, whatever is pasted into it.
+fn as_one_line(typed: Str) -> Text { typed.replace("\n", " ").replace("\t", " ") }
+
 fn form_shortcuts(edit state: Interview, page: Int) {
-  is_choice = state.current() is some(field) and not field.options().is_empty()
+  is_choice = state.current() is some(field) and field.is_choice()
   ui.intercept_keys(event => {
     if is_choice and event is :key(:char(char), :plain) {
       state.spell(char)
@@ -156,32 +159,49 @@ fn accept(edit state: Interview) {
 // Returns the field's new value if the user has just edited it.
 fn field_row(state: Interview, at: Size, room: Room) -> Text? {
   field = state.fields[at]
-  is_current = at == state.position
-  before = field.value(state.given)
-  var value = copy before
   if prompt(field, state) is some(words) { ui.text(words, style: Style { bold: true }) }
 
   // This is above the options, since a long list of them may fill the panel.
-  if not field.options().is_empty() and state.unmatched.get(field.question.name) is some(typed) {
+  if field.is_choice() and state.unmatched.get(field.question.name) is some(typed) {
     ui.text("“{typed}” starts no option.", style: alarm)
   }
 
+  before = field.value(state.given)
+  var value = copy before
+  is_current = at == state.position
   ui.row(() => {
-    (mark, style) = status_mark(field)
-    ui.label("{if is_current { "›" } else { " " }}{mark} ", style: style, width: :fixed(3))
-    if not field.options().is_empty() {
+    mark_label(field, is_current)
+    if field.is_choice() {
       ui.text(option_row(field.options(), value, room), width: :fill)
-    } else if is_current {
-      name = "{field.question.name} {at}"
-      _ = ui.text_input(name, edit value, placeholder: placeholder(field), max_rows: 5)
-      ui.autofocus(name)
-    } else if value.is_empty() {
-      ui.label(placeholder(field), style: dim, width: :fill)
     } else {
-      ui.label(value, width: :fill)
+      text_field(field, at, is_current, edit value)
     }
   })
 
+  note_below(field, is_current, state)
+  if value == before { none } else { value }
+}
+
+fn mark_label(field: Field, is_current: Bool) {
+  (mark, style) = status_mark(field)
+  ui.label("{if is_current { "›" } else { " " }}{mark} ", style: style, width: :fixed(3))
+}
+
+// Only the field under the cursor takes keys.
+fn text_field(field: Field, at: Size, is_current: Bool, edit value: Text) {
+  if is_current {
+    name = "{field.question.name} {at}"
+    _ = ui.text_input(name, edit value, placeholder: placeholder(field), max_rows: 5)
+    ui.autofocus(name)
+  } else if value.is_empty() {
+    ui.label(placeholder(field), style: dim, width: :fill)
+  } else {
+    ui.label(value, width: :fill)
+  }
+}
+
+// Says what's holding the answer up, or else gives a hint under the cursor.
+fn note_below(field: Field, is_current: Bool, state: Interview) {
   if field.status is :conflict(conflict) and field.part is :answer | :name(0) {
     place = preview.place_of(state, conflict.source)
     ui.text("{place} refers to a clause that this answer leaves out.", style: alarm)
@@ -190,9 +210,6 @@ fn field_row(state: Interview, at: Size, room: Room) -> Text? {
   } else if is_current {
     ui.text(hint(field), style: if field.status is :invalid { alarm } else { dim })
   }
-
-  // An answer is one line, whatever is pasted into it.
-  if value == before { none } else { value.replace("\n", " ").replace("\t", " ") }
 }
 
 // The names after the first share its prompt.
@@ -240,7 +257,7 @@ fn placeholder(field: Field) -> Text {
 
 fn hint(field: Field) -> Text {
   match field.question.kind {
-    _ if not field.options().is_empty() => "Type an option, or press ← →."
+    _ if field.is_choice() => "Type an option, or press ← →."
     :text | :parties if field.status is :invalid => "Use letters or digits, and no ___."
     :parties if field.status is :optional => "Leave it empty if that's all."
     :parties if field.status is :answered => "Erase a name to remove it."
