@@ -5,7 +5,7 @@ import ./answers { Answers, is_named }
 import ./draft { Draft }
 import ./form { Field }
 import ./grammar { Party, Pronoun }
-import ./spelling { Typing }
+import ./spelling { Key, Typing }
 import ./template { Template }
 
 // The large parts are Frozen, since the screen copies its state for every key.
@@ -15,10 +15,9 @@ pub type Interview {
   pub readonly drafted: Frozen<Draft>,
   pub readonly fields: Frozen<List<Field>>,
   pub readonly position: Size = 0,
-  // What has just been typed on a choice. If it's there, it has at least one key.
-  typing: Typing? = none,
-  // What was last typed on a question's choice or pronoun, if that picked nothing.
-  pub readonly unmatched: Map<Text, Text> = Map(),
+  // What has been typed on each question's choice or pronoun. `spell` adds to it, and `answer`
+  // forgets it.
+  typings: Map<Text, Typing> = Map(),
 }
   // The text and the fields on the screen are never out of date.
   claim @drafted == Draft(@source, @given)
@@ -94,7 +93,7 @@ pub fn Interview.open_count(self) -> Size {
   @fields.count(field => not field.is_settled())
 }
 
-// Replaces the current field's value.
+// Replaces the current field's value, and forgets what was typed on its question's choice.
 pub fn Interview.answer(edit self, value: Str) {
   // It's kept just as it was typed.
   claim if (old self).current() is some(edited) and edited.part is not :pronoun {
@@ -113,8 +112,13 @@ pub fn Interview.answer(edit self, value: Str) {
   }
 
   field = @current() else return
+  @typings.swap_remove(field.question.name)
+  @set_value(value)
+}
+
+fn Interview.set_value(edit self, value: Str) {
+  field = @current() else return
   name = field.question.name
-  @unmatched.swap_remove(name)
   match field.part {
     :answer => @given.typed[name] = value
     :name(row) => {
@@ -133,39 +137,33 @@ pub fn Interview.answer(edit self, value: Str) {
   (@drafted, @fields) = derive(@source, @given)
 }
 
-// Picks the next option, going round from the current one.
+// Picks the next option, going round from the current one. That ends any spelling.
 pub fn Interview.choose(edit self, is_backward: Bool = false) {
   field = @current() else return
   options = if is_backward { field.options().reversed() } else { field.options() }
   if spelling.next_option(options, field.value(@given)) is some(option) { @answer(option) }
 }
 
-// Takes a character that's typed on a choice. With nothing typed, a space goes round the options.
-pub fn Interview.spell(edit self, char: Char) {
+// Adds a character to the spelling on the current choice, or takes one back.
+pub fn Interview.spell(edit self, key: Key) {
   field = @current() else return
-  if char == ' ' and @typing is none { return @choose() }
-  var typing = @typing else Typing { earlier_pick: field.value(@given) }
-  typing.keys.push(char)
-  @pick_by(typing, field)
+  edit typing = @typings.get_or_insert(field.question.name, Typing())
+  if typing.press(key, field.value(@given), field.options()) is some(pick) { @set_value(pick) }
 }
 
-// Takes back the spelling's last character.
-pub fn Interview.unspell(edit self) {
+pub fn Interview.is_spelling(self) -> Bool {
+  @current() is some(field) and @typings.get(field.question.name)?.is_under_way() == true
+}
+
+pub fn Interview.end_spelling(edit self) {
   field = @current() else return
-  var typing = @typing else return
-  typing.keys.pop()
-  @pick_by(typing, field)
+  if edit @typings.get(field.question.name) is some(typing) { typing.end() }
 }
 
-fn Interview.pick_by(edit self, take typing: Typing, field: Field) {
-  reading = typing.read(field.options())
-  @answer(reading.pick)
-  if typing.keys.is_empty() { return @end_spelling() }
-  if reading.pick.is_empty() { @unmatched[field.question.name] = reading.spelling }
-  @typing = typing
+// Returns what was last typed on the field, if it's a choice and that starts no option.
+pub fn Interview.unmatched(self, field: Field) -> Text? {
+  if field.is_choice() { (try @typings.get(field.question.name)).unmatched() } else { none }
 }
-
-pub fn Interview.end_spelling(edit self) { @typing = none }
 
 // Leaving a name empty removes that party.
 pub fn Interview.move_to(edit self, target: Size) {
@@ -176,9 +174,9 @@ pub fn Interview.move_to(edit self, target: Size) {
   }
 
   if target == @position or target >= @fields.size { return }
+  @end_spelling()
   (left, count) = (@position, @fields.size)
   @position = target
-  @end_spelling()
 
   field = @fields[left]
   if field.part is :name(row)

@@ -1,10 +1,51 @@
 // What the characters that are typed on a choice or a pronoun pick. README.md gives the rules.
 
-// The keys that are being read together, and what was picked before the first of them.
-pub data Typing { earlier_pick: Text, keys: List<Char> = [] }
+pub type Key = char(Char) | backspace
+
+// What has been typed on one choice. A spelling starts with its first character, and lasts until
+// it's ended or all taken back.
+pub type Typing {
+  // The keys of the spelling that's under way, and what was picked before the first of them.
+  keys: List<Char> = [],
+  earlier_pick: Text = "",
+  // What the keys last came to. It outlasts them, so that a slip can still be shown.
+  reading: Reading = Reading { spelling: "", pick: "" },
+}
 
 // `spelling` is what has been typed since the last fresh start. `pick` is empty if there's none.
-pub data Reading { spelling: Text, pick: Text }
+data Reading { spelling: Text, pick: Text }
+
+pub fn Typing.new() -> Typing { Typing {} }
+
+pub fn Typing.is_under_way(self) -> Bool { not @keys.is_empty() }
+
+// Takes a key while `pick` is picked. Returns the new pick, which is empty if the spelling starts
+// no option, or none if there's nothing for Backspace to take back.
+pub fn Typing.press(edit self, key: Key, pick: Str, options: [Text]) -> Text? {
+  claim if result is some(picked) { picked.is_empty() or starts(@reading.spelling, picked) }
+
+  match key {
+    :char(char) => {
+      if not @is_under_way() { @earlier_pick = pick }
+      @keys.push(char)
+    }
+    :backspace => _ = try @keys.pop()
+  }
+
+  @reading = @read(options)
+  @reading.pick
+}
+
+pub fn Typing.end(edit self) { @keys.clear() }
+
+// Returns the last spelling if it starts no option, even once it has ended.
+pub fn Typing.unmatched(self) -> Text? {
+  if @reading.pick.is_empty() and not @reading.spelling.is_empty() {
+    @reading.spelling
+  } else {
+    none
+  }
+}
 
 // Capitals don't count, a space stands for a hyphen, and spaces at the end are ignored.
 spec fn starts(spelling: [u8], option: [u8]) -> Bool {
@@ -16,7 +57,7 @@ spec fn starts(spelling: [u8], option: [u8]) -> Bool {
 }
 
 // It goes through the keys from the start, so taking one back restores the pick from before it.
-pub fn Typing.read(self, options: [Text]) -> Reading {
+fn Typing.read(self, options: [Text]) -> Reading {
   claim result.pick.is_empty() or starts(result.spelling, result.pick)
 
   var spelling = "", pick = copy @earlier_pick

@@ -118,16 +118,7 @@ fn as_one_line(typed: Str) -> Text { typed.replace("\n", " ").replace("\t", " ")
 fn form_shortcuts(edit state: Interview, page: Int) {
   is_choice = state.current() is some(field) and field.is_choice()
   ui.intercept_keys(event => {
-    if is_choice and event is :key(:char(char), :plain) {
-      state.spell(char)
-      return true
-    }
-
-    // Some terminals send Ctrl-H for Backspace.
-    if is_choice and event is :key(:backspace, :plain) | :key(:char('h'), :ctrl) {
-      state.unspell()
-      return true
-    }
+    if is_choice and choice_key(edit state, event) { return true }
 
     state.end_spelling()
     match event {
@@ -137,13 +128,27 @@ fn form_shortcuts(edit state: Interview, page: Int) {
       :key(:char('n'), :ctrl) => state.move_to_open()
       :key(:page_down, _) => ui.scroll_by(text_name(state), page)
       :key(:page_up, _) => ui.scroll_by(text_name(state), -page)
-      :key(:left, _) if is_choice => state.choose(is_backward: true)
-      :key(:right | :char(' '), _) if is_choice => state.choose()
       else => return false
     }
 
     true
   })
+}
+
+// Returns false if a choice has no use for the key.
+fn choice_key(edit state: Interview, event: tui.Event) -> Bool {
+  match event {
+    // Only a plain Space can be part of a spelling, and it never starts one.
+    :key(:char(' '), mods) if mods is not :plain or not state.is_spelling() => state.choose()
+    :key(:right, _) => state.choose()
+    :key(:left, _) => state.choose(is_backward: true)
+    :key(:char(char), :plain) => state.spell(:char(char))
+    // Some terminals send Ctrl-H for Backspace.
+    :key(:backspace, :plain) | :key(:char('h'), :ctrl) => state.spell(:backspace)
+    else => return false
+  }
+
+  true
 }
 
 // Enter stays on an answer that can't be used, and goes back to the first gap from the last field.
@@ -162,9 +167,7 @@ fn field_row(state: Interview, at: Size, room: Room) -> Text? {
   if prompt(field, state) is some(words) { ui.text(words, style: Style { bold: true }) }
 
   // This is above the options, since a long list of them may fill the panel.
-  if field.is_choice() and state.unmatched.get(field.question.name) is some(typed) {
-    ui.text("“{typed}” starts no option.", style: alarm)
-  }
+  if state.unmatched(field) is some(typed) { ui.text("“{typed}” starts no option.", style: alarm) }
 
   before = field.value(state.given)
   var value = copy before
