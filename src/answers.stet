@@ -28,6 +28,9 @@ pub fn Answers.text_for(self, question: Str) -> Text? {
   if is_wording(text) { text } else { none }
 }
 
+// Whether nothing but spaces has been typed.
+pub fn is_unfilled(typed: Str) -> Bool { unicode.trim(typed).is_empty() }
+
 pub spec fn is_named(row: Party) -> Bool { not unicode.trim(row.name).is_empty() }
 
 // Returns none unless there's at least one party, and every name could fill a blank. A row with no
@@ -49,7 +52,7 @@ pub fn Answers.parties_for(self, question: Str) -> List<Party>? {
 
   rows = try @parties.get(question)
   named = rows
-    .filter(row => not unicode.trim(row.name).is_empty())
+    .filter(row => not is_unfilled(row.name))
     .map(row => Party { ..row, name: unicode.trim(row.name) })
   if named.is_empty() or not named.all(party => is_wording(party.name)) { return none }
   named

@@ -1,7 +1,7 @@
 // Derives the form: which fields the chosen text needs, and which paragraphs each one affects.
 import unicode
 import ./agreement
-import ./answers { Answers }
+import ./answers { Answers, is_unfilled }
 import ./arithmetic
 import ./blanks { Blank }
 import ./draft { Draft, Paragraph, Presence, Span, is_chosen }
@@ -275,8 +275,6 @@ fn question_fields(question: Question, given: Answers, objections: Objections) -
     Field { question, part: :name(row), status }
   })
 }
-
-pub fn is_unfilled(typed: Str) -> Bool { unicode.trim(typed).is_empty() }
 
 fn all_needed(source: Template, given: Answers) -> List<Need> {
   claim every need: Need { result.has(need) == is_reached(need, source, given) }

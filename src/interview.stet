@@ -1,7 +1,7 @@
 // The form as it's being filled in. This module knows nothing about the screen or about files.
 import unicode
 import ./agreement
-import ./answers { Answers, is_named }
+import ./answers { Answers, is_named, is_unfilled }
 import ./draft { Draft }
 import ./form { Field }
 import ./grammar { Party, Pronoun }
@@ -130,7 +130,7 @@ fn Interview.set_value(edit self, value: Str) {
       rows[row] = Party { name: value, pronoun: if is_changed { none } else { rows[row].pronoun } }
     }
     :pronoun => for edit party in @given.parties.get_or_insert(name, []) {
-      if not form.is_unfilled(party.name) { party.pronoun = Pronoun.from_name(value) }
+      if not is_unfilled(party.name) { party.pronoun = Pronoun.from_name(value) }
     }
   }
 
@@ -180,7 +180,7 @@ pub fn Interview.move_to(edit self, target: Size) {
 
   field = @fields[left]
   if field.part is :name(row)
-      and form.is_unfilled(field.value(@given))
+      and is_unfilled(field.value(@given))
       and edit @given.parties.get(field.question.name) is some(rows)
       and row < rows.size {
     _ = rows.remove(row)
