@@ -8,7 +8,7 @@ import ./dates
 import ./draft { is_chosen, is_decided }
 import ./formulas { Formula, Term }
 import ./operands { Amount, Count, Share }
-import ./payments { Figures, Interval, Payment }
+import ./payments { Interval, Payment, Rounding }
 import ./percents
 import ./schedules { Schedule }
 
@@ -98,16 +98,16 @@ pub spec fn overruns(first: Date, interval: Interval, count: Int) -> Bool {
 }
 
 // Whether there's too little for the last of that many payments to get anything.
-pub spec fn is_too_small(coins: Int, count: Int, figures: Figures) -> Bool {
+pub spec fn is_too_small(coins: Int, count: Int, rounding: Rounding) -> Bool {
   if count == 1 { return coins <= 0 }
-  coins < if figures is :round { 100 * count } else { count }
+  coins < if rounding is :round { 100 * count } else { count }
 }
 
 pub spec fn is_faulty_schedule(schedule: Schedule, formulas: [Formula], given: Answers) -> Bool {
   count = number_for(schedule.count, given) else return false
   has_wrong_count(schedule, given)
     or (worth(schedule.amount, formulas, given) is some(coins)
-      and is_too_small(coins, count, schedule.figures))
+      and is_too_small(coins, count, schedule.rounding))
     or (first_date(schedule, given) is some(first) and overruns(first, schedule.interval, count))
 }
 
@@ -144,8 +144,8 @@ pub spec fn is_round_split(plan: [Payment], sum: Money) -> Bool {
   }
 }
 
-pub spec fn is_split(plan: [Payment], sum: Money, figures: Figures) -> Bool {
-  if figures is :round { is_round_split(plan, sum) } else { is_fair_split(plan, sum) }
+pub spec fn is_split(plan: [Payment], sum: Money, rounding: Rounding) -> Bool {
+  if rounding is :round { is_round_split(plan, sum) } else { is_fair_split(plan, sum) }
 }
 
 pub spec fn is_due(due: Date, first: Date, interval: Interval, steps: Int) -> Bool {
@@ -181,7 +181,7 @@ pub spec fn states_schedule(
   any sum: Money {
     is_sum_for(sum, schedule.amount, formulas, given) and any plan: List<Payment> {
       number_for(schedule.count, given) == plan.size
-        and is_split(plan, sum, schedule.figures)
+        and is_split(plan, sum, schedule.rounding)
         and are_due_from(plan, first, schedule.interval)
         and payments.write(plan, sum) returns _
         and text == payments.write(plan, sum)

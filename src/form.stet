@@ -21,15 +21,15 @@ pub data Field { question: Question, part: Part, status: Status }
 pub type Part = answer | name(row: Size) | pronoun
 pub type Status = answered | optional | missing | invalid | conflict(Conflict) | faulty(Fault)
 
-// The answer to `question` drops the clause at `target`, which the block at `source` refers to.
-pub data Conflict { question: Text, source: Size, target: Size }
+// The answer to `question` drops the clause at `target`, which the block at `referrer` refers to.
+pub data Conflict { question: Text, referrer: Size, target: Size }
 
 // What can hold an answer up, even though it can be read. The faults are by their questions' names.
-data Objections { clashes: List<Conflict>, faults: Map<Text, Fault> }
+data Objections { conflicts: List<Conflict>, faults: Map<Text, Fault> }
 
 fn Objections.status_for(self, name: Text) -> Status {
-  if @clashes.first_where(clash => clash.question == name) is some(clash) {
-    return :conflict(clash)
+  if @conflicts.first_where(conflict => conflict.question == name) is some(conflict) {
+    return :conflict(conflict)
   }
 
   if @faults.get(name) is some(fault) { :faulty(fault) } else { :answered }
@@ -157,7 +157,7 @@ pub fn fields(source: Template, given: Answers, drafted: Draft) -> List<Field> {
 
   needed = all_needed(source, given)
   objections = Objections {
-    clashes: conflicts(drafted),
+    conflicts: conflicts_in(drafted),
     faults: faults.by_question(needed, source.formulas, given),
   }
 
@@ -178,7 +178,7 @@ pub fn fields(source: Template, given: Answers, drafted: Draft) -> List<Field> {
     if blank.needs_pronoun(given) { form.ask_pronoun(question, blank.fill(given) is not none) }
   }
 
-  proof clashes_are_broken_references(objections.clashes, drafted.paragraphs, source, given)
+  proof conflicts_are_broken_references(objections.conflicts, drafted.paragraphs, source, given)
   proof faults_are_needed(objections.faults, needed, source, given)
   proof needed_was_tried(drafted.paragraphs, source, given)
   proof clear_means_fillable(form.fields, source, given, objections)
@@ -317,18 +317,18 @@ fn consulted(block: Block, given: Answers) -> List<Need> {
   found
 }
 
-fn conflicts(drafted: Draft) -> List<Conflict> {
-  claim every clash in result { is_conflict(clash, drafted.paragraphs) }
+fn conflicts_in(drafted: Draft) -> List<Conflict> {
+  claim every conflict in result { is_conflict(conflict, drafted.paragraphs) }
   claim not result.is_empty() or are_sound(drafted.paragraphs, drafted.paragraphs)
 
   var found = List<Conflict>()
-  for source, paragraph in drafted.paragraphs {
+  for referrer, paragraph in drafted.paragraphs {
     if paragraph.presence is not :kept { continue }
     for span in paragraph.spans {
       if span.presence is :kept
           and span.piece.content is :reference(target)
           and drafted.paragraphs[target].presence is :dropped(question) {
-        found.push(Conflict { question, source, target })
+        found.push(Conflict { question, referrer, target })
       }
     }
   }

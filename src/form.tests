@@ -41,7 +41,7 @@ test "a pronoun is only asked of a sole party, and only if it's used" {
 
 test "the answer that drops a clause is marked while another clause refers to it" {
   form = form_for(samples.answered(["Ann"], "secret=no court=yes"))
-  expect form[2].status == :conflict(Conflict { question: "secret", source: 7, target: 2 })
+  expect form[2].status == :conflict(Conflict { question: "secret", referrer: 7, target: 2 })
 }
 
 test "a field affects the paragraphs that use it" {

@@ -19,7 +19,7 @@ pub type Sign = plus | minus
 pub type Scale = whole | share(Share) | times(Count)
 
 // What follows a formula's "=". It isn't read at once, since it may name what's further down.
-pub data Source { line: Int, text: Text }
+pub data RawFormula { line: Int, text: Text }
 
 // A term whose operands haven't been looked up yet.
 data RawTerm { conditions: List<Condition>, sign: Sign, scale: RawScale, amount: Text }
@@ -67,7 +67,7 @@ spec fn are_decidable(terms: [RawTerm], declared: Map<Text, Question>) -> Bool {
 }
 
 // Returns the formulas so that each comes after those that it uses, and adds them to the scope.
-pub fn parse_all(sources: Map<Text, Source>, edit scope: Scope) -> List<Formula> {
+pub fn parse_all(raw_formulas: Map<Text, RawFormula>, edit scope: Scope) -> List<Formula> {
   proved require scope.fits([])
   claim identical(scope.questions, old scope.questions)
   claim if succeeds {
@@ -77,21 +77,21 @@ pub fn parse_all(sources: Map<Text, Source>, edit scope: Scope) -> List<Formula>
       and start_without_faults(result)
   }
 
-  var raw = Map<Text, List<RawTerm>>()
-  for name, source in sources {
-    invariant every _, terms in raw { are_decidable(terms, scope.questions) }
+  var raw_terms = Map<Text, List<RawTerm>>()
+  for name, raw in raw_formulas {
+    invariant every _, terms in raw_terms { are_decidable(terms, scope.questions) }
 
-    raw[name] = read_terms(source.text, scope.questions) catch e {
-      fail Error { line: source.line, message: e.message }
+    raw_terms[name] = read_terms(raw.text, scope.questions) catch e {
+      fail Error { line: raw.line, message: e.message }
     }
   }
 
   var formulas = List<Formula>()
-  for name in in_order_of_use(raw, sources) {
+  for name in in_order_of_use(raw_terms, raw_formulas) {
     invariant scope.fits(formulas) and are_declared(formulas, scope.questions)
 
-    formula = look_up(name, raw[name], scope) catch e {
-      fail Error { line: sources[name].line, message: e.message }
+    formula = look_up(name, raw_terms[name], scope) catch e {
+      fail Error { line: raw_formulas[name].line, message: e.message }
     }
 
     scope.worked_out[name] = WorkedOut { at: formulas.size, currency: formula.currency }
@@ -101,7 +101,7 @@ pub fn parse_all(sources: Map<Text, Source>, edit scope: Scope) -> List<Formula>
   // A formula that's faulty with no answers has no field that could say so.
   for at, outcome in worksheet.work_out(formulas, Answers {}) {
     if outcome is :faulty(fault) {
-      fail Error { line: sources[formulas[at].name].line, message: fault.reason() }
+      fail Error { line: raw_formulas[formulas[at].name].line, message: fault.reason() }
     }
   }
 
@@ -159,26 +159,32 @@ fn read_word(edit input: Scanner) -> Text {
   input.eat_until_one_of(word_ends)
 }
 
-fn in_order_of_use(raw: Map<Text, List<RawTerm>>, sources: Map<Text, Source>) -> List<Text> {
+fn in_order_of_use(
+  raw_terms: Map<Text, List<RawTerm>>,
+  raw_formulas: Map<Text, RawFormula>,
+) -> List<Text> {
   var edges = List<(Text, Text)>()
-  for name, terms in raw {
+  for name, terms in raw_terms {
     for term in terms {
-      if term.scale is :share(word) | :times(word) and raw.has(word) { edges.push((name, word)) }
-      if raw.has(term.amount) { edges.push((name, term.amount)) }
+      if term.scale is :share(word) | :times(word) and raw_terms.has(word) {
+        edges.push((name, word))
+      }
+
+      if raw_terms.has(term.amount) { edges.push((name, term.amount)) }
     }
   }
 
-  match graph.dependency_order(raw.keys(), edges) {
+  match graph.dependency_order(raw_terms.keys(), edges) {
     :sorted(names) => names
     :cycle(names) => {
-      first = names.min_by(name => sources[name].line) else panic("a cycle isn't empty")
-      fail Error { line: sources[first].line, message: "'{first}' depends on itself" }
+      first = names.min_by(name => raw_formulas[name].line) else panic("a cycle isn't empty")
+      fail Error { line: raw_formulas[first].line, message: "'{first}' depends on itself" }
     }
   }
 }
 
-fn look_up(name: Str, raw: [RawTerm], scope: Scope) -> Formula {
-  proved require are_decidable(raw, scope.questions)
+fn look_up(name: Str, raw_terms: [RawTerm], scope: Scope) -> Formula {
+  proved require are_decidable(raw_terms, scope.questions)
   claim if succeeds {
     every term in result.terms { term.amount.currency() == result.currency }
   }
@@ -190,7 +196,7 @@ fn look_up(name: Str, raw: [RawTerm], scope: Scope) -> Formula {
   }
 
   var terms = List<Term>()
-  for term in raw {
+  for term in raw_terms {
     scale: Scale = match term.scale {
       :whole => :whole
       :share(word) => :share(scope.share(word))

@@ -325,7 +325,7 @@ pub proof fn only_what_is_asked_counts(
 
 // `round` never changes what a schedule asks for, or the order in which it asks.
 pub proof fn round_keeps_the_questions(schedule: Schedule, formulas: [Formula], given: Answers) {
-  spec rounded = Schedule { ..schedule, figures: :round }
+  spec rounded = Schedule { ..schedule, rounding: :round }
 
   claim in_schedule(rounded) == in_schedule(schedule)
   claim every blank: Blank {

@@ -10,15 +10,15 @@ pub type PaymentCount = Int where 1 <= it <= max_count
 pub type Interval = weekly | monthly | quarterly
 
 // Whether an amount is shared out in cents or pence, or in whole dollars, euros or pounds.
-pub type Figures = exact | round
+pub type Rounding = exact | round
 
 pub data Payment { amount: Money, due: Date }
 
 // A single payment is the whole amount, even if that's only cents.
-pub fn has_zero_payment(total: Money, count: PaymentCount, figures: Figures) -> Bool {
-  claim result == is_too_small(coins_of(total), count, figures)
+pub fn has_zero_payment(total: Money, count: PaymentCount, rounding: Rounding) -> Bool {
+  claim result == is_too_small(coins_of(total), count, rounding)
 
-  if figures is :round and count > 1 { total.units < count } else { total.in_coins() < count }
+  if rounding is :round and count > 1 { total.units < count } else { total.in_coins() < count }
 }
 
 pub fn ends_too_late(first: Date, interval: Interval, count: PaymentCount) -> Bool {
@@ -31,35 +31,35 @@ pub fn ends_too_late(first: Date, interval: Interval, count: PaymentCount) -> Bo
 pub fn split(
   total: Money,
   count: PaymentCount,
-  figures: Figures,
+  rounding: Rounding,
   interval: Interval,
   first: Date,
 ) -> List<Payment>? {
   claim (result is none)
-    == (is_too_small(coins_of(total), count, figures) or overruns(first, interval, count))
+    == (is_too_small(coins_of(total), count, rounding) or overruns(first, interval, count))
   claim if result is some(payments) {
     payments.size == count
-      and is_split(payments, total, figures)
+      and is_split(payments, total, rounding)
       and are_due_from(payments, first, interval)
   }
 
-  if has_zero_payment(total, count, figures) { return none }
-  to_share = if figures is :round { i128(total.units) } else { total.in_coins() }
+  if has_zero_payment(total, count, rounding) { return none }
+  to_share = if rounding is :round { i128(total.units) } else { total.in_coins() }
   (least, spare) = (to_share / count, to_share % count)
   var payments = List<Payment>()
   for at in 0..count {
     invariant payments.size == at and are_due_from(payments, first, interval)
-    invariant payments.sum(payment => coins_of(payment.amount)) == match figures {
+    invariant payments.sum(payment => coins_of(payment.amount)) == match rounding {
       :exact => least * at + min(at, spare)
       :round => (least * at + min(at, spare)) * 100 + if at > 0 { total.coins } else { 0 }
     }
 
     invariant every done, payment in payments {
       payment.amount
-        == amount_for(if done < spare { least + 1 } else { least }, done, total, figures)
+        == amount_for(if done < spare { least + 1 } else { least }, done, total, rounding)
     }
 
-    amount = amount_for(if at < spare { least + 1 } else { least }, at, total, figures)
+    amount = amount_for(if at < spare { least + 1 } else { least }, at, total, rounding)
     payments.push(Payment { amount, due: try due_date(first, interval, at) })
   }
 
@@ -81,8 +81,8 @@ pub proof fn round_keeps_the_dates(
 }
 
 // Round payments have to add up too, so the first takes any cents that the total has.
-fn amount_for(share: i128, at: Int, total: Money, figures: Figures) -> Money {
-  match figures {
+fn amount_for(share: i128, at: Int, total: Money, rounding: Rounding) -> Money {
+  match rounding {
     :exact => Money.of_coins(total.currency, share)
     :round => Money { ..total, units: Int(share), coins: if at == 0 { total.coins } else { 0 } }
   }

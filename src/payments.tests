@@ -3,11 +3,11 @@ fn schedule_for(
   count: PaymentCount,
   interval: Interval,
   first: Str,
-  figures: Figures = :exact,
+  rounding: Rounding = :exact,
 ) -> Text? {
   total = amounts.read_money(typed, :dollars) else panic("it's an amount")
   write(
-    try split(total, count, figures, interval, dates.read(first) else panic("it's a date")),
+    try split(total, count, rounding, interval, dates.read(first) else panic("it's a date")),
     total,
   )
 }
@@ -86,11 +86,11 @@ fn coins_in(figures: Str) -> i128 {
 test "the printed payments add up to the printed total" (
   total: Money,
   count: PaymentCount,
-  figures: Figures,
+  rounding: Rounding,
 ) {
   first = dates.read("2027-01-31") else panic("it's a date")
-  payments = split(total, count, figures, :monthly, first)
-  least = if figures is :round and count > 1 { 100 } else { 1 }
+  payments = split(total, count, rounding, :monthly, first)
+  least = if rounding is :round and count > 1 { 100 } else { 1 }
   expect (payments is none) == (coins_in(total.in_figures()) < least * count)
 
   text = write(payments else return, total)

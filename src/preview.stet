@@ -11,7 +11,7 @@ import ./needs
 // reference, that comes first.
 pub fn blocks_beside(state: Interview, field: Field) -> List<Size> {
   var wanted = field.affected_blocks(state.source, state.given), shown = Set<Size>()
-  if field.status is :conflict(conflict) { wanted.insert(0, conflict.source) }
+  if field.status is :conflict(conflict) { wanted.insert(0, conflict.referrer) }
   for at in wanted {
     if heading_of(state, at) is some(heading) { shown.add(heading) }
     shown.add(at)

@@ -7,7 +7,7 @@ import ./faults { Fault }
 import ./formulas { Formula }
 import ./mistakes { Mistake }
 import ./operands { Amount, Count, Scope }
-import ./payments { Figures, Interval, PaymentCount }
+import ./payments { Interval, PaymentCount, Rounding }
 import ./questions { Question }
 import ./worksheet { Outcome }
 
@@ -15,7 +15,7 @@ import ./worksheet { Outcome }
 pub data Schedule {
   amount: Amount,
   count: Count,
-  figures: Figures,
+  rounding: Rounding,
   interval: Interval,
   first: Text,
 }
@@ -43,7 +43,7 @@ pub fn parse(words: [Str], scope: Scope) -> Schedule? {
   schedule = Schedule {
     amount: scope.amount(amount),
     count: scope.count(count),
-    figures: if is_round { :round } else { :exact },
+    rounding: if is_round { :round } else { :exact },
     interval: Interval.from_name(interval)
       else fail Mistake { message: "payments are weekly, monthly or quarterly" },
     first: scope.date_question(first),
@@ -68,7 +68,7 @@ pub fn Schedule.fault(self, outcomes: [Outcome], given: Answers) -> Fault? {
 
   count = PaymentCount.of(try worksheet.number_in(@count, given)) else return :wrong_count
   if worksheet.money_in(@amount, outcomes, given) is some(total)
-      and payments.has_zero_payment(total, count, @figures) {
+      and payments.has_zero_payment(total, count, @rounding) {
     return :zero_payment
   }
 
@@ -87,7 +87,7 @@ pub fn Schedule.fill(self, outcomes: [Outcome], given: Answers) -> Text? {
   total = try worksheet.money_in(@amount, outcomes, given)
   count = try PaymentCount.of(try worksheet.number_in(@count, given))
   payments.write(
-    try payments.split(total, count, @figures, @interval, try @first_date(given)),
+    try payments.split(total, count, @rounding, @interval, try @first_date(given)),
     total,
   )
 }

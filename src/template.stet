@@ -1,6 +1,6 @@
 // Reads a whole template. README.md describes the format.
 import unicode
-import ./formulas { Formula }
+import ./formulas { Formula, RawFormula }
 import ./markup { Names, Piece }
 import ./mistakes { Error, Mistake }
 import ./operands { Scope }
@@ -79,30 +79,30 @@ pub type Role = title | clause(depth: Depth) | paragraph
 pub type Depth = Size where it >= 1
 
 // A block whose marks haven't been read yet, since they may name what's declared further down.
-data Source { line: Int, role: Role, text: Text, label: Text? = none, condition: Text? = none }
+data RawBlock { line: Int, role: Role, text: Text, label: Text? = none, condition: Text? = none }
 
 // What the lines that start with "?" declare, by name.
 data Declarations {
   questions: Map<Text, Question> = Map(),
-  formulas: Map<Text, formulas.Source> = Map(),
+  formulas: Map<Text, RawFormula> = Map(),
 }
 
 // What the last line was, not counting notes. A worked-out line counts as a question.
 type Above = question | text | other
 
 pub fn parse(text: Str) -> Template {
-  (sources, declarations) = split(spacing.with_plain_line_ends(text))
+  (raw_blocks, declarations) = split(spacing.with_plain_line_ends(text))
   declared = declarations.questions
   var scope = Scope { questions: declared }
   in_order = formulas.parse_all(declarations.formulas, edit scope)
-  if sources.is_empty() { fail Error { line: 1, message: "the template has no text" } }
-  names = Names { scope, clauses: labels(sources) }
+  if raw_blocks.is_empty() { fail Error { line: 1, message: "the template has no text" } }
+  names = Names { scope, clauses: labels(raw_blocks) }
 
   // `enclosing` has the conditions of each heading that's open, and `depth` counts the clauses.
   var blocks = List<Block>(), enclosing = List<Condition?>(), depth: Size = 0
-  for at, source in sources {
+  for at, raw in raw_blocks {
     invariant blocks.size == at
-      and every before, block in blocks { block.role == sources[before].role }
+      and every before, block in blocks { block.role == raw_blocks[before].role }
     invariant every block in blocks { is_declared(block, declared) }
     invariant every block in blocks {
       every piece in block.pieces { markup.is_named(piece.content, names) }
@@ -118,41 +118,41 @@ pub fn parse(text: Str) -> Template {
     invariant enclosing.filter_map(each => each)
       == if blocks.last() is some(previous) { previous.conditions } else { [] }
 
-    if source.role is :clause(inner) and inner > depth + 1 {
-      fail Error { line: source.line, message: "this subclause has no clause just above its level" }
+    if raw.role is :clause(inner) and inner > depth + 1 {
+      fail Error { line: raw.line, message: "this subclause has no clause just above its level" }
     }
 
-    if source.role is not :paragraph {
-      depth = if source.role is :clause(inner) { inner } else { 0 }
+    if raw.role is not :paragraph {
+      depth = if raw.role is :clause(inner) { inner } else { 0 }
       enclosing.truncate(if depth == 0 { 0 } else { depth - 1 })
-      enclosing.push(condition_of(source, declared))
+      enclosing.push(condition_of(raw, declared))
     }
 
-    pieces = markup.parse(source.text.trim_end(), names) catch e {
-      fail Error { line: source.line + e.line - 1, message: e.message }
+    pieces = markup.parse(raw.text.trim_end(), names) catch e {
+      fail Error { line: raw.line + e.line - 1, message: e.message }
     }
 
-    blocks.push(Block { role: source.role, conditions: enclosing.filter_map(each => each), pieces })
+    blocks.push(Block { role: raw.role, conditions: enclosing.filter_map(each => each), pieces })
   }
 
   Template { questions: declared, formulas: in_order, blocks }
 }
 
-fn split(text: Str) -> (List<Source>, Declarations) {
+fn split(text: Str) -> (List<RawBlock>, Declarations) {
   claim if succeeds {
-    questions.is_keyed_by_name(result.1.questions) and every source in result.0 {
-      if source.role is :paragraph { source.label is none }
+    questions.is_keyed_by_name(result.1.questions) and every raw in result.0 {
+      if raw.role is :paragraph { raw.label is none }
     }
   }
 
-  var sources = List<Source>(), declared = Declarations {}, above: Above = :other
+  var raw_blocks = List<RawBlock>(), declared = Declarations {}, above: Above = :other
   for index, untrimmed in text.lines() {
     // What can be seen decides the kind of line, but prose keeps a space such as a no-break one.
     (line, prose) = (index + 1, untrimmed.trim())
     content = unicode.trim_where(untrimmed, char => spacing.is_gap(char))
     if content.starts_with("//") {
       // It leaves its line break, so that a mistake after it gets the right line number.
-      if above is :text { sources[sources.size - 1].text.add("\n") }
+      if above is :text { raw_blocks[raw_blocks.size - 1].text.add("\n") }
       continue
     }
 
@@ -162,7 +162,7 @@ fn split(text: Str) -> (List<Source>, Declarations) {
     } else if content.is_empty() {
       above = :other
     } else if content[0] is '#' | '=' {
-      sources.push(parse_heading(line, content))
+      raw_blocks.push(parse_heading(line, content))
       above = :other
     } else if above is :question {
       fail Error {
@@ -170,14 +170,14 @@ fn split(text: Str) -> (List<Source>, Declarations) {
         message: "text can't directly follow a question or a worked-out line, so keep the question on one line, or leave a blank line after it",
       }
     } else if above is :text {
-      sources[sources.size - 1].text.add("\n{prose}")
+      raw_blocks[raw_blocks.size - 1].text.add("\n{prose}")
     } else {
-      sources.push(Source { line, role: :paragraph, text: prose })
+      raw_blocks.push(RawBlock { line, role: :paragraph, text: prose })
       above = :text
     }
   }
 
-  (sources, declared)
+  (raw_blocks, declared)
 }
 
 fn Declarations.add(edit self, line: Int, declaration: Str) {
@@ -185,7 +185,7 @@ fn Declarations.add(edit self, line: Int, declaration: Str) {
     questions.check_name(name)
     if @questions.has(name) or @formulas.has(name) { fail reused(name) }
     text = declaration.cut('=').1 else panic("it has an =")
-    @formulas[name] = formulas.Source { line, text }
+    @formulas[name] = RawFormula { line, text }
     return
   }
 
@@ -198,7 +198,7 @@ fn Declarations.add(edit self, line: Int, declaration: Str) {
 fn reused(name: Str) -> Mistake { Mistake { message: "the name '{name}' is used twice" } }
 
 // Reads a line such as "## Deposit {#deposit} [if deposit]".
-fn parse_heading(line: Int, content: Str) -> Source {
+fn parse_heading(line: Int, content: Str) -> RawBlock {
   depth = content.skip(0, "#")
   role: Role = if depth == 0 { :title } else { :clause(depth) }
   (marker, rest) = (content[..max(depth, 1)], content[max(depth, 1)..])
@@ -211,7 +211,7 @@ fn parse_heading(line: Int, content: Str) -> Source {
 
   (labeled, condition) = cut_ending(rest, "[if ", "]")
   (text, label) = cut_ending(labeled, `{#`, `}`)
-  Source { line, role, text, label, condition }
+  RawBlock { line, role, text, label, condition }
 }
 
 // Splits off a mark at the end of a heading. One with a colon is an optional phrase, and stays.
@@ -234,20 +234,20 @@ fn ends_with_escape(text: Str) -> Bool {
   unicode.split_suffix_where(text, char => char == '\\').1.size % 2 == 1
 }
 
-fn labels(sources: [Source]) -> Map<Text, Size> {
+fn labels(raw_blocks: [RawBlock]) -> Map<Text, Size> {
   claim if succeeds {
     every _, position in result {
-      position < sources.size
-        and sources[position].label is not none
-        and sources[position].role is not :title
+      position < raw_blocks.size
+        and raw_blocks[position].label is not none
+        and raw_blocks[position].role is not :title
     }
   }
 
   var positions = Map<Text, Size>()
-  for position, source in sources {
-    label = source.label else continue
-    line = source.line
-    if source.role is :title {
+  for position, raw in raw_blocks {
+    label = raw.label else continue
+    line = raw.line
+    if raw.role is :title {
       fail Error { line, message: "a title has no number to refer to" }
     }
 
@@ -268,8 +268,8 @@ fn labels(sources: [Source]) -> Map<Text, Size> {
   positions
 }
 
-fn condition_of(source: Source, declared: Map<Text, Question>) -> Condition? {
-  questions.parse_condition(try source.condition, declared) catch e {
-    fail Error { line: source.line, message: e.message }
+fn condition_of(raw: RawBlock, declared: Map<Text, Question>) -> Condition? {
+  questions.parse_condition(try raw.condition, declared) catch e {
+    fail Error { line: raw.line, message: e.message }
   }
 }

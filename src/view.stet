@@ -206,7 +206,7 @@ fn text_field(field: Field, at: Size, is_current: Bool, edit value: Text) {
 // Says what's holding the answer up, or else gives a hint under the cursor.
 fn note_below(field: Field, is_current: Bool, state: Interview) {
   if field.status is :conflict(conflict) and field.part is :answer | :name(0) {
-    place = preview.place_of(state, conflict.source)
+    place = preview.place_of(state, conflict.referrer)
     ui.text("{place} refers to a clause that this answer leaves out.", style: alarm)
   } else if field.status is :faulty(fault) {
     ui.text("{fault.reason()}.", style: alarm)

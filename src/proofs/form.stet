@@ -9,7 +9,7 @@ spec fn knows_pronoun(name: Text, given: Answers) -> Bool {
 spec fn is_accepted(question: Question, given: Answers, objections: Objections) -> Bool {
   questions.has_answer(question, given)
     and not objections.faults.has(question.name)
-    and every clash in objections.clashes { clash.question != question.name }
+    and every conflict in objections.conflicts { conflict.question != question.name }
 }
 
 spec fn is_clear(field: Field, given: Answers, objections: Objections) -> Bool {
@@ -57,22 +57,22 @@ spec fn is_broken(piece: Piece, blocks: [Block], given: Answers) -> Bool {
     and not is_chosen(heading.conditions, given)
 }
 
-spec fn are_needed(clashes: [Conflict], source: Template, given: Answers) -> Bool {
-  every clash in clashes { is_question_needed(clash.question, source, given) }
+spec fn are_needed(conflicts: [Conflict], source: Template, given: Answers) -> Bool {
+  every conflict in conflicts { is_question_needed(conflict.question, source, given) }
 }
 
 spec fn is_question_needed(name: Text, source: Template, given: Answers) -> Bool {
   any blank: Blank { blank.question == name and is_needed(blank, source, given) }
 }
 
-spec fn is_conflict(clash: Conflict, paragraphs: [Paragraph]) -> Bool {
-  paragraphs.get(clash.source) is some(paragraph)
+spec fn is_conflict(conflict: Conflict, paragraphs: [Paragraph]) -> Bool {
+  paragraphs.get(conflict.referrer) is some(paragraph)
     and paragraph.presence is :kept
     and (any span in paragraph.spans {
-      span.presence is :kept and span.piece.content == :reference(clash.target)
+      span.presence is :kept and span.piece.content == :reference(conflict.target)
     })
-    and paragraphs.get(clash.target) is some(heading)
-    and heading.presence == :dropped(clash.question)
+    and paragraphs.get(conflict.target) is some(heading)
+    and heading.presence == :dropped(conflict.question)
 }
 
 spec fn is_sound(span: Span, paragraphs: [Paragraph]) -> Bool {
@@ -90,23 +90,23 @@ spec fn are_sound(some_paragraphs: [Paragraph], paragraphs: [Paragraph]) -> Bool
   }
 }
 
-proof fn clashes_are_broken_references(
-  clashes: [Conflict],
+proof fn conflicts_are_broken_references(
+  conflicts: [Conflict],
   paragraphs: [Paragraph],
   source: Template,
   given: Answers,
 ) {
   require draft.is_draft_of(paragraphs, source, given)
-  require every clash in clashes { is_conflict(clash, paragraphs) }
-  require not clashes.is_empty() or are_sound(paragraphs, paragraphs)
-  claim clashes.is_empty() != has_broken_reference(source, given)
-  claim are_needed(clashes, source, given) by {
-    prove every clash in clashes { is_question_needed(clash.question, source, given) } by {
+  require every conflict in conflicts { is_conflict(conflict, paragraphs) }
+  require not conflicts.is_empty() or are_sound(paragraphs, paragraphs)
+  claim conflicts.is_empty() != has_broken_reference(source, given)
+  claim are_needed(conflicts, source, given) by {
+    prove every conflict in conflicts { is_question_needed(conflict.question, source, given) } by {
       dropping_question_is_needed(
-        clash.question,
-        paragraphs[clash.target].presence,
+        conflict.question,
+        paragraphs[conflict.target].presence,
         source,
-        clash.target,
+        conflict.target,
         given,
       )
     }
@@ -179,18 +179,18 @@ proof fn clear_means_fillable(
 ) {
   require covers(form, source, given),
     are_declared(form, source),
-    are_needed(objections.clashes, source, given)
+    are_needed(objections.conflicts, source, given)
   require every name, _ in objections.faults { is_question_needed(name, source, given) }
   require every field in form { has_a_use(field, source, given) }
   require are_tried(source, given)
   claim (every field in form { is_clear(field, given, objections) })
     == (is_fillable(source, given)
-      and objections.clashes.is_empty()
+      and objections.conflicts.is_empty()
       and objections.faults.is_empty())
 
   if every field in form { is_clear(field, given, objections) } {
     prove is_fillable(source, given)
-    prove every clash in objections.clashes { asks(form, clash.question, false) }
+    prove every conflict in objections.conflicts { asks(form, conflict.question, false) }
   }
 }
 
