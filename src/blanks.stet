@@ -36,6 +36,11 @@ pub spec fn is_about_parties(form: Form) -> Bool {
   form is :names | :signatures | :agrees_with_names(_) or is_about_pronoun(form)
 }
 
+// Whether the blank's wording hangs on the pronoun of a party who's alone.
+pub spec fn wants_pronoun(blank: Blank, given: Answers) -> Bool {
+  is_about_pronoun(blank.form) and given.parties_for(blank.question) is some([_])
+}
+
 spec fn agrees_with(parties: [Party], form: Form, text: [u8]) -> Bool {
   goes_by: Pronoun? = if parties is [party] { party.pronoun } else { :they }
   match form {

@@ -1,15 +1,15 @@
-// Derives the form: which fields the chosen text needs, and which paragraphs each one affects.
+// Derives the form: which fields the chosen text needs, and how each one stands.
 import unicode
 import ./agreement
 import ./answers { Answers, is_unfilled }
 import ./arithmetic
-import ./blanks { Blank }
+import ./blanks { Blank, wants_pronoun }
 import ./draft { Draft, Paragraph, Presence, Span, is_chosen }
 import ./faults { Fault }
 import ./formulas { Formula }
 import ./grammar { Pronoun }
 import ./markup { Piece }
-import ./needs { Need, decides, leads_to }
+import ./needs { Need, decides, is_consulted_by, is_consulted_for, leads_to }
 import ./questions { Question }
 import ./template { Block, Template }
 
@@ -68,24 +68,6 @@ spec fn is_reached(need: Need, source: Template, given: Answers) -> Bool {
 
 spec fn is_consulted(need: Need, blocks: [Block], given: Answers) -> Bool {
   any block in blocks { is_consulted_by(need, block, given) }
-}
-
-spec fn is_consulted_by(need: Need, block: Block, given: Answers) -> Bool {
-  opaque
-
-  decides(need, block.conditions, given)
-    or (is_chosen(block.conditions, given)
-      and any piece in block.pieces { is_consulted_for(need, piece, given) })
-}
-
-spec fn is_consulted_for(need: Need, piece: Piece, given: Answers) -> Bool {
-  decides(need, piece.conditions, given)
-    or (is_chosen(piece.conditions, given) and needs.of_content(piece.content) == need)
-}
-
-// Whether the blank's wording hangs on the pronoun of a party who's alone.
-spec fn wants_pronoun(blank: Blank, given: Answers) -> Bool {
-  blanks.is_about_pronoun(blank.form) and given.parties_for(blank.question) is some([_])
 }
 
 spec fn asks(form: [Field], name: Text, is_pronoun: Bool) -> Bool {
@@ -289,29 +271,7 @@ fn all_needed(source: Template, given: Answers) -> List<Need> {
       }
     }
 
-    found += needs.follow(consulted(block, given), source.formulas, given, edit seen)
-  }
-
-  found
-}
-
-// Returns what this block itself needs, counting the subjects of its conditions.
-fn consulted(block: Block, given: Answers) -> List<Need> {
-  claim every need: Need { result.has(need) == is_consulted_by(need, block, given) }
-
-  var found = List<Need>()
-  if not needs.consult(block.conditions, given, edit found) { return found }
-  for at, piece in block.pieces {
-    invariant every each: Need {
-      found.has(each)
-        == (decides(each, block.conditions, given)
-          or any done in block.pieces[..at] { is_consulted_for(each, done, given) })
-    }
-
-    if needs.consult(piece.conditions, given, edit found)
-        and needs.of_content(piece.content) is some(need) {
-      found.push(need)
-    }
+    found += needs.follow(needs.in_block(block, given), source.formulas, given, edit seen)
   }
 
   found
@@ -331,69 +291,6 @@ fn conflicts_in(drafted: Draft) -> List<Conflict> {
         found.push(Conflict { question, referrer, target })
       }
     }
-  }
-
-  found
-}
-
-// Whether this field has a say in the need's wording. `amounts` is from `affected_amounts`.
-pub fn Field.affects(self, need: Need, amounts: [Bool], given: Answers) -> Bool {
-  claim result == is_affected(self, need, amounts, given)
-
-  match need {
-    :answer(blank) =>
-      blank.question == @question.name and (@part is not :pronoun or blank.needs_pronoun(given))
-    :amount(at) => amounts[at]
-    :schedule(schedule) => needs.in_schedule(schedule).any(part => @affects(part, amounts, given))
-  }
-}
-
-// Returns whether this field has a say in each formula's result.
-pub fn Field.affected_amounts(self, source: Template, given: Answers) -> List<Bool> {
-  claim result.size == source.formulas.size and are_affected(self, result, source.formulas, given)
-
-  var amounts = List<Bool>()
-  for at in 0..source.formulas.size {
-    proof affected_by_parts(self, at, amounts, source, given)
-    parts = needs.parts(:amount(at), source.formulas, given)
-    amounts.push(parts.any(part => @affects(part, amounts, given)))
-  }
-
-  amounts
-}
-
-spec fn goes_into(field: Field, need: Need, formulas: [Formula], given: Answers) -> Bool {
-  opaque
-
-  any blank: Blank {
-    leads_to(need, :answer(blank), formulas, given)
-      and blank.question == field.question.name
-      and if field.part is :pronoun { wants_pronoun(blank, given) }
-  }
-}
-
-spec fn has_a_say(field: Field, block: Block, formulas: [Formula], given: Answers) -> Bool {
-  any need: Need {
-    is_consulted_by(need, block, given) and goes_into(field, need, formulas, given)
-  }
-}
-
-// Returns the positions of the blocks that the field affects.
-pub fn Field.affected_blocks(self, source: Template, given: Answers) -> List<Size> {
-  claim every at, block in source.blocks {
-    result.has(at) == has_a_say(self, block, source.formulas, given)
-  }
-
-  amounts = @affected_amounts(source, given)
-  var found = List<Size>()
-  for at, block in source.blocks {
-    invariant every earlier in found { earlier < at }
-    invariant every done in 0..at {
-      found.has(done) == has_a_say(self, source.blocks[done], source.formulas, given)
-    }
-
-    proof affected_by_needs(self, block, amounts, source, given)
-    if consulted(block, given).any(need => @affects(need, amounts, given)) { found.push(at) }
   }
 
   found

@@ -1,7 +1,8 @@
+import ./affected
 import ./agreement
 import ./grammar { Party }
 import ./model { Entries, Office }
-import ./samples
+import ./samples { sums }
 import ./sums_model { Replies, Sheet }
 
 fn form_for(given: Answers, text: Str = samples.text) -> List<Field> {
@@ -42,12 +43,6 @@ test "a pronoun is only asked of a sole party, and only if it's used" {
 test "the answer that drops a clause is marked while another clause refers to it" {
   form = form_for(samples.answered(["Ann"], "secret=no court=yes"))
   expect form[2].status == :conflict(Conflict { question: "secret", referrer: 7, target: 2 })
-}
-
-test "a field affects the paragraphs that use it" {
-  given = samples.answered(["Ann"], "secret=yes")
-  affected = form_for(given).map(field => field.affected_blocks(samples.parsed(), given))
-  expect affected == [[1, 3], [1, 3], [2, 3, 5], [3], [3], [5], [6, 7]]
 }
 
 // Every combination of a missing, a wrong and each right answer.
@@ -118,21 +113,6 @@ test "any template asks and says what a plain model does" (entries: Entries, off
   }
 }
 
-const sums = """
-  ? a dollars A?
-  ? b dollars B?
-  ? c dollars C?
-  ? n number N?
-  ? p percent P?
-  ? on yes/no On?
-  ? client parties Who?
-  ? outer = n x inner [if on: + p of c [if client is several: - b]] + a
-  ? inner = b - $1
-  ? unused = c
-
-
-  """
-
 test "an amount's conditions and chosen parts are asked for from left to right" {
   text = sums + `{outer}`
   expect summary([], "", text) == "n? b? on? a?"
@@ -145,21 +125,6 @@ test "they're asked for where the chosen text first needs the amount" {
   expect summary([], "on=no", text) == "a? on c? b?"
   expect summary([], "on=yes", text) == "a? on b? c?"
   expect summary([], "on=no", sums + `[if on: {outer}]`) == "on"
-}
-
-test "a field affects the paragraphs whose amounts it goes into" {
-  source = samples.parsed(sums + "\{inner}\n\n\{outer}\n\n\{c}")
-  for (pairs, expected) in [
-    ("on=no", "b01 n1 on1 a1 c2"),
-    ("on=yes", "b01 n1 on1 p1 c12 client1 a1"),
-  ] {
-    given = samples.answered([], pairs)
-    affected = fields(source, given, Draft(source, given)).map(field => {
-      field.question.name + field.affected_blocks(source, given).map(at => "{at}").join("")
-    })
-
-    expect affected.join(" ") == expected
-  }
 }
 
 test "an amount that's used many times over is only followed once" {
@@ -240,8 +205,8 @@ test "any amounts and schedules ask, mark and say what a plain model does" (
       == Set.of(expected.traces.flat_map(trace => trace.asked)).keys()
 
     for field in form {
-      (name, affected) = (field.question.name, field.affected_blocks(source, given))
-      for at, trace in expected.traces { expect affected.has(at) == trace.asked.has(name) }
+      (name, shown) = (field.question.name, affected.blocks(field, source, given))
+      for at, trace in expected.traces { expect shown.has(at) == trace.asked.has(name) }
       if is_unfilled(field.value(given)) { continue }
       expect (field.status is :faulty(_)) == expected.traces.any(trace => trace.marked.has(name))
     }

@@ -6,11 +6,12 @@ import ./blanks { Blank }
 import ./dates
 import ./draft { is_chosen, is_decided }
 import ./formulas { Formula, Term, are_declared, are_in_order }
-import ./markup { Content }
+import ./markup { Content, Piece }
 import ./operands { Amount, Count, Share }
 import ./percents
 import ./questions { Condition, Question }
 import ./schedules { Schedule }
+import ./template { Block }
 
 part proofs/needs
 
@@ -122,7 +123,7 @@ pub spec fn decides(need: Need, conditions: [Condition], given: Answers) -> Bool
 }
 
 // Adds each condition's subject until one doesn't hold. Returns whether they all did.
-pub fn consult(conditions: [Condition], given: Answers, edit found: List<Need>) -> Bool {
+fn consult(conditions: [Condition], given: Answers, edit found: List<Need>) -> Bool {
   claim result == is_chosen(conditions, given)
   claim every need: Need {
     found.has(need) == ((old found).has(need) or decides(need, conditions, given))
@@ -134,6 +135,40 @@ pub fn consult(conditions: [Condition], given: Answers, edit found: List<Need>) 
   }
 
   true
+}
+
+pub spec fn is_consulted_by(need: Need, block: Block, given: Answers) -> Bool {
+  opaque
+
+  decides(need, block.conditions, given)
+    or (is_chosen(block.conditions, given)
+      and any piece in block.pieces { is_consulted_for(need, piece, given) })
+}
+
+pub spec fn is_consulted_for(need: Need, piece: Piece, given: Answers) -> Bool {
+  decides(need, piece.conditions, given)
+    or (is_chosen(piece.conditions, given) and of_content(piece.content) == need)
+}
+
+// Returns what this block itself needs, counting the subjects of its conditions.
+pub fn in_block(block: Block, given: Answers) -> List<Need> {
+  claim every need: Need { result.has(need) == is_consulted_by(need, block, given) }
+
+  var found = List<Need>()
+  if not consult(block.conditions, given, edit found) { return found }
+  for at, piece in block.pieces {
+    invariant every each: Need {
+      found.has(each)
+        == (decides(each, block.conditions, given)
+          or any done in block.pieces[..at] { is_consulted_for(each, done, given) })
+    }
+
+    if consult(piece.conditions, given, edit found) and of_content(piece.content) is some(need) {
+      found.push(need)
+    }
+  }
+
+  found
 }
 
 spec fn is_in_term(part: Need, term: Term, given: Answers) -> Bool {

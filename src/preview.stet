@@ -1,16 +1,16 @@
 // Styles the draft's paragraphs for the screen, marking what's missing and what a field changes.
 import extra/tui { Run, Style }
+import ./affected { Influence }
 import ./agreement
 import ./blanks { Blank }
 import ./draft { Presence, Span }
 import ./form { Field }
 import ./interview { Interview }
-import ./needs
 
 // Returns the blocks to show beside a field, each under its heading. If the field's answer breaks a
 // reference, that comes first.
 pub fn blocks_beside(state: Interview, field: Field) -> List<Size> {
-  var wanted = field.affected_blocks(state.source, state.given), shown = Set<Size>()
+  var wanted = affected.blocks(field, state.source, state.given), shown = Set<Size>()
   if field.status is :conflict(conflict) { wanted.insert(0, conflict.referrer) }
   for at in wanted {
     if heading_of(state, at) is some(heading) { shown.add(heading) }
@@ -50,14 +50,14 @@ pub fn runs(state: Interview, at: Size, field: Field?) -> List<Run> {
   })
 
   var styled: List<Run> = [Run { text: agreement.number_prefix(paragraph), style: base }]
-  amounts = field.map(current => current.affected_amounts(state.source, state.given)) else []
+  influence = field.map(current => Influence(current, state.source, state.given))
   tidied = agreement.tidy(shown)
   for phrase in tidied.chunks_by(span => span.piece.conditions) {
     // Without these, the alternatives in an either-or would read as one sentence.
     is_set_apart = phrase[0].presence is not :kept
     if is_set_apart { styled.push(Run { text: "«", style: Style { dim: true } }) }
     for span in phrase {
-      is_changed = field is some(current) and is_changed_by(span, current, amounts, state)
+      is_changed = influence?.changes(span.piece, state.given) else false
       styled.push(span_run(span, base, is_changed, state))
     }
 
@@ -91,12 +91,6 @@ fn faded(style: Style, presence: Presence) -> Style {
     :undecided(_) => Style { ..style, dim: true }
     :dropped(_) => Style { ..style, dim: true, strike: true }
   }
-}
-
-fn is_changed_by(span: Span, field: Field, amounts: [Bool], state: Interview) -> Bool {
-  given = state.given
-  (needs.of_content(span.piece.content) is some(need) and field.affects(need, amounts, given))
-    or span.piece.conditions.any(each => field.affects(:answer(each.subject), amounts, given))
 }
 
 fn placeholder(span: Span, state: Interview) -> Text {

@@ -53,6 +53,21 @@ pub const hours = """
   ? due = left + £1,000
   """
 
+pub const sums = """
+  ? a dollars A?
+  ? b dollars B?
+  ? c dollars C?
+  ? n number N?
+  ? p percent P?
+  ? on yes/no On?
+  ? client parties Who?
+  ? outer = n x inner [if on: + p of c [if client is several: - b]] + a
+  ? inner = b - $1
+  ? unused = c
+
+
+  """
+
 // Every space in Unicode that stays on its line, including those with no width.
 pub const every_space = " \t\u{a0}\u{1680}\u{180e}\u{2000}\u{2001}\u{2002}\u{2003}\u{2004}\u{2005}\u{2006}\u{2007}\u{2008}\u{2009}\u{200a}\u{200b}\u{202f}\u{205f}\u{2060}\u{3000}\u{feff}"
 
