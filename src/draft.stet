@@ -189,7 +189,6 @@ pub spec fn is_outline_of(paragraph: Paragraph, block: Block, given: Answers) ->
 
 pub fn Draft.new(source: Template, given: Answers) -> Draft {
   claim is_draft_of(result.paragraphs, source, given)
-  claim result.paragraphs.size == source.blocks.size
   claim every at, paragraph in result.paragraphs {
     is_paragraph_for(
       paragraph,

@@ -114,8 +114,3 @@ pub proof fn some_answer_is_blamed(
 
   if need is :schedule(schedule) { needs.schedule_leads_to_its_date(schedule, formulas, given) }
 }
-
-pub proof fn blame_is_for_a_cause(need: Need, cause: Need, formulas: [Formula], given: Answers) {
-  require are_in_order(formulas), blames(need, cause, formulas, given)
-  claim need.is_faulty(formulas, given) and needs.leads_to(need, cause, formulas, given)
-}

@@ -25,7 +25,6 @@ pub spec fn is_consecutive(numbers: [Number]) -> Bool {
 }
 
 fn next(previous: Number, depth: Size) -> Number {
-  require 1 <= depth <= previous.size + 1
   proved require 1 <= depth <= previous.size + 1
   claim result.size == depth and follows(previous, result)
 

@@ -51,14 +51,6 @@ pub spec fn is_plain(blank: Blank) -> Bool {
     | :agrees_with_names(_)
 }
 
-pub proof fn plain_is_usable(blank: Blank, question: Question, given: Answers) {
-  require is_plain(blank),
-    blank.question == question.name,
-    questions.suits(blank.form, question.kind)
-  claim not blanks.is_about_pronoun(blank.form)
-  claim is_usable(blank, given) == questions.has_answer(question, given)
-}
-
 pub proof fn reached_is_declared(
   start: Need,
   need: Need,
@@ -282,17 +274,6 @@ pub proof fn value_needs_all(
     }
   } by {
     value_needs_all(part, formulas, declared, given)
-  }
-}
-
-// It's one step of `leads_to`, without the ranks.
-pub proof fn leads_through_parts(start: Need, formulas: [Formula], given: Answers) {
-  require are_in_order(formulas)
-  claim every need: Need {
-    leads_to(start, need, formulas, given)
-      == (start == need or any part: Need {
-        is_part(part, start, formulas, given) and leads_to(part, need, formulas, given)
-      })
   }
 }
 
