@@ -115,8 +115,6 @@ fn read_terms(text: Str, declared: Map<Text, Question>) -> List<RawTerm> {
   var input = scan.new(text), around = Phrases(:sum)
   var terms: List<RawTerm> = [read_term(edit input, [], :plus)]
   while input.skip_to_token() is not none {
-    invariant around.are_decidable(declared)
-
     if around.eat_bracket(edit input, declared) { continue }
     sign: Sign = match read_word(edit input) {
       "+" => :plus
