@@ -77,6 +77,26 @@ fn lose_answers() -> Text? {
   theirs
 }
 
+// ---- The example in README.md ----
+
+const readme: [u8] = embed "../README.md"
+const short_template: [u8] = embed "../examples/short.txt"
+
+fn is_in_readme(text: Str) -> Bool {
+  indented = text.lines().map(line => if line.is_empty() { Text("") } else { "    {line}" })
+  readme.contains("\n\n{indented.join("\n")}\n\n")
+}
+
+test "the README's example runs as shown" with scenarios {
+  with_office(() => {
+    text = short_template.utf8() else panic("it's text")
+    write_file("terms.txt", text)
+    expect finish_with(start(), "Ann Lee\rBo Chan\r\ry\r1200{ctrl_s}{ctrl_q}") == 0
+    expect is_in_readme(text) and is_in_readme(agreement_text())
+    expect agreement_text().contains("Ann Lee and Bo Chan hire us, for the fee in clause 2.")
+  })
+}
+
 // ---- Starting and leaving ----
 
 test "Ctrl-Q quits, and Ctrl-C isn't a success" with scenarios {
