@@ -15,8 +15,8 @@ pub type Interview {
   pub readonly drafted: Frozen<Draft>,
   pub readonly fields: Frozen<List<Field>>,
   pub readonly position: Size = 0,
-  // What has been typed on each question's choice or pronoun. `spell` adds to it, and `answer`
-  // forgets it.
+  // What has been typed on each question's choice or pronoun. `spell` adds to it. It lasts until
+  // `end_spelling`, or until `answer` if it starts no option.
   typings: Map<Text, Typing> = Map(),
 }
   // The text and the fields on the screen are never out of date.
@@ -157,7 +157,11 @@ pub fn Interview.is_spelling(self) -> Bool {
 
 pub fn Interview.end_spelling(edit self) {
   field = @current() else return
-  if edit @typings.get(field.question.name) is some(typing) { typing.end() }
+  edit typing = @typings.get(field.question.name) else return
+  typing.end()
+
+  // Only a slip is worth keeping, since the screen copies its state for every key.
+  if typing.unmatched() is none { @typings.swap_remove(field.question.name) }
 }
 
 // Returns what was last typed on the field, if it's a choice and that starts no option.
